@@ -1,0 +1,20 @@
+# Notes
+
+## Open questions
+- SPEC.md doesn't define the script's language, so this project does, in LANGUAGE.md. It can't read
+  Stata or R.
+- SPEC.md promises the same table only for "a successful run of the full script". When the full
+  script fails on the supplied data, no slice is written, even if the failure is in a part that the
+  table doesn't need. Should an editor get the slice anyway?
+
+## Rules that must always hold
+1. Whenever the full script runs successfully, the slice runs too, and makes exactly the same table,
+   to the last bit of every number.
+2. A step that drops or reorders rows is kept whenever it can affect the table, even if it mentions
+   only other columns.
+3. The statements that survive are the author's own, in the author's order, and each says which line
+   it came from.
+4. What the table doesn't depend on is left out.
+5. I'm never told that the two versions agree unless both were run on my data and they did.
+6. An author's script can't read outside the data folder, and my script and data are never
+   overwritten.
