@@ -1,0 +1,55 @@
+// The state of a running script, divided into the pieces that dependencies are followed by.
+//
+// A row never moves: in every column, it keeps the position that it had in the loaded file.
+// Dropping rows only changes `rows`, and sorting only changes `order`. So such a step is needed by
+// just those later steps that read that variable, whatever columns any of them mention.
+import ./column { Column }
+import ./dataset { Dataset }
+import ./problem { problem }
+
+pub type Variable =
+  | file   // The loaded file, which supplies each column that no step has set.
+  | rows   // The rows that haven't been dropped, in the file's order. If unset, all of them.
+  | order  // All the rows, even dropped ones, in their sorted order. If unset, the file's order.
+  | column(Text)
+  | scalar(Text)
+
+// A scalar is a column of one row.
+pub type Value = file(Frozen<Dataset>) | rows(List<Int>) | column(Column)
+
+// All that a step can see: the variables that it says it reads, and their values if they're set.
+pub data Inputs { variables: [Variable], values: [Frozen<Value>?] }
+
+pub fn Inputs.get(self, variable: Variable) -> read Value? {
+  from self
+
+  at = @variables.find(variable) else panic("a step lists every variable that it reads")
+  if @values[at] is some(shared_value) { shared_value.value } else { none }
+}
+
+pub fn Inputs.file(self) -> read Dataset {
+  some(:file(loaded)) = @get(:file) else fail problem("no data has been loaded")
+  loaded.value
+}
+
+pub fn Inputs.rows(self) -> List<Int> { @row_list(:rows) }
+pub fn Inputs.order(self) -> List<Int> { @row_list(:order) }
+
+fn Inputs.row_list(self, variable: Variable) -> List<Int> {
+  if @get(variable) is some(:rows(rows)) { return rows }
+  List.filled_by(@file().row_count, row => Int(row))
+}
+
+pub fn Inputs.column(self, name: Str) -> read Column {
+  from self
+
+  if @get(:column(name)) is some(:column(derived)) { return derived }
+  @file().columns.get(name) else fail problem("there's no column `{name}`")
+}
+
+pub fn Inputs.scalar(self, name: Str) -> read Column {
+  from self
+
+  some(:column(value)) = @get(:scalar(name)) else fail problem("`${name}` hasn't been set")
+  value
+}
