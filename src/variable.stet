@@ -13,6 +13,7 @@ pub type Variable =
   | order  // All the rows, even dropped ones, in their sorted order. If unset, the file's order.
   | column(Text)
   | scalar(Text)
+  | output(Text)  // A table, with the panels that it has so far.
 
 // A scalar is a column of one row.
 pub type Value = file(Frozen<Dataset>) | rows(List<Int>) | column(Column)

@@ -1,0 +1,199 @@
+// The statements that do a script's work: how each is parsed, and what it reads and writes.
+import scan { Scanner }
+import ./expression { Expression }
+import ./variable { Variable }
+import ./words { eat_keyword, expect_keyword, expect_symbol, expected, max_nesting, read_name }
+
+// Each action computes one value. A list of names is what the rows are grouped by.
+pub type Action =
+  | load(Text)
+  | derive(Expression, List<Text>)
+  | scalar(Expression)
+  | keep(Expression, List<Text>)
+  | sort(List<SortKey>)
+  | add_panel(PanelRequest)
+
+pub data SortKey { column: Text, is_descending: Bool }
+pub data PanelRequest { output: Text, caption: Text, content: Content }
+pub type Content = summarize(List<Measure>, List<Text>) | list(List<Text>)
+pub data Measure { label: Text, expression: Expression }
+
+// When an action runs, it's given the variables in `reads` and no others. So the slicer and the
+// interpreter can't disagree about what it depends on.
+pub data Work { action: Action, reads: List<Variable> }
+
+pub data Step { target: Variable, work: Work }
+
+pub fn parse(text: Str) -> Step {
+  var line = scan.new(text)
+  (target, action) = parse_action(edit line)
+  words.expect_end(edit line)
+  Step { target, work: work_for(action) }
+}
+
+fn parse_action(edit line: Scanner) -> (Variable, Action) {
+  if eat_keyword(edit line, "load") {
+    (:file, :load(words.read_quoted(edit line, "a file's name in quotes")))
+  } else if eat_keyword(edit line, "derive") {
+    name = read_name(edit line, "a column's name")
+    (:column(name), :derive(parse_assigned(edit line), parse_grouping(edit line)))
+  } else if eat_keyword(edit line, "replace") {
+    name = read_name(edit line, "a column's name")
+    value = parse_assigned(edit line)
+    replaced = Expression.choose(parse_if(edit line), value, :column(name))
+    (:column(name), :derive(replaced, parse_grouping(edit line)))
+  } else if eat_keyword(edit line, "let") {
+    expect_symbol(edit line, "$")
+    (:scalar(read_name(edit line, "a scalar's name")), :scalar(parse_assigned(edit line)))
+  } else if eat_keyword(edit line, "keep") {
+    (:rows, :keep(parse_if(edit line), parse_grouping(edit line)))
+  } else if eat_keyword(edit line, "drop") {
+    // Unlike `not`, this keeps a row whose condition is missing.
+    is_kept = Expression.choose(parse_if(edit line), :number("0"), :number("1"))
+    (:rows, :keep(is_kept, parse_grouping(edit line)))
+  } else if eat_keyword(edit line, "sort") {
+    expect_keyword(edit line, "by")
+    (:order, :sort(parse_sort_keys(edit line)))
+  } else if eat_keyword(edit line, "table") {
+    request = parse_panel(edit line)
+    (:output(request.output), :add_panel(request))
+  } else {
+    fail expected(edit line, "a statement")
+  }
+}
+
+fn parse_assigned(edit line: Scanner) -> Expression {
+  expect_symbol(edit line, "=")
+  expression.parse(edit line)
+}
+
+fn parse_if(edit line: Scanner) -> Expression {
+  expect_keyword(edit line, "if")
+  expression.parse(edit line)
+}
+
+fn parse_columns(edit line: Scanner) -> List<Text> {
+  words.read_names(edit line, "a column's name")
+}
+
+fn parse_grouping(edit line: Scanner) -> List<Text> {
+  if eat_keyword(edit line, "by") { parse_columns(edit line) } else { [] }
+}
+
+fn parse_sort_keys(edit line: Scanner) -> List<SortKey> {
+  var keys = List<SortKey>()
+  loop {
+    column = read_name(edit line, "a column's name")
+    keys.push(SortKey { column, is_descending: eat_keyword(edit line, "desc") })
+    if not line.eat_token(",") { return keys }
+  }
+}
+
+fn parse_panel(edit line: Scanner) -> PanelRequest {
+  output = read_name(edit line, "a table's name")
+  has_caption = line.skip_to_token() == '"'
+  caption = if has_caption { words.read_quoted(edit line, "a caption") } else { copy line.rest }
+  content: Content = if eat_keyword(edit line, "summarize") {
+    :summarize(parse_measures(edit line), parse_grouping(edit line))
+  } else if eat_keyword(edit line, "list") {
+    :list(parse_columns(edit line))
+  } else {
+    fail expected(edit line, "`summarize` or `list`")
+  }
+
+  PanelRequest { output, caption, content }
+}
+
+fn parse_measures(edit line: Scanner) -> List<Measure> {
+  var measures = List<Measure>()
+  loop {
+    start = line.offset()
+    measured = expression.parse(edit line)
+    var label = copy line.text_since(start).trim()
+    if eat_keyword(edit line, "as") { label = read_name(edit line, "a heading") }
+    measures.push(Measure { label, expression: measured })
+    if not line.eat_token(",") { return measures }
+  }
+}
+
+fn work_for(take action: Action) -> Work {
+  var reads = Reads {}
+  reads.add_action(action) catch TooDeep {} { fail words.too_deep() }
+  Work { action, reads: reads.variables.keys() }
+}
+
+type Reads { variables: Set<Variable> = Set() }
+
+fn Reads.add_action(edit self, action: Action) {
+  match action {
+    :load(_) => {}
+    :derive(value, group_by) | :keep(value, group_by) => {
+      @add_rows_of(group_by)
+      @add_expression(value)
+    }
+    :scalar(value) => @add_expression(value)
+    :sort(keys) => {
+      // The order covers dropped rows too, so it doesn't depend on which those are.
+      @variables.extend([:file, :order])
+      for key in keys { @variables.add(:column(key.column)) }
+    }
+    :add_panel(request) => {
+      @variables.add(:output(request.output))
+      @add_content(request.content)
+    }
+  }
+}
+
+fn Reads.add_content(edit self, content: Content) {
+  match content {
+    :summarize(measures, group_by) => {
+      if not group_by.is_empty() { @add_rows_of(group_by) }
+      for measure in measures { @add_expression(measure.expression) }
+    }
+    :list(columns) => {
+      @add_rows_of(columns)
+      @variables.add(:order)
+    }
+  }
+}
+
+// Whatever looks at the data depends on which rows are left.
+fn Reads.add_rows_of(edit self, columns: [Text]) {
+  @variables.extend([:file, :rows])
+  for name in columns { @variables.add(:column(name)) }
+}
+
+fn Reads.add_expression(edit self, value: Expression) {
+  max_depth max_nesting
+
+  match value {
+    :number(_) | :missing | :text(_) => {}
+    :column(name) => @add_rows_of([name])
+    :scalar(name) => @variables.add(:scalar(name))
+    :unary(_, x) => @add_expression(x)
+    :binary(_, x, y) => {
+      @add_expression(x)
+      @add_expression(y)
+    }
+    :choose(condition, x, y) => {
+      @add_expression(condition)
+      @add_expression(x)
+      @add_expression(y)
+    }
+    :summary(summary, x) => {
+      @add_rows_of([])
+      if summary.uses_order { @variables.add(:order) }
+      @add_expression(x)
+    }
+    :quantile(x, share) => {
+      @add_rows_of([])
+      @add_expression(x)
+      @add_expression(share)
+    }
+    :window(_, x) => {
+      @add_rows_of([])
+      @variables.add(:order)
+      @add_expression(x)
+    }
+  }
+}

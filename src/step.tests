@@ -1,0 +1,43 @@
+fn short_name(variable: Variable) -> Text {
+  match variable {
+    :file => "FILE"
+    :rows => "ROWS"
+    :order => "ORDER"
+    :column(name) => name
+    :scalar(name) => "${name}"
+    :output(name) => "[{name}]"
+  }
+}
+
+// Shows what a statement writes and reads, or why it's refused.
+fn flow(text: Str) -> Text {
+  step = parse(text) catch e { return e.message }
+  "{short_name(step.target)} <- {step.work.reads.map(v => short_name(v)).sorted().join(" ")}"
+}
+
+test "what each statement writes and reads" {
+  expect flow(`load "a.csv"`) == "FILE <- "
+  expect flow("derive x = log(y) * $k") == "x <- $k FILE ROWS y"
+  expect flow("replace x = 0 if y < 0 by g") == "x <- FILE ROWS g x y"
+  expect flow("let $k = $j + 1") == "$k <- $j"
+  expect flow("let $k = quantile(x, $p)") == "$k <- $p FILE ROWS x"
+  expect flow("keep if x") == "ROWS <- FILE ROWS x"
+  expect flow("drop if count() < 2 by g, h") == "ROWS <- FILE ROWS g h"
+  expect flow("sort by x desc, y") == "ORDER <- FILE ORDER x y"
+  expect flow("table t summarize mean(x) as m, $k by g") == "[t] <- $k FILE ROWS [t] g x"
+  expect flow(`table t "Top" list x, y`) == "[t] <- FILE ORDER ROWS [t] x y"
+}
+
+test "these functions read the order" {
+  call = each("row()", "lag(1)", "lead(1)", "running_sum(1)", "first(1)", "last(1)")
+  expect flow("derive x = {call}") == "x <- FILE ORDER ROWS"
+}
+
+test "mistakes are explained" {
+  expect flow("generate x = 1") == "expected a statement at `generate x = 1`"
+  expect flow("load a.csv") == "expected a file's name in quotes at `a.csv`"
+  expect flow("replace x = 1") == "expected `if` at the end of the line"
+  expect flow("let k = 1") == "expected `$` at `k = 1`"
+  expect flow("keep if x = 1") == "expected the end of the line at `= 1`"
+  expect flow("let $k = 1{" + 1".repeat(1000)}") == "this is nested more than 500 levels deep"
+}
