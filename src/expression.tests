@@ -1,5 +1,4 @@
 import scan
-import ./problem { Problem }
 
 fn parsed(text: Str) -> Expression {
   var line = scan.new(text)

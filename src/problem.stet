@@ -4,3 +4,5 @@
 pub data Problem { message: Text }
 
 pub fn problem(take message: Text) -> Problem { Problem { message } }
+
+pub data ScriptError { line: Int, message: Text }

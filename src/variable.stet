@@ -5,6 +5,7 @@
 // just those later steps that read that variable, whatever columns any of them mention.
 import ./column { Column }
 import ./dataset { Dataset }
+import ./panel { Panel }
 import ./problem { problem }
 
 pub type Variable =
@@ -15,8 +16,10 @@ pub type Variable =
   | scalar(Text)
   | output(Text)  // A table, with the panels that it has so far.
 
+pub fn Variable.is_in_dataset(self) -> Bool { self is :file | :rows | :order | :column(_) }
+
 // A scalar is a column of one row.
-pub type Value = file(Frozen<Dataset>) | rows(List<Int>) | column(Column)
+pub type Value = file(Frozen<Dataset>) | rows(List<Int>) | column(Column) | panels(List<Panel>)
 
 // All that a step can see: the variables that it says it reads, and their values if they're set.
 pub data Inputs { variables: [Variable], values: [Frozen<Value>?] }

@@ -1,0 +1,98 @@
+// Carries out one action. Its result depends on nothing but its inputs and the data files.
+import ./column { Column }
+import ./dataset { Dataset }
+import ./evaluation { Scope, as_numbers, is_true }
+import ./expression { Expression }
+import ./panel { Panel, Series }
+import ./problem { problem }
+import ./step { Content, Measure, PanelRequest, SortKey, Work }
+import ./variable { Inputs, Value }
+
+// The files that a script names. One that can't be read only matters if the script gets to it.
+pub type Files = Map<Text, DataFile>
+pub type DataFile = readable(Frozen<Dataset>) | unreadable(Text)
+
+// `values` has the value of each variable in `work.reads`.
+pub fn compute(work: Work, values: [Frozen<Value>?], files: Files) -> Frozen<Value> {
+  inputs = Inputs { variables: work.reads, values }
+  value: Value = match work.action {
+    :load(name) => :file(open(name, files))
+    :derive(formula, group_by) => :column(derive(formula, group_by, inputs))
+    :scalar(formula) => :column(Scope(inputs, []).evaluate(formula, :per_group))
+    :keep(condition, group_by) => :rows(keep(condition, group_by, inputs))
+    :sort(keys) => :rows(sort(keys, inputs))
+    :add_panel(request) => :panels(add_panel(request, inputs))
+  }
+
+  Frozen.of(value)
+}
+
+fn open(name: Str, files: Files) -> Frozen<Dataset> {
+  match files.get(name) else panic("every file that the script names was looked for") {
+    :readable(contents) => contents
+    :unreadable(reason) => fail problem("can't read \"{name}\": {reason}")
+  }
+}
+
+fn derive(formula: Expression, group_by: [Text], inputs: Inputs) -> Column {
+  scope = Scope(inputs, group_by)
+  values = scope.evaluate(formula, :per_row)
+
+  // The new column has a place for each row of the file, and is missing in the dropped ones.
+  var positions = List<Int?>.filled(inputs.file().row_count, none)
+  for at, row in scope.rows { positions[row] = at }
+  values.gather(positions.size, row => positions[row])
+}
+
+fn keep(condition: Expression, group_by: [Text], inputs: Inputs) -> List<Int> {
+  scope = Scope(inputs, group_by)
+  tests = scope.evaluate(condition, :per_row)
+  var kept = List<Int>()
+  for at, test in as_numbers(tests) {
+    if is_true(test) { kept.push(scope.rows[at]) }
+  }
+
+  kept
+}
+
+fn sort(keys: [SortKey], inputs: Inputs) -> List<Int> {
+  var order = inputs.order()
+  for key in reverse keys {
+    inputs.column(key.column).sort_rows(edit order, key.is_descending)
+  }
+
+  order
+}
+
+fn add_panel(request: PanelRequest, inputs: Inputs) -> List<Panel> {
+  panel = Panel { caption: request.caption, columns: panel_columns(request.content, inputs) }
+  if inputs.get(:output(request.output)) is some(:panels(earlier)) {
+    earlier + [panel]
+  } else {
+    [panel]
+  }
+}
+
+fn panel_columns(content: Content, inputs: Inputs) -> List<Series> {
+  match content {
+    :summarize(measures, group_by) => summarize(measures, group_by, inputs)
+    :list(names) => {
+      scope = Scope(inputs, [])
+      rows = scope.ordered_groups()[0].map(member => scope.rows[member])
+      names.map(name => Series(name, inputs.column(name).pick(rows)))
+    }
+  }
+}
+
+fn summarize(measures: [Measure], group_by: [Text], inputs: Inputs) -> List<Series> {
+  scope = Scope(inputs, group_by)
+  var columns = group_by.map(name => {
+    Series(name, inputs.column(name).pick(scope.groups.map(members => scope.rows[members[0]])))
+  })
+
+  for measure in measures {
+    columns.push(Series(measure.label, scope.evaluate(measure.expression, :per_group)))
+  }
+
+  columns
+}

@@ -1,0 +1,54 @@
+import ./samples { table_after }
+
+test "derive overwrites a column, and replace changes only the rows where its condition is true" {
+  expect table_after([
+    "derive wage = wage * 2",
+    "replace wage = 0 if age < 40",
+    "table t list wage",
+  ]) == "wage / 0 / 0 / 60 / 20 / 0"
+}
+
+test "a row whose condition is missing is neither kept by keep nor dropped by drop" {
+  expect table_after(["keep if age >= 18", "table t list id"]) == "id / 2 / 3 / 5"
+  expect table_after(["drop if age < 18", "table t list id"]) == "id / 2 / 3 / 4 / 5"
+}
+
+test "an earlier sort breaks the ties of a later one" {
+  expect table_after(["sort by wage desc", "drop if id == 3", "sort by age", "table t list id"])
+    == "id / 1 / 5 / 2 / 4"
+  expect table_after(["sort by region desc, wage", "table t list id"]) == "id / 4 / 2 / 1 / 3 / 5"
+}
+
+test "the best paid of each region" {
+  expect table_after([
+    "sort by wage desc",
+    "keep if row() == 1 by region",
+    "table t list region, id",
+  ]) == "region id / north 5 / south 2"
+}
+
+test "each table statement adds a panel" {
+  expect table_after([
+    "table t summarize count() as n, mean(wage) by region",
+    "keep if 0",
+    "table t summarize count(), mean(wage)",
+  ]) == "region n mean(wage) / north 3 25 / south 2 15 / count() mean(wage) / 0 ."
+}
+
+test "a load forgets columns, drops and sorts, but not scalars" {
+  lines: List<Str> = [
+    "let $top = max(wage)",
+    "derive size = 1",
+    "keep if 0",
+    "sort by id",
+    `load "firms.csv"`,
+  ]
+  expect table_after(lines + ["table t summarize first(size), $top"]) == "first(size) $top / 200 40"
+  expect table_after(lines + ["table t list wage"]) == "line 7: there's no column `wage`"
+}
+
+test "mistakes are explained" {
+  expect table_after(["let $a = $b"]) == "line 2: `$b` hasn't been set"
+  expect table_after([`load "gone.csv"`]) == `line 2: can't read "gone.csv": no such file or folder`
+  expect table_after(["keep if region"]) == "line 2: expected a number, but found text"
+}

@@ -1,0 +1,61 @@
+// A table is a list of panels, one for each `table` statement that ran with its name.
+import printf
+import unicode
+import ./column { Column }
+
+pub data Panel { caption: Text, columns: List<Series> }
+pub data Series { heading: Text, cells: List<Cell> }
+
+// A number here is never NaN or a negative zero, so `==` compares every bit of it.
+pub type Cell = missing | number(F64) | text(Text)
+
+const shown_digits = 6
+
+pub fn Series.new(heading: Str, values: Column) -> Series {
+  cells: List<Cell> = match values {
+    :numbers(numbers) => numbers.map(x => if x.is_nan() { Cell.missing } else { Cell.number(x) })
+    :texts(texts) => texts.map(text => if text.is_empty() { Cell.missing } else { Cell.text(text) })
+  }
+
+  Series { heading, cells }
+}
+
+pub fn render(name: Str, panels: [Panel]) -> Text {
+  panels.map(panel => render_panel(name, panel)).join("\n")
+}
+
+fn render_panel(name: Str, panel: Panel) -> Text {
+  var rows: List<List<Text>> = [panel.columns.map(series => copy series.heading)]
+  for row in 0..panel.columns[0].cells.size {
+    rows.push(panel.columns.map(series => render_cell(series.cells[row])))
+  }
+
+  alignments = panel.columns.map(series => alignment(series))
+  caption = printf.replace_control_chars(panel.caption)
+  "Table {name}: {caption}\n{unicode.format_table(rows, alignments)}"
+}
+
+fn alignment(series: Series) -> unicode.Align {
+  if series.cells.any(cell => cell is :text(_)) { :left } else { :right }
+}
+
+fn render_cell(cell: Cell) -> Text {
+  match cell {
+    :missing => "."
+    :number(number) => render_number(number)
+    :text(text) => text
+  }
+}
+
+// Rounds the fraction so that the number has `shown_digits` digits. The whole part is never
+// rounded.
+fn render_number(number: F64) -> Text {
+  if number == number.floor() { return number.without_exponent() }
+  magnitude = number.abs().log10().floor().to_int() else panic("a fraction is finite and isn't 0")
+  places = max(shown_digits - 1 - magnitude, 0)
+  if places > 100 { "{number}" } else { number.to_fixed(places) }
+}
+
+expect render_number(12_345_678.0) == "12345678" and render_number(0.0) == "0"
+expect render_number(2.5) == "2.50000" and render_number(-0.000012345678) == "-0.0000123457"
+expect render_number(1_234_567.8) == "1234568" and render_number(1.5e-200) == "1.5e-200"
