@@ -15,3 +15,22 @@ pub fn parse(text: Str) -> Program {
 
   Program { body }
 }
+
+// The data files that the script names, whether or not a run gets to them.
+pub fn Program.file_names(self) -> List<Text> {
+  var names = Set<Text>()
+  for statement in @body {
+    if statement.step.work.action is :load(name) { names.add(name) }
+  }
+
+  names.keys()
+}
+
+pub fn Program.table_names(self) -> List<Text> {
+  var names = Set<Text>()
+  for statement in @body {
+    if statement.step.target is :output(name) { names.add(name) }
+  }
+
+  names.keys()
+}
