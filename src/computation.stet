@@ -1,10 +1,11 @@
 // Carries out one action. Its result depends on nothing but its inputs and the data files.
-import ./column { Column }
+import ./column { Column, missing, normalized }
 import ./dataset { Dataset }
 import ./evaluation { Scope, as_numbers, is_true }
 import ./expression { Expression }
 import ./panel { Panel, Series }
 import ./problem { problem }
+import ./regression
 import ./step { Content, Measure, PanelRequest, SortKey, Work }
 import ./variable { Inputs, Value }
 
@@ -81,6 +82,7 @@ fn panel_columns(content: Content, inputs: Inputs) -> List<Series> {
       rows = scope.ordered_groups()[0].map(member => scope.rows[member])
       names.map(name => Series(name, inputs.column(name).pick(rows)))
     }
+    :regress(outcome, regressors) => regress(outcome, regressors, inputs)
   }
 }
 
@@ -95,4 +97,38 @@ fn summarize(measures: [Measure], group_by: [Text], inputs: Inputs) -> List<Seri
   }
 
   columns
+}
+
+fn regress(outcome: Text, regressors: [Text], inputs: Inputs) -> List<Series> {
+  var rows = inputs.rows()
+  for name in [outcome] + regressors {
+    values = inputs.column(name)
+    if values is :texts(_) {
+      fail problem("`{name}` holds text, so it can't be in a regression")
+    }
+
+    rows.retain(row => not values.is_missing(row))
+  }
+
+  ys = numbers_at(inputs.column(outcome), rows)
+  xs = regressors.map(name => numbers_at(inputs.column(name), rows))
+  fit = regression.fit(ys, xs) catch e {
+    fail problem(match e {
+      :too_few_rows => "too few complete rows for this regression: {rows.size}"
+      :collinear(at) =>
+        "`{regressors[at]}` is collinear with the constant and the columns before it"
+    })
+  }
+
+  estimates = fit.estimates + [F64(rows.size), fit.r_squared]
+  [
+    Series("term", :texts(regressors + ["(constant)", "(rows)", "(R squared)"])),
+    Series("estimate", :numbers(estimates.map(normalized))),
+    Series("std_error", :numbers(fit.standard_errors.map(normalized) + [missing, missing])),
+  ]
+}
+
+fn numbers_at(values: Column, rows: [Int]) -> List<F64> {
+  numbers = as_numbers(values)
+  rows.map(row => numbers[row])
 }

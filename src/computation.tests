@@ -35,6 +35,15 @@ test "each table statement adds a panel" {
   ]) == "region n mean(wage) / north 3 25 / south 2 15 / count() mean(wage) / 0 ."
 }
 
+test "a regression uses the complete rows that are left" {
+  expect table_after(["drop if id == 1", "derive y = wage + id / 7", "table t regress y on age"])
+    == "term estimate std_error / age -0.00476190 1.17944 / (constant) 30.6429 42.1146 / (rows) 3 . / (R squared) 0.0000163004 ."
+  expect table_after(["table t regress wage on region"])
+    == "line 2: `region` holds text, so it can't be in a regression"
+  expect table_after(["derive twice = 2 * id", "table t regress wage on id, twice"])
+    == "line 3: `twice` is collinear with the constant and the columns before it"
+}
+
 test "a load forgets columns, drops and sorts, but not scalars" {
   lines: List<Str> = [
     "let $top = max(wage)",

@@ -15,7 +15,12 @@ pub type Action =
 
 pub data SortKey { column: Text, is_descending: Bool }
 pub data PanelRequest { output: Text, caption: Text, content: Content }
-pub type Content = summarize(List<Measure>, List<Text>) | list(List<Text>)
+
+pub type Content =
+  | summarize(List<Measure>, List<Text>)
+  | list(List<Text>)
+  | regress(Text, List<Text>)
+
 pub data Measure { label: Text, expression: Expression }
 
 // When an action runs, it's given the variables in `reads` and no others. So the slicer and the
@@ -97,8 +102,12 @@ fn parse_panel(edit line: Scanner) -> PanelRequest {
     :summarize(parse_measures(edit line), parse_grouping(edit line))
   } else if eat_keyword(edit line, "list") {
     :list(parse_columns(edit line))
+  } else if eat_keyword(edit line, "regress") {
+    outcome = read_name(edit line, "a column's name")
+    expect_keyword(edit line, "on")
+    :regress(outcome, parse_columns(edit line))
   } else {
-    fail expected(edit line, "`summarize` or `list`")
+    fail expected(edit line, "`summarize`, `list` or `regress`")
   }
 
   PanelRequest { output, caption, content }
@@ -154,6 +163,7 @@ fn Reads.add_content(edit self, content: Content) {
       @add_rows_of(columns)
       @variables.add(:order)
     }
+    :regress(outcome, regressors) => @add_rows_of([outcome] + regressors)
   }
 }
 

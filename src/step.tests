@@ -26,6 +26,7 @@ test "what each statement writes and reads" {
   expect flow("sort by x desc, y") == "ORDER <- FILE ORDER x y"
   expect flow("table t summarize mean(x) as m, $k by g") == "[t] <- $k FILE ROWS [t] g x"
   expect flow(`table t "Top" list x, y`) == "[t] <- FILE ORDER ROWS [t] x y"
+  expect flow("table t regress y on x, z") == "[t] <- FILE ROWS [t] x y z"
 }
 
 test "these functions read the order" {
