@@ -20,6 +20,7 @@ pub fn compute(work: Work, values: [Frozen<Value>?], files: Files) -> Frozen<Val
     :load(name) => :file(open(name, files))
     :derive(formula, group_by) => :column(derive(formula, group_by, inputs))
     :scalar(formula) => :column(Scope(inputs, []).evaluate(formula, :per_group))
+    :test(condition) => :truth(holds(condition, inputs))
     :keep(condition, group_by) => :rows(keep(condition, group_by, inputs))
     :sort(keys) => :rows(sort(keys, inputs))
     :add_panel(request) => :panels(add_panel(request, inputs))
@@ -43,6 +44,15 @@ fn derive(formula: Expression, group_by: [Text], inputs: Inputs) -> Column {
   var positions = List<Int?>.filled(inputs.file().row_count, none)
   for at, row in scope.rows { positions[row] = at }
   values.gather(positions.size, row => positions[row])
+}
+
+fn holds(condition: Expression, inputs: Inputs) -> Bool {
+  answer = Scope(inputs, []).evaluate(condition, :per_group)
+  if answer.is_missing(0) {
+    fail problem("this condition is missing, so it's neither true nor false")
+  }
+
+  is_true(as_numbers(answer)[0])
 }
 
 fn keep(condition: Expression, group_by: [Text], inputs: Inputs) -> List<Int> {

@@ -43,7 +43,7 @@ fn read_program(script: cli.File) -> Program {
 }
 
 fn read_files(script: Program, folder: Path) -> Files {
-  Map.of(script.file_names(), name => (name, read_data_file(folder, name)))
+  Map.of(script.file_names.keys(), name => (name, read_data_file(folder, name)))
 }
 
 fn read_data_file(folder: Path, name: Str) -> DataFile {
@@ -62,13 +62,11 @@ fn run_script(script: cli.File, options: RunOptions) {
   full = read_program(script)
   files = read_files(full, options.folder.path())
   state = machine.run(full, files) catch e { fail script_failure(script, e) }
-  print(
-    full.table_names().filter_map(name => panel.render(name, try state.output(name))).join("\n")
-  )
+  print(full.table_names.filter_map(name => panel.render(name, try state.output(name))).join("\n"))
 }
 
 fn list_tables(script: cli.File) {
-  print(read_program(script).table_names().map(name => "{name}\n").join(""))
+  print(read_program(script).table_names.map(name => "{name}\n").join(""))
 }
 
 fn main() -> u8 {

@@ -9,6 +9,7 @@ pub type Action =
   | load(Text)
   | derive(Expression, List<Text>)
   | scalar(Expression)
+  | test(Expression)
   | keep(Expression, List<Text>)
   | sort(List<SortKey>)
   | add_panel(PanelRequest)
@@ -34,6 +35,14 @@ pub fn parse(text: Str) -> Step {
   (target, action) = parse_action(edit line)
   words.expect_end(edit line)
   Step { target, work: work_for(action) }
+}
+
+// Parses the condition of an `if` or a `while`.
+pub fn parse_test(text: Str) -> Work {
+  var line = scan.new(text)
+  condition = expression.parse(edit line)
+  words.expect_end(edit line)
+  work_for(:test(condition))
 }
 
 fn parse_action(edit line: Scanner) -> (Variable, Action) {
@@ -140,7 +149,7 @@ fn Reads.add_action(edit self, action: Action) {
       @add_rows_of(group_by)
       @add_expression(value)
     }
-    :scalar(value) => @add_expression(value)
+    :scalar(value) | :test(value) => @add_expression(value)
     :sort(keys) => {
       // The order covers dropped rows too, so it doesn't depend on which those are.
       @variables.extend([:file, :order])

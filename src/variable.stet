@@ -19,7 +19,12 @@ pub type Variable =
 pub fn Variable.is_in_dataset(self) -> Bool { self is :file | :rows | :order | :column(_) }
 
 // A scalar is a column of one row.
-pub type Value = file(Frozen<Dataset>) | rows(List<Int>) | column(Column) | panels(List<Panel>)
+pub type Value =
+  | file(Frozen<Dataset>)
+  | rows(List<Int>)
+  | column(Column)
+  | panels(List<Panel>)
+  | truth(Bool)
 
 // All that a step can see: the variables that it says it reads, and their values if they're set.
 pub data Inputs { variables: [Variable], values: [Frozen<Value>?] }
