@@ -15,7 +15,10 @@ data Stopped { site: Size, message: Text }
 
 pub fn run(script: Program, files: Files) -> State {
   var state = State {}
-  state.run_block(script.body, files) catch e { fail script.error_at(e.site, e.message) }
+  state.run_block(script.body, files) catch e {
+    fail script.error_at(script.sites[e.site], e.message)
+  }
+
   state
 }
 

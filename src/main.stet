@@ -4,6 +4,7 @@ import io
 import system
 import ./computation { DataFile, Files }
 import ./dataset
+import ./expansion
 import ./machine
 import ./panel
 import ./problem { Problem, ScriptError }
@@ -39,7 +40,7 @@ fn read_script(script: cli.File) -> Text {
 
 fn read_program(script: cli.File) -> Program {
   text = read_script(script)
-  program.parse(text) catch e { fail script_failure(script, e) }
+  expansion.parse(text) catch e { fail script_failure(script, e) }
 }
 
 fn read_files(script: Program, folder: Path) -> Files {

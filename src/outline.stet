@@ -1,6 +1,7 @@
 // A script as its author wrote it: a tree of lines, without their comments.
 import scan { Scanner }
-import ./problem { ScriptError }
+import ./lists
+import ./problem { ScriptError, problem }
 import ./words { eat_keyword, max_nesting }
 
 pub data Node {
@@ -13,7 +14,14 @@ pub data Node {
   end_line: Int? = none,
 }
 
-pub type Form = step | branch(condition: Text) | repeat(condition: Text) | preserve
+pub type Form =
+  | step
+  | branch(condition: Text)
+  | repeat(condition: Text)
+  | preserve
+  | each(name: Text, items: List<Text>)
+  | procedure(name: Text, parameters: List<Text>)
+  | call(target: Text)
 
 data Line { number: Int, text: Str }
 
@@ -64,7 +72,10 @@ fn parse_block(edit lines: Deque<Line>) -> List<Node> {
   var nodes = List<Node>()
   while lines.first() is some(next) and next.text is not "else" | "end" {
     line = lines.pop_front() else panic("there's a first line")
-    form = parse_form(line.text)
+    form = parse_form(line.text) catch e {
+      fail ScriptError { line: line.number, message: e.message }
+    }
+
     var node = Node { line: line.number, text: line.text, form }
     if form.has_body() {
       node.body = parse_block(edit lines)
@@ -89,8 +100,8 @@ fn eat_line(edit lines: Deque<Line>, word: Str) -> Int? {
 
 fn Form.has_body(self) -> Bool {
   match self {
-    :step => false
-    :branch(_) | :repeat(_) | :preserve => true
+    :step | :call(_) => false
+    :branch(_) | :repeat(_) | :preserve | :each(_, _) | :procedure(_, _) => true
   }
 }
 
@@ -98,5 +109,29 @@ fn parse_form(text: Str) -> Form {
   var line = scan.new(text)
   if eat_keyword(edit line, "if") { return :branch(line.rest) }
   if eat_keyword(edit line, "while") { return :repeat(line.rest) }
+  if eat_keyword(edit line, "call") { return :call(line.rest) }
+  if eat_keyword(edit line, "for") { return parse_each(edit line) }
+  if eat_keyword(edit line, "proc") { return parse_procedure(edit line) }
   if text == "preserve" { :preserve } else { :step }
+}
+
+fn parse_each(edit line: Scanner) -> Form {
+  name = words.read_name(edit line, "the loop's variable")
+  words.expect_keyword(edit line, "in")
+  :each(name, lists.loop_items(line.rest))
+}
+
+fn parse_procedure(edit line: Scanner) -> Form {
+  name = words.read_name(edit line, "a procedure's name")
+  words.expect_symbol(edit line, "(")
+  parameters = if line.skip_to_token() == ')' {
+    []
+  } else {
+    words.read_names(edit line, "a parameter")
+  }
+
+  words.expect_symbol(edit line, ")")
+  words.expect_end(edit line)
+  if Set.of(parameters).size < parameters.size { fail problem("two parameters have the same name") }
+  :procedure(name, parameters)
 }

@@ -1,6 +1,5 @@
-// A script in the form that's run.
-import ./outline { Node }
-import ./problem { Problem, ScriptError }
+// A script in the form that's run, with no `for` loops or calls left in it.
+import ./problem { ScriptError }
 import ./step { Step, Work }
 
 // `table_names` and `file_names` have those that the script names, whether or not a run gets there.
@@ -20,46 +19,23 @@ pub type Kind =
   | repeat(Work, List<Statement>)
   | preserve(List<Statement>)
 
-// Where a statement came from.
-pub data Site { line: Int }
-
-pub fn parse(text: Str) -> Program { expand(outline.parse(text)) }
-
-pub fn expand(nodes: [Node]) -> Program {
-  var expanded = Program {}
-  body = expanded.expand_block(nodes)
-  Program { ..expanded, body }
+// One use of a line of the script. A line has a site for each pass and each call that it's copied
+// into, and the passes and the calls have sites of their own.
+pub data Site {
+  line: Int,
+  parent: Size?,                // The block, the pass or the call that this is directly inside.
+  item: Size = 0,               // For a pass, its position in the list on that line.
+  procedure_line: Int? = none,  // For a call, where its procedure is defined.
+  context: Text = "",           // For a pass or a call, how an error's message describes it.
 }
 
-pub fn Program.error_at(self, site: Size, message: Str) -> ScriptError {
-  ScriptError { line: @sites[site].line, message }
-}
-
-fn Program.expand_block(edit self, nodes: [Node]) -> List<Statement> {
-  var block = List<Statement>()
-  for node in nodes {
-    site = @sites.size
-    @sites.push(Site { line: node.line })
-    kind = @expand_node(node) catch Problem(e) { fail @error_at(site, e.message) }
-    block.push(Statement { site, kind })
+pub fn Program.error_at(self, site: Site, message: Str) -> ScriptError {
+  var contexts = List<Text>(), next = site.parent
+  while next is some(at) {
+    if not @sites[at].context.is_empty() { contexts.push(@sites[at].context) }
+    next = @sites[at].parent
   }
 
-  block
-}
-
-fn Program.expand_node(edit self, node: Node) -> Kind {
-  match node.form {
-    :step => @noted(step.parse(node.text))
-    :branch(condition) =>
-      :branch(step.parse_test(condition), @expand_block(node.body), @expand_block(node.else_body))
-    :repeat(condition) => :repeat(step.parse_test(condition), @expand_block(node.body))
-    :preserve => :preserve(@expand_block(node.body))
-  }
-}
-
-// Records the table or the file that a step names.
-fn Program.noted(edit self, take parsed: Step) -> Kind {
-  if parsed.target is :output(name) { @table_names.add(name) }
-  if parsed.work.action is :load(name) { @file_names.add(name) }
-  :step(parsed)
+  if contexts.is_empty() { return ScriptError { line: site.line, message } }
+  ScriptError { line: site.line, message: "{message} ({contexts.join("; ")})" }
 }

@@ -1,9 +1,9 @@
 // Data and helpers that several modules' tests share.
 import ./computation { DataFile, Files }
 import ./dataset
+import ./expansion
 import ./machine
 import ./panel
-import ./program
 
 pub const workers = """
   id,firm,region,age,wage
@@ -29,7 +29,7 @@ pub fn files() -> Files {
 pub fn table_after(lines: [Str]) -> Text {
   supplied = files()
   script = "load \"workers.csv\"\n{lines.join("\n")}"
-  state = machine.run(program.parse(script), supplied) catch e {
+  state = machine.run(expansion.parse(script), supplied) catch e {
     return "line {e.line}: {e.message}"
   }
 

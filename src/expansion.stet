@@ -1,0 +1,155 @@
+// Turns an outline into a program, by unrolling each `for` and copying in the body of each call.
+// After that, every statement names its columns outright.
+import scan
+import ./lists { Binding, fill, item_value }
+import ./outline { Node }
+import ./problem { Problem, ScriptError, problem }
+import ./program { Kind, Program, Site, Statement }
+import ./step { Step }
+import ./words { max_nesting }
+
+// `procedures` has the position in `script` of each one that's been defined so far.
+type Expander { script: [Node], procedures: Map<Text, Int> = Map(), expanded: Program = Program {} }
+
+pub fn parse(text: Str) -> Program { expand(outline.parse(text)) }
+
+pub fn expand(script: [Node]) -> Program {
+  var expander = Expander { script }, body = List<Statement>()
+  for at, node in script {
+    if node.form is :procedure(name, _) {
+      if expander.procedures.has(name) {
+        fail ScriptError { line: node.line, message: "`{name}` is already defined" }
+      }
+
+      expander.procedures[name] = at
+    } else {
+      statements = expander.expand_block(script[at..at + 1], none, []) catch TooDeep {} {
+        fail ScriptError { line: node.line, message: words.too_deep().message }
+      }
+
+      body.append(statements)
+    }
+  }
+
+  Program { ..expander.expanded, body }
+}
+
+fn Expander.expand_block(
+  edit self,
+  nodes: [Node],
+  parent: Size?,
+  bindings: [Binding],
+) -> List<Statement> {
+  max_depth max_nesting
+
+  var block = List<Statement>()
+  for node in nodes {
+    place = Site { line: node.line, parent }
+    statements = @expand_node(node, place, bindings) catch Problem(e) {
+      fail @expanded.error_at(place, e.message)
+    }
+
+    block.append(statements)
+  }
+
+  block
+}
+
+fn Expander.expand_node(
+  edit self,
+  node: Node,
+  place: Site,
+  bindings: [Binding],
+) -> List<Statement> {
+  match node.form {
+    :step => [
+      Statement { site: @add_site(place), kind: @noted(step.parse(fill(node.text, bindings))) },
+    ]
+    :branch(condition) => {
+      test = step.parse_test(fill(condition, bindings))
+      site = @add_site(place)
+      yes = @expand_block(node.body, site, bindings)
+      no = @expand_block(node.else_body, site, bindings)
+      [Statement { site, kind: :branch(test, yes, no) }]
+    }
+    :repeat(condition) => {
+      test = step.parse_test(fill(condition, bindings))
+      site = @add_site(place)
+      [Statement { site, kind: :repeat(test, @expand_block(node.body, site, bindings)) }]
+    }
+    :preserve => {
+      site = @add_site(place)
+      [Statement { site, kind: :preserve(@expand_block(node.body, site, bindings)) }]
+    }
+    :each(name, items) => @unroll(name, items, node.body, place, bindings)
+    :call(target) => @expand_call(fill(target, bindings), place)
+    :procedure(_, _) => fail problem("a procedure can't be defined inside a block")
+  }
+}
+
+fn Expander.unroll(
+  edit self,
+  name: Str,
+  items: [Text],
+  body: [Node],
+  place: Site,
+  bindings: [Binding],
+) -> List<Statement> {
+  var passes = List<Statement>()
+  for item, template in items {
+    // A placeholder may stand for a whole list.
+    for filled in lists.loop_items(fill(template, bindings)) {
+      site = @add_site(Site { ..place, item, context: "{name} = {filled}" })
+      passes.append(
+        @expand_block(body, site, bindings + [Binding { name, value: item_value(filled) }])
+      )
+    }
+  }
+
+  passes
+}
+
+fn Expander.expand_call(edit self, target: Str, place: Site) -> List<Statement> {
+  (name, arguments) = parse_call(target)
+  script = @script
+
+  // A procedure can't call itself or a later one, so the copying always ends.
+  some(at) = @procedures.get(name) else fail undefined(name)
+  procedure = script[at]
+  if procedure.end_line is some(end) and end > place.line { fail undefined(name) }
+
+  :procedure(_, parameters) = procedure.form else panic("`procedures` leads only to procedures")
+  if arguments.size != parameters.size {
+    fail problem("`{name}` takes {parameters.size.with_noun("argument", "arguments")}")
+  }
+
+  context = "in {name}({arguments.join(", ")}) from line {place.line}"
+  site = @add_site(Site { ..place, context, procedure_line: procedure.line })
+  bindings = List.filled_by(parameters.size, position => {
+    Binding { name: parameters[position], value: item_value(arguments[position]) }
+  })
+
+  @expand_block(procedure.body, site, bindings)
+}
+
+fn undefined(name: Str) -> Problem { problem("no procedure `{name}` ends above this line") }
+
+fn parse_call(target: Str) -> (Text, List<Text>) {
+  var line = scan.new(target)
+  name = words.read_name(edit line, "a procedure's name")
+  words.expect_symbol(edit line, "(")
+  inside = line.rest.strip_suffix(")") else fail problem("expected `)` at the end of the line")
+  (name, if inside.is_blank() { [] } else { lists.split_items(inside) })
+}
+
+fn Expander.add_site(edit self, take site: Site) -> Size {
+  @expanded.sites.push(site)
+  @expanded.sites.size - 1
+}
+
+// Records the table or the file that a step names.
+fn Expander.noted(edit self, take parsed: Step) -> Kind {
+  if parsed.target is :output(name) { @expanded.table_names.add(name) }
+  if parsed.work.action is :load(name) { @expanded.file_names.add(name) }
+  :step(parsed)
+}

@@ -1,0 +1,66 @@
+// The lists that loops and calls are given, and the placeholders that their values fill.
+import ./problem { problem }
+
+pub data Binding { name: Text, value: Text }
+
+// Splits at the commas that aren't in quotes.
+pub fn split_items(text: Str) -> List<Text> {
+  var items = List<Text>(), start = 0, is_quoted = false
+  for at, byte in text.bytes {
+    if byte == '"' { is_quoted = not is_quoted }
+    if byte == ',' and not is_quoted {
+      items.push(text[start..at].trim())
+      start = at + 1
+    }
+  }
+
+  items.push(text[start..].trim())
+  if items.has("") { fail problem("a value is missing from this list") }
+  items
+}
+
+// Splits a list, and replaces each range such as 1990..1992 with its numbers.
+pub fn loop_items(text: Str) -> List<Text> {
+  var items = List<Text>()
+  for item in split_items(text) {
+    if range_ends(item) is some((first, last)) {
+      if first > last { fail problem("the range {item} runs backward") }
+      for number in first..=last { items.push("{number}") }
+    } else {
+      items.push(item)
+    }
+  }
+
+  items
+}
+
+fn range_ends(item: Str) -> (Int, Int)? {
+  (first, last) = item.cut_text("..")
+  (try first.trim().to_int(), try (try last).trim().to_int())
+}
+
+// An item's quotes aren't part of its value. So no value has a quote, and filling a placeholder
+// can't change which parts of a line are quoted.
+pub fn item_value(item: Str) -> Text {
+  value = item.strip_prefix("\"")?.strip_suffix("\"") else item
+  if value.has('"') {
+    fail problem("quotes have to go around the whole of `{item}`")
+  }
+
+  value
+}
+
+// Replaces each {name} with its value. A later binding hides an earlier one.
+pub fn fill(template: Str, bindings: [Binding]) -> Text {
+  var filled = "", rest = template
+  while rest.cut('{') is (before, some(opened)) {
+    (name, some(after)) = opened.cut('}') else fail problem("a `\{` isn't closed")
+    binding = bindings.last_where(bound => bound.name == name)
+      else fail problem("`\{{name}}` isn't a loop's variable or a parameter here")
+    filled.add(before)
+    filled.add(binding.value)
+    rest = after
+  }
+
+  filled + rest
+}
