@@ -3,10 +3,11 @@ import ./column { Column, missing, normalized }
 import ./dataset { Dataset }
 import ./evaluation { Scope, as_numbers, is_true }
 import ./expression { Expression }
+import ./matching { Key, match_rows }
 import ./panel { Panel, Series }
 import ./problem { problem }
 import ./regression
-import ./step { Content, Measure, PanelRequest, SortKey, Work }
+import ./step { Content, Lookup, Measure, PanelRequest, SortKey, Work }
 import ./variable { Inputs, Value }
 
 // The files that a script names. One that can't be read only matters if the script gets to it.
@@ -18,6 +19,7 @@ pub fn compute(work: Work, values: [Frozen<Value>?], files: Files) -> Frozen<Val
   inputs = Inputs { variables: work.reads, values }
   value: Value = match work.action {
     :load(name) => :file(open(name, files))
+    :bring(lookup) => :column(bring(lookup, open(lookup.file, files), inputs))
     :derive(formula, group_by) => :column(derive(formula, group_by, inputs))
     :scalar(formula) => :column(Scope(inputs, []).evaluate(formula, :per_group))
     :test(condition) => :truth(holds(condition, inputs))
@@ -36,13 +38,31 @@ fn open(name: Str, files: Files) -> Frozen<Dataset> {
   }
 }
 
+fn bring(lookup: Lookup, other: Dataset, inputs: Inputs) -> Column {
+  rows = inputs.rows()
+  matches = match_rows(lookup.keys.map(name => {
+    Key { name, ours: inputs.column(name).pick(rows), theirs: other_column(lookup, other, name) }
+  }))
+
+  values = other_column(lookup, other, lookup.column).gather(rows.size, at => matches[at])
+  spread(values, rows, inputs)
+}
+
+fn other_column(lookup: Lookup, other: Dataset, name: Str) -> read Column {
+  from other
+
+  other.columns.get(name) else fail problem("\"{lookup.file}\" has no column `{name}`")
+}
+
 fn derive(formula: Expression, group_by: [Text], inputs: Inputs) -> Column {
   scope = Scope(inputs, group_by)
-  values = scope.evaluate(formula, :per_row)
+  spread(scope.evaluate(formula, :per_row), scope.rows, inputs)
+}
 
-  // The new column has a place for each row of the file, and is missing in the dropped ones.
+// A stored column has a place for each row of the file, and is missing in the dropped ones.
+fn spread(values: Column, rows: [Int], inputs: Inputs) -> Column {
   var positions = List<Int?>.filled(inputs.file().row_count, none)
-  for at, row in scope.rows { positions[row] = at }
+  for at, row in rows { positions[row] = at }
   values.gather(positions.size, row => positions[row])
 }
 

@@ -83,6 +83,7 @@ fn Expander.expand_node(
     }
     :each(name, items) => @unroll(name, items, node.body, place, bindings)
     :call(target) => @expand_call(fill(target, bindings), place)
+    :merge(head, items) => @expand_merge(fill(head, bindings), items, place, bindings)
     :procedure(_, _) => fail problem("a procedure can't be defined inside a block")
   }
 }
@@ -107,6 +108,23 @@ fn Expander.unroll(
   }
 
   passes
+}
+
+fn Expander.expand_merge(
+  edit self,
+  head: Str,
+  items: [Text],
+  place: Site,
+  bindings: [Binding],
+) -> List<Statement> {
+  var steps = List<Statement>()
+  for item, template in items {
+    for parsed in step.parse_merge(head, fill(template, bindings)) {
+      steps.push(Statement { site: @add_site(Site { ..place, item }), kind: @noted(parsed) })
+    }
+  }
+
+  steps
 }
 
 fn Expander.expand_call(edit self, target: Str, place: Site) -> List<Statement> {
@@ -151,5 +169,6 @@ fn Expander.add_site(edit self, take site: Site) -> Size {
 fn Expander.noted(edit self, take parsed: Step) -> Kind {
   if parsed.target is :output(name) { @expanded.table_names.add(name) }
   if parsed.work.action is :load(name) { @expanded.file_names.add(name) }
+  if parsed.work.action is :bring(lookup) { @expanded.file_names.add(lookup.file) }
   :step(parsed)
 }

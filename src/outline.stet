@@ -22,6 +22,7 @@ pub type Form =
   | each(name: Text, items: List<Text>)
   | procedure(name: Text, parameters: List<Text>)
   | call(target: Text)
+  | merge(head: Text, items: List<Text>)
 
 data Line { number: Int, text: Str }
 
@@ -100,7 +101,7 @@ fn eat_line(edit lines: Deque<Line>, word: Str) -> Int? {
 
 fn Form.has_body(self) -> Bool {
   match self {
-    :step | :call(_) => false
+    :step | :call(_) | :merge(_, _) => false
     :branch(_) | :repeat(_) | :preserve | :each(_, _) | :procedure(_, _) => true
   }
 }
@@ -112,6 +113,7 @@ fn parse_form(text: Str) -> Form {
   if eat_keyword(edit line, "call") { return :call(line.rest) }
   if eat_keyword(edit line, "for") { return parse_each(edit line) }
   if eat_keyword(edit line, "proc") { return parse_procedure(edit line) }
+  if eat_keyword(edit line, "merge") { return parse_merge(text) }
   if text == "preserve" { :preserve } else { :step }
 }
 
@@ -134,4 +136,10 @@ fn parse_procedure(edit line: Scanner) -> Form {
   words.expect_end(edit line)
   if Set.of(parameters).size < parameters.size { fail problem("two parameters have the same name") }
   :procedure(name, parameters)
+}
+
+fn parse_merge(text: Str) -> Form {
+  (head, some(columns)) =
+    text.cut_last(':') else fail problem("expected `:` and the columns to bring in")
+  :merge(head, lists.split_items(columns))
 }

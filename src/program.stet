@@ -23,10 +23,10 @@ pub type Kind =
 // into, and the passes and the calls have sites of their own.
 pub data Site {
   line: Int,
-  parent: Size?,                // The block, the pass or the call that this is directly inside.
-  item: Size = 0,               // For a pass, its position in the list on that line.
+  parent: Size?,  // The block, the pass or the call that this is directly inside.
+  item: Size = 0,  // For a pass or a merged column, its position in the list on that line.
   procedure_line: Int? = none,  // For a call, where its procedure is defined.
-  context: Text = "",           // For a pass or a call, how an error's message describes it.
+  context: Text = "",  // For a pass or a call, how an error's message describes it.
 }
 
 pub fn Program.error_at(self, site: Site, message: Str) -> ScriptError {

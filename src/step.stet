@@ -1,12 +1,14 @@
 // The statements that do a script's work: how each is parsed, and what it reads and writes.
 import scan { Scanner }
 import ./expression { Expression }
+import ./problem { problem }
 import ./variable { Variable }
 import ./words { eat_keyword, expect_keyword, expect_symbol, expected, max_nesting, read_name }
 
 // Each action computes one value. A list of names is what the rows are grouped by.
 pub type Action =
   | load(Text)
+  | bring(Lookup)
   | derive(Expression, List<Text>)
   | scalar(Expression)
   | test(Expression)
@@ -14,6 +16,7 @@ pub type Action =
   | sort(List<SortKey>)
   | add_panel(PanelRequest)
 
+pub data Lookup { file: Text, keys: List<Text>, column: Text }
 pub data SortKey { column: Text, is_descending: Bool }
 pub data PanelRequest { output: Text, caption: Text, content: Content }
 
@@ -43,6 +46,28 @@ pub fn parse_test(text: Str) -> Work {
   condition = expression.parse(edit line)
   words.expect_end(edit line)
   work_for(:test(condition))
+}
+
+// Parses what's before and after the colon of a `merge`. Each column is brought in by a step of its
+// own, so that a slice can do without the others.
+pub fn parse_merge(head: Str, column_list: Str) -> List<Step> {
+  var line = scan.new(head)
+  expect_keyword(edit line, "merge")
+  file = words.read_quoted(edit line, "a file's name in quotes")
+  expect_keyword(edit line, "on")
+  keys = parse_columns(edit line)
+  words.expect_end(edit line)
+
+  var rest = scan.new(column_list)
+  columns = parse_columns(edit rest)
+  words.expect_end(edit rest)
+  columns.map(column => {
+    if keys.has(column) {
+      fail problem("`{column}` is a key, so it can't be brought in too")
+    }
+
+    Step { target: :column(column), work: work_for(:bring(Lookup { file, keys, column })) }
+  })
 }
 
 fn parse_action(edit line: Scanner) -> (Variable, Action) {
@@ -145,6 +170,7 @@ type Reads { variables: Set<Variable> = Set() }
 fn Reads.add_action(edit self, action: Action) {
   match action {
     :load(_) => {}
+    :bring(lookup) => @add_rows_of(lookup.keys)
     :derive(value, group_by) | :keep(value, group_by) => {
       @add_rows_of(group_by)
       @add_expression(value)
