@@ -1,0 +1,124 @@
+import ./expansion
+
+// Each line that should be kept for table t begins with a plus sign.
+fn expect_kept(lines: [Str]) {
+  script = expansion.parse(lines.map(line => line.trim_prefix("+")).join("\n"))
+  selection = select(script, "t") else panic("the script has a table t")
+  kept = Set.of(selection.pieces.map(piece => piece.line))
+  marked = List.filled_by(
+    lines.size,
+    at => "{if kept.has(at + 1) { "+" } else { "" }}{lines[at].trim_prefix("+")}",
+  )
+  expect marked.join("\n") == lines.join("\n")
+}
+
+test "columns are followed one at a time" {
+  expect_kept([
+    `+load "a"`,
+    " derive x = overwritten",
+    "+derive y = a + 1",
+    " derive z = y",
+    "+derive x = y",
+    "+replace x = 0 if b",
+    " derive y = too_late",
+    " table other summarize mean(z)",
+    "+table t summarize mean(x)",
+    " keep if too_late",
+  ])
+}
+
+test "a drop is kept, with what it reads, though the table mentions none of that" {
+  expect_kept([`+load "a"`, "+derive old = age > 65", "+drop if old", "+table t summarize count()"])
+}
+
+test "a sort is kept only if something that's kept looks at the order" {
+  expect_kept([`+load "a"`, " sort by b", " derive l = lag(x)", "+table t regress y on x"])
+  expect_kept([`+load "a"`, "+sort by b", "+sort by c", "+table t list x"])
+  expect_kept([
+    `+load "a"`,
+    "+sort by b",
+    "+keep if row() == 1 by g",
+    " sort by c",
+    "+table t summarize sum(x)",
+  ])
+}
+
+test "a load ends the dependencies on earlier data, but not those through scalars" {
+  expect_kept([
+    ` load "a"`,
+    " drop if x",
+    `+load "b"`,
+    "+drop if y",
+    "+let $k = mean(x)",
+    " derive x = 1",
+    " sort by x",
+    `+load "c"`,
+    "+table t summarize first(x) * $k",
+  ])
+}
+
+test "what's preserved can't affect what follows, except through a scalar" {
+  expect_kept([`+load "a"`, " preserve", " drop if y", " derive x = 1", "end", "+table t list x"])
+  expect_kept([
+    `+load "a"`,
+    "+preserve",
+    "+drop if y",
+    "+let $k = count()",
+    "end",
+    "+table t summarize $k",
+  ])
+}
+
+test "a statement needs the conditions around it, and a branch may not run" {
+  expect_kept([
+    "+let $k = 1",
+    "+let $c = 1",
+    " let $j = 1",
+    "+if $c",
+    "+  let $k = 2",
+    "+  let $j = 2",
+    "else",
+    "+  let $j = 3",
+    "end",
+    " if $c",
+    "   let $c = 2",
+    "end",
+    "+table t summarize $k, $j",
+  ])
+}
+
+test "a pass of a loop depends on later lines of the pass before" {
+  expect_kept([
+    "+let $a = 0",
+    "+while $n",
+    "+  table t summarize $a",
+    "+  let $a = $b",
+    "+  let $b = $c",
+    "   let $d = $a",
+    "+  let $n = $n - 1",
+    "end",
+  ])
+}
+
+test "a line that's kept for one call gets what it needs in the others that are kept" {
+  expect_kept([
+    "+proc both(v)",
+    `+  derive a_{v} = {v}`,
+    `+  derive b_{v} = {v} + c_{v}`,
+    "end",
+    `+load "a"`,
+    "+derive c_x = 1",
+    "+derive c_y = 1",
+    " derive c_z = 1",
+    "+call both(x)",
+    "+call both(y)",
+    " call both(z)",
+    "+table t list a_x, b_y",
+  ])
+}
+
+test "the columns that come from the data are listed" {
+  script = expansion.parse("load \"a\"\nderive x = b + a\nderive y = c\ndrop if d\ntable t list x")
+  expect select(script, "t")?.loaded_columns == ["a", "b", "d"]
+  expect select(script, "u") is none
+}
