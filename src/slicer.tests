@@ -1,0 +1,73 @@
+const paper = `
+  # Prepare the data.
+  proc unused()
+    keep if 0
+  end
+  proc logged(v)
+      derive log_{v} = log({v})   # natural
+      derive square_{v} = {v} * {v}
+  end
+  load "workers.csv"
+  merge "firms.csv" on firm: sector, size
+  for v in age, wage, size
+    call logged({v})
+  end
+  if count() > 3
+    drop if age < 18
+  else
+    derive few = 1
+  end
+  for year in 1990..1995
+    table t{year} summarize $rate
+    if {year} > 1990
+      let $rate = 1
+    end
+  end
+  table pay regress log_wage on log_size
+  `
+
+test "the slice has the kept lines, with narrower lists and their origins" {
+  expect cut(paper, "paper", "pay").text == `
+    # Table pay, sliced from paper
+    # Columns taken from loaded data: age, firm, wage
+    proc logged(v)                          # line 5
+      derive log_{v} = log({v})             # line 6
+    end                                     # line 8
+    load "workers.csv"                      # line 9
+    merge "firms.csv" on firm: size         # line 10, keeping 1 of 2
+    for v in wage, size                     # line 11, keeping 2 of 3
+      call logged({v})                      # line 12
+    end                                     # line 13
+    if count() > 3                          # line 14
+      drop if age < 18                      # line 15
+    end                                     # line 18
+    table pay regress log_wage on log_size  # line 25
+
+    `
+}
+
+test "a range is narrowed to the passes that matter" {
+  expect cut(paper, "paper", "t1992").text
+    .contains("for year in 1990..1992           # line 19, keeping 3 of 6\n")
+}
+
+test "an else is kept even if all that's before it is cut" {
+  expect cut("if 0\nlet $a = 1\nelse\ntable t list a\nend", "two\nlines", "t").text == """
+    # Table t, sliced from two\u{fffd}lines
+    # Columns taken from loaded data: a
+    if 0              # line 1
+    else              # line 3
+      table t list a  # line 4
+    end               # line 5
+
+    """
+}
+
+test "a kept call keeps its procedure, even if none of that one's lines matter" {
+  script = "proc a()\ntable t summarize 1\nend\nproc b()\nend\nfor p in a, b\ncall \{p}()\ntable t summarize 2\nend"
+  expect cut(script, "s", "t").text.contains("proc b()")
+}
+
+test "an unknown table is refused" {
+  expect cut("table a list x\ntable b list x", "s", "c") fails NoSuchTable { known: ["a", "b"] }
+}
