@@ -16,5 +16,5 @@
    it came from.
 4. What the table doesn't depend on is left out.
 5. I'm never told that the two versions agree unless both were run on my data and they did.
-6. An author's script can't read outside the data folder, and my script and data are never
-   overwritten.
+6. An author's script can't read outside the data folder, and the slice never overwrites a file
+   that the command was given to read.

@@ -9,23 +9,32 @@ import ./machine
 import ./panel
 import ./problem { Problem, ScriptError }
 import ./program { Program }
+import ./slicer { NoSuchTable, Sliced }
 
 // Cuts an analysis script down to what one of its tables needs.
 type Command =
-  | run(script: cli.File, RunOptions)  // run a script and print its tables
-  | tables(script: cli.File)           // list the names of a script's tables
+  | slice(script: cli.File, name: Text, SliceOptions)  // write the script for the table NAME
+  | run(script: cli.File, RunOptions)                  // run a script and print its tables
+  | tables(script: cli.File)                           // list the names of a script's tables
+
+data SliceOptions {
+  folder: cli.File?,  // run both versions on the data files in this folder
+  out: cli.File?,     // save the slice here, in place of printing it
+}
 
 data RunOptions {
   folder: cli.File,  // the folder that has the script's data files
 }
 
 Command is cli.Cli
+SliceOptions is cli.Cli { folder as "--data FOLDER", out as "-o --out" }
 RunOptions is cli.Cli { folder as "--data FOLDER" }
 
 table Exit      | code: u8 {
   script_failed | 1
   bad_request   | 2
   output_lost   | 3
+  tables_differ | 4
 }
 
 data Failure { exit: Exit, message: Text }
@@ -53,9 +62,73 @@ fn read_data_file(folder: Path, name: Str) -> DataFile {
   :readable(Frozen.of(dataset.parse(text) catch e { return :unreadable(e.message) }))
 }
 
-fn print(text: Str) {
-  io.with_stdout(add => add(text)) catch e {
-    fail Failure { exit: :output_lost, message: "the output is incomplete: {e.unquoted()}" }
+fn write(out: Path?, text: Str) {
+  io.save_or_print(out, add => add(text)) catch e {
+    fail Failure { exit: :output_lost, message: "can't write the output: {e.unquoted()}" }
+  }
+}
+
+fn slice_script(script: cli.File, name: Str, options: SliceOptions) {
+  sliced = cut(script, name)
+  if options.out is some(out) and is_input(out.path(), script, sliced.full, options.folder) {
+    fail Failure {
+      exit: :bad_request,
+      message: "{out.text()} is an input, so it can't be overwritten",
+    }
+  }
+
+  verdict = if options.folder is some(folder) {
+    compare_runs(script, sliced, folder.path())
+  } else {
+    "Neither version was run. To compare them, add --data FOLDER."
+  }
+
+  write(options.out?.path(), sliced.text)
+  io.print_error(verdict)
+}
+
+fn cut(script: cli.File, name: Str) -> Sliced {
+  text = read_script(script)
+  slicer.cut(text, script.text(), name) catch e {
+    fail match e {
+      ScriptError(error) => script_failure(script, error)
+      NoSuchTable(tables) => {
+        known = if tables.known.is_empty() { "none" } else { tables.known.join(", ") }
+        Failure {
+          exit: :bad_request,
+          message: "{script.text()} has no table {name}. It has {known}",
+        }
+      }
+    }
+  }
+}
+
+fn is_input(out: Path, script: cli.File, full: Program, folder: cli.File?) -> Bool {
+  {
+    if io.is_same_file(out, script.path()) { return true }
+    root = (folder else return false).path()
+    full.file_names.any(name => root.inside(name) is some(path) and io.is_same_file(out, path))
+  } catch e {
+    fail Failure {
+      exit: :bad_request,
+      message: "can't tell whether the output is an input: {e.unquoted()}",
+    }
+  }
+}
+
+// Returns the report for the editor, if the two versions agree.
+fn compare_runs(script: cli.File, sliced: Sliced, folder: Path) -> Text {
+  files = read_files(sliced.full, folder)
+  match sliced.compare(files) catch e { fail script_failure(script, e) } {
+    :same(panels) => "{panel.render(sliced.output, panels)}\nBoth versions were run, and they make exactly this table."
+    :never_made => fail Failure {
+      exit: :script_failed,
+      message: "on this data, {script.text()} never gets to table {sliced.output}",
+    }
+    :different => fail Failure {
+      exit: :tables_differ,
+      message: "the slice doesn't reproduce the table, which is a bug in onetable",
+    }
   }
 }
 
@@ -63,17 +136,21 @@ fn run_script(script: cli.File, options: RunOptions) {
   full = read_program(script)
   files = read_files(full, options.folder.path())
   state = machine.run(full, files) catch e { fail script_failure(script, e) }
-  print(full.table_names.filter_map(name => panel.render(name, try state.output(name))).join("\n"))
+  write(
+    none,
+    full.table_names.filter_map(name => panel.render(name, try state.output(name))).join("\n"),
+  )
 }
 
 fn list_tables(script: cli.File) {
-  print(read_program(script).table_names.map(name => "{name}\n").join(""))
+  write(none, read_program(script).table_names.map(name => "{name}\n").join(""))
 }
 
 fn main() -> u8 {
   command = cli.read<Command>("onetable") catch e { return cli.report(e) }
   {
     match command {
+      :slice(script, name, options) => slice_script(script, name, options)
       :run(script, options) => run_script(script, options)
       :tables(script) => list_tables(script)
     }

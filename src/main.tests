@@ -1,5 +1,5 @@
 // These tests run the real main on a simulated machine.
-import server/scenarios { CommandResult, run_command, write_file }
+import server/scenarios { CommandResult, read_file, run_command, write_file }
 import ./samples
 
 const paper = """
@@ -15,6 +15,15 @@ const pay_table = """
   region  mean(wage)
   north           35
   south           15
+
+  """
+
+const pay_slice = """
+  # Table pay, sliced from paper
+  # Columns taken from loaded data: age, region, wage
+  load "workers.csv"                        # line 1
+  drop if age < 18                          # line 3
+  table pay summarize mean(wage) by region  # line 5
 
   """
 
@@ -60,5 +69,51 @@ test "a script can't read outside the data folder" with scenarios {
     write_file("spy", "load \"{name}\"\ntable t list a")
     expect run_command("run spy --data data")
       == failure(1, "spy:1: can't read \"{name}\": it has to be a path inside the data folder")
+  })
+}
+
+test "slice saves a script that runs by itself, after comparing the two" with scenarios {
+  with_tool(() => {
+    verdict = "{pay_table}\nBoth versions were run, and they make exactly this table.\n"
+    expect run_command("slice paper pay --data data -o short") == CommandResult { stderr: verdict }
+    expect read_file("short") == pay_slice
+    expect run_command("run short --data data") == CommandResult { stdout: pay_table }
+  })
+}
+
+test "without data, slice says that nothing was run" with scenarios {
+  with_tool(() => {
+    notice = "Neither version was run. To compare them, add --data FOLDER.\n"
+    expect run_command("slice paper pay") == CommandResult { stdout: pay_slice, stderr: notice }
+  })
+}
+
+test "no slice is saved unless the full script makes the table" with scenarios {
+  with_tool(() => {
+    expect run_command("slice paper t -o short")
+      == failure(2, "paper has no table t. It has ages, pay")
+    write_file("paper", "{paper}\nkeep if tall")
+    expect run_command("slice paper pay --data data -o short")
+      == failure(1, "paper:6: there's no column `tall`")
+    write_file("paper", "if 0\n{paper}\nend")
+    expect run_command("slice paper pay --data data -o short")
+      == failure(1, "on this data, paper never gets to table pay")
+    expect read_file("short") is none
+  })
+}
+
+test "the slice never overwrites an input" with scenarios {
+  out = each("./paper", "data/workers.csv")
+  with_tool(() => {
+    expect run_command("slice paper pay --data data -o {out}")
+      == failure(2, "{out} is an input, so it can't be overwritten")
+    expect read_file("paper") == paper and read_file("data/workers.csv") == samples.workers
+  })
+}
+
+test "a slice that can't be saved isn't reported as a success" with scenarios {
+  with_tool(() => {
+    expect run_command("slice paper pay --data data -o gone/short")
+      == failure(3, "can't write the output: gone/short: no such file or folder")
   })
 }

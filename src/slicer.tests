@@ -1,3 +1,5 @@
+import ./samples
+
 const paper = `
   # Prepare the data.
   proc unused()
@@ -70,4 +72,13 @@ test "a kept call keeps its procedure, even if none of that one's lines matter" 
 
 test "an unknown table is refused" {
   expect cut("table a list x\ntable b list x", "s", "c") fails NoSuchTable { known: ["a", "b"] }
+}
+
+test "a comparison notices a slice that fails, or that's off in the last bit" {
+  sliced = cut("table t summarize 0.1 + 0.2 as x", "s", "t")
+  expect sliced.compare(samples.files()) is :same(_)
+  wrong = each("table t summarize 0.3 as x", "table t summarize $x", "")
+  captioned = wrong.replace("table t", `table t "summarize 0.1 + 0.2 as x"`)
+  expect Sliced { ..sliced, short: expansion.parse(captioned) }.compare(samples.files())
+    == :different
 }
