@@ -1,5 +1,6 @@
 // Cuts a script down to one table's own script.
 import ./computation { Files }
+import ./equivalence { is_faithful }
 import ./expansion
 import ./listing
 import ./machine
@@ -19,6 +20,10 @@ pub fn cut(script: Str, script_name: Str, output: Str) -> Sliced {
   kept = selection.select(full, output) else fail NoSuchTable { known: full.table_names.keys() }
   text = listing.write(nodes, kept, script_name, output)
   short = expansion.parse(text) catch e { panic("the slice can be read back, but: {e.message}") }
+  if not is_faithful(full.body, short.body, kept.sites, output) {
+    panic("the selection keeps all that the table depends on")
+  }
+
   Sliced { output, full, short, text }
 }
 

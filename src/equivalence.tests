@@ -1,0 +1,54 @@
+import ./expansion
+
+// Checks the slice that leaves out the lines that begin with a minus sign.
+fn accepts(lines: [Str]) -> Bool {
+  full = expansion.parse(lines.map(line => line.trim_prefix("-")).join("\n"))
+  short = expansion.parse(lines.filter(line => not line.starts_with("-")).join("\n"))
+  var kept = Set<Size>()
+  for at, site in full.sites {
+    if not lines[site.line - 1].starts_with("-") { kept.add(at) }
+  }
+
+  is_faithful(full.body, short.body, kept, "t")
+}
+
+test "a slice may leave out what can't reach the table" {
+  expect accepts([
+    `-load "a"`,
+    "-derive x = 1",
+    `load "b"`,
+    "-sort by x",
+    "table t summarize sum(x)",
+    "-keep if 0",
+  ])
+  expect accepts(["-preserve", "-keep if y", `-load "b"`, "-end", "table t list x"])
+  expect accepts(["while $n", "-let $a = 1", "let $a = 2", "table t summarize $a", "end"])
+}
+
+test "a slice may not leave out a drop, a sort, a load or a panel" {
+  needed = each("-drop if y", "-sort by y", `-load "b"`, "-derive x = 1", "-table t summarize 1")
+  expect not accepts([`load "a"`, needed, "table t list x"])
+  block = each("-if 1", "-while 1")
+  expect not accepts([`load "a"`, block, needed, "-end", "table t list x"])
+}
+
+test "a slice may not leave out what a condition, a later pass or a restore depends on" {
+  expect not accepts(["-let $a = 1", "if $a", "table t summarize 1", "end"])
+  expect not accepts(["-let $a = 1", "if 1", "let $a = 2", "end", "table t summarize $a"])
+  expect not accepts(["while 1", "table t summarize $a", "let $a = $b", "-let $b = 1", "end"])
+  expect not accepts(["-derive x = 1", "preserve", "derive x = 2", "end", "table t list x"])
+  expect not accepts(["-preserve", "-let $a = 1", "-end", "table t summarize $a"])
+}
+
+test "a slice may not change, add or reorder statements" {
+  full = expansion.parse("let $a = 1\nlet $b = 2")
+  short = expansion.parse(
+    each(
+      "let $a = 1\nlet $b = 3",
+      "let $b = 2\nlet $a = 1",
+      "let $b = 2",
+      "let $c = 0\nlet $a = 1\nlet $b = 2",
+    )
+  )
+  expect not is_faithful(full.body, short.body, Set.of([0, 1]), "t")
+}
