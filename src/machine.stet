@@ -1,5 +1,9 @@
 // Runs a program.
 import ./computation { Files, compute }
+import ./meaning {
+  Memory, after_block, after_loop, after_statement, empty_memory, lookup, max_passes, stored,
+  value_of,
+}
 import ./panel { Panel }
 import ./program { Program, Statement }
 import ./step { Work }
@@ -13,7 +17,24 @@ pub type State {
 
 data Stopped { site: Size, message: Text }
 
+pub spec fn memory_of(state: State) -> Memory {
+  Memory { dataset: SpecMap.of(state.dataset), results: SpecMap.of(state.results) }
+}
+
+// Whether a run that failed, or else ended in `state`, did what its meaning says.
+pub spec fn follows(expected: Memory?, has_failed: Bool, state: State) -> Bool {
+  if expected is some(memory) {
+    not has_failed and identical(memory, memory_of(state))
+  } else {
+    has_failed
+  }
+}
+
 pub fn run(script: Program, files: Files) -> State {
+  spec expected = after_block(script.body, empty_memory(), files)
+  claim fails == (expected is none)
+  claim if succeeds { follows(expected, false, result) }
+
   var state = State {}
   state.run_block(script.body, files) catch e {
     fail script.error_at(script.sites[e.site], e.message)
@@ -28,24 +49,43 @@ pub fn State.output(self, name: Str) -> List<Panel>? {
 }
 
 fn State.get(self, variable: Variable) -> Frozen<Value>? {
+  claim identical(result, lookup(memory_of(self), variable))
+
   if variable.is_in_dataset() { @dataset.get(variable) } else { @results.get(variable) }
 }
 
 fn State.set(edit self, variable: Variable, take value: Frozen<Value>) {
+  claim identical(memory_of(self), stored(memory_of(old self), variable, old value))
+
   if variable is :file { @dataset = Map() }
   if variable.is_in_dataset() { @dataset[variable] = value } else { @results[variable] = value }
 }
 
 fn State.evaluate(self, work: Work, site: Size, files: Files) -> Frozen<Value> {
+  spec expected = value_of(work, memory_of(self), files)
+  claim fails == (expected is none)
+  claim if succeeds { expected is some(value) and identical(value, result) }
+
   values = work.reads.map(variable => @get(variable))
   compute(work, values, files) catch e { fail Stopped { site, message: e.message } }
 }
 
 fn State.run_block(edit self, block: [Statement], files: Files) {
-  for statement in block { @run_statement(statement, files) }
+  claim follows(after_block(block, memory_of(old self), files), fails, self)
+
+  for at, statement in block {
+    invariant identical(
+      after_block(block[at..], memory_of(self), files),
+      after_block(block, memory_of(old self), files),
+    )
+
+    @run_statement(statement, files)
+  }
 }
 
 fn State.run_statement(edit self, statement: Statement, files: Files) {
+  claim follows(after_statement(statement, memory_of(old self), files), fails, self)
+
   site = statement.site
   match statement.kind {
     :step(step) => @set(step.target, @evaluate(step.work, site, files))
@@ -54,13 +94,27 @@ fn State.run_statement(edit self, statement: Statement, files: Files) {
     } else {
       @run_block(no, files)
     }
-    :repeat(test, body) => while @evaluate(test, site, files) is :truth(true) {
-      @run_block(body, files)
-    }
+    :repeat(test, body) => @run_loop(test, body, site, files)
     :preserve(body) => {
       before = copy @dataset
       @run_block(body, files)
       @dataset = before
     }
   }
+}
+
+fn State.run_loop(edit self, test: Work, body: [Statement], site: Size, files: Files) {
+  claim follows(after_loop(test, body, max_passes, memory_of(old self), files), fails, self)
+
+  for pass in 0..max_passes {
+    invariant identical(
+      after_loop(test, body, max_passes - pass, memory_of(self), files),
+      after_loop(test, body, max_passes, memory_of(old self), files),
+    )
+
+    if @evaluate(test, site, files) is not :truth(true) { return }
+    @run_block(body, files)
+  }
+
+  panic("no machine lasts for this many passes")
 }
