@@ -1,15 +1,37 @@
 // Checks that a slice makes the same table as the full script, on any data. It doesn't trust the
 // graph, the selection or the listing: it goes backward through the two programs side by side,
 // tracking which variables are live, meaning that the rest of the slice may still read them.
+part proofs/equivalence
+
+import ./computation { Files }
+import ./meaning {
+  Memory, after_block, after_loop, after_statement, empty_memory, lookup, max_passes, stored,
+  value_of,
+}
 import ./program { Statement }
-import ./step { Step }
+import ./step { Step, Work }
 import ./variable { Variable }
+
+// On any data, if `full` runs successfully, so does `short`, and it ends with the same table.
+pub spec fn reproduces(full: [Statement], short: [Statement], output: Text) -> Bool {
+  every files: Files {
+    if after_block(full, empty_memory(), files) is some(full_end) {
+      after_block(short, empty_memory(), files) is some(short_end)
+        and identical(lookup(full_end, :output(output)), lookup(short_end, :output(output)))
+    }
+  }
+}
 
 // `kept` says which sites of `full` should have a counterpart in `short`. It's only a hint for
 // pairing them up, so a wrong one can't get a bad slice accepted.
 pub fn is_faithful(full: [Statement], short: [Statement], kept: Set<Size>, output: Text) -> Bool {
+  claim if result { reproduces(full, short, output) }
+
   var live = Set.of([Variable.output(output)])
-  check_block(full, short, kept, edit live)
+  spec after = live
+  if not check_block(full, short, kept, edit live) { return false }
+  proof whole_run(full, short, live, after, output)
+  true
 }
 
 // Each check_ function turns the variables that are live after some code into those live before it.
@@ -19,16 +41,23 @@ fn check_block(
   kept: Set<Size>,
   edit live: Set<Variable>,
 ) -> Bool {
-  var unpaired = short.size
-  for statement in reverse full {
-    if kept.has(statement.site) {
-      if unpaired == 0 or not check_pair(statement, short[unpaired - 1], kept, edit live) {
-        return false
-      }
+  claim if result { block_simulates(full, short, live, old live) }
 
+  var unpaired = short.size
+  proof empty_blocks(live)
+  for at, statement in reverse full {
+    invariant 0 <= unpaired <= short.size
+    invariant block_simulates(full[at..], short[unpaired..], live, old live)
+
+    spec later = live
+    if kept.has(statement.site) {
+      if unpaired == 0 { return false }
       unpaired -= 1
-    } else if not can_skip(statement, live) {
-      return false
+      if not check_pair(statement, short[unpaired], kept, edit live) { return false }
+      proof paired_first(full[at..], short[unpaired..], live, later, old live)
+    } else {
+      if not can_skip(statement, live) { return false }
+      proof skipped_first(full[at..], short[unpaired..], live, old live)
     }
   }
 
@@ -41,35 +70,45 @@ fn check_pair(
   kept: Set<Size>,
   edit live: Set<Variable>,
 ) -> Bool {
+  claim if result { simulates(full, short, live, old live) }
+
   match (full.kind, short.kind) {
-    (:step(step), :step(short_step)) => {
+    (:step(step), :step(short_step)) if step == short_step => {
       check_step(step, edit live)
-      step == short_step
+      proof paired_steps(full, short, step, live, old live)
     }
-    (:branch(test, yes, no), :branch(short_test, short_yes, short_no)) => {
+    (:branch(test, yes, no), :branch(short_test, short_yes, short_no)) if test == short_test => {
       var live_in_no = copy live
       if not check_block(yes, short_yes, kept, edit live) { return false }
       if not check_block(no, short_no, kept, edit live_in_no) { return false }
+      spec live_in_yes = live
       live.add_all(live_in_no)
       live.extend(test.reads)
-      test == short_test
+      proof paired_branches(full, short, live, live_in_yes, live_in_no, old live)
     }
-    (:repeat(test, body), :repeat(short_test, short_body)) => {
+    (:repeat(test, body), :repeat(short_test, short_body)) if test == short_test => {
       live.extend(test.reads)
-      check_passes(body, short_body, kept, edit live) and test == short_test
+      if not check_passes(body, short_body, kept, edit live) { return false }
+      proof paired_loops(full, short, live, old live)
     }
     (:preserve(body), :preserve(short_body)) => {
       restored = live.filter(variable => variable.is_in_dataset())
       live.retain(variable => not variable.is_in_dataset())
+      spec results = live
       if not check_block(body, short_body, kept, edit live) { return false }
+      spec live_in_body = live
       live.add_all(restored)
-      true
+      proof paired_preserves(full, short, live, live_in_body, results, old live)
     }
-    else => false
+    else => return false
   }
+
+  true
 }
 
 fn check_step(step: Step, edit live: Set<Variable>) {
+  claim is_enough_for(step, live, old live)
+
   if step.target is :file { live.retain(variable => not variable.is_in_dataset()) }
   live.swap_remove(step.target)
   live.extend(step.work.reads)
@@ -82,32 +121,61 @@ fn check_passes(
   kept: Set<Size>,
   edit live: Set<Variable>,
 ) -> Bool {
+  claim if result {
+    includes(live, old live) and block_simulates(full, short, live, live)
+  }
+
   loop {
+    invariant includes(live, old live)
+
     var needed = copy live
     if not check_block(full, short, kept, edit needed) { return false }
-    if live.has_all(needed) { return true }
+    if live.has_all(needed) {
+      proof more_live_before(full, short, live, needed, live)
+      return true
+    }
+
     live.add_all(needed)
   }
 }
 
 // A statement can be cut if it can't change a live variable.
 fn can_skip(statement: Statement, live: Set<Variable>) -> Bool {
+  claim if result { leaves_alone(statement, live) }
+
   match statement.kind {
-    :step(step) => if step.target is :file {
-      not live.any(variable => variable.is_in_dataset())
-    } else {
-      not live.has(step.target)
+    :step(step) => {
+      if live.has(step.target) { return false }
+      if step.target is :file and live.any(variable => variable.is_in_dataset()) { return false }
+      proof skipped_step(statement, live)
     }
-    :branch(_, yes, no) => can_skip_all(yes, live) and can_skip_all(no, live)
-    :repeat(_, body) => can_skip_all(body, live)
-    :preserve(body) => can_skip_all(body, live.filter(variable => not variable.is_in_dataset()))
+    :branch(_, yes, no) => {
+      if not can_skip_all(yes, live) or not can_skip_all(no, live) { return false }
+      proof skipped_branch(statement, live)
+    }
+    :repeat(_, body) => {
+      if not can_skip_all(body, live) { return false }
+      proof skipped_loop(statement, live)
+    }
+    :preserve(body) => {
+      results = live.filter(variable => not variable.is_in_dataset())
+      if not can_skip_all(body, results) { return false }
+      proof skipped_preserve(statement, live, results)
+    }
   }
+
+  true
 }
 
 fn can_skip_all(block: [Statement], live: Set<Variable>) -> Bool {
-  for statement in block {
+  claim if result { block_leaves_alone(block, live) }
+
+  for at, statement in block {
+    invariant every earlier in block[..at] { leaves_alone(earlier, live) }
+
     if not can_skip(statement, live) { return false }
   }
 
+  proof skipped_block(block, live)
   true
 }

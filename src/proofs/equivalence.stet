@@ -1,0 +1,303 @@
+// Why the check is sound. Run side by side, the two programs always agree on the live variables.
+// There's a lemma for each kind of statement that's paired, and for each kind that's skipped.
+part of equivalence
+
+spec fn includes(larger: Set<Variable>, smaller: Set<Variable>) -> Bool {
+  every variable in smaller { larger.has(variable) }
+}
+
+spec fn has_reads(live: Set<Variable>, work: Work) -> Bool {
+  every variable in work.reads { live.has(variable) }
+}
+
+spec fn agree(a: Memory, b: Memory, live: Set<Variable>) -> Bool {
+  every variable in live { identical(lookup(a, variable), lookup(b, variable)) }
+}
+
+// If the first run succeeded, so did the second, and they agree.
+spec fn matches(full_end: Memory?, short_end: Memory?, live: Set<Variable>) -> Bool {
+  if full_end is some(a) { short_end is some(b) and agree(a, b, live) } else { true }
+}
+
+// Runs that agree on `before` at the start will agree on `after` at the end.
+spec fn simulates(
+  full: Statement,
+  short: Statement,
+  before: Set<Variable>,
+  after: Set<Variable>,
+) -> Bool {
+  every a: Memory, b: Memory, files: Files {
+    if agree(a, b, before) {
+      matches(after_statement(full, a, files), after_statement(short, b, files), after)
+    }
+  }
+}
+
+spec fn block_simulates(
+  full: [Statement],
+  short: [Statement],
+  before: Set<Variable>,
+  after: Set<Variable>,
+) -> Bool {
+  every a: Memory, b: Memory, files: Files {
+    if agree(a, b, before) {
+      matches(after_block(full, a, files), after_block(short, b, files), after)
+    }
+  }
+}
+
+spec fn leaves_alone(statement: Statement, live: Set<Variable>) -> Bool {
+  every start: Memory, files: Files {
+    matches(after_statement(statement, start, files), start, live)
+  }
+}
+
+spec fn block_leaves_alone(block: [Statement], live: Set<Variable>) -> Bool {
+  every start: Memory, files: Files { matches(after_block(block, start, files), start, live) }
+}
+
+spec fn overwrites(step: Step, variable: Variable) -> Bool {
+  variable == step.target or (step.target is :file and variable.is_in_dataset())
+}
+
+spec fn is_enough_for(step: Step, before: Set<Variable>, after: Set<Variable>) -> Bool {
+  has_reads(before, step.work)
+    and every variable in after { overwrites(step, variable) or before.has(variable) }
+}
+
+proof fn whole_run(
+  full: [Statement],
+  short: [Statement],
+  before: Set<Variable>,
+  after: Set<Variable>,
+  output: Text,
+) {
+  require block_simulates(full, short, before, after), after.has(:output(output))
+  claim reproduces(full, short, output)
+
+  prove agree(empty_memory(), empty_memory(), before)
+}
+
+proof fn same_value(work: Work, a: Memory, b: Memory, live: Set<Variable>, files: Files) {
+  require agree(a, b, live), has_reads(live, work)
+  claim identical(value_of(work, a, files), value_of(work, b, files))
+}
+
+proof fn more_live_before(
+  full: [Statement],
+  short: [Statement],
+  more: Set<Variable>,
+  before: Set<Variable>,
+  after: Set<Variable>,
+) {
+  require block_simulates(full, short, before, after), includes(more, before)
+  claim block_simulates(full, short, more, after)
+}
+
+proof fn empty_blocks(live: Set<Variable>) { claim block_simulates([], [], live, live) }
+
+proof fn paired_first(
+  full: [Statement],
+  short: [Statement],
+  before: Set<Variable>,
+  between: Set<Variable>,
+  after: Set<Variable>,
+) {
+  require full.size > 0, short.size > 0, simulates(full[0], short[0], before, between)
+  require block_simulates(full[1..], short[1..], between, after)
+  claim block_simulates(full, short, before, after)
+}
+
+proof fn skipped_first(
+  full: [Statement],
+  short: [Statement],
+  before: Set<Variable>,
+  after: Set<Variable>,
+) {
+  require full.size > 0,
+    leaves_alone(full[0], before),
+    block_simulates(full[1..], short, before, after)
+  claim block_simulates(full, short, before, after)
+}
+
+proof fn paired_steps(
+  full: Statement,
+  short: Statement,
+  step: Step,
+  before: Set<Variable>,
+  after: Set<Variable>,
+) {
+  require full.kind == :step(step), short.kind == :step(step), is_enough_for(step, before, after)
+  claim simulates(full, short, before, after)
+
+  prove every a: Memory, b: Memory, files: Files {
+    if agree(a, b, before) {
+      matches(after_statement(full, a, files), after_statement(short, b, files), after)
+    }
+  } by {
+    same_value(step.work, a, b, before, files)
+  }
+}
+
+proof fn paired_branches(
+  full: Statement,
+  short: Statement,
+  before: Set<Variable>,
+  in_yes: Set<Variable>,
+  in_no: Set<Variable>,
+  after: Set<Variable>,
+) {
+  require full.kind is :branch(test, yes, no)
+    and short.kind is :branch(short_test, short_yes, short_no)
+    and test == short_test
+    and has_reads(before, test)
+    and block_simulates(yes, short_yes, in_yes, after)
+    and block_simulates(no, short_no, in_no, after)
+  require includes(before, in_yes), includes(before, in_no)
+  claim simulates(full, short, before, after)
+
+  if full.kind is :branch(test, _, _) {
+    prove every a: Memory, b: Memory, files: Files {
+      if agree(a, b, before) {
+        matches(after_statement(full, a, files), after_statement(short, b, files), after)
+      }
+    } by {
+      same_value(test, a, b, before, files)
+      prove agree(a, b, in_yes) and agree(a, b, in_no)
+    }
+  }
+}
+
+proof fn paired_loops(
+  full: Statement,
+  short: Statement,
+  live: Set<Variable>,
+  after: Set<Variable>,
+) {
+  require full.kind is :repeat(test, body)
+    and short.kind is :repeat(short_test, short_body)
+    and test == short_test
+    and has_reads(live, test)
+    and block_simulates(body, short_body, live, live)
+  require includes(live, after)
+  claim simulates(full, short, live, after)
+
+  if full.kind is :repeat(test, body) and short.kind is :repeat(_, short_body) {
+    prove every a: Memory, b: Memory, files: Files {
+      if agree(a, b, live) {
+        matches(after_statement(full, a, files), after_statement(short, b, files), after)
+      }
+    } by {
+      paired_passes(test, body, short_body, max_passes, a, b, live, files)
+    }
+  }
+}
+
+proof fn paired_passes(
+  test: Work,
+  full: [Statement],
+  short: [Statement],
+  passes: Int,
+  a: Memory,
+  b: Memory,
+  live: Set<Variable>,
+  files: Files,
+) {
+  require agree(a, b, live), has_reads(live, test), block_simulates(full, short, live, live)
+  claim matches(
+    after_loop(test, full, passes, a, files),
+    after_loop(test, short, passes, b, files),
+    live,
+  )
+  decreases max(passes, 0)
+
+  same_value(test, a, b, live, files)
+  if passes > 0
+      and after_block(full, a, files) is some(next_a)
+      and after_block(short, b, files) is some(next_b) {
+    paired_passes(test, full, short, passes - 1, next_a, next_b, live, files)
+  }
+}
+
+proof fn paired_preserves(
+  full: Statement,
+  short: Statement,
+  before: Set<Variable>,
+  in_body: Set<Variable>,
+  results: Set<Variable>,
+  after: Set<Variable>,
+) {
+  require full.kind is :preserve(body)
+    and short.kind is :preserve(short_body)
+    and block_simulates(body, short_body, in_body, results)
+  require includes(before, in_body)
+  require every variable in after {
+    if variable.is_in_dataset() { before.has(variable) } else { results.has(variable) }
+  }
+
+  claim simulates(full, short, before, after)
+
+  prove every a: Memory, b: Memory, files: Files {
+    if agree(a, b, before) {
+      matches(after_statement(full, a, files), after_statement(short, b, files), after)
+    }
+  } by {
+    prove agree(a, b, in_body)
+  }
+}
+
+proof fn skipped_step(statement: Statement, live: Set<Variable>) {
+  require statement.kind is :step(step)
+    and every variable in live { not overwrites(step, variable) }
+  claim leaves_alone(statement, live)
+}
+
+proof fn skipped_branch(statement: Statement, live: Set<Variable>) {
+  require statement.kind is :branch(_, yes, no)
+    and block_leaves_alone(yes, live)
+    and block_leaves_alone(no, live)
+  claim leaves_alone(statement, live)
+}
+
+proof fn skipped_loop(statement: Statement, live: Set<Variable>) {
+  require statement.kind is :repeat(_, body) and block_leaves_alone(body, live)
+  claim leaves_alone(statement, live)
+
+  if statement.kind is :repeat(test, body) {
+    prove every start: Memory, files: Files {
+      matches(after_statement(statement, start, files), start, live)
+    } by {
+      skipped_passes(test, body, max_passes, start, live, files)
+    }
+  }
+}
+
+proof fn skipped_passes(
+  test: Work,
+  body: [Statement],
+  passes: Int,
+  start: Memory,
+  live: Set<Variable>,
+  files: Files,
+) {
+  require block_leaves_alone(body, live)
+  claim matches(after_loop(test, body, passes, start, files), start, live)
+  decreases max(passes, 0)
+
+  if passes > 0 and after_block(body, start, files) is some(next) {
+    skipped_passes(test, body, passes - 1, next, live, files)
+  }
+}
+
+proof fn skipped_preserve(statement: Statement, live: Set<Variable>, results: Set<Variable>) {
+  require statement.kind is :preserve(body) and block_leaves_alone(body, results)
+  require every variable in live { variable.is_in_dataset() or results.has(variable) }
+  claim leaves_alone(statement, live)
+}
+
+proof fn skipped_block(block: [Statement], live: Set<Variable>) {
+  require every statement in block { leaves_alone(statement, live) }
+  claim block_leaves_alone(block, live)
+
+  if block.size > 0 { skipped_block(block[1..], live) }
+}
