@@ -28,10 +28,7 @@ pub fn is_faithful(full: [Statement], short: [Statement], kept: Set<Size>, outpu
   claim if result { reproduces(full, short, output) }
 
   var live = Set.of([Variable.output(output)])
-  spec after = live
-  if not check_block(full, short, kept, edit live) { return false }
-  proof whole_run(full, short, live, after, output)
-  true
+  check_block(full, short, kept, edit live)
 }
 
 // Each check_ function turns the variables that are live after some code into those live before it.
@@ -44,17 +41,13 @@ fn check_block(
   claim if result { block_simulates(full, short, live, old live) }
 
   var unpaired = short.size
-  proof empty_blocks(live)
   for at, statement in reverse full {
-    invariant 0 <= unpaired <= short.size
     invariant block_simulates(full[at..], short[unpaired..], live, old live)
 
-    spec later = live
     if kept.has(statement.site) {
       if unpaired == 0 { return false }
       unpaired -= 1
       if not check_pair(statement, short[unpaired], kept, edit live) { return false }
-      proof paired_first(full[at..], short[unpaired..], live, later, old live)
     } else {
       if not can_skip(statement, live) { return false }
       proof skipped_first(full[at..], short[unpaired..], live, old live)
@@ -126,14 +119,9 @@ fn check_passes(
   }
 
   loop {
-    invariant includes(live, old live)
-
     var needed = copy live
     if not check_block(full, short, kept, edit needed) { return false }
-    if live.has_all(needed) {
-      proof more_live_before(full, short, live, needed, live)
-      return true
-    }
+    if live.has_all(needed) { return true }
 
     live.add_all(needed)
   }
@@ -147,11 +135,9 @@ fn can_skip(statement: Statement, live: Set<Variable>) -> Bool {
     :step(step) => {
       if live.has(step.target) { return false }
       if step.target is :file and live.any(variable => variable.is_in_dataset()) { return false }
-      proof skipped_step(statement, live)
     }
     :branch(_, yes, no) => {
       if not can_skip_all(yes, live) or not can_skip_all(no, live) { return false }
-      proof skipped_branch(statement, live)
     }
     :repeat(_, body) => {
       if not can_skip_all(body, live) { return false }
@@ -170,9 +156,7 @@ fn can_skip(statement: Statement, live: Set<Variable>) -> Bool {
 fn can_skip_all(block: [Statement], live: Set<Variable>) -> Bool {
   claim if result { block_leaves_alone(block, live) }
 
-  for at, statement in block {
-    invariant every earlier in block[..at] { leaves_alone(earlier, live) }
-
+  for statement in block {
     if not can_skip(statement, live) { return false }
   }
 

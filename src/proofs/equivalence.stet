@@ -1,5 +1,5 @@
 // Why the check is sound. Run side by side, the two programs always agree on the live variables.
-// There's a lemma for each kind of statement that's paired, and for each kind that's skipped.
+// The lemmas cover the paired and skipped statements that the prover needs help with.
 part of equivalence
 
 spec fn includes(larger: Set<Variable>, smaller: Set<Variable>) -> Bool {
@@ -65,47 +65,9 @@ spec fn is_enough_for(step: Step, before: Set<Variable>, after: Set<Variable>) -
     and every variable in after { overwrites(step, variable) or before.has(variable) }
 }
 
-proof fn whole_run(
-  full: [Statement],
-  short: [Statement],
-  before: Set<Variable>,
-  after: Set<Variable>,
-  output: Text,
-) {
-  require block_simulates(full, short, before, after), after.has(:output(output))
-  claim reproduces(full, short, output)
-
-  prove agree(empty_memory(), empty_memory(), before)
-}
-
 proof fn same_value(work: Work, a: Memory, b: Memory, live: Set<Variable>, files: Files) {
   require agree(a, b, live), has_reads(live, work)
   claim identical(value_of(work, a, files), value_of(work, b, files))
-}
-
-proof fn more_live_before(
-  full: [Statement],
-  short: [Statement],
-  more: Set<Variable>,
-  before: Set<Variable>,
-  after: Set<Variable>,
-) {
-  require block_simulates(full, short, before, after), includes(more, before)
-  claim block_simulates(full, short, more, after)
-}
-
-proof fn empty_blocks(live: Set<Variable>) { claim block_simulates([], [], live, live) }
-
-proof fn paired_first(
-  full: [Statement],
-  short: [Statement],
-  before: Set<Variable>,
-  between: Set<Variable>,
-  after: Set<Variable>,
-) {
-  require full.size > 0, short.size > 0, simulates(full[0], short[0], before, between)
-  require block_simulates(full[1..], short[1..], between, after)
-  claim block_simulates(full, short, before, after)
 }
 
 proof fn skipped_first(
@@ -244,19 +206,6 @@ proof fn paired_preserves(
   } by {
     prove agree(a, b, in_body)
   }
-}
-
-proof fn skipped_step(statement: Statement, live: Set<Variable>) {
-  require statement.kind is :step(step)
-    and every variable in live { not overwrites(step, variable) }
-  claim leaves_alone(statement, live)
-}
-
-proof fn skipped_branch(statement: Statement, live: Set<Variable>) {
-  require statement.kind is :branch(_, yes, no)
-    and block_leaves_alone(yes, live)
-    and block_leaves_alone(no, live)
-  claim leaves_alone(statement, live)
 }
 
 proof fn skipped_loop(statement: Statement, live: Set<Variable>) {
