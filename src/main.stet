@@ -69,6 +69,12 @@ fn write(out: Path?, text: Str) {
 }
 
 fn slice_script(script: cli.File, name: Str, options: SliceOptions) {
+  // If there's data, nothing is written or reported until both versions have been run and agree.
+  claim before write(_, _) { options.folder is none or Sliced.compare returned :same(_) }
+  claim before io.print_error(_) { write returned _ }
+  claim before write(_, text) { last cut returned sliced and text == sliced.text }
+  claim before write(_, _) { options.out is none or is_input returned false }
+
   sliced = cut(script, name)
   if options.out is some(out) and is_input(out.path(), script, sliced.full, options.folder) {
     fail Failure {
@@ -78,7 +84,7 @@ fn slice_script(script: cli.File, name: Str, options: SliceOptions) {
   }
 
   verdict = if options.folder is some(folder) {
-    compare_runs(script, sliced, folder.path())
+    report_on_runs(script, sliced, folder.path())
   } else {
     "Neither version was run. To compare them, add --data FOLDER."
   }
@@ -117,7 +123,7 @@ fn is_input(out: Path, script: cli.File, full: Program, folder: cli.File?) -> Bo
 }
 
 // Returns the report for the editor, if the two versions agree.
-fn compare_runs(script: cli.File, sliced: Sliced, folder: Path) -> Text {
+fn report_on_runs(script: cli.File, sliced: Sliced, folder: Path) -> Text {
   files = read_files(sliced.full, folder)
   match sliced.compare(files) catch e { fail script_failure(script, e) } {
     :same(panels) => "{panel.render(sliced.output, panels)}\nBoth versions were run, and they make exactly this table."

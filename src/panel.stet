@@ -6,14 +6,15 @@ import ./column { Column }
 pub data Panel { caption: Text, columns: List<Series> }
 pub data Series { heading: Text, cells: List<Cell> }
 
-// A number here is never NaN or a negative zero, so `==` compares every bit of it.
-pub type Cell = missing | number(F64) | text(Text)
+// A number is kept as its bits, so that `==` on two tables is exact.
+pub type Cell = missing | number(bits: u64) | text(Text)
 
 const shown_digits = 6
 
 pub fn Series.new(heading: Str, values: Column) -> Series {
   cells: List<Cell> = match values {
-    :numbers(numbers) => numbers.map(x => if x.is_nan() { Cell.missing } else { Cell.number(x) })
+    :numbers(numbers) =>
+      numbers.map(x => if x.is_nan() { Cell.missing } else { Cell.number(x.bits()) })
     :texts(texts) => texts.map(text => if text.is_empty() { Cell.missing } else { Cell.text(text) })
   }
 
@@ -42,7 +43,7 @@ fn alignment(series: Series) -> unicode.Align {
 fn render_cell(cell: Cell) -> Text {
   match cell {
     :missing => "."
-    :number(number) => render_number(number)
+    :number(bits) => render_number(F64.from_bits(bits))
     :text(text) => text
   }
 }

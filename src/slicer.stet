@@ -1,20 +1,31 @@
 // Cuts a script down to one table's own script.
 import ./computation { Files }
-import ./equivalence { is_faithful }
+import ./equivalence { is_faithful, reproduces }
 import ./expansion
 import ./listing
 import ./machine
+import ./meaning { after_block, empty_memory }
 import ./outline
 import ./panel { Panel }
 import ./program { Program }
 import ./selection
 
 // `short` is `text` as it's read back, so that what's run is what the editor is given.
-pub data Sliced { output: Text, full: Program, short: Program, text: Text }
+pub type Sliced {
+  pub readonly output: Text,
+  pub readonly full: Program,
+  pub readonly text: Text,
+  short: Program,
+}
+  claim reproduces(@full.body, @short.body, @output)
 
 pub data NoSuchTable { known: List<Text> }
 
 pub fn cut(script: Str, script_name: Str, output: Str) -> Sliced {
+  claim if succeeds { result.output == output }
+  claim if succeeds { identical(result.full, expansion.parse(script)) }
+  claim if succeeds { identical(result.short, expansion.parse(result.text)) }
+
   nodes = outline.parse(script)
   full = expansion.expand(nodes)
   kept = selection.select(full, output) else fail NoSuchTable { known: full.table_names.keys() }
@@ -31,7 +42,14 @@ pub type Comparison = same(List<Panel>) | never_made | different
 
 // Runs both versions. Fails if the full one does.
 pub fn Sliced.compare(self, files: Files) -> Comparison {
-  from_full = machine.run(@full, files).output(@output) else return :never_made
-  from_short = machine.run(@short, files).output(@output) catch _ { return :different }
+  claim fails == (after_block(@full.body, empty_memory(), files) is none)
+  claim if succeeds { result is not :different }
+
+  compare_runs(@full, @short, @output, files)
+}
+
+fn compare_runs(full: Program, short: Program, output: Str, files: Files) -> Comparison {
+  from_full = machine.run(full, files).output(output) else return :never_made
+  from_short = machine.run(short, files).output(output) catch _ { return :different }
   if from_short == from_full { :same(from_full) } else { :different }
 }

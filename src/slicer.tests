@@ -79,6 +79,5 @@ test "a comparison notices a slice that fails, or that's off in the last bit" {
   expect sliced.compare(samples.files()) is :same(_)
   wrong = each("table t summarize 0.3 as x", "table t summarize $x", "")
   captioned = wrong.replace("table t", `table t "summarize 0.1 + 0.2 as x"`)
-  expect Sliced { ..sliced, short: expansion.parse(captioned) }.compare(samples.files())
-    == :different
+  expect compare_runs(sliced.full, expansion.parse(captioned), "t", samples.files()) == :different
 }
