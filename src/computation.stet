@@ -95,13 +95,11 @@ fn sort(keys: [SortKey], inputs: Inputs) -> List<Int> {
   order
 }
 
-fn add_panel(request: PanelRequest, inputs: Inputs) -> List<Panel> {
-  panel = Panel { caption: request.caption, columns: panel_columns(request.content, inputs) }
-  if inputs.get(:output(request.output)) is some(:panels(earlier)) {
-    earlier + [panel]
-  } else {
-    [panel]
-  }
+fn add_panel(request: PanelRequest, inputs: Inputs) -> List<Frozen<Panel>> {
+  panel =
+    Frozen.of(Panel { caption: request.caption, columns: panel_columns(request.content, inputs) })
+  some(:panels(earlier)) = inputs.get(:output(request.output)) else return [panel]
+  earlier + [panel]
 }
 
 fn panel_columns(content: Content, inputs: Inputs) -> List<Series> {

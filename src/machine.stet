@@ -44,7 +44,7 @@ pub fn run(script: Program, files: Files) -> State {
 }
 
 // Returns none if no statement that ran added to this table.
-pub fn State.output(self, name: Str) -> List<Panel>? {
+pub fn State.output(self, name: Str) -> List<Frozen<Panel>>? {
   if @get(:output(name)) is some(:panels(panels)) { panels } else { none }
 }
 

@@ -21,7 +21,7 @@ pub fn Series.new(heading: Str, values: Column) -> Series {
   Series { heading, cells }
 }
 
-pub fn render(name: Str, panels: [Panel]) -> Text {
+pub fn render(name: Str, panels: [Frozen<Panel>]) -> Text {
   panels.map(panel => render_panel(name, panel)).join("\n")
 }
 

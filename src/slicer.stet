@@ -38,7 +38,7 @@ pub fn cut(script: Str, script_name: Str, output: Str) -> Sliced {
   Sliced { output, full, short, text }
 }
 
-pub type Comparison = same(List<Panel>) | never_made | different
+pub type Comparison = same(List<Frozen<Panel>>) | never_made | different
 
 // Runs both versions. Fails if the full one does.
 pub fn Sliced.compare(self, files: Files) -> Comparison {

@@ -23,7 +23,7 @@ pub type Value =
   | file(Frozen<Dataset>)
   | rows(List<Int>)
   | column(Column)
-  | panels(List<Panel>)
+  | panels(List<Frozen<Panel>>)
   | truth(Bool)
 
 // All that a step can see: the variables that it says it reads, and their values if they're set.
