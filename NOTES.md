@@ -18,3 +18,14 @@
 5. I'm never told that the two versions agree unless both were run on my data and they did.
 6. An author's script can't read outside the data folder, and the slice never overwrites a file
    that the command was given to read.
+
+## Other rules
+- The author's comments and blank lines aren't copied into a slice, since they may describe what was
+  cut. Its lines are indented afresh.
+- Origins are lines of the file that was sliced, even if that file is itself a slice.
+- A slice may also add to other tables, where a kept line does that in a kept call or pass.
+- `-o` replaces an existing file, unless that's the script or a file that it names under `--data`.
+- A data file that's missing or damaged is an error only if the run gets to it.
+- A line of code with a control character is refused, since it could hide text from the editor.
+- Blocks, calls and expressions can nest 500 deep. Each operator in a chain counts as a level.
+- A `while` that never ends isn't detected. Slicing without `--data` still works.

@@ -1,0 +1,76 @@
+# The script language
+
+A script has one statement on each line, and `#` starts a comment. At any time there's one current
+dataset, along with scalars such as `$cutoff` and the tables made so far. Names have ASCII letters,
+digits and underscores. [example/paper.script](example/paper.script) uses most of the language.
+
+## Data
+
+| Statement | What it does |
+|-|-|
+| `load "workers.csv"` | Replaces the dataset with a file from the data folder. Scalars and tables stay. |
+| `merge "firms.csv" on firm, year: size, sector` | Brings in columns from the row that has the same keys, which have to be unique in that file. A row with no match, or with a missing key, gets missing values. |
+| `derive x = EXPRESSION` | Makes a column, or overwrites one. |
+| `replace x = EXPRESSION if CONDITION` | Changes a column where the condition is true. |
+| `keep if CONDITION` | Keeps only the rows where the condition is true. |
+| `drop if CONDITION` | Drops the rows where the condition is true. |
+| `sort by year, wage desc` | Sorts the rows. Ties keep their order, missing values go last, and text is compared byte by byte. |
+| `let $k = EXPRESSION` | Sets a scalar. It can use a column only inside a summary. |
+
+`derive`, `replace`, `keep` and `drop` can end with `by region, year`. Their summaries and order
+functions then work within each group. So `keep if row() == 1 by id` keeps each id's first row.
+
+A data file is CSV in UTF-8, with a header, and its blank lines are skipped. A column holds numbers
+if each cell is a number, or is blank, `.` or `NA`, which mean missing. Otherwise it holds text, and
+only an empty cell is missing. A cell of more than 15 digits and nothing else counts as text, so that
+long ids aren't rounded.
+
+## Tables
+
+Each `table` statement adds a panel to the table that it names. A caption in quotes may follow the
+name, as in `table pay "Women" list id, wage`.
+
+| Statement | The panel |
+|-|-|
+| `table t summarize mean(wage) as pay, count() by region` | One row for each group, sorted by its keys. `as` and `by` are optional. |
+| `table t list id, wage` | Those columns of every row, in the current order. |
+| `table t regress wage on educ, age` | Least squares with a constant and classical standard errors, on the rows where none of these is missing. Collinear columns are an error. |
+
+A fraction is printed to six significant digits, but is compared in full.
+
+## Blocks
+
+Each block is closed by `end`, on a line of its own.
+
+| Block | What it does |
+|-|-|
+| `if CONDITION`, with an optional `else` | The condition is a single value, such as `count() > 30`. A missing one is an error. |
+| `while CONDITION` | Repeats for as long as such a condition is true. |
+| `preserve` | Puts the dataset back as it was when the block ends. Scalars and tables aren't put back. |
+| `for v in wage, hours, 1990..1995` | Runs once for each value. A range includes both ends. |
+| `proc name(a, b)` | Defines a procedure, outside any block. `call name(wage, 0.05)` runs it. It has to end above the line that calls it, so there's no recursion. |
+
+Before a line is read, each `{v}` in it is replaced by the text of that loop variable or parameter,
+as in `derive log_{v} = log({v})` or `keep if region == "{r}"`. Quotes around a value let it hold
+commas, and aren't part of it. A procedure sees only its own placeholders, but shares the dataset and
+the scalars. Its statements are only read, and so only checked, when something calls it.
+
+## Expressions
+
+A value is a number, `"text"`, `missing`, a column or a `$scalar`. From loosest to tightest, the
+operators are `or`, `and`, `not`, `== != < <= > >=`, `+ -`, `* / %` and a leading `-`. Zero is false,
+and any other number is true. `%` takes the sign of its divisor.
+
+An operation on a missing number gives a missing number, and so does one with no finite answer, such
+as `log(0)`. The exceptions are `0 and missing`, which is false, and `1 or missing`, which is true.
+Missing text compares as `""`.
+
+| Kind | Functions |
+|-|-|
+| Row by row | `log`, `exp`, `sqrt`, `abs`, `floor`, `round` (halves go away from zero), `pow(x, y)`, `least(x, y)`, `greatest(x, y)`, `is_missing(x)`, and `choose(condition, x, y)`, which is y unless the condition is true |
+| Summaries, which skip missing values | `count()`, `count(x)`, `sum`, `mean`, `sd`, `min`, `max`, `median`, and `quantile(x, 0.9)`, which interpolates as R does by default |
+| Summaries that depend on the order | `first(x)`, `last(x)` |
+| Other order functions | `row()`, which counts from 1, `lag(x)`, `lead(x)`, and `running_sum(x)`, which skips missing values |
+
+Sums and regressions add their rows in the loaded file's order, however they've been sorted. So a
+sort can affect a table only through `list` or a function that depends on the order.
