@@ -50,6 +50,8 @@ fn check_block(
       if not check_pair(statement, short[unpaired], kept, edit live) { return false }
     } else {
       if not can_skip(statement, live) { return false }
+
+      // The full run moves on alone, and still agrees with the slice on what's live.
       proof skipped_first(full[at..], short[unpaired..], live, old live)
     }
   }

@@ -48,8 +48,7 @@ fn render_cell(cell: Cell) -> Text {
   }
 }
 
-// Rounds the fraction so that the number has `shown_digits` digits. The whole part is never
-// rounded.
+// Shows `shown_digits` digits, or the whole part of the number if that's longer.
 fn render_number(number: F64) -> Text {
   if number == number.floor() { return number.without_exponent() }
   magnitude = number.abs().log10().floor().to_int() else panic("a fraction is finite and isn't 0")
