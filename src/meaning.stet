@@ -1,6 +1,7 @@
 // What a program does, in the form that proofs use. None of this is run: the machine is proved to
 // follow it, and the check of a slice is proved against it. A result of none is a failed run.
 import ./computation { Files, compute }
+import ./panel { Panel }
 import ./program { Statement }
 import ./step { Work }
 import ./variable { Value, Variable }
@@ -66,4 +67,10 @@ pub spec fn after_loop(
   if passes <= 0 { return none }
   if (try value_of(test, memory, files)) is not :truth(true) { return memory }
   after_loop(test, body, passes - 1, try after_block(body, memory, files), files)
+}
+
+// The table that a whole program ends with. It's none if the run fails or never adds to that table.
+pub spec fn table_made(body: [Statement], files: Files, name: Str) -> List<Frozen<Panel>>? {
+  end = try after_block(body, empty_memory(), files)
+  if lookup(end, :output(name)) is some(:panels(panels)) { panels } else { none }
 }

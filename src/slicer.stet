@@ -4,7 +4,7 @@ import ./equivalence { is_faithful, reproduces }
 import ./expansion
 import ./listing
 import ./machine
-import ./meaning { after_block, empty_memory }
+import ./meaning { after_block, empty_memory, table_made }
 import ./outline
 import ./panel { Panel }
 import ./program { Program }
@@ -42,14 +42,38 @@ pub type Comparison = same(List<Frozen<Panel>>) | never_made | different
 
 // Runs both versions. Fails if the full one does.
 pub fn Sliced.compare(self, files: Files) -> Comparison {
+  spec from_full = table_made(@full.body, files, @output)
   claim fails == (after_block(@full.body, empty_memory(), files) is none)
   claim if succeeds { result is not :different }
+  claim if succeeds { (result is :never_made) == (from_full is none) }
+  claim if succeeds and result is :same(panels) { from_full == panels }
+
+  // The answers above are also true of a slice that's never run, since it's proved to agree.
+  claim if succeeds and result is :same(_) { was_run(@full, files) and was_run(@short, files) }
 
   compare_runs(@full, @short, @output, files)
 }
 
+spec fn was_run(script: Program, files: Files) -> Bool {
+  any machine.run(given, supplied) returned _ {
+    identical(given, script) and identical(supplied, files)
+  }
+}
+
+// This takes any two programs, so its claims can't lean on the proof that they agree.
 fn compare_runs(full: Program, short: Program, output: Str, files: Files) -> Comparison {
-  from_full = machine.run(full, files).output(output) else return :never_made
-  from_short = machine.run(short, files).output(output) catch _ { return :different }
-  if from_short == from_full { :same(from_full) } else { :different }
+  spec from_full = table_made(full.body, files, output)
+  spec from_short = table_made(short.body, files, output)
+  claim fails == (after_block(full.body, empty_memory(), files) is none)
+  claim if succeeds {
+    match result {
+      :same(panels) => from_full == panels and from_short == panels
+      :never_made => from_full is none
+      :different => from_full is not none and from_short != from_full
+    }
+  }
+
+  expected = machine.run(full, files).output(output) else return :never_made
+  actual = machine.run(short, files).output(output) catch _ { return :different }
+  if actual == expected { :same(expected) } else { :different }
 }

@@ -1,3 +1,4 @@
+import ./panel
 import ./samples
 
 const paper = `
@@ -80,4 +81,11 @@ test "a comparison notices a slice that fails, or that's off in the last bit" {
   wrong = each("table t summarize 0.3 as x", "table t summarize $x", "")
   captioned = wrong.replace("table t", `table t "summarize 0.1 + 0.2 as x"`)
   expect compare_runs(sliced.full, expansion.parse(captioned), "t", samples.files()) == :different
+}
+
+test "a comparison gives the full script's table, unless that script never gets to it" {
+  script = "load \"workers.csv\"\nif count() > 5\ntable t list id\nend\ntable u summarize max(age)"
+  expect cut(script, "s", "t").compare(samples.files()) == :never_made
+  expect cut(script, "s", "u").compare(samples.files()) is :same(panels)
+    and panel.render("u", panels) == "Table u: summarize max(age)\nmax(age)\n      45\n"
 }
