@@ -6,7 +6,7 @@ import ./computation { DataFile, Files }
 import ./dataset
 import ./expansion
 import ./machine
-import ./panel
+import ./panel { Panel }
 import ./problem { Problem, ScriptError }
 import ./program { Program }
 import ./slicer { NoSuchTable, Sliced }
@@ -53,6 +53,9 @@ fn read_program(script: cli.File) -> Program {
 }
 
 fn read_files(script: Program, folder: Path) -> Files {
+  claim every name in script.file_names { result.has(name) }
+  claim before read_data_file(from, _) { identical(from, folder) }
+
   Map.of(script.file_names.keys(), name => (name, read_data_file(folder, name)))
 }
 
@@ -68,11 +71,37 @@ fn write(out: Path?, text: Str) {
   }
 }
 
+// Whether the two versions have agreed, on files that were read from this folder.
+spec fn was_compared(sliced: Sliced, folder: Path) -> Bool {
+  any read_files(script, from) returned files {
+    identical(script, sliced.full)
+      and identical(from, folder)
+      and any Sliced.compare(compared, supplied) returned :same(_) {
+        identical(compared, sliced) and identical(supplied, files)
+      }
+  }
+}
+
 fn slice_script(script: cli.File, name: Str, options: SliceOptions) {
-  // If there's data, nothing is written or reported until both versions have been run and agree.
-  claim before write(_, _) { options.folder is none or Sliced.compare returned :same(_) }
+  claim before cut(source, output) { identical(source, script) and output == name }
+
+  // If there's data, nothing is written until both versions have been run on it and agree.
+  claim before write(_, text) {
+    last cut returned sliced
+      and text == sliced.text
+      and if options.folder is some(folder) { was_compared(sliced, folder.path()) }
+  }
+
+  // The report comes after the slice, and shows a table only if it's the one that both made.
   claim before io.print_error(_) { write returned _ }
-  claim before write(_, text) { last cut returned sliced and text == sliced.text }
+  claim before io.print_error(report) {
+    if options.folder is none {
+      report == not_run_report
+    } else {
+      last Sliced.compare returned :same(panels) and report == agreement_report(name, panels)
+    }
+  }
+
   claim before write(_, _) { options.out is none or is_input returned false }
 
   sliced = cut(script, name)
@@ -86,7 +115,7 @@ fn slice_script(script: cli.File, name: Str, options: SliceOptions) {
   verdict = if options.folder is some(folder) {
     report_on_runs(script, sliced, folder.path())
   } else {
-    "Neither version was run. To compare them, add --data FOLDER."
+    not_run_report
   }
 
   write(options.out?.path(), sliced.text)
@@ -94,6 +123,13 @@ fn slice_script(script: cli.File, name: Str, options: SliceOptions) {
 }
 
 fn cut(script: cli.File, name: Str) -> Sliced {
+  claim if succeeds { result.output == name }
+  claim if succeeds {
+    any read_script(source) returned text {
+      identical(source, script) and identical(result.full, expansion.parse(text))
+    }
+  }
+
   text = read_script(script)
   slicer.cut(text, script.text(), name) catch e {
     fail match e {
@@ -122,11 +158,17 @@ fn is_input(out: Path, script: cli.File, full: Program, folder: cli.File?) -> Bo
   }
 }
 
+const not_run_report = "Neither version was run. To compare them, add --data FOLDER."
+
+fn agreement_report(name: Str, panels: [Frozen<Panel>]) -> Text {
+  "{panel.render(name, panels)}\nBoth versions were run, and they make exactly this table."
+}
+
 // Returns the report for the editor, if the two versions agree.
 fn report_on_runs(script: cli.File, sliced: Sliced, folder: Path) -> Text {
   files = read_files(sliced.full, folder)
   match sliced.compare(files) catch e { fail script_failure(script, e) } {
-    :same(panels) => "{panel.render(sliced.output, panels)}\nBoth versions were run, and they make exactly this table."
+    :same(panels) => agreement_report(sliced.output, panels)
     :never_made => fail Failure {
       exit: :script_failed,
       message: "on this data, {script.text()} never gets to table {sliced.output}",
