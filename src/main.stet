@@ -11,6 +11,11 @@ import ./problem { Problem, ScriptError }
 import ./program { Program }
 import ./slicer { NoSuchTable, Sliced }
 
+// These are the only ways to a file. The claims on each say which files it may touch.
+claim never uses files except [read_script, read_data_file, is_input, write]
+claim never uses write except [slice_script, run_script, list_tables]
+claim never uses read_data_file except [read_files]
+
 // Cuts an analysis script down to what one of its tables needs.
 type Command =
   | slice(script: cli.File, name: Text, SliceOptions)  // write the script for the table NAME
@@ -44,6 +49,10 @@ fn script_failure(script: cli.File, error: ScriptError) -> Failure {
 }
 
 fn read_script(script: cli.File) -> Text {
+  claim never uses files except [io.read_text]
+  claim before io.read_text(path, _) { identical(path, script.path()) }
+  claim if succeeds { io.read_text returned result }
+
   io.read_text(script.path()) catch e { fail Failure { exit: :bad_request, message: e.unquoted() } }
 }
 
@@ -60,12 +69,20 @@ fn read_files(script: Program, folder: Path) -> Files {
 }
 
 fn read_data_file(folder: Path, name: Str) -> DataFile {
+  claim never uses files except [io.read_text]
+  claim before io.read_text(path, _) {
+    folder.inside(name) is some(inner) and identical(path, inner)
+  }
+
   path = folder.inside(name) else return :unreadable("it has to be a path inside the data folder")
   text = io.read_text(path) catch e { return :unreadable("{e.reason}") }
   :readable(Frozen.of(dataset.parse(text) catch e { return :unreadable(e.message) }))
 }
 
 fn write(out: Path?, text: Str) {
+  claim never uses files except [io.save_or_print]
+  claim before io.save_or_print(path, _) { identical(path, out) }
+
   io.save_or_print(out, add => add(text)) catch e {
     fail Failure { exit: :output_lost, message: "can't write the output: {e.unquoted()}" }
   }
@@ -102,7 +119,12 @@ fn slice_script(script: cli.File, name: Str, options: SliceOptions) {
     }
   }
 
-  claim before write(_, _) { options.out is none or is_input returned false }
+  // A file is saved only after it has been told apart from each of the inputs.
+  claim before write(out, _) {
+    if out is some(path) {
+      last cut returned sliced and is_apart_from_inputs(path, script, sliced.full, options.folder)
+    }
+  }
 
   sliced = cut(script, name)
   if options.out is some(out) and is_input(out.path(), script, sliced.full, options.folder) {
@@ -145,7 +167,25 @@ fn cut(script: cli.File, name: Str) -> Sliced {
   }
 }
 
+spec fn is_apart(out: Path, input: Path) -> Bool {
+  any io.is_same_file(a, b) returned false { identical(a, out) and identical(b, input) }
+}
+
+spec fn is_apart_from_inputs(
+  out: Path,
+  script: cli.File,
+  full: Program,
+  folder: cli.File?,
+) -> Bool {
+  is_apart(out, script.path()) and every name in full.file_names {
+    if folder is some(root) and root.path().inside(name) is some(path) { is_apart(out, path) }
+  }
+}
+
 fn is_input(out: Path, script: cli.File, full: Program, folder: cli.File?) -> Bool {
+  claim never uses files except [io.is_same_file]
+  claim if succeeds and not result { is_apart_from_inputs(out, script, full, folder) }
+
   {
     if io.is_same_file(out, script.path()) { return true }
     root = (folder else return false).path()
@@ -181,6 +221,9 @@ fn report_on_runs(script: cli.File, sliced: Sliced, folder: Path) -> Text {
 }
 
 fn run_script(script: cli.File, options: RunOptions) {
+  claim before write(out, _) { out is none }
+  claim before read_files(_, folder) { identical(folder, options.folder.path()) }
+
   full = read_program(script)
   files = read_files(full, options.folder.path())
   state = machine.run(full, files) catch e { fail script_failure(script, e) }
@@ -191,6 +234,8 @@ fn run_script(script: cli.File, options: RunOptions) {
 }
 
 fn list_tables(script: cli.File) {
+  claim before write(out, _) { out is none }
+
   write(none, read_program(script).table_names.map(name => "{name}\n").join(""))
 }
 

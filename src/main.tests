@@ -64,11 +64,14 @@ test "a mistake is reported with its file and line" with scenarios {
 }
 
 test "a script can't read outside the data folder" with scenarios {
-  name = each("../secret.csv", "/secret.csv", "")
+  name = each("../secret.csv", "/secret.csv", "inner/../../secret.csv", "")
+  command = each("run spy", "slice spy t")
   with_tool(() => {
+    reason = "can't read \"{name}\": it has to be a path inside the data folder"
     write_file("spy", "load \"{name}\"\ntable t list a")
-    expect run_command("run spy --data data")
-      == failure(1, "spy:1: can't read \"{name}\": it has to be a path inside the data folder")
+    expect run_command("{command} --data data") == failure(1, "spy:1: {reason}")
+    write_file("spy", "load \"workers.csv\"\nmerge \"{name}\" on id: a\ntable t list a")
+    expect run_command("{command} --data data") == failure(1, "spy:2: {reason}")
   })
 }
 
@@ -108,6 +111,36 @@ test "the slice never overwrites an input" with scenarios {
     expect run_command("slice paper pay --data data -o {out}")
       == failure(2, "{out} is an input, so it can't be overwritten")
     expect read_file("paper") == paper and read_file("data/workers.csv") == samples.workers
+  })
+}
+
+test "a file is an input even if it's only merged, or only the full script names it"
+    with scenarios {
+  line = each(`merge "firms.csv" on firm: size`, "if 0\nload \"firms.csv\"\nend")
+  with_tool(() => {
+    write_file("paper", "{paper}\n{line}")
+    write_file("data/firms.csv", samples.firms)
+    expect run_command("slice paper pay --data data -o data/firms.csv")
+      == failure(2, "data/firms.csv is an input, so it can't be overwritten")
+    expect read_file("data/firms.csv") == samples.firms
+  })
+}
+
+test "the slice replaces a file that isn't an input" with scenarios {
+  with_tool(() => {
+    write_file("data/short", "an earlier slice")
+    expect run_command("slice paper pay --data data -o data/short").exit_code == 0
+    expect read_file("data/short") == pay_slice
+  })
+}
+
+test "a missing or damaged file doesn't matter unless the run gets to it" with scenarios {
+  name = each("gone.csv", "damaged.csv", "../secret.csv")
+  with_tool(() => {
+    write_file("data/damaged.csv", "a\n\"1")
+    write_file("paper", "{paper}\nif 0\nload \"{name}\"\nend")
+    expect run_command("slice paper pay --data data -o short").exit_code == 0
+    expect read_file("short") == pay_slice
   })
 }
 

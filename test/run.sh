@@ -24,11 +24,26 @@ printf 'load "a.csv"\ntable t summarize sum(x) * 111\n' > paper
 expect_exit 0 "$PROGRAM" run paper --data data
 expect_text out 333
 
+# The slice can't overwrite an input by way of a link.
+ln data/a.csv hard
+ln -s paper soft
+for link in hard soft; do
+  expect_exit 2 "$PROGRAM" slice paper t --data data -o "$link"
+  expect_text err "$link is an input"
+done
+expect_exit 0 "$PROGRAM" run paper --data data
+expect_text out 333
+
 # A link that an author planted in the data can't lead out of it.
 mv data/a.csv secret.csv
 ln -s ../secret.csv data/a.csv
 expect_exit 1 "$PROGRAM" run paper --data data
 expect_text err 'denied'
+
+# Nor is that link's target overwritten, though there's no telling where it leads.
+expect_exit 2 "$PROGRAM" slice paper t --data data -o secret.csv
+expect_text err "can't tell whether the output is an input"
+cmp secret.csv hard
 
 expect_exit 0 "$PROGRAM" --help
 expect_text out usage
