@@ -30,9 +30,11 @@ pub spec fn stored(memory: Memory, variable: Variable, value: Frozen<Value>) -> 
   }
 }
 
-// The proofs assume nothing of `compute`, except that equal arguments give equal results.
-pub fn outcome(work: Work, values: [Frozen<Value>?], files: Files) -> Frozen<Value>? {
-  compute(work, values, files) catch _ { return none }
+// The proofs assume nothing of `compute`, except that equal arguments end in the same way. A step
+// that panics counts as one that fails, so a slice that's proved to succeed has no such step.
+pub spec fn outcome(work: Work, values: [Frozen<Value>?], files: Files) -> Frozen<Value>? {
+  if compute(work, values, files) returns value { return value }
+  none
 }
 
 pub spec fn value_of(work: Work, memory: Memory, files: Files) -> Frozen<Value>? {
