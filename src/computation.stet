@@ -4,6 +4,7 @@ import ./dataset { Dataset }
 import ./evaluation { Scope, as_numbers, is_true }
 import ./expression { Expression }
 import ./matching { Key, match_rows }
+import ./needs { can_evaluate, can_make }
 import ./panel { Panel, Series }
 import ./problem { problem }
 import ./regression
@@ -16,7 +17,7 @@ pub type DataFile = readable(Frozen<Dataset>) | unreadable(Text)
 
 // `values` has the value of each variable in `work.reads`.
 pub fn compute(work: Work, values: [Frozen<Value>?], files: Files) -> Frozen<Value> {
-  inputs = Inputs { variables: work.reads, values }
+  inputs = Inputs(work.reads, values)
   value: Value = match work.action {
     :load(name) => :file(open(name, files))
     :bring(lookup) => :column(bring(lookup, open(lookup.file, files), inputs))
@@ -39,6 +40,8 @@ fn open(name: Str, files: Files) -> Frozen<Dataset> {
 }
 
 fn bring(lookup: Lookup, other: Dataset, inputs: Inputs) -> Column {
+  proved require inputs.has_columns(lookup.keys)
+
   rows = inputs.rows()
   matches = match_rows(lookup.keys.map(name => {
     Key { name, ours: inputs.column(name).pick(rows), theirs: other_column(lookup, other, name) }
@@ -55,18 +58,24 @@ fn other_column(lookup: Lookup, other: Dataset, name: Str) -> read Column {
 }
 
 fn derive(formula: Expression, group_by: [Text], inputs: Inputs) -> Column {
+  proved require inputs.has_columns(group_by), can_evaluate(inputs, formula)
+
   scope = Scope(inputs, group_by)
   spread(scope.evaluate(formula, :per_row), scope.rows, inputs)
 }
 
 // A stored column has a place for each row of the file, and is missing in the dropped ones.
 fn spread(values: Column, rows: [Int], inputs: Inputs) -> Column {
+  proved require inputs.has(:file)
+
   var positions = List<Int?>.filled(inputs.file().row_count, none)
   for at, row in rows { positions[row] = at }
   values.gather(positions.size, row => positions[row])
 }
 
 fn holds(condition: Expression, inputs: Inputs) -> Bool {
+  proved require can_evaluate(inputs, condition)
+
   answer = Scope(inputs, []).evaluate(condition, :per_group)
   if answer.is_missing(0) {
     fail problem("this condition is missing, so it's neither true nor false")
@@ -76,6 +85,8 @@ fn holds(condition: Expression, inputs: Inputs) -> Bool {
 }
 
 fn keep(condition: Expression, group_by: [Text], inputs: Inputs) -> List<Int> {
+  proved require inputs.has_columns(group_by), can_evaluate(inputs, condition)
+
   scope = Scope(inputs, group_by)
   tests = scope.evaluate(condition, :per_row)
   var kept = List<Int>()
@@ -87,6 +98,9 @@ fn keep(condition: Expression, group_by: [Text], inputs: Inputs) -> List<Int> {
 }
 
 fn sort(keys: [SortKey], inputs: Inputs) -> List<Int> {
+  proved require inputs.has(:file), inputs.has(:order)
+  proved require every key in keys { inputs.has(:column(key.column)) }
+
   var order = inputs.order()
   for key in reverse keys {
     inputs.column(key.column).sort_rows(edit order, key.is_descending)
@@ -96,6 +110,8 @@ fn sort(keys: [SortKey], inputs: Inputs) -> List<Int> {
 }
 
 fn add_panel(request: PanelRequest, inputs: Inputs) -> List<Frozen<Panel>> {
+  proved require inputs.has(:output(request.output)), can_make(inputs, request.content)
+
   panel =
     Frozen.of(Panel { caption: request.caption, columns: panel_columns(request.content, inputs) })
   some(:panels(earlier)) = inputs.get(:output(request.output)) else return [panel]
@@ -103,6 +119,8 @@ fn add_panel(request: PanelRequest, inputs: Inputs) -> List<Frozen<Panel>> {
 }
 
 fn panel_columns(content: Content, inputs: Inputs) -> List<Series> {
+  proved require can_make(inputs, content)
+
   match content {
     :summarize(measures, group_by) => summarize(measures, group_by, inputs)
     :list(names) => {
@@ -115,6 +133,9 @@ fn panel_columns(content: Content, inputs: Inputs) -> List<Series> {
 }
 
 fn summarize(measures: [Measure], group_by: [Text], inputs: Inputs) -> List<Series> {
+  proved require if group_by.size > 0 { inputs.has_columns(group_by) }
+  proved require every measure in measures { can_evaluate(inputs, measure.expression) }
+
   scope = Scope(inputs, group_by)
   var columns = group_by.map(name => {
     Series(name, inputs.column(name).pick(scope.groups.map(members => scope.rows[members[0]])))
@@ -128,6 +149,8 @@ fn summarize(measures: [Measure], group_by: [Text], inputs: Inputs) -> List<Seri
 }
 
 fn regress(outcome: Text, regressors: [Text], inputs: Inputs) -> List<Series> {
+  proved require inputs.has(:column(outcome)), inputs.has_columns(regressors)
+
   var rows = inputs.rows()
   for name in [outcome] + regressors {
     values = inputs.column(name)

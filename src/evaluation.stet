@@ -1,6 +1,7 @@
 // Evaluates an expression for all the rows, or all the groups of rows, at once.
 import ./column { Column, group_rows, missing, normalized }
 import ./expression { Arithmetic, Binary, Comparison, Expression, Summary, Unary, Window }
+import ./needs { can_evaluate }
 import ./problem { problem }
 import ./statistics
 import ./variable { Inputs }
@@ -8,7 +9,7 @@ import ./variable { Inputs }
 // The rows that a step works on. A group lists positions in `rows`, in the file's order. Sums are
 // taken in that order, so that a sort can't change even their last bit.
 pub type Scope {
-  inputs: Inputs,
+  pub readonly inputs: Inputs,
   pub readonly rows: List<Int>,
   pub readonly groups: List<List<Int>>,
 }
@@ -16,6 +17,8 @@ pub type Scope {
 pub type Level = per_row | per_group
 
 pub fn Scope.new(inputs: Inputs, group_by: [Text]) -> Scope {
+  proved require if group_by.size > 0 { inputs.has_columns(group_by) }
+
   // A step that uses only scalars doesn't read the data, and may come before any is loaded.
   rows = if inputs.variables.has(:rows) { inputs.rows() } else { [] }
   keys = group_by.map(name => inputs.column(name).pick(rows))
@@ -23,6 +26,11 @@ pub fn Scope.new(inputs: Inputs, group_by: [Text]) -> Scope {
 }
 
 pub fn Scope.evaluate(self, expression: Expression, level: Level) -> Column {
+  proved require can_evaluate(@inputs, expression)
+
+  // Otherwise there would seem to be no rows, and count() would quietly be 0.
+  proved require if level is :per_row { @inputs.has(:rows) }
+
   count = if level is :per_row { @rows.size } else { @groups.size }
   match expression {
     :number(digits) =>
@@ -67,6 +75,8 @@ fn Scope.at_level(self, take per_group: Column, level: Level) -> Column {
 
 // Returns the groups with their members in the order that the script has sorted them into.
 pub fn Scope.ordered_groups(self) -> List<List<Int>> {
+  proved require @inputs.has(:file), @inputs.has(:order)
+
   order = @inputs.order()
   var rank = List.filled(order.size, 0)
   for at, row in order { rank[row] = at }
@@ -74,6 +84,8 @@ pub fn Scope.ordered_groups(self) -> List<List<Int>> {
 }
 
 fn Scope.summarize(self, summary: Summary, x: Column) -> Column {
+  proved require if summary is :first | :last { @inputs.has(:file) and @inputs.has(:order) }
+
   match summary {
     :count => :numbers(@groups.map(members => F64(members.count(at => not x.is_missing(at)))))
     :sum => @reduce(x, (_, values) => statistics.sum(values))
@@ -111,6 +123,8 @@ fn Scope.reduce(self, x: Column, summary: fn(Int, [F64]) -> F64) -> Column {
 }
 
 fn Scope.slide(self, window: Window, x: Column) -> Column {
+  proved require @inputs.has(:file), @inputs.has(:order)
+
   match window {
     :lag => @shifted(x, -1)
     :lead => @shifted(x, 1)
@@ -119,6 +133,8 @@ fn Scope.slide(self, window: Window, x: Column) -> Column {
 }
 
 fn Scope.shifted(self, x: Column, offset: Int) -> Column {
+  proved require @inputs.has(:file), @inputs.has(:order)
+
   var sources = List<Int?>.filled(@rows.size, none)
   for members in @ordered_groups() {
     for at, member in members { sources[member] = members.get(at + offset) }
@@ -128,6 +144,8 @@ fn Scope.shifted(self, x: Column, offset: Int) -> Column {
 }
 
 fn Scope.running_sums(self, values: [F64]) -> Column {
+  proved require @inputs.has(:file), @inputs.has(:order)
+
   var sums = List.filled(@rows.size, 0.0)
   for members in @ordered_groups() {
     var total = 0.0

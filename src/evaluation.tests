@@ -18,7 +18,7 @@ fn shown(text: Str, group_by: List<Text> = [], level: Level = :per_row) -> Text 
   ]
 
   var line = scan.new(text)
-  scope = Scope(Inputs { variables, values }, group_by)
+  scope = Scope(Inputs(variables, values), group_by)
   result = scope.evaluate(expression.parse(edit line), level) catch e { return e.message }
   match result {
     :numbers(numbers) => numbers.map(x => if x.is_nan() { "." } else { "{x}" }).join(" ")

@@ -1,6 +1,7 @@
 // The statements that do a script's work: how each is parsed, and what it reads and writes.
 import scan { Scanner }
 import ./expression { Expression }
+import ./needs { action_needs, content_needs, expression_needs, rows_need }
 import ./problem { problem }
 import ./variable { Variable }
 import ./words { eat_keyword, expect_keyword, expect_symbol, expected, max_nesting, read_name }
@@ -29,7 +30,9 @@ pub data Measure { label: Text, expression: Expression }
 
 // When an action runs, it's given the variables in `reads` and no others. So the slicer and the
 // interpreter can't disagree about what it depends on.
-pub data Work { action: Action, reads: List<Variable> }
+pub type Work { pub readonly action: Action, pub readonly reads: List<Variable> }
+  claim every variable: Variable { @reads.has(variable) == action_needs(@action, variable) }
+  claim if @reads.has(:rows) { @reads.has(:file) }
 
 pub data Step { target: Variable, work: Work }
 
@@ -166,8 +169,15 @@ fn work_for(take action: Action) -> Work {
 }
 
 type Reads { variables: Set<Variable> = Set() }
+  claim if @variables.has(:rows) { @variables.has(:file) }
 
 fn Reads.add_action(edit self, action: Action) {
+  claim if succeeds {
+    every variable: Variable {
+      @variables.has(variable) == ((old @variables).has(variable) or action_needs(action, variable))
+    }
+  }
+
   match action {
     :load(_) => {}
     :bring(lookup) => @add_rows_of(lookup.keys)
@@ -189,6 +199,13 @@ fn Reads.add_action(edit self, action: Action) {
 }
 
 fn Reads.add_content(edit self, content: Content) {
+  claim if succeeds {
+    every variable: Variable {
+      @variables.has(variable)
+        == ((old @variables).has(variable) or content_needs(content, variable))
+    }
+  }
+
   match content {
     :summarize(measures, group_by) => {
       if not group_by.is_empty() { @add_rows_of(group_by) }
@@ -204,11 +221,22 @@ fn Reads.add_content(edit self, content: Content) {
 
 // Whatever looks at the data depends on which rows are left.
 fn Reads.add_rows_of(edit self, columns: [Text]) {
+  claim every variable: Variable {
+    @variables.has(variable) == ((old @variables).has(variable) or rows_need(columns, variable))
+  }
+
   @variables.extend([:file, :rows])
   for name in columns { @variables.add(:column(name)) }
 }
 
 fn Reads.add_expression(edit self, value: Expression) {
+  claim if succeeds {
+    every variable: Variable {
+      @variables.has(variable)
+        == ((old @variables).has(variable) or expression_needs(value, variable))
+    }
+  }
+
   max_depth max_nesting
 
   match value {

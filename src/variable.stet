@@ -27,30 +27,62 @@ pub type Value =
   | truth(Bool)
 
 // All that a step can see: the variables that it says it reads, and their values if they're set.
-pub data Inputs { variables: [Variable], values: [Frozen<Value>?] }
+pub type Inputs { pub readonly variables: [Variable], values: [Frozen<Value>?] }
+  claim @variables.size == @values.size
+  claim if @variables.has(:rows) { @variables.has(:file) }
+
+pub fn Inputs.new(variables: [Variable], values: [Frozen<Value>?]) -> Inputs {
+  require variables.size == values.size
+  proved require if variables.has(:rows) { variables.has(:file) }
+
+  Inputs { variables, values }
+}
+
+pub spec fn Inputs.has(self, variable: Variable) -> Bool { @variables.has(variable) }
+
+// Whether these columns can be looked at, in the rows that are left.
+pub spec fn Inputs.has_columns(self, names: [Text]) -> Bool {
+  @has(:rows) and every name in names { @has(:column(name)) }
+}
 
 pub fn Inputs.get(self, variable: Variable) -> read Value? {
   from self
+  proved require @has(variable)
+  claim never panics
 
   at = @variables.find(variable) else panic("a step lists every variable that it reads")
   if @values[at] is some(shared_value) { shared_value.value } else { none }
 }
 
 pub fn Inputs.file(self) -> read Dataset {
+  proved require @has(:file)
+
   some(:file(loaded)) = @get(:file) else fail problem("no data has been loaded")
   loaded.value
 }
 
-pub fn Inputs.rows(self) -> List<Int> { @row_list(:rows) }
-pub fn Inputs.order(self) -> List<Int> { @row_list(:order) }
+pub fn Inputs.rows(self) -> List<Int> {
+  proved require @has(:rows)
+
+  @row_list(:rows)
+}
+
+pub fn Inputs.order(self) -> List<Int> {
+  proved require @has(:file), @has(:order)
+
+  @row_list(:order)
+}
 
 fn Inputs.row_list(self, variable: Variable) -> List<Int> {
+  proved require @has(:file), @has(variable)
+
   if @get(variable) is some(:rows(rows)) { return rows }
   List.filled_by(@file().row_count, row => Int(row))
 }
 
 pub fn Inputs.column(self, name: Str) -> read Column {
   from self
+  proved require @has(:file), @has(:column(name))
 
   if @get(:column(name)) is some(:column(derived)) { return derived }
   @file().columns.get(name) else fail problem("there's no column `{name}`")
@@ -58,6 +90,7 @@ pub fn Inputs.column(self, name: Str) -> read Column {
 
 pub fn Inputs.scalar(self, name: Str) -> read Column {
   from self
+  proved require @has(:scalar(name))
 
   some(:column(value)) = @get(:scalar(name)) else fail problem("`${name}` hasn't been set")
   value
