@@ -1,6 +1,7 @@
-// Checks that a slice makes the same table as the full script, on any data. It doesn't trust the
-// graph, the selection or the listing: it goes backward through the two programs side by side,
-// tracking which variables are live, meaning that the rest of the slice may still read them.
+// Checks that a slice has only the full script's statements, in order, and makes the same table on
+// any data. It doesn't trust the graph, the selection or the listing: it goes backward through the
+// two programs side by side, tracking which variables are live, meaning that the rest of the slice
+// may still read them.
 part proofs/equivalence
 
 import ./computation { Files }
@@ -22,10 +23,34 @@ pub spec fn reproduces(full: [Statement], short: [Statement], output: Text) -> B
   }
 }
 
+// `short` is what's left of `full` when some statements are deleted. None is added, changed,
+// repeated or moved, whether within its block or to another.
+pub spec fn is_cut_from(short: [Statement], full: [Statement]) -> Bool {
+  if full.size == 0 { return short.size == 0 }
+  is_cut_from(short, full[1..])
+    or (short.size > 0 and is_copy_of(short[0], full[0]) and is_cut_from(short[1..], full[1..]))
+}
+
+// The two are alike, except that statements may have been deleted inside a block.
+pub spec fn is_copy_of(short: Statement, full: Statement) -> Bool {
+  match full.kind {
+    :step(step) => short.kind is :step(short_step) and short_step == step
+    :branch(test, yes, no) => short.kind is :branch(short_test, short_yes, short_no)
+      and short_test == test
+      and is_cut_from(short_yes, yes)
+      and is_cut_from(short_no, no)
+    :repeat(test, body) => short.kind is :repeat(short_test, short_body)
+      and short_test == test
+      and is_cut_from(short_body, body)
+    :preserve(body) => short.kind is :preserve(short_body) and is_cut_from(short_body, body)
+  }
+}
+
 // `kept` says which sites of `full` should have a counterpart in `short`. It's only a hint for
 // pairing them up, so a wrong one can't get a bad slice accepted.
 pub fn is_faithful(full: [Statement], short: [Statement], kept: Set<Size>, output: Text) -> Bool {
   claim if result { reproduces(full, short, output) }
+  claim if result { is_cut_from(short, full) }
 
   var live = Set.of([Variable.output(output)])
   check_block(full, short, kept, edit live)
@@ -39,10 +64,12 @@ fn check_block(
   edit live: Set<Variable>,
 ) -> Bool {
   claim if result { block_simulates(full, short, live, old live) }
+  claim if result { is_cut_from(short, full) }
 
   var unpaired = short.size
   for at, statement in reverse full {
     invariant block_simulates(full[at..], short[unpaired..], live, old live)
+    invariant is_cut_from(short[unpaired..], full[at..])
 
     if kept.has(statement.site) {
       if unpaired == 0 { return false }
@@ -66,6 +93,7 @@ fn check_pair(
   edit live: Set<Variable>,
 ) -> Bool {
   claim if result { simulates(full, short, live, old live) }
+  claim if result { is_copy_of(short, full) }
 
   match (full.kind, short.kind) {
     (:step(step), :step(short_step)) if step == short_step => {
@@ -119,6 +147,8 @@ fn check_passes(
   claim if result {
     includes(live, old live) and block_simulates(full, short, live, live)
   }
+
+  claim if result { is_cut_from(short, full) }
 
   loop {
     var needed = copy live

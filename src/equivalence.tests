@@ -40,6 +40,32 @@ test "a slice may not leave out what a condition, a later pass or a restore depe
   expect not accepts(["-preserve", "-let $a = 1", "-end", "table t summarize $a"])
 }
 
+test "a slice may not leave out what's needed inside a block that it keeps" {
+  opening = each("if 1", "if 1\nelse", "while 1", "preserve")
+  expect not accepts(opening.lines() + ["-let $a = 1", "table t summarize $a", "end"])
+  expect accepts(opening.lines() + ["-let $b = 1", "table t summarize $a", "end"])
+}
+
+test "a slice may not change a condition, or move a statement to another block" {
+  scripts = [
+    "if 1\nlet $a = 1\nend",
+    "if 2\nlet $a = 1\nend",
+    "if 1\nelse\nlet $a = 1\nend",
+    "if 1\nend\nlet $a = 1",
+    "while 1\nlet $a = 1\nend",
+    "while 2\nlet $a = 1\nend",
+    "preserve\nlet $a = 1\nend",
+  ]
+
+  for full in scripts {
+    for short in scripts {
+      is_accepted =
+        is_faithful(expansion.parse(full).body, expansion.parse(short).body, Set.of([0, 1]), "t")
+      expect is_accepted == (short == full)
+    }
+  }
+}
+
 test "a slice may not change, add or reorder statements" {
   full = expansion.parse("let $a = 1\nlet $b = 2")
   short = expansion.parse(

@@ -1,6 +1,6 @@
 // Cuts a script down to one table's own script.
 import ./computation { Files }
-import ./equivalence { is_faithful, reproduces }
+import ./equivalence { is_cut_from, is_faithful, reproduces }
 import ./expansion
 import ./listing
 import ./machine
@@ -18,6 +18,7 @@ pub type Sliced {
   short: Program,
 }
   claim reproduces(@full.body, @short.body, @output)
+  claim is_cut_from(@short.body, @full.body)
 
 pub data NoSuchTable { known: List<Text> }
 
