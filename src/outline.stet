@@ -1,4 +1,6 @@
 // A script as its author wrote it: a tree of lines, without their comments.
+part proofs/outline
+
 import scan { Scanner }
 import ./lists
 import ./problem { ScriptError, problem }
@@ -26,10 +28,54 @@ pub type Form =
 
 data Line { number: Int, text: Str }
 
+// Whether this is the code on the line with this number. `source` has the code of every line.
+pub spec fn is_line_of(source: [Str], number: Int, code: Str) -> Bool {
+  1 <= number <= source.size and source[number - 1] == code
+}
+
+// The nodes have the source's own lines, in its order, and all of those come after line `start`.
+pub spec fn is_block_of(source: [Str], nodes: [Node], start: Int) -> Bool {
+  every at, node in nodes {
+    last_line(nodes[..at], start) < node.line and is_node_of(source, node)
+  }
+}
+
+pub spec fn is_node_of(source: [Str], node: Node) -> Bool {
+  body_end = last_line(node.body, node.line)
+  is_line_of(source, node.line, node.text)
+    and (if node.form is :each(_, _) | :merge(_, _) { has_list(node.text) } else { true })
+    and is_block_of(source, node.body, node.line)
+    and match (node.else_line, node.end_line) {
+      (none, none) => node.body.size == 0
+      (some(_), none) => false
+      (none, some(end)) => body_end < end and is_line_of(source, end, "end")
+      (some(middle), some(end)) => body_end < middle
+        and is_line_of(source, middle, "else")
+        and is_block_of(source, node.else_body, middle)
+        and last_line(node.else_body, middle) < end
+        and is_line_of(source, end, "end")
+    }
+}
+
+// Whether this is a `for` or a `merge`.
+pub spec fn has_list(code: Str) -> Bool {
+  if parse_form(code) returns form { return form is :each(_, _) | :merge(_, _) }
+  false
+}
+
+// Where these nodes end, or `start` if there are none.
+pub spec fn last_line(nodes: [Node], start: Int) -> Int {
+  last = nodes.last() else return start
+  last.end_line else last.line
+}
+
 pub fn parse(script: Str) -> List<Node> {
-  var lines = code_lines(script)
-  nodes = parse_block(edit lines) catch TooDeep {} {
-    line = if lines.first() is some(next) { next.number } else { script.lines().size }
+  claim if succeeds { is_block_of(code_by_line(script), result, 0) }
+
+  source = code_by_line(script)
+  var lines = code_lines(source)
+  nodes = parse_block(edit lines, proof_only(source), proof_only(0)) catch TooDeep {} {
+    line = if lines.first() is some(next) { next.number } else { source.size }
     fail ScriptError { line, message: words.too_deep().message }
   }
 
@@ -40,10 +86,18 @@ pub fn parse(script: Str) -> List<Node> {
   nodes
 }
 
-fn code_lines(script: Str) -> Deque<Line> {
+// Returns each line without its comment and indentation. So one that has no code is empty.
+pub fn code_by_line(script: Str) -> List<Str> {
+  script.trim_prefix("\u{feff}").lines().map(line => without_comment(line).trim())
+}
+
+fn code_lines(source: [Str]) -> Deque<Line> {
+  claim if succeeds { are_lines_of(source, result.items(), 0) }
+
   var lines = Deque<Line>()
-  for index, whole in script.trim_prefix("\u{feff}").lines() {
-    text = without_comment(whole).trim()
+  for index, text in source {
+    invariant are_lines_of(source, lines.items(), 0)
+    invariant every line in lines.items() { line.number <= index }
 
     // These lines are copied into the slice, where such a character could hide one from its reader.
     if text.chars.any(c => c != '\t' and c.is_unsafe_to_print()) {
@@ -57,6 +111,8 @@ fn code_lines(script: Str) -> Deque<Line> {
 }
 
 fn without_comment(line: Str) -> Str {
+  claim result == line or line.starts_with("{result}#")
+
   var is_quoted = false
   for at, byte in line.bytes {
     if byte == '"' { is_quoted = not is_quoted }
@@ -66,12 +122,24 @@ fn without_comment(line: Str) -> Str {
   line
 }
 
-// Stops before an `else` or an `end`.
-fn parse_block(edit lines: Deque<Line>) -> List<Node> {
+// Stops before an `else` or an `end`. `start` is the number of the line before the block.
+fn parse_block(
+  edit lines: Deque<Line>,
+  source: ProofOnly<[Str]>,
+  start: ProofOnly<Int>,
+) -> List<Node> {
   max_depth max_nesting
+  proved require are_lines_of(source, lines.items(), start)
+  claim if succeeds {
+    is_block_of(source, result, start)
+      and are_lines_of(source, lines.items(), last_line(result, start))
+  }
 
   var nodes = List<Node>()
   while lines.first() is some(next) and next.text is not "else" | "end" {
+    invariant is_block_of(source, nodes, start)
+    invariant are_lines_of(source, lines.items(), last_line(nodes, start))
+
     line = lines.pop_front() else panic("there's a first line")
     form = parse_form(line.text) catch e {
       fail ScriptError { line: line.number, message: e.message }
@@ -79,9 +147,12 @@ fn parse_block(edit lines: Deque<Line>) -> List<Node> {
 
     var node = Node { line: line.number, text: line.text, form }
     if form.has_body() {
-      node.body = parse_block(edit lines)
+      node.body = parse_block(edit lines, source, proof_only(line.number))
       if form is :branch(_) { node.else_line = eat_line(edit lines, "else") }
-      if node.else_line is not none { node.else_body = parse_block(edit lines) }
+      if node.else_line is some(number) {
+        node.else_body = parse_block(edit lines, source, proof_only(number))
+      }
+
       node.end_line = eat_line(edit lines, "end")
       if node.end_line is none {
         fail ScriptError { line: node.line, message: "this block has no `end`" }
