@@ -1,79 +1,140 @@
 // Writes out the lines that a selection keeps, each marked with where it came from.
 import printf
-import ./outline { Node }
-import ./selection { Piece, Selection }
+import ./outline { Node, has_list, is_block_of, is_line_of, is_node_of, last_line }
+import ./selection { Piece }
 
-data Entry { code: Text, origin: Text }
+// One line of a slice. `line` is its origin.
+pub data Entry { line: Int, code: Text, depth: Int, narrowing: Narrowing? = none }
+
+// How much is left of the list of a `for` or a `merge`, if some of it was cut.
+pub data Narrowing { kept: Size, total: Size }
+
+// Each entry is the author's own line, and they're in the author's order, with none repeated.
+pub spec fn is_excerpt_of(source: [Str], entries: [Entry]) -> Bool {
+  every at, entry in entries {
+    is_entry_of(source, entry) and (at == 0 or entries[at - 1].line < entry.line)
+  }
+}
+
+// Only a `for` or a `merge` may differ from the line that it names, and then it says so.
+pub spec fn is_entry_of(source: [Str], entry: Entry) -> Bool {
+  narrowing = entry.narrowing else return is_line_of(source, entry.line, entry.code)
+  1 <= entry.line <= source.size
+    and has_list(source[entry.line - 1])
+    and 0 < narrowing.kept < narrowing.total
+}
 
 // The marks line up, except after lines that are longer than this.
 const widest_aligned_line = 72
 
-pub fn write(script: [Node], kept: Selection, script_name: Str, output: Str) -> Text {
-  var entries = List<Entry>()
-  add_block(edit entries, script, kept.pieces, "")
+pub fn write(entries: [Entry], loaded_columns: [Text], script_name: Str, output: Str) -> Text {
   width = entries
-      .map(entry => entry.code.char_count())
+      .map(entry => entry.indented().char_count())
       .filter(size => size <= widest_aligned_line)
       .max()
     else 0
 
   var text = "# Table {output}, sliced from {printf.replace_control_chars(script_name)}\n"
-  if not kept.loaded_columns.is_empty() {
-    text.add("# Columns taken from loaded data: {kept.loaded_columns.join(", ")}\n")
+  if not loaded_columns.is_empty() {
+    text.add("# Columns taken from loaded data: {loaded_columns.join(", ")}\n")
   }
 
   for entry in entries {
-    text.add("{entry.code.pad_end(width)}  # line {entry.origin}\n")
+    text.add("{entry.indented().pad_end(width)}  # line {entry.line}")
+    if entry.narrowing is some(list) { text.add(", keeping {list.kept} of {list.total}") }
+    text.add("\n")
   }
 
   text
 }
 
-fn add_block(edit entries: List<Entry>, nodes: [Node], pieces: Set<Piece>, indent: Str) {
-  for node in nodes {
-    entry = opening(node, pieces) else continue
-    entries.push(Entry { code: indent + entry.code, origin: entry.origin })
-    add_block(edit entries, node.body, pieces, "{indent}  ")
+fn Entry.indented(self) -> Text { "  ".repeat(@depth) + @code }
+
+// Returns the lines that these pieces keep.
+pub fn excerpt(script: [Node], pieces: Set<Piece>, source: ProofOnly<[Str]>) -> List<Entry> {
+  proved require is_block_of(source, script, 0)
+  claim is_excerpt_of(source, result)
+
+  var entries = List<Entry>()
+  add_block(edit entries, script, pieces, 0, source, proof_only(0))
+  entries
+}
+
+spec fn ends_by(entries: [Entry], line: Int) -> Bool {
+  entries.size == 0 or entries[entries.size - 1].line <= line
+}
+
+// `start` is the number of the line before the block.
+fn add_block(
+  edit entries: List<Entry>,
+  nodes: [Node],
+  pieces: Set<Piece>,
+  depth: Int,
+  source: ProofOnly<[Str]>,
+  start: ProofOnly<Int>,
+) {
+  proved require is_block_of(source, nodes, start)
+  proved require is_excerpt_of(source, entries), ends_by(entries, start)
+  claim is_excerpt_of(source, entries) and ends_by(entries, last_line(nodes, start))
+
+  for at, node in nodes {
+    invariant is_excerpt_of(source, entries) and ends_by(entries, last_line(nodes[..at], start))
+
+    prove is_node_of(source, node)
+    entries.push(opening(node, pieces, depth) else continue)
+    add_block(edit entries, node.body, pieces, depth + 1, source, proof_only(node.line))
     if node.else_line is some(line)
-        and node.else_body.any(inner => opening(inner, pieces) is not none) {
-      entries.push(Entry { code: "{indent}else", origin: "{line}" })
-      add_block(edit entries, node.else_body, pieces, "{indent}  ")
+        and node.else_body.any(inner => opening(inner, pieces, depth + 1) is not none) {
+      entries.push(Entry { line, code: "else", depth })
+      add_block(edit entries, node.else_body, pieces, depth + 1, source, proof_only(line))
     }
 
+    prove is_excerpt_of(source, entries)
     if node.end_line is some(line) {
-      entries.push(Entry { code: "{indent}end", origin: "{line}" })
+      prove ends_by(entries, line - 1) and is_line_of(source, line, "end")
+      entries.push(Entry { line, code: "end", depth })
+      prove is_excerpt_of(source, entries)
     }
   }
 }
 
 // Returns a node's own line, or none if the node is cut.
-fn opening(node: Node, pieces: Set<Piece>) -> Entry? {
+fn opening(node: Node, pieces: Set<Piece>, depth: Int) -> Entry? {
+  claim if result is some(entry) {
+    entry.line == node.line
+      and if entry.narrowing is some(list) {
+        node.form is :each(_, _) | :merge(_, _) and 0 < list.kept < list.total
+      } else {
+        entry.code == node.text
+      }
+  }
+
+  whole = Entry { line: node.line, code: node.text, depth }
   match node.form {
-    :each(name, items) => narrowed(node, "for {name} in", items, pieces)
-    :merge(head, items) => narrowed(node, "{head}:", items, pieces)
+    :each(name, items) => narrowed(whole, "for {name} in", items, pieces)
+    :merge(head, items) => narrowed(whole, "{head}:", items, pieces)
     :step | :branch(_) | :repeat(_) | :preserve | :procedure(_, _) | :call(_) => if pieces.has(
       Piece { line: node.line }
     ) {
-      unchanged(node)
+      whole
     } else {
       none
     }
   }
 }
 
-fn unchanged(node: Node) -> Entry { Entry { code: node.text, origin: "{node.line}" } }
-
-fn narrowed(node: Node, head: Str, items: [Text], pieces: Set<Piece>) -> Entry? {
+fn narrowed(take whole: Entry, head: Str, items: [Text], pieces: Set<Piece>) -> Entry? {
   var kept = List<Text>()
   for item, text in items {
-    if pieces.has(Piece { line: node.line, item }) { kept.push(text) }
+    if pieces.has(Piece { line: whole.line, item }) { kept.push(text) }
   }
 
   if kept.is_empty() { return none }
-  if kept.size == items.size { return unchanged(node) }
+  if kept.size == items.size { return whole }
   Entry {
+    ..whole,
     code: "{head} {with_ranges(kept).join(", ")}",
-    origin: "{node.line}, keeping {kept.size} of {items.size}",
+    narrowing: Narrowing { kept: kept.size, total: items.size },
   }
 }
 

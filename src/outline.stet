@@ -35,7 +35,7 @@ pub spec fn is_line_of(source: [Str], number: Int, code: Str) -> Bool {
 
 // The nodes have the source's own lines, in its order, and all of those come after line `start`.
 pub spec fn is_block_of(source: [Str], nodes: [Node], start: Int) -> Bool {
-  every at, node in nodes {
+  start <= last_line(nodes, start) and every at, node in nodes {
     last_line(nodes[..at], start) < node.line and is_node_of(source, node)
   }
 }
@@ -59,6 +59,7 @@ pub spec fn is_node_of(source: [Str], node: Node) -> Bool {
 
 // Whether this is a `for` or a `merge`.
 pub spec fn has_list(code: Str) -> Bool {
+  if code.size > Size.max_items() { return false }  // No real line is this long.
   if parse_form(code) returns form { return form is :each(_, _) | :merge(_, _) }
   false
 }

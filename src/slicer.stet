@@ -2,10 +2,10 @@
 import ./computation { Files }
 import ./equivalence { is_cut_from, is_faithful, reproduces }
 import ./expansion
-import ./listing
+import ./listing { is_excerpt_of }
 import ./machine
 import ./meaning { after_block, empty_memory, table_made }
-import ./outline
+import ./outline { code_by_line }
 import ./panel { Panel }
 import ./program { Program }
 import ./selection
@@ -26,11 +26,17 @@ pub fn cut(script: Str, script_name: Str, output: Str) -> Sliced {
   claim if succeeds { result.output == output }
   claim if succeeds { identical(result.full, expansion.parse(script)) }
   claim if succeeds { identical(result.short, expansion.parse(result.text)) }
+  claim if succeeds {
+    any listing.write(entries, _, _, _) returned text {
+      text == result.text and is_excerpt_of(code_by_line(script), entries)
+    }
+  }
 
   nodes = outline.parse(script)
   full = expansion.expand(nodes)
   kept = selection.select(full, output) else fail NoSuchTable { known: full.table_names.keys() }
-  text = listing.write(nodes, kept, script_name, output)
+  entries = listing.excerpt(nodes, kept.pieces, proof_only(code_by_line(script)))
+  text = listing.write(entries, kept.loaded_columns, script_name, output)
   short = expansion.parse(text) catch e { panic("the slice can be read back, but: {e.message}") }
   if not is_faithful(full.body, short.body, kept.sites, output) {
     panic("the selection keeps all that the table depends on")
