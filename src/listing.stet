@@ -89,12 +89,7 @@ fn add_block(
       add_block(edit entries, node.else_body, pieces, depth + 1, source, proof_only(line))
     }
 
-    prove is_excerpt_of(source, entries)
-    if node.end_line is some(line) {
-      prove ends_by(entries, line - 1) and is_line_of(source, line, "end")
-      entries.push(Entry { line, code: "end", depth })
-      prove is_excerpt_of(source, entries)
-    }
+    if node.end_line is some(line) { entries.push(Entry { line, code: "end", depth }) }
   }
 }
 

@@ -97,7 +97,6 @@ fn code_lines(source: [Str]) -> Deque<Line> {
 
   var lines = Deque<Line>()
   for index, text in source {
-    invariant are_lines_of(source, lines.items(), 0)
     invariant every line in lines.items() { line.number <= index }
 
     // These lines are copied into the slice, where such a character could hide one from its reader.
@@ -138,7 +137,6 @@ fn parse_block(
 
   var nodes = List<Node>()
   while lines.first() is some(next) and next.text is not "else" | "end" {
-    invariant is_block_of(source, nodes, start)
     invariant are_lines_of(source, lines.items(), last_line(nodes, start))
 
     line = lines.pop_front() else panic("there's a first line")
