@@ -1,8 +1,10 @@
 // Slices random scripts, and checks each slice against the rules.
 import random
+import ./computation { Files }
 import ./expansion
 import ./machine
-import ./samples
+import ./program { Program }
+import ./random_data
 import ./slicer
 
 // There are few names, so that statements often depend on each other, or overwrite each other.
@@ -34,6 +36,7 @@ fn Author.write_step(edit self, v: Str) {
   value = @value(v)
   group = @pick(["", "", " by region", " by {y}"])
   scalar = @pick(["$j", "$k"])
+  other = @pick([`"firms.csv" on firm`, `"regions.csv" on region`, `"plants.csv" on firm, region`])
   output = @pick(["t", "u", "of_{x}"])
   @lines.push(@pick([
     "derive {x} = {value}{group}",
@@ -48,7 +51,9 @@ fn Author.write_step(edit self, v: Str) {
     "let {scalar} = $j + 1",
     "let {scalar} = 3",
     `load "workers.csv"`,
+    `load "later.csv"`,
     `merge "workers.csv" on id: age, wage`,
+    "merge {other}: {@pick(["age", "wage, age"])}",
     "table {output} summarize mean({x}), {scalar}{group}",
     "table {output} summarize {scalar}",
     "table {output} list {x}",
@@ -126,12 +131,21 @@ fn comes_from(code: Str, original: Str) -> Bool {
   true
 }
 
-// Returns how many tables were made by both versions and compared.
-fn check_slices(lines: [Text]) -> Int {
+// Runs a script as the command does, with only the files that it says it names.
+fn run_on(script: Program, files: Files) -> machine.State {
+  machine.run(script, Map.of(script.file_names.keys(), name => (name, copy files[name])))
+}
+
+// Returns how many times a table was made by both versions and compared.
+fn check_slices(seed: u64) -> Int {
+  lines = random_script(seed)
   script = lines.join("\n")
-  files = samples.files()
   full = expansion.parse(script)
-  full_run: machine.State? = machine.run(full, files) catch _ { none }
+  var rng = random.new(seed)
+  runs = List.filled_by(3, _ => random_data.files(edit rng)).filter_map(files => {
+    (copy files, run_on(full, files) catch _ { return none })
+  })
+
   var compared = 0
   for output in full.table_names {
     slice = slicer.cut(script, "random", output).text
@@ -146,22 +160,22 @@ fn check_slices(lines: [Text]) -> Int {
     again = marked_lines(slicer.cut(slice, "slice", output).text)
     expect again.map(line => copy line.1) == marked.map(line => copy line.1)
 
-    state = full_run else continue
-    expect machine.run(expansion.parse(slice), files).output(output) == state.output(output)
-    if state.output(output) is not none { compared += 1 }
+    short = expansion.parse(slice)
+    for (files, state) in runs {
+      expect run_on(short, files).output(output) == state.output(output)
+      if state.output(output) is not none { compared += 1 }
+    }
   }
 
   compared
 }
 
-test "every slice of a random script follows the rules" (seed: u64) {
-  _ = check_slices(random_script(seed))
-}
+test "every slice of a random script follows the rules" (seed: u64) { _ = check_slices(seed) }
 
 test "most random scripts run and make tables, so the comparison isn't empty" {
   var compared = 0
-  for seed in 0..200 { compared += check_slices(random_script(u64(seed))) }
-  expect compared > 300
+  for seed in 0..200 { compared += check_slices(u64(seed)) }
+  expect compared > 900
 }
 
 test "a damaged script is refused or sliced, but never crashes" (
