@@ -4,7 +4,7 @@ import random { Rng }
 import ./computation { DataFile, Files }
 import ./dataset
 
-pub const regions: List<Str> = ["north", "south", "east, #2", ""]
+const regions: List<Str> = ["north", "south", "east, #2", ""]
 
 fn number(edit rng: Rng) -> Text {
   match rng.below(8) {

@@ -1,5 +1,6 @@
 // Slices random scripts, and checks each slice against the rules.
 import random
+import ./author { random_script }
 import ./computation { Files }
 import ./expansion
 import ./machine
@@ -7,128 +8,41 @@ import ./program { Program }
 import ./random_data
 import ./slicer
 
-// There are few names, so that statements often depend on each other, or overwrite each other.
-type Author { rng: random.Rng, lines: List<Text> = [], procedures: List<Text> = [] }
+data MarkedLine { code: Text, origin: Int, is_narrowed: Bool }
 
-fn Author.pick(edit self, choices: [Str]) -> Text { choices[@rng.below(choices.size)] }
-
-// `v` is the placeholder of the enclosing loop or procedure, if there is one.
-fn Author.column(edit self, v: Str) -> Text { @pick(["id", "age", "wage", v, v]) }
-
-fn Author.value(edit self, v: Str) -> Text {
-  x = @column(v)
-  y = @column(v)
-  @pick([
-    "{x} / 3 + {y}",
-    "7",
-    "{x} - mean({y})",
-    "lag({x})",
-    "row()",
-    "{x} * $j",
-    "$k",
-    "last({x})",
-  ])
-}
-
-fn Author.write_step(edit self, v: Str) {
-  x = @column(v)
-  y = @column(v)
-  value = @value(v)
-  group = @pick(["", "", " by region", " by {y}"])
-  scalar = @pick(["$j", "$k"])
-  other = @pick([`"firms.csv" on firm`, `"regions.csv" on region`, `"plants.csv" on firm, region`])
-  output = @pick(["t", "u", "of_{x}"])
-  @lines.push(@pick([
-    "derive {x} = {value}{group}",
-    "derive {x} = {value}",
-    "derive unread = {value}",
-    "replace {x} = {value} if {y} > 20",
-    "drop if {x} == max({x}){group}",
-    "keep if row() < 5",
-    "sort by {x}",
-    "sort by {x} desc, {y}",
-    "let {scalar} = sum({x}) / 7",
-    "let {scalar} = $j + 1",
-    "let {scalar} = 3",
-    `load "workers.csv"`,
-    `load "later.csv"`,
-    `merge "workers.csv" on id: age, wage`,
-    "merge {other}: {@pick(["age", "wage, age"])}",
-    "table {output} summarize mean({x}), {scalar}{group}",
-    "table {output} summarize {scalar}",
-    "table {output} list {x}",
-  ]))
-}
-
-fn Author.write_block(edit self, depth: Int, v: Str) {
-  for _ in 0..@rng.below(if depth == 0 { 25 } else { 5 }) {
-    match if depth == 3 { 99 } else { @rng.below(18) } {
-      0 | 1 => {
-        @lines.push("if {@pick(["$j > 3", "count() > 3", "sum({v}) > 50"])}")
-        @write_block(depth + 1, v)
-        @lines.push("else")
-        @finish_block(depth, v)
-      }
-      2 => {
-        // Nothing else changes this counter, even from a procedure, so the loop ends.
-        counter = "$pass{@lines.size}"
-        @lines.append(["let {counter} = 0", "while {counter} < count() - 2 and {counter} < 3"])
-        @lines.push("let {counter} = {counter} + 1")
-        @finish_block(depth, v)
-      }
-      3 => {
-        @lines.push("preserve")
-        @finish_block(depth, v)
-      }
-      4 => {
-        @lines.push("for c in {@column(v)}, {@column(v)}, {@column(v)}")
-        @finish_block(depth, `{c}`)
-      }
-      5 | 6 if not @procedures.is_empty() => {
-        name = copy @procedures[@rng.below(@procedures.size)]
-        @lines.push("call {name}({@column(v)})")
-      }
-      else => @write_step(v)
-    }
-  }
-}
-
-fn Author.finish_block(edit self, depth: Int, v: Str) {
-  @write_block(depth + 1, v)
-  @lines.push("end")
-}
-
-fn random_script(seed: u64) -> List<Text> {
-  var author = Author { rng: random.new(seed) }
-  for name in ["p", "q"] {
-    author.lines.push("proc {name}(v)")
-    author.finish_block(1, `{v}`)
-    author.procedures.push(name)
-  }
-
-  author.lines.append([`load "workers.csv"`, "let $j = 1", "let $k = 2"])
-  author.write_block(0, "firm")
-  author.lines
-}
-
-// Returns each line's origin and its code.
-fn marked_lines(slice: Str) -> List<(Int, Text)> {
+fn marked_lines(slice: Str) -> List<MarkedLine> {
   slice.lines().filter(line => not line.starts_with("#")).map(line => {
     (code, some(mark)) = line.cut_text("# line ") else panic("every line is marked")
-    (mark.cut(',').0.to_int() else panic("a mark has a number"), copy code.trim())
+    (number, keeping) = mark.cut_text(", keeping ")
+    origin = number.to_int() else panic("a mark has a number")
+    MarkedLine { code: code.trim(), origin, is_narrowed: keeping is not none }
   })
 }
 
-// Whether `code` is `original`, apart from words that were cut from its list.
-fn comes_from(code: Str, original: Str) -> Bool {
-  if not code.starts_with("for ") and not code.starts_with("merge ") { return code == original }
-  var left = original.words().map(word => word.trim_suffix(","))
-  for word in code.words() {
-    at = left.find(word.trim_suffix(",")) else return false
-    left.remove_range(0, at + 1)
+// Splits a `for` or a `merge` into what's before its list, and the items with ranges written out.
+fn head_and_items(code: Str) -> (Text, List<Text>) {
+  (head, some(list)) = code.cut_text(if code.starts_with("for ") { " in " } else { ": " })
+    else panic("only a for or a merge is narrowed")
+  var items = List<Text>()
+  for item in list.split(',') {
+    (low, high) = item.trim().cut_text("..")
+    if low.to_int() is some(first) and high?.to_int() is some(last) {
+      for number in first..=last { items.push("{number}") }
+    } else {
+      items.push(item.trim())
+    }
   }
 
-  true
+  (head, items)
+}
+
+// Whether `code` is `original`, apart from items that were cut from its list.
+fn is_narrowed_from(code: Str, original: Str) -> Bool {
+  (head, items) = head_and_items(code)
+  (original_head, all_items) = head_and_items(original)
+  var next = 0
+  for item in items { next += (all_items[next..].find(item) else return false) + 1 }
+  head == original_head and items.size < all_items.size
 }
 
 // Runs a script as the command does, with only the files that it says it names.
@@ -136,8 +50,8 @@ fn run_on(script: Program, files: Files) -> machine.State {
   machine.run(script, Map.of(script.file_names.keys(), name => (name, copy files[name])))
 }
 
-// Returns how many times a table was made by both versions and compared.
-fn check_slices(seed: u64) -> Int {
+// Returns a slice for each time that a table was made by both versions and compared.
+fn check_slices(seed: u64) -> List<Text> {
   lines = random_script(seed)
   script = lines.join("\n")
   full = expansion.parse(script)
@@ -146,24 +60,29 @@ fn check_slices(seed: u64) -> Int {
     (copy files, run_on(full, files) catch _ { return none })
   })
 
-  var compared = 0
+  var compared = List<Text>()
   for output in full.table_names {
     slice = slicer.cut(script, "random", output).text
     marked = marked_lines(slice)
-    for at, (origin, code) in marked {
-      expect at == 0 or marked[at - 1].0 < origin
-      expect comes_from(code, lines[origin - 1])
+    for at, line in marked {
+      original = lines[line.origin - 1]
+      expect at == 0 or marked[at - 1].origin < line.origin
+      expect if line.is_narrowed {
+        is_narrowed_from(line.code, original)
+      } else {
+        line.code == original
+      }
     }
 
     // Nothing is left that no table reads, or that slicing again would remove.
     expect not slice.contains("unread")
     again = marked_lines(slicer.cut(slice, "slice", output).text)
-    expect again.map(line => copy line.1) == marked.map(line => copy line.1)
+    expect again.map(line => copy line.code) == marked.map(line => copy line.code)
 
     short = expansion.parse(slice)
     for (files, state) in runs {
       expect run_on(short, files).output(output) == state.output(output)
-      if state.output(output) is not none { compared += 1 }
+      if state.output(output) is not none { compared.push(slice) }
     }
   }
 
@@ -172,10 +91,21 @@ fn check_slices(seed: u64) -> Int {
 
 test "every slice of a random script follows the rules" (seed: u64) { _ = check_slices(seed) }
 
-test "most random scripts run and make tables, so the comparison isn't empty" {
-  var compared = 0
-  for seed in 0..200 { compared += check_slices(u64(seed)) }
-  expect compared > 900
+// Each of these has to turn up in a slice that was run and compared.
+const language = `
+  later.csv|firms.csv|regions.csv|plants.csv|{f}.csv|derive |replace |keep |drop |sort | desc
+  by firm, region|let |summarize | list |regress |Panel #|if |else|while |preserve|keeping
+  in 1..2 |in 1..3 |1..{times}|"east, #2"|"{r}"|{l}|{list}|call r("|call {w}| missing|not | and | or
+  % |log(|exp(|sqrt(|abs(|floor(|round(|pow(|least(|greatest(|is_missing(|choose(|count(|sum(
+  mean(|sd(|min(|max(|median(|quantile(|first(|last(|row(|lag(|lead(|running_sum(
+  `
+
+test "most random scripts run and make tables, and their slices use the whole language" {
+  set_time_limit(120s)
+  compared = List.filled_by(300, seed => u64(seed)).flat_map(seed => check_slices(seed))
+  expect compared.size > 1800
+  words = language.lines().flat_map(line => line.split('|').list())
+  expect words.filter(word => not compared.any(slice => slice.contains(word))) == []
 }
 
 test "a damaged script is refused or sliced, but never crashes" (
