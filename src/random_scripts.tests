@@ -2,10 +2,13 @@
 import random
 import ./author { random_script }
 import ./computation { Files }
+import ./dataset { Dataset }
+import ./equivalence { is_faithful }
 import ./expansion
 import ./machine
-import ./program { Program }
+import ./program { Kind, Program, Statement }
 import ./random_data
+import ./selection { Piece }
 import ./slicer
 
 data MarkedLine { code: Text, origin: Int, is_narrowed: Bool }
@@ -106,6 +109,77 @@ test "most random scripts run and make tables, and their slices use the whole la
   expect compared.size > 1800
   words = language.lines().flat_map(line => line.split('|').list())
   expect words.filter(word => not compared.any(slice => slice.contains(word))) == []
+}
+
+// Returns the sites that are left when a line, or an item of a list, is deleted with all inside it.
+fn sites_without(script: Program, deleted: Piece) -> Set<Size> {
+  var left = Set<Size>()
+  for at, site in script.sites {
+    if site.parent is some(parent) and not left.has(parent) { continue }
+    if site.line != deleted.line or site.item != deleted.item { left.add(at) }
+  }
+
+  left
+}
+
+fn only(block: [Statement], sites: Set<Size>) -> List<Statement> {
+  block.filter(statement => sites.has(statement.site)).map(statement => {
+    kind: Kind = match statement.kind {
+      :step(step) => :step(step)
+      :branch(test, yes, no) => :branch(test, only(yes, sites), only(no, sites))
+      :repeat(test, body) => :repeat(test, only(body, sites))
+      :preserve(body) => :preserve(only(body, sites))
+    }
+
+    Statement { site: statement.site, kind }
+  })
+}
+
+// The check works out what's needed in its own way, without the graph that chose the slice.
+test "no line or item of a slice can be deleted and still pass the check" (seed: u64) {
+  script = random_script(seed).join("\n")
+  for output in expansion.parse(script).table_names {
+    short = expansion.parse(slicer.cut(script, "random", output).text)
+    for piece in Set.of(short.sites.map(site => Piece { line: site.line, item: site.item })) {
+      left = sites_without(short, piece)
+      expect not is_faithful(short.body, only(short.body, left), left, output)
+    }
+  }
+}
+
+test "a slice makes its table from just the loaded columns that its header lists" (seed: u64) {
+  script = random_script(seed).join("\n")
+  full = expansion.parse(script)
+  var rng = random.new(seed)
+  files = random_data.files(edit rng)
+  state = run_on(full, files) catch _ { return }
+  for output in full.table_names {
+    slice = slicer.cut(script, "random", output).text
+    header = slice.lines()[1].strip_prefix("# Columns taken from loaded data: ") else ""
+    listed = header.split(',').map(name => name.trim())
+
+    // A merge still gets whole files, since the header doesn't cover those.
+    var with_narrow = copy files
+    for name, file in files {
+      :readable(whole) = file else continue
+      var columns = copy whole.columns
+      columns.retain((column, _) => listed.has(column))
+      with_narrow["narrow {name}"] =
+        :readable(Frozen.of(Dataset { row_count: whole.row_count, columns }))
+    }
+
+    short = expansion.parse(slice.replace(`load "`, `load "narrow `))
+    expect run_on(short, with_narrow).output(output) == state.output(output)
+  }
+}
+
+test "comments, indentation and line endings make no difference to a slice" (seed: u64) {
+  lines = random_script(seed)
+  plain = lines.join("\n")
+  decorated = "\u{feff}" + lines.map(line => " \t{line} # line 1, \"end\r\n").join("")
+  for output in expansion.parse(plain).table_names {
+    expect slicer.cut(decorated, "random", output).text == slicer.cut(plain, "random", output).text
+  }
 }
 
 test "a damaged script is refused or sliced, but never crashes" (
