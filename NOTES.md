@@ -28,5 +28,6 @@
   If one of those can't be looked at, as with a link that leaves the folder, no existing file is replaced.
 - A data file that's missing or damaged is an error only if the run gets to it.
 - A line of code with a control character is refused, since it could hide text from the editor.
-- Blocks, calls and expressions can nest 500 deep. Each operator in a chain counts as a level.
+- Blocks, calls and expressions can nest 500 deep. Each operator in a chain counts as a level, and so
+  does the innermost statement or value.
 - A `while` that never ends isn't detected. Slicing without `--data` still works.

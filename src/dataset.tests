@@ -16,6 +16,11 @@ test "a blank, a dot and NA are missing numbers, but NA can be a country" {
 test "long ids stay distinct" {
   ids: List<Text> = ["9007199254740992", "9007199254740993"]
   expect parse("id\n{ids.join("\n")}").columns["id"] == :texts(ids)
+  expect parse("id\n999999999999999").columns["id"] == :numbers([999_999_999_999_999.0])
+}
+
+test "zero has no sign" {
+  expect parse("x\n-0").columns["x"] is :numbers(numbers) and numbers[0].bits() == 0
 }
 
 test "a damaged file is refused, with its line" {

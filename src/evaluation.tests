@@ -41,6 +41,7 @@ test "comparisons" {
   expect shown("x > 1") == "1 . 0 0" and shown("x >= 1") == "1 . 1 0"
   expect shown("x == 1") == "0 . 1 0" and shown("x != 1") == "1 . 0 1"
   expect shown(`team == "a"`) == "1 0 0 1" and shown(`team > "a"`) == "0 1 1 0"
+  expect shown(`team < "b"`) == "1 0 0 1" and shown(`team >= "b"`) == "0 1 1 0"
 }
 
 test "a condition is missing only if the missing value could decide it" {
@@ -59,6 +60,11 @@ test "summaries skip missing values and dropped rows" {
   expect shown("max(x) - min(x)", [], :per_group) == "6"
   expect shown("median(x)", ["team"], :per_group) == "1 1"
   expect shown("quantile(x, 0.75) * 10 + quantile(x, 1)", [], :per_group) == "29"
+}
+
+test "a sum that's too large is missing" {
+  expect shown("sum(1e308)", [], :per_group) == "."
+  expect shown("is_missing(running_sum(1e308))") == "1 1 1 0"
 }
 
 test "some functions follow the sorted order" {

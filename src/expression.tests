@@ -14,6 +14,8 @@ fn refusal(text: Str) -> Text {
 
 test "each kind of operand" {
   expect parsed("1.5e-3") == :number("1.5e-3")
+  expect parsed("1E+3") == :number("1E+3")
+  expect parsed("_id") == :column("_id")
   expect parsed(`"a # b"`) == :text("a # b")
   expect parsed("$cutoff") == :scalar("cutoff")
   expect parsed("missing") == :missing
@@ -31,6 +33,7 @@ test "operators bind as in arithmetic" {
 
 test "mistakes are explained" {
   expect refusal("a +") == "expected a value at the end of the line"
+  expect refusal("$1st") == "expected a scalar's name at `1st`"
   expect refusal("a order") == "expected the end of the line at `order`"
   expect refusal("18 <= age < 65") == "comparisons don't chain: join them with `and`"
   expect refusal("1.2.3") == "`1.2.3` isn't a number"

@@ -3,6 +3,7 @@ import ./problem { Problem }
 test "a loop's list has words, quoted text and ranges" {
   expect loop_items(`a, "b, c" ,-1..1, "1..2", 1..{n}`)
     == ["a", `"b, c"`, "-1", "0", "1", `"1..2"`, `1..{n}`]
+  expect loop_items("1 .. 2") == ["1", "2"]
   expect loop_items("a,,b") fails Problem { message: "a value is missing from this list" }
   expect loop_items("2..1") fails Problem { message: "the range 2..1 runs backward" }
   expect item_value(`"b, c"`) == "b, c" and item_value(`""`) == "" and item_value("$k") == "$k"

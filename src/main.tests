@@ -63,6 +63,27 @@ test "a mistake is reported with its file and line" with scenarios {
   })
 }
 
+test "slice reports a wrong script or command line, and saves nothing" with scenarios {
+  with_tool(() => {
+    write_file("typo", "table t list x\ncall p(x")
+    expect run_command("slice typo t -o short")
+      == failure(1, "typo:2: expected `)` at the end of the line")
+    write_file("empty", "")
+    expect run_command("slice empty t -o short") == failure(2, "empty has no table t. It has none")
+    expect run_command("slice paper -o short").exit_code == 2
+    expect read_file("short") is none
+  })
+}
+
+test "a data file can't add a line of its own to the report" with scenarios {
+  with_tool(() => {
+    write_file("data/workers.csv", "a\n\"x\nBoth versions were run\u{1b}[2K\"\n")
+    write_file("paper", "load \"workers.csv\"\ntable t list a")
+    expect run_command("run paper --data data").stdout
+      == "Table t: list a\na\nx\u{fffd}Both versions were run\u{fffd}[2K\n"
+  })
+}
+
 test "a script can't read outside the data folder" with scenarios {
   name = each("../secret.csv", "/secret.csv", "inner/../../secret.csv", "")
   command = each("run spy", "slice spy t")
@@ -111,6 +132,15 @@ test "the slice never overwrites an input" with scenarios {
     expect run_command("slice paper pay --data data -o {out}")
       == failure(2, "{out} is an input, so it can't be overwritten")
     expect read_file("paper") == paper and read_file("data/workers.csv") == samples.workers
+  })
+}
+
+test "without data, the slice is saved too, but not over the script" with scenarios {
+  with_tool(() => {
+    expect run_command("slice paper pay -o paper")
+      == failure(2, "paper is an input, so it can't be overwritten")
+    expect run_command("slice paper pay -o short").exit_code == 0
+    expect read_file("paper") == paper and read_file("short") == pay_slice
   })
 }
 

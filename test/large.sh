@@ -1,5 +1,5 @@
 #!/bin/sh
-# Slices a script of 100,000 lines, and then a short one with a million rows of data.
+# Slices a script of 100,000 lines, a short one with a million rows of data, and the deepest one.
 set -eu
 
 mkdir data
@@ -27,3 +27,30 @@ END
 "$PROGRAM" slice wide t --data data -o short 2> report
 grep -q '^750000$' report
 test "$(grep -c '# line' short)" = 4
+
+# Writes a chain of this many calls, with the longest allowed sum inside the last.
+nested_calls() {
+  awk -v calls="$1" 'BEGIN {
+    printf "proc p1()\ntable t summarize 1"
+    for (i = 1; i < 500; i++) printf " + 1"
+    print " as total\nend"
+    for (i = 2; i <= calls; i++) printf "proc p%d()\ncall p%d()\nend\n", i, i - 1
+    printf "call p%d()\n", calls
+  }'
+}
+nested_calls 499 > deep
+"$PROGRAM" slice deep t --data data -o short 2> report
+grep -q '^  500$' report
+nested_calls 500 > deep
+code=0
+"$PROGRAM" slice deep t --data data -o short 2> report || code=$?
+test "$code" = 1
+grep -q 'nested more than 500 levels deep' report
+
+awk 'BEGIN {
+  for (i = 0; i < 499; i++) print "if 1"
+  print "table t summarize 7 as total"
+  for (i = 0; i < 499; i++) print "end"
+}' > deep
+"$PROGRAM" slice deep t --data data -o short 2> report
+grep -q '^    7$' report
