@@ -62,7 +62,12 @@ fn read_program(script: cli.File) -> Program {
 }
 
 fn read_files(script: Program, folder: Path) -> Files {
-  claim every name in script.file_names { result.has(name) }
+  claim every name in script.file_names {
+    result.has(name) and any read_data_file(_, asked) returned file {
+      asked == name and identical(result[name], file)
+    }
+  }
+
   claim before read_data_file(from, _) { identical(from, folder) }
 
   Map.of(script.file_names.keys(), name => (name, read_data_file(folder, name)))
@@ -72,6 +77,10 @@ fn read_data_file(folder: Path, name: Str) -> DataFile {
   claim never uses files except [io.read_text]
   claim before io.read_text(path, _) {
     folder.inside(name) is some(inner) and identical(path, inner)
+  }
+
+  claim if result is :readable(contents) {
+    any io.read_text(_, _) returned text { identical(contents.value, dataset.parse(text)) }
   }
 
   path = folder.inside(name) else return :unreadable("it has to be a path inside the data folder")

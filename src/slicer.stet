@@ -17,6 +17,7 @@ pub type Sliced {
   pub readonly text: Text,
   short: Program,
 }
+  claim expansion.parse(@text) returns _ and identical(@short, expansion.parse(@text))
   claim reproduces(@full.body, @short.body, @output)
   claim is_cut_from(@short.body, @full.body)
 
