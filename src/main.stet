@@ -14,6 +14,7 @@ import ./slicer { NoSuchTable, Sliced }
 // These are the only ways to a file. The claims on each say which files it may touch.
 claim never uses files except [read_script, read_data_file, is_input, write]
 claim never uses write except [slice_script, run_script, list_tables]
+claim never uses read_files except [slice_script, run_script]
 claim never uses read_data_file except [read_files]
 
 // Cuts an analysis script down to what one of its tables needs.
@@ -110,6 +111,9 @@ spec fn was_compared(sliced: Sliced, folder: Path) -> Bool {
 
 fn slice_script(script: cli.File, name: Str, options: SliceOptions) {
   claim before cut(source, output) { identical(source, script) and output == name }
+  claim before read_files(_, from) {
+    options.folder is some(folder) and identical(from, folder.path())
+  }
 
   // If there's data, nothing is written until both versions have been run on it and agree.
   claim before write(_, text) {
