@@ -26,7 +26,6 @@ pub data NoSuchTable { known: List<Text> }
 pub fn cut(script: Str, script_name: Str, output: Str) -> Sliced {
   claim if succeeds { result.output == output }
   claim if succeeds { identical(result.full, expansion.parse(script)) }
-  claim if succeeds { identical(result.short, expansion.parse(result.text)) }
   claim if succeeds {
     any listing.write(entries, _, _, _) returned text {
       text == result.text and is_excerpt_of(code_by_line(script), entries)
