@@ -25,7 +25,8 @@
 - Origins are lines of the file that was sliced, even if that file is itself a slice.
 - A slice may also add to other tables, where a kept line does that in a kept call or pass.
 - `-o` replaces an existing file, unless that's the script or a file that it names under `--data`.
-  If one of those can't be looked at, as with a link that leaves the folder, no existing file is replaced.
+  If one of those can't be looked at, as with a link that leaves the folder, no existing file is
+  replaced, even if the run would never get to that one.
 - A data file that's missing or damaged is an error only if the run gets to it.
 - A line of code with a control character is refused, since it could hide text from the editor.
 - Blocks, calls and expressions can nest 500 deep. Each operator in a chain counts as a level, and so
