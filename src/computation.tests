@@ -61,3 +61,12 @@ test "mistakes are explained" {
   expect table_after([`load "gone.csv"`]) == `line 2: can't read "gone.csv": no such file or folder`
   expect table_after(["keep if region"]) == "line 2: expected a number, but found text"
 }
+
+test "a column that doesn't vary has no spread to scale by, or to regress on" {
+  lines: List<Str> = [`derive rate = choose(region == "north", 0.1, 0.5)`]
+  expect table_after(lines + ["table t summarize sd(rate), sum(rate < mean(rate)) as n by region"])
+    == "region sd(rate) n / north 0 0 / south 0 0"
+  expect table_after(
+    lines + ["derive within = rate - mean(rate) by region", "table t regress wage on within"]
+  ) == "line 4: `within` is collinear with the constant and the columns before it"
+}
