@@ -202,3 +202,20 @@ test "a regression is least squares on the complete rows" (rows: Rows) {
 fn spread(xs: [Int], ys: [Int]) -> Int {
   xs.size * List.filled_by(xs.size, at => xs[at] * ys[at]).sum() - xs.sum() * ys.sum()
 }
+
+type Thousandths = Int where -1_000_000 <= it <= 1_000_000
+
+// These have to be exact, since a script may divide by a spread or compare with a center.
+test "a value that's the same in every row is its own center, with no spread" (
+  rows: Rows,
+  thousandths: Thousandths,
+) {
+  if rows.size < 3 { return }
+  same = "derive same = {thousandths} / 1000"
+  value = F64(thousandths) / 1000.0
+  measures = "mean(same), median(same), quantile(same, 0.3), sd(same), sum(same - mean(same))"
+  expect columns_after([same, "table t summarize {measures}"], rows)
+    == [[value], [value], [value], [0.0], [0.0]]
+  expect columns_after([same, "table t regress same on id"], rows)[1]
+    == [0.0, value, F64(rows.size), none]
+}

@@ -8,6 +8,11 @@ pub fn sum(values: [F64]) -> F64 {
 }
 
 pub fn mean(values: [F64]) -> F64 {
+  // Otherwise a column that doesn't vary would differ from its own mean.
+  claim if result.is_finite() {
+    (any value in values { value <= result }) and (any value in values { result <= value })
+  }
+
   if values.is_empty() { missing } else { sum(values) / F64(values.size) }
 }
 
