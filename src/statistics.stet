@@ -9,11 +9,16 @@ pub fn sum(values: [F64]) -> F64 {
 
 pub fn mean(values: [F64]) -> F64 {
   // Otherwise a column that doesn't vary would differ from its own mean.
-  claim if result.is_finite() {
+  claim if result.is_finite() and values.all(value => value.is_finite()) {
     (any value in values { value <= result }) and (any value in values { result <= value })
   }
 
-  if values.is_empty() { missing } else { sum(values) / F64(values.size) }
+  low = values.min_by(value => value) else return missing
+  high = values.max_by(value => value) else return missing
+  quotient = sum(values) / F64(values.size)
+
+  // Rounding can carry the quotient just past every value. A sum that overflows has no mean.
+  if quotient.is_finite() { quotient.clamp(low, high) } else { missing }
 }
 
 pub fn standard_deviation(values: [F64]) -> F64 {
