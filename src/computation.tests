@@ -70,3 +70,8 @@ test "a column that doesn't vary has no spread to scale by, or to regress on" {
     lines + ["derive within = rate - mean(rate) by region", "table t regress wage on within"]
   ) == "line 4: `within` is collinear with the constant and the columns before it"
 }
+
+test "a column called missing isn't quietly taken for the missing value" {
+  expect table_after(["derive missing = is_missing(age)", "drop if missing", "table t list id"])
+    == "line 2: `missing` has a meaning of its own, so a column can't be given that name"
+}
