@@ -1,0 +1,52 @@
+// A column may have the same name as a word of the language. That mustn't change what a script
+// does.
+import ./computation { DataFile }
+import ./dataset
+import ./expansion
+import ./machine
+import ./panel { Cell }
+
+const language_words = `
+  load merge on derive replace if keep drop sort by desc let table summarize as list regress else
+  while preserve for in proc call end missing or and not log exp sqrt abs floor round pow least
+  greatest is_missing choose count sum mean sd min max median quantile first last row lag lead
+  running_sum
+  `
+
+// Returns the cells of table t when NAME is replaced by this name, or none if the script is
+// refused.
+fn cells_with(name: Str, lines: [Str]) -> List<List<Cell>>? {
+  files = Map<Text, DataFile>.of_pairs([
+    ("plain", :readable(Frozen.of(dataset.parse("id\n1\n2\n3")))),
+    ("named", :readable(Frozen.of(dataset.parse("id,{name}\n1,0\n2,1\n3,5")))),
+  ])
+
+  script = lines.join("\n").replace("NAME", name)
+  state = machine.run(expansion.parse(script), files) catch _ { return none }
+  panels = state.output("t") else panic("the lines make table t")
+  panels[0].columns.map(series => copy series.cells)
+}
+
+test "renaming a column leaves the table as it was, or else is refused" {
+  source = each(
+    `load "named"`,
+    "load \"plain\"\nderive NAME = id - 1",
+    "load \"plain\"\nmerge \"named\" on id: NAME",
+  )
+
+  use = each(
+    "drop if NAME\ntable t list id",
+    "keep if NAME - 1 by id\ntable t list id",
+    "replace id = NAME if NAME == 5\ntable t list id",
+    "table t summarize sum(NAME - 1), max(2 * NAME)",
+    "sort by NAME desc\ntable t list NAME",
+    "table t summarize count() by NAME",
+  )
+
+  expected = cells_with("x", [source, use])
+  expect expected is not none
+  for name in language_words.words() {
+    actual = cells_with(name, [source, use])
+    expect (name, actual) == (name, expected) or (actual is none and name is "missing" | "not")
+  }
+}
