@@ -35,14 +35,20 @@ pub fn Scope.evaluate(self, expression: Expression, level: Level) -> Column {
   match expression {
     :number(digits) =>
       :numbers(List.filled(count, digits.to_float() else panic("the parser checked the digits")))
-    :missing => :numbers(List.filled(count, missing))
+    :missing => {
+      if level is :per_row { @check_not_column("missing") }
+      :numbers(List.filled(count, missing))
+    }
     :text(text) => :texts(List.filled(count, text))
     :scalar(name) => @inputs.scalar(name).gather(count, _ => 0)
     :column(name) => {
       require_rows(name, level)
       @inputs.column(name).pick(@rows)
     }
-    :unary(operator, x) => apply_unary(operator, @evaluate(x, level))
+    :unary(operator, x) => {
+      if operator is :invert and level is :per_row { @check_not_column("not") }
+      apply_unary(operator, @evaluate(x, level))
+    }
     :binary(operator, x, y) => apply_binary(operator, @evaluate(x, level), @evaluate(y, level))
     :choose(condition, x, y) =>
       choose(@evaluate(condition, level), @evaluate(x, level), @evaluate(y, level))
@@ -53,6 +59,15 @@ pub fn Scope.evaluate(self, expression: Expression, level: Level) -> Column {
       require_rows(window.name, level)
       @slide(window, @evaluate(x, :per_row))
     }
+  }
+}
+
+// A script can't give a column such a name, but a data file can.
+fn Scope.check_not_column(self, word: Str) {
+  proved require @inputs.has(:file)
+
+  if @inputs.file().columns.has(word) {
+    fail problem("`{word}` is unclear here, since the loaded file has a column of that name")
   }
 }
 

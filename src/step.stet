@@ -65,6 +65,7 @@ pub fn parse_merge(head: Str, column_list: Str) -> List<Step> {
   columns = parse_columns(edit rest)
   words.expect_end(edit rest)
   columns.map(column => {
+    check_new_column(column)
     if keys.has(column) {
       fail problem("`{column}` is a key, so it can't be brought in too")
     }
@@ -78,6 +79,7 @@ fn parse_action(edit line: Scanner) -> (Variable, Action) {
     (:file, :load(words.read_quoted(edit line, "a file's name in quotes")))
   } else if eat_keyword(edit line, "derive") {
     name = read_name(edit line, "a column's name")
+    check_new_column(name)
     (:column(name), :derive(parse_assigned(edit line), parse_grouping(edit line)))
   } else if eat_keyword(edit line, "replace") {
     name = read_name(edit line, "a column's name")
@@ -101,6 +103,13 @@ fn parse_action(edit line: Scanner) -> (Variable, Action) {
     (:output(request.output), :add_panel(request))
   } else {
     fail expected(edit line, "a statement")
+  }
+}
+
+// An expression would never read such a column, since it takes these words for its own.
+fn check_new_column(name: Str) {
+  if name is "missing" | "not" {
+    fail problem("`{name}` has a meaning of its own, so a column can't be given that name")
   }
 }
 
