@@ -31,3 +31,8 @@ test "a control character is allowed only in a comment" {
   expect parse("a # \u{1b}[2K").size == 1
   expect parse("load \"\u{1b}[2K\"") fails ScriptError { line: 1, .. }
 }
+
+test "a carriage return can't hide a statement in the comment before it" {
+  expect parse("load \"a\"\n# Outliers.\rdrop if x > 4\n") fails ScriptError { line: 2, .. }
+  expect parse("# Paper\rload \"a\"\rtable t list x\r") fails ScriptError { line: 1, .. }
+}
