@@ -6,6 +6,7 @@ import ./dataset { Dataset }
 import ./equivalence { is_faithful }
 import ./expansion
 import ./machine
+import ./outline
 import ./program { Kind, Program, Statement }
 import ./random_data
 import ./selection { Piece }
@@ -180,6 +181,25 @@ test "comments, indentation and line endings make no difference to a slice" (see
   for output in expansion.parse(plain).table_names {
     expect slicer.cut(decorated, "random", output).text == slicer.cut(plain, "random", output).text
   }
+}
+
+test "whatever ends its lines, a script is refused or has every statement, on the same line" (
+  seed: u64,
+) {
+  lines = random_script(seed)
+  var rng = random.new(seed), mixed = "", has_lone_return = false
+  for at, line in lines {
+    ending = if rng.below(lines.size) == 0 { "\r" } else if rng.chance(0.5) { "\r\n" } else { "\n" }
+    mixed.add("{line}{if line.is_empty() or rng.chance(0.8) { " # note" } else { "" }}{ending}")
+    if ending == "\r" and at + 1 < lines.size { has_lone_return = true }
+  }
+
+  nodes = outline.parse(mixed) catch _ {
+    expect has_lone_return
+    return
+  }
+
+  expect nodes == outline.parse(lines.join("\n"))
 }
 
 test "a damaged script is refused or sliced, but never crashes" (
