@@ -29,6 +29,7 @@
   replaced, even if the run would never get to that one.
 - A data file that's missing or damaged is an error only if the run gets to it.
 - A line of code with a control character is refused, since it could hide text from the editor.
+- Lines end with LF or CR LF. A lone CR with text after it is refused, even in a comment.
 - Blocks, calls and expressions can nest 500 deep. Each operator in a chain counts as a level, and so
   does the innermost statement or value.
 - A `while` that never ends isn't detected. Slicing without `--data` still works.

@@ -73,6 +73,7 @@ pub spec fn last_line(nodes: [Node], start: Int) -> Int {
 pub fn parse(script: Str) -> List<Node> {
   claim if succeeds { is_block_of(code_by_line(script), result, 0) }
 
+  check_line_endings(script)
   source = code_by_line(script)
   var lines = code_lines(source)
   nodes = parse_block(edit lines, proof_only(source), proof_only(0)) catch TooDeep {} {
@@ -85,6 +86,14 @@ pub fn parse(script: Str) -> List<Node> {
   }
 
   nodes
+}
+
+// An editor starts a new line after a lone CR, so what looks like a statement could be in a
+// comment.
+fn check_line_endings(script: Str) {
+  if script.lines().find_where(line => line.trim_end().has('\r')) is some(index) {
+    fail ScriptError { line: index + 1, message: "a line has to end with LF or CR LF, not just CR" }
+  }
 }
 
 // Returns each line without its comment and indentation. So one that has no code is empty.
