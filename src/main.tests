@@ -96,6 +96,13 @@ test "a script can't read outside the data folder" with scenarios {
   })
 }
 
+test "a file's name can begin with ./" with scenarios {
+  with_tool(() => {
+    write_file("paper", paper.replace("workers.csv", "./workers.csv"))
+    expect run_command("run paper --data data").stdout.ends_with(pay_table)
+  })
+}
+
 test "slice saves a script that runs by itself, after comparing the two" with scenarios {
   with_tool(() => {
     verdict = "{pay_table}\nBoth versions were run, and they make exactly this table.\n"
