@@ -85,7 +85,17 @@ test "a data file can't add a line of its own to the report" with scenarios {
 }
 
 test "a script can't read outside the data folder" with scenarios {
-  name = each("../secret.csv", "/secret.csv", "inner/../../secret.csv", "")
+  name = each(
+    "../secret.csv",
+    "/secret.csv",
+    "inner/../../secret.csv",
+    "",
+    "./../secret.csv",
+    "/workers.csv",
+    "//workers.csv",
+    "/./workers.csv",
+    "./",
+  )
   command = each("run spy", "slice spy t")
   with_tool(() => {
     reason = "can't read \"{name}\": it has to be a path inside the data folder"
@@ -100,6 +110,19 @@ test "a file's name can begin with ./" with scenarios {
   with_tool(() => {
     write_file("paper", paper.replace("workers.csv", "./workers.csv"))
     expect run_command("run paper --data data").stdout.ends_with(pay_table)
+  })
+}
+
+test "however a path down to a file is spelled, that file is read and isn't overwritten"
+    with scenarios {
+  name = each("", "./", ".//", "././") + "raw" + each("/", "//", "/./") + "a.csv"
+  with_tool(() => {
+    write_file("data/raw/a.csv", "a\n7\n")
+    write_file("paper", "load \"{name}\"\ntable t list a")
+    expect run_command("run paper --data data")
+      == CommandResult { stdout: "Table t: list a\na\n7\n" }
+    expect run_command("slice paper t --data data -o data/raw/a.csv")
+      == failure(2, "data/raw/a.csv is an input, so it can't be overwritten")
   })
 }
 
