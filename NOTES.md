@@ -27,6 +27,7 @@
 - `-o` replaces an existing file, unless that's the script or a file that it names under `--data`.
   If one of those can't be looked at, as with a link that leaves the folder, no existing file is
   replaced, even if the run would never get to that one.
+- A data file's path can have `./`, but it can't be absolute or have `..`, even to come back inside.
 - A data file that's missing or damaged is an error only if the run gets to it.
 - A line of code with a control character is refused, since it could hide text from the editor.
 - Lines end with LF or CR LF. A lone CR with text after it is refused, even in a comment.

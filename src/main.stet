@@ -77,16 +77,23 @@ fn read_files(script: Program, folder: Path) -> Files {
 fn read_data_file(folder: Path, name: Str) -> DataFile {
   claim never uses files except [io.read_text]
   claim before io.read_text(path, _) {
-    folder.inside(name) is some(inner) and identical(path, inner)
+    folder.inside(tidied(name)) is some(inner) and identical(path, inner)
   }
 
   claim if result is :readable(contents) {
     any io.read_text(_, _) returned text { identical(contents.value, dataset.parse(text)) }
   }
 
-  path = folder.inside(name) else return :unreadable("it has to be a path inside the data folder")
+  path = folder.inside(tidied(name))
+    else return :unreadable("it has to be a path inside the data folder")
   text = io.read_text(path) catch e { return :unreadable("{e.reason}") }
   :readable(Frozen.of(dataset.parse(text) catch e { return :unreadable(e.message) }))
+}
+
+// Leaves out each `./` and repeated slash, which `inside` would refuse. An absolute path stays one.
+fn tidied(name: Str) -> Text {
+  if name.starts_with("/") { return name }
+  name.split('/').filter(part => part is not "" | ".").join("/")
 }
 
 fn write(out: Path?, text: Str) {
@@ -191,7 +198,9 @@ spec fn is_apart_from_inputs(
   folder: cli.File?,
 ) -> Bool {
   is_apart(out, script.path()) and every name in full.file_names {
-    if folder is some(root) and root.path().inside(name) is some(path) { is_apart(out, path) }
+    if folder is some(root) and root.path().inside(tidied(name)) is some(path) {
+      is_apart(out, path)
+    }
   }
 }
 
@@ -202,7 +211,9 @@ fn is_input(out: Path, script: cli.File, full: Program, folder: cli.File?) -> Bo
   {
     if io.is_same_file(out, script.path()) { return true }
     root = (folder else return false).path()
-    full.file_names.any(name => root.inside(name) is some(path) and io.is_same_file(out, path))
+    full.file_names.any(
+      name => root.inside(tidied(name)) is some(path) and io.is_same_file(out, path)
+    )
   } catch e {
     fail Failure {
       exit: :bad_request,
