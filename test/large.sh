@@ -54,3 +54,8 @@ awk 'BEGIN {
 }' > deep
 "$PROGRAM" slice deep t --data data -o short 2> report
 grep -q '^    7$' report
+
+# A table can gain a panel on each of many passes.
+printf 'for i in 1..200000\ntable t summarize {i} as pass\nend\n' > panels
+timeout 30 "$PROGRAM" slice panels t --data data -o short 2> report
+test "$(grep -c '^Table t' report)" = 200000
