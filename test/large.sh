@@ -59,3 +59,27 @@ grep -q '^    7$' report
 printf 'for i in 1..200000\ntable t summarize {i} as pass\nend\n' > panels
 timeout 30 "$PROGRAM" slice panels t --data data -o short 2> report
 test "$(grep -c '^Table t' report)" = 200000
+
+# No statement may get slower with each time that it's run.
+cat > repeated <<'END'
+let $pass = 0
+while $pass < 200000
+  let $pass = $pass + 1
+  load "small.csv"
+  merge "small.csv" on a0: b0
+  derive x = b0 + $pass
+  replace x = lag(x) if a0 > 1
+  sort by a0 desc
+  preserve
+    drop if a0 > 1
+    if count() > 0
+      table t list x
+    end
+  end
+  keep if row() == 1
+  table t summarize sum(x)
+end
+END
+timeout 60 "$PROGRAM" slice repeated t --data data -o short 2> report
+test "$(grep -c '# line' short)" = 17
+test "$(grep -c '^Table t' report)" = 400000
