@@ -5,7 +5,7 @@ import ./evaluation { Scope, as_numbers, is_true }
 import ./expression { Expression }
 import ./matching { Key, match_rows }
 import ./needs { can_evaluate, can_make }
-import ./panel { Panel, Series }
+import ./panel { Panel, Series, Stack }
 import ./problem { problem }
 import ./regression
 import ./step { Content, Lookup, Measure, PanelRequest, SortKey, Work }
@@ -26,7 +26,7 @@ pub fn compute(work: Work, values: [Frozen<Value>?], files: Files) -> Frozen<Val
     :test(condition) => :truth(holds(condition, inputs))
     :keep(condition, group_by) => :rows(keep(condition, group_by, inputs))
     :sort(keys) => :rows(sort(keys, inputs))
-    :add_panel(request) => :panels(add_panel(request, inputs))
+    :add_panel(request) => :panels(Frozen.of(add_panel(request, inputs)))
   }
 
   Frozen.of(value)
@@ -109,13 +109,14 @@ fn sort(keys: [SortKey], inputs: Inputs) -> List<Int> {
   order
 }
 
-fn add_panel(request: PanelRequest, inputs: Inputs) -> List<Frozen<Panel>> {
+fn add_panel(request: PanelRequest, inputs: Inputs) -> Stack {
   proved require inputs.has(:output(request.output)), can_make(inputs, request.content)
 
   panel =
     Frozen.of(Panel { caption: request.caption, columns: panel_columns(request.content, inputs) })
-  some(:panels(earlier)) = inputs.get(:output(request.output)) else return [panel]
-  earlier + [panel]
+  some(:panels(earlier)) = inputs.get(:output(request.output))
+    else return Stack { earlier: none, last: panel }
+  Stack { earlier, last: panel }
 }
 
 fn panel_columns(content: Content, inputs: Inputs) -> List<Series> {

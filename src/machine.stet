@@ -45,7 +45,7 @@ pub fn run(script: Program, files: Files) -> State {
 
 // Returns none if no statement that ran added to this table.
 pub fn State.output(self, name: Str) -> List<Frozen<Panel>>? {
-  if @get(:output(name)) is some(:panels(panels)) { panels } else { none }
+  if @get(:output(name)) is some(:panels(stack)) { stack.panels() } else { none }
 }
 
 fn State.get(self, variable: Variable) -> Frozen<Value>? {

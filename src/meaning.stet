@@ -74,5 +74,5 @@ pub spec fn after_loop(
 // The table that a whole program ends with. It's none if the run fails or never adds to that table.
 pub spec fn table_made(body: [Statement], files: Files, name: Str) -> List<Frozen<Panel>>? {
   end = try after_block(body, empty_memory(), files)
-  if lookup(end, :output(name)) is some(:panels(panels)) { panels } else { none }
+  if lookup(end, :output(name)) is some(:panels(stack)) { stack.panels() } else { none }
 }

@@ -9,6 +9,20 @@ pub data Series { heading: Text, cells: List<Cell> }
 // A number is kept as its bits, so that `==` on two tables is exact.
 pub type Cell = missing | number(bits: u64) | text(Text)
 
+// A table as it's being made. It shares what it had before, so adding a panel copies none.
+pub data Stack { earlier: Frozen<Stack>?, last: Frozen<Panel> }
+
+// Returns the panels in the order that they were added.
+pub fn Stack.panels(self) -> List<Frozen<Panel>> {
+  var panels: List<Frozen<Panel>> = [@last], rest = @earlier
+  while rest is some(stack) {
+    panels.push(stack.last)
+    rest = stack.earlier
+  }
+
+  panels.reversed()
+}
+
 const shown_digits = 6
 
 pub fn Series.new(heading: Str, values: Column) -> Series {

@@ -5,7 +5,7 @@
 // just those later steps that read that variable, whatever columns any of them mention.
 import ./column { Column }
 import ./dataset { Dataset }
-import ./panel { Panel }
+import ./panel { Stack }
 import ./problem { problem }
 
 pub type Variable =
@@ -23,7 +23,7 @@ pub type Value =
   | file(Frozen<Dataset>)
   | rows(List<Int>)
   | column(Column)
-  | panels(List<Frozen<Panel>>)
+  | panels(Frozen<Stack>)
   | truth(Bool)
 
 // All that a step can see: the variables that it says it reads, and their values if they're set.
