@@ -89,3 +89,9 @@ test "a comparison gives the full script's table, unless that script never gets 
   expect cut(script, "s", "u").compare(samples.files()) is :same(panels)
     and panel.render("u", panels) == "Table u: summarize max(age)\nmax(age)\n      45\n"
 }
+
+test "a list isn't shortened to a range that's too large to be read back" {
+  ids = "9223372036854775807, 9223372036854775808"
+  script = "for i in {ids}, 5\nlet $a\{i} = 1\nend\ntable t summarize $a9223372036854775807 + $a9223372036854775808"
+  expect cut(script, "s", "t").text.contains("for i in {ids} ")
+}
