@@ -145,9 +145,10 @@ fn with_ranges(items: [Text]) -> List<Text> {
   joined
 }
 
-// A range wouldn't give back a spelling such as 07.
+// A range wouldn't give back a spelling such as 07, or a number that's too large for an Int.
 fn follows(item: Str, next: Str) -> Bool {
-  item.to_int() is some(number) and item == "{number}" and next == "{i128(number) + 1}"
+  number = item.to_int() else return false
+  item == "{number}" and number.checked_add(1) is some(after) and next == "{after}"
 }
 
 expect with_ranges(["-1", "0", "1", "3", "a", "07", "8", "9"]) == ["-1..1", "3", "a", "07", "8..9"]
