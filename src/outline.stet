@@ -98,6 +98,11 @@ fn check_line_endings(script: Str) {
 
 // Returns each line without its comment and indentation. So one that has no code is empty.
 pub fn code_by_line(script: Str) -> List<Str> {
+  // The claims about origins count lines by this list, so it mustn't skip or move any.
+  spec lines = script.trim_prefix("\u{feff}").lines()
+  claim result.size == lines.size
+  claim every at, line in lines { result[at] == without_comment(line).trim() }
+
   script.trim_prefix("\u{feff}").lines().map(line => without_comment(line).trim())
 }
 
