@@ -47,7 +47,7 @@ Each block is closed by `end`, on a line of its own.
 | `if CONDITION`, with an optional `else` | The condition is a single value, such as `count() > 30`. A missing one is an error. |
 | `while CONDITION` | Repeats for as long as such a condition is true. |
 | `preserve` | Puts the dataset back as it was when the block ends. Scalars and tables aren't put back. |
-| `for v in wage, hours, 1990..1995` | Runs once for each value. A range includes both ends. |
+| `for v in wage, hours, 1990..1995` | Runs once for each value. A range includes both ends, and its numbers have no leading zeros. |
 | `proc name(a, b)` | Defines a procedure, outside any block. `call name(wage, 0.05)` runs it. It has to end above the line that calls it, so there's no recursion. |
 
 Before a line is read, each `{v}` in it is replaced by the text of that loop variable or parameter,
