@@ -1,14 +1,22 @@
 import scan
 import ./dataset
 import ./expression
+import ./step
 import ./variable { Value, Variable }
 
 const people = "x,team\n4,a\n,b\n99,a\n1,b\n-2,a\n"
 
 // Evaluates for rows 0, 1, 3 and 4 of `people`, after a sort that has reversed them.
 fn shown(text: Str, group_by: List<Text> = [], level: Level = :per_row) -> Text {
-  variables: List<Variable> = [:file, :rows, :order, :scalar("k"), :column("x"), :column("team")]
-  values: List<Frozen<Value>?> = [
+  var variables: List<Variable> = [
+    :file,
+    :rows,
+    :order,
+    :scalar("k"),
+    :column("x"),
+    :column("team"),
+  ]
+  var values: List<Frozen<Value>?> = [
     Frozen.of(Value.file(Frozen.of(dataset.parse(people)))),
     Frozen.of(Value.rows([0, 1, 3, 4])),
     Frozen.of(Value.rows([4, 3, 2, 1, 0])),
@@ -16,6 +24,11 @@ fn shown(text: Str, group_by: List<Text> = [], level: Level = :per_row) -> Text 
     none,
     none,
   ]
+
+  // As in a real run, whatever else the expression mentions is listed, though it isn't set.
+  work = step.parse_test(text) catch e { return e.message }
+  for variable in work.reads { variables.push_unique(variable) }
+  values.grow_to(variables.size, none)
 
   var line = scan.new(text)
   scope = Scope(Inputs(variables, values), group_by)
@@ -75,6 +88,7 @@ test "some functions follow the sorted order" {
 }
 
 test "mistakes are explained" {
+  expect shown("1 + x1") == "there's no column `x1`"
   expect shown("team + 1") == "expected a number, but found text"
   expect shown("choose(x, x, team)") == "a column can't hold both numbers and text"
   expect shown("quantile(x, 99)") == "a quantile has to be from 0 to 1"
