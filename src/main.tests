@@ -210,3 +210,41 @@ test "a slice that can't be saved isn't reported as a success" with scenarios {
       == failure(3, "can't write the output: gone/short: no such file or folder")
   })
 }
+
+test "NaN and Inf are missing among numbers, and are text among text" with scenarios {
+  with_tool(() => {
+    write_file(
+      "data/w.csv",
+      "id,x,code\n1,9,Inf\n2,NaN,AB\n3,10,NaN\n4,-Inf,CD\n5,2,EF\n6,inf,GH\n7,nan,IJ\n8,Inf,KL\n9,-inf,MN\n",
+    )
+    write_file(
+      "paper",
+      """
+        load "w.csv"
+        sort by x
+        table t list id, x, code
+        table t summarize count(x) as n, mean(x) as m, count(code) as codes
+        """,
+    )
+    expect run_command("run paper --data data") == CommandResult {
+      stdout: """
+        Table t: list id, x, code
+        id   x  code
+         5   2  EF
+         1   9  Inf
+         3  10  NaN
+         2   .  AB
+         4   .  CD
+         6   .  GH
+         7   .  IJ
+         8   .  KL
+         9   .  MN
+
+        Table t: summarize count(x) as n, mean(x) as m, count(code) as codes
+        n  m  codes
+        3  7      9
+
+        """,
+    }
+  })
+}
