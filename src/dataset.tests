@@ -30,3 +30,30 @@ test "a damaged file is refused, with its line" {
 
   expect parse("a,a\n1,2\n") fails Problem { .. }
 }
+
+// LANGUAGE.md lists these.
+const missing_marks: List<Str> = ["", ".", "NA", "NaN", "nan", "Inf", "inf", "-Inf", "-inf"]
+
+// These only look like them.
+const other_words: List<Str> = ["na", "NAN", "Nan", "-nan", "INF", "+Inf", "Infinity", "Info", ".."]
+
+// The second column keeps a blank cell from being a blank line.
+fn column_of(cells: [Text]) -> Column {
+  copy parse("x,other\n" + cells.map(cell => "{cell},1\n").join("")).columns["x"]
+}
+
+test "any mark of a missing number is missing among numbers, and is itself among text" (
+  before: List<i8>,
+  after: List<i8>,
+) {
+  mark = each("", " ") + missing_marks[each(0..missing_marks.size)] + each("", " ")
+  cells = before.map(n => "{n}") + [mark] + after.map(n => "{n}")
+  :numbers(numbers) = column_of(cells) else panic("a mark made the column text")
+  expect numbers[..before.size] == before.map(n => F64(n)) and numbers[before.size].is_nan()
+  expect numbers[before.size + 1..] == after.map(n => F64(n))
+
+  for word in other_words {
+    expect column_of(cells + [word]) == :texts(cells + [word])
+    expect column_of([word] + cells) == :texts([word] + cells)
+  }
+}
