@@ -21,9 +21,9 @@ digits and underscores. [example/paper.script](example/paper.script) uses most o
 functions then work within each group. So `keep if row() == 1 by id` keeps each id's first row.
 
 A data file is CSV in UTF-8, with a header, and its blank lines are skipped. A column holds numbers
-if each cell is a number, or is blank, `.` or `NA`, which mean missing. Otherwise it holds text, and
-only an empty cell is missing. A cell of more than 15 digits and nothing else counts as text, so that
-long ids aren't rounded.
+if each cell is a number, or is blank, `.`, `NA`, `NaN`, `nan`, `Inf`, `inf`, `-Inf` or `-inf`, which
+mean missing. Otherwise it holds text, and only an empty cell is missing. A cell of more than 15 digits
+and nothing else counts as text, so that long ids aren't rounded.
 
 ## Tables
 

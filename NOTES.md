@@ -6,9 +6,6 @@
 - SPEC.md promises the same table only for "a successful run of the full script". When the full
   script fails on the supplied data, no slice is written, even if the failure is in a part that the
   table doesn't need. Should an editor get the slice anyway?
-- One `NaN`, `Inf` or other stray word makes a whole column text. Arithmetic on it is an error, but
-  without any warning, a sort puts 10 before 9 and `count(x)` counts those cells. Should `NaN` and
-  `Inf` be missing, as `NA` is?
 - A long id is kept exact only if it's all digits. In a column where every long one has a sign or ends
   in `.0`, neighbors above 2^53 are rounded into one group. Should those count as text too?
 - `drop if x == missing` drops nothing, as in R or SQL, though a Stata user would expect it to work.

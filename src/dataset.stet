@@ -37,7 +37,7 @@ fn typed_column(take cells: List<Text>) -> Column {
 }
 
 fn cell_number(cell: Str) -> F64? {
-  if cell is "" | "." | "NA" { return missing }
+  if cell is "" | "." | "NA" | "NaN" | "nan" | "Inf" | "inf" | "-Inf" | "-inf" { return missing }
 
   // This is most likely an id, which rounding could merge with its neighbor.
   if cell.size > exact_digits and cell.bytes.all(byte => byte.is_digit()) { return none }
