@@ -248,3 +248,25 @@ test "NaN and Inf are missing among numbers, and are text among text" with scena
     }
   })
 }
+
+test "a comparison with the word missing is a mistake in the script" with scenarios {
+  command =
+    each("slice paper t", "slice paper t --data data", "run paper --data data", "tables paper")
+  with_tool(() => {
+    write_file("data/w.csv", "id,wage\n1,10\n2,20\n3,60\n")
+    write_file(
+      "paper",
+      `
+        load "w.csv"
+        for code in 999, missing
+          drop if wage == {code}
+        end
+        table t summarize count()
+        `,
+    )
+    expect run_command(command) == failure(
+      1,
+      "paper:3: nothing can be compared with `missing`: use is_missing() (code = missing)",
+    )
+  })
+}
