@@ -63,7 +63,8 @@ and any other number is true. `%` takes the sign of its divisor.
 
 An operation on a missing number gives a missing number, and so does one with no finite answer, such
 as `log(0)`. The exceptions are `0 and missing`, which is false, and `1 or missing`, which is true.
-Missing text compares as `""`. So `x == missing` is never true: write `is_missing(x)`.
+Missing text compares as `""`. A comparison that has the word `missing` as one side, even in brackets or
+through a placeholder, is a mistake in the script: write `is_missing(x)`.
 
 A script can't derive or merge a column called `missing` or `not`. If the loaded file has one, it can
 be listed, sorted by and grouped by, but that word is an error wherever it could mean the column.

@@ -8,8 +8,6 @@
   table doesn't need. Should an editor get the slice anyway?
 - A long id is kept exact only if it's all digits. In a column where every long one has a sign or ends
   in `.0`, neighbors above 2^53 are rounded into one group. Should those count as text too?
-- `drop if x == missing` drops nothing, as in R or SQL, though a Stata user would expect it to work.
-  Should it be refused?
 
 ## Rules that must always hold
 1. Whenever the full script runs successfully, the slice runs too, and makes exactly the same table,

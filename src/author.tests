@@ -31,7 +31,7 @@ fn Author.value(edit self, words: Words, is_per_row: Bool, depth: Int = 2) -> Te
   y = @value(words, is_per_row and choice < 5, depth - 1)
   match choice {
     0 | 1 => "({x} {@pick(["+", "-", "*", "/", "%", "and", "or"])} {y})"
-    2 => "({x} {@pick(["==", "!=", "<", "<=", ">", ">="])} {y})"
+    2 => "({side(x)} {@pick(["==", "!=", "<", "<=", ">", ">="])} {side(y)})"
     3 => {
       name = @pick(["log", "exp", "sqrt", "abs", "floor", "round", "is_missing", "-", "not "])
       "({name}({x}))"
@@ -41,9 +41,18 @@ fn Author.value(edit self, words: Words, is_per_row: Bool, depth: Int = 2) -> Te
       "{start}{x}, {y})"
     }
     5 | 6 => "{Summary.all[@rng.below(Summary.all.size)].name}({x})"
-    7 => @pick(["median({x})", "quantile({x}, 0.9)", "quantile({x}, choose({y} > 9, 1, 0.25))"])
+    7 => @pick([
+      "median({x})",
+      "quantile({x}, 0.9)",
+      "quantile({x}, choose({side(y)} > 9, 1, 0.25))",
+    ])
     else => "{Window.all[@rng.below(Window.all.size)].name}({x})"
   }
+}
+
+// A missing value can be one side of a comparison, but the bare word can't.
+fn side(value: Str) -> Text {
+  if value == "missing" { "(missing + 0)" } else { value }
 }
 
 fn Author.operand(edit self, words: Words, is_per_row: Bool) -> Text {
@@ -73,7 +82,7 @@ fn Author.data_step(edit self, words: Words) -> Text {
     "derive region = choose({x} > 20, \"{words.region}\", lag(region))",
     "replace {x} = {value} if {y} > 20{group}",
     "drop if {x} == max({x}){group}",
-    "drop if {value} > 40{group}",
+    "drop if {side(value)} > 40{group}",
     "keep if {@pick(["row() < 5", "is_missing({value}) or {x} != 30"])}{group}",
     "sort by {x}",
     "sort by {@pick([x, "region"])} desc, {y}",

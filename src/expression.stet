@@ -77,7 +77,12 @@ fn parse_above(edit line: Scanner, level: Int) -> Expression {
       has_compared = true
     }
 
-    left = :binary(operator.meaning, left, parse_above(edit line, operator.level))
+    right = parse_above(edit line, operator.level)
+    if operator.meaning is :comparison(_) and (left is :missing or right is :missing) {
+      fail problem("nothing can be compared with `missing`: use is_missing()")
+    }
+
+    left = :binary(operator.meaning, left, right)
   }
 
   left
