@@ -270,3 +270,43 @@ test "a comparison with the word missing is a mistake in the script" with scenar
     )
   })
 }
+
+test "a long id with a sign or a point keeps a group of its own" with scenarios {
+  with_tool(() => {
+    write_file(
+      "data/ids.csv",
+      """
+        a,b,c,x
+        9007199254740992.0,-9007199254740992,123456789012345.0,1
+        9007199254740993.0,-9007199254740993,-123456789012340,2
+        """,
+    )
+    write_file(
+      "paper",
+      """
+        load "ids.csv"
+        table t summarize sum(x) as s by a
+        table t summarize sum(x) as s by b
+        table t summarize sum(c) as s
+        """,
+    )
+    expect run_command("run paper --data data") == CommandResult {
+      stdout: """
+        Table t: summarize sum(x) as s by a
+        a                   s
+        9007199254740992.0  1
+        9007199254740993.0  2
+
+        Table t: summarize sum(x) as s by b
+        b                  s
+        -9007199254740992  1
+        -9007199254740993  2
+
+        Table t: summarize sum(c) as s
+        s
+        5
+
+        """,
+    }
+  })
+}
