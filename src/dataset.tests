@@ -1,3 +1,4 @@
+import ./column { group_rows }
 import ./problem { Problem }
 
 test "a column holds numbers unless one of its cells is text" {
@@ -56,4 +57,33 @@ test "any mark of a missing number is missing among numbers, and is itself among
     expect column_of(cells + [word]) == :texts(cells + [word])
     expect column_of([word] + cells) == :texts([word] + cells)
   }
+}
+
+test "ids that differ are never one group, and only those of more than 15 digits are text" (
+  drawn: u64,
+) {
+  sign = each("", "-", "+")
+  ending = each("", ".", ".0", ".0000000000000000")
+  for length in 1..=40 {
+    stem = "9{drawn}".repeat(length)[..length - 1]
+    ids = List.filled_by(10, last => "{sign}{stem}{last}{ending}")
+    values = column_of(ids)
+    expect group_rows([values], 10).size == 10
+    expect if length > 15 { values == :texts(ids) } else { values is :numbers(_) }
+  }
+}
+
+test "any other spelling of a long number stays a number" {
+  sign = each("", "-", "+")
+  digits = each(
+    "9007199254740993.5",
+    "9007199254740993.01",
+    "9007199254740993.10",
+    "9007199254740993e0",
+    "9007199254740993.0e0",
+    "9.007199254740993e15",
+    "0.12345678901234567890",
+    ".00000000000000000000",
+  )
+  expect column_of([sign + digits]) is :numbers(_)
 }
