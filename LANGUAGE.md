@@ -22,8 +22,9 @@ functions then work within each group. So `keep if row() == 1 by id` keeps each 
 
 A data file is CSV in UTF-8, with a header, and its blank lines are skipped. A column holds numbers
 if each cell is a number, or is blank, `.`, `NA`, `NaN`, `nan`, `Inf`, `inf`, `-Inf` or `-inf`, which
-mean missing. Otherwise it holds text, and only an empty cell is missing. A cell of more than 15 digits
-and nothing else counts as text, so that long ids aren't rounded.
+mean missing. Otherwise it holds text, and only an empty cell is missing. So that long ids aren't
+rounded, a run of more than 15 digits counts as text, whether or not it has a sign before it, or a point
+and only zeros after it. Any other spelling is a number.
 
 ## Tables
 

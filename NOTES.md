@@ -6,8 +6,6 @@
 - SPEC.md promises the same table only for "a successful run of the full script". When the full
   script fails on the supplied data, no slice is written, even if the failure is in a part that the
   table doesn't need. Should an editor get the slice anyway?
-- A long id is kept exact only if it's all digits. In a column where every long one has a sign or ends
-  in `.0`, neighbors above 2^53 are rounded into one group. Should those count as text too?
 
 ## Rules that must always hold
 1. Whenever the full script runs successfully, the slice runs too, and makes exactly the same table,
@@ -31,6 +29,7 @@
   replaced, even if the run would never get to that one.
 - A data file's path can have `./`, but it can't be absolute or have `..`, even to come back inside.
 - A data file that's missing or damaged is an error only if the run gets to it.
+- A long id that ends in a bare point, such as `9007199254740993.`, is text too.
 - A line of code with a control character is refused, since it could hide text from the editor.
 - Lines end with LF or CR LF. A lone CR with text after it is refused, even in a comment.
 - Blocks, calls and expressions can nest 500 deep. Each operator in a chain counts as a level, and so

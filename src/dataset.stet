@@ -40,6 +40,14 @@ fn cell_number(cell: Str) -> F64? {
   if cell is "" | "." | "NA" | "NaN" | "nan" | "Inf" | "inf" | "-Inf" | "-inf" { return missing }
 
   // This is most likely an id, which rounding could merge with its neighbor.
-  if cell.size > exact_digits and cell.bytes.all(byte => byte.is_digit()) { return none }
+  if cell.size > exact_digits and is_long_whole_number(cell) { return none }
   normalized(try cell.to_float())
+}
+
+fn is_long_whole_number(cell: Str) -> Bool {
+  unsigned = cell.strip_prefix("-") else cell.trim_prefix("+")
+  (digits, fraction) = unsigned.cut('.')
+  digits.size > exact_digits
+    and digits.bytes.all(byte => byte.is_digit())
+    and (fraction else "").bytes.all(byte => byte == '0')
 }
