@@ -310,3 +310,20 @@ test "a long id with a sign or a point keeps a group of its own" with scenarios 
     }
   })
 }
+
+test "a fraction that rounds to a power of ten still has six digits" with scenarios {
+  with_tool(() => {
+    write_file(
+      "paper",
+      `table u "Rounding" summarize 0.99999999 as a, -9.9999999 as b, 0.000099999999 as c, 99999.99 as d`,
+    )
+    expect run_command("run paper --data data") == CommandResult {
+      stdout: """
+        Table u: Rounding
+              a         b            c       d
+        1.00000  -10.0000  0.000100000  100000
+
+        """,
+    }
+  })
+}
