@@ -30,6 +30,8 @@
 - A data file's path can have `./`, but it can't be absolute or have `..`, even to come back inside.
 - A data file that's missing or damaged is an error only if the run gets to it.
 - A long id that ends in a bare point, such as `9007199254740993.`, is text too.
+- A number is printed with all of its whole part, even if that has more than six digits. One that's
+  closer to 0 than 1e-95 is printed in full, with an exponent.
 - A line of code with a control character is refused, since it could hide text from the editor.
 - Lines end with LF or CR LF. A lone CR with text after it is refused, even in a comment.
 - Blocks, calls and expressions can nest 500 deep. Each operator in a chain counts as a level, and so

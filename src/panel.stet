@@ -25,6 +25,9 @@ pub fn Stack.panels(self) -> List<Frozen<Panel>> {
 
 const shown_digits = 6
 
+// What can come before a number's first significant digit.
+const leading_bytes = ascii_set("-0.")
+
 pub fn Series.new(heading: Str, values: Column) -> Series {
   cells: List<Cell> = match values {
     :numbers(numbers) =>
@@ -67,7 +70,12 @@ fn render_number(number: F64) -> Text {
   if number == number.floor() { return number.without_exponent() }
   magnitude = number.abs().log10().floor().to_int() else panic("a fraction is finite and isn't 0")
   places = max(shown_digits - 1 - magnitude, 0)
-  if places > 100 { "{number}" } else { number.to_fixed(places) }
+  if places > 100 { return "{number}" }
+
+  // Rounding up to a power of ten puts one more digit in front.
+  text = number.to_fixed(places)
+  digits = text[text.skip(0, leading_bytes)..].bytes.count(byte => byte.is_digit())
+  if places > 0 and digits > shown_digits { number.to_fixed(places - 1) } else { text }
 }
 
 expect render_number(12_345_678.0) == "12345678" and render_number(0.0) == "0"
