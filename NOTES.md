@@ -1,11 +1,7 @@
 # Notes
 
 ## Open questions
-- SPEC.md doesn't define the script's language, so this project does, in LANGUAGE.md. It can't read
-  Stata or R.
-- SPEC.md promises the same table only for "a successful run of the full script". When the full
-  script fails on the supplied data, no slice is written, even if the failure is in a part that the
-  table doesn't need. Should an editor get the slice anyway?
+None.
 
 ## Rules that must always hold
 1. Whenever the full script runs successfully, the slice runs too, and makes exactly the same table,
@@ -15,11 +11,17 @@
 3. The statements that survive are the author's own, in the author's order, and each says which line
    it came from.
 4. What the table doesn't depend on is left out.
-5. I'm never told that the two versions agree unless both were run on my data and they did.
+5. I'm never told that the two versions agree, and `slice --data` never exits with 0, unless both ran
+   on my data and did agree.
 6. An author's script can't read outside the data folder, and the slice never overwrites a file
    that the command was given to read.
+7. Any table that `slice` shows me is the one that the written slice makes on my data.
 
 ## Other rules
+- The script's language is the one in LANGUAGE.md. Stata and R aren't read.
+- If the full script fails while running under `slice --data`, the slice is run alone. If it makes the
+  table, it's written and the exit code is 5. If not, nothing is written, the exit code is 1, and the
+  message has both failures, with the author's line numbers.
 - The author's comments and blank lines aren't copied into a slice, since they may describe what was
   cut. Its lines are indented afresh.
 - Origins are lines of the file that was sliced, even if that file is itself a slice.
@@ -36,4 +38,5 @@
 - Lines end with LF or CR LF. A lone CR with text after it is refused, even in a comment.
 - Blocks, calls and expressions can nest 500 deep. Each operator in a chain counts as a level, and so
   does the innermost statement or value.
-- A `while` that never ends isn't detected. Slicing without `--data` still works.
+- A `while` that never ends isn't detected, in the full script or in a slice that's run alone. Slicing
+  without `--data` still works.
