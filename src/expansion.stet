@@ -141,7 +141,7 @@ fn Expander.expand_call(edit self, target: Str, place: Site) -> List<Statement> 
     fail problem("`{name}` takes {parameters.size.with_noun("argument", "arguments")}")
   }
 
-  context = "in {name}({arguments.join(", ")}) from line {place.line}"
+  context = "in {name}({arguments.join(", ")})"
   site = @add_site(Site { ..place, context, procedure_line: procedure.line })
   bindings = List.filled_by(parameters.size, position => {
     Binding { name: parameters[position], value: item_value(arguments[position]) }

@@ -26,16 +26,31 @@ pub data Site {
   parent: Size?,  // The block, the pass or the call that this is directly inside.
   item: Size = 0,  // For a pass or a merged column, its position in the list on that line.
   procedure_line: Int? = none,  // For a call, where its procedure is defined.
-  context: Text = "",  // For a pass or a call, how an error's message describes it.
+  context: Text = "",  // For a pass or a call, how an error describes it, apart from its line.
 }
 
 pub fn Program.error_at(self, site: Site, message: Str) -> ScriptError {
   var contexts = List<Text>(), next = site.parent
   while next is some(at) {
-    if not @sites[at].context.is_empty() { contexts.push(@sites[at].context) }
-    next = @sites[at].parent
+    outer = @sites[at]
+    if outer.procedure_line is not none {
+      contexts.push("{outer.context} from line {outer.line}")
+    } else if not outer.context.is_empty() {
+      contexts.push(outer.context)
+    }
+
+    next = outer.parent
   }
 
   if contexts.is_empty() { return ScriptError { line: site.line, message } }
   ScriptError { line: site.line, message: "{message} ({contexts.join("; ")})" }
+}
+
+// Returns the same program, with other line numbers for its errors to give.
+pub fn Program.renumbered(self, new_line: fn(Int) -> Int) -> Program {
+  sites = @sites.map(site => {
+    Site { ..site, line: new_line(site.line), procedure_line: site.procedure_line.map(new_line) }
+  })
+
+  Program { ..self, sites }
 }

@@ -7,6 +7,8 @@ import ./equivalence { is_faithful }
 import ./expansion
 import ./machine
 import ./outline
+import ./panel { Panel }
+import ./problem { ScriptError }
 import ./program { Kind, Program, Statement }
 import ./random_data
 import ./selection { Piece }
@@ -110,6 +112,62 @@ test "most random scripts run and make tables, and their slices use the whole la
   expect compared.size > 1800
   words = language.lines().flat_map(line => line.split('|').list())
   expect words.filter(word => not compared.any(slice => slice.contains(word))) == []
+}
+
+type Ending = made(List<Frozen<Panel>>?) | failed(ScriptError)
+
+fn ending_of(run: fn() -> List<Frozen<Panel>>? fails ScriptError) -> Ending {
+  :made(run() catch e { return :failed(e) })
+}
+
+// Pads a slice with blank lines, so that each of its lines has the number that it's marked with.
+fn on_original_lines(slice: Str) -> Text {
+  var lines = List<Text>()
+  for line in marked_lines(slice) {
+    lines.grow_to(line.origin - 1, "")
+    lines.push(line.code)
+  }
+
+  lines.join("\n")
+}
+
+// Takes one file away, and returns how each slice ends alone, if the full script then fails.
+fn check_slices_alone(seed: u64) -> List<Ending> {
+  script = random_script(seed).join("\n")
+  full = expansion.parse(script)
+  var rng = random.new(seed), endings = List<Ending>()
+  all_files = random_data.files(edit rng)
+  for output in full.table_names {
+    sliced = slicer.cut(script, "random", output)
+    written = expansion.parse(on_original_lines(sliced.text))
+    with_all = ending_of(() => run_on(full, all_files).output(output))
+    for withheld in full.file_names {
+      var files = copy all_files
+      files[withheld] = :unreadable("it's restricted")
+      if ending_of(() => run_on(full, files).output(output)) is :made(_) { continue }
+
+      ending = ending_of(() => sliced.run_alone(files))
+      expect ending == ending_of(() => run_on(written, files).output(output))
+
+      // An editor who lacks a file is shown the author's table, or none at all.
+      if ending is :made(_) and with_all is :made(_) { expect ending == with_all }
+      endings.push(ending)
+    }
+  }
+
+  endings
+}
+
+test "a slice that's run alone ends as its text would on the author's lines" (seed: u64) {
+  _ = check_slices_alone(seed)
+}
+
+test "without one of their files, random slices end in each way" {
+  set_time_limit(120s)
+  endings = List.filled_by(60, seed => u64(seed)).flat_map(seed => check_slices_alone(seed))
+  expect endings.count(ending => ending is :made(some(_))) > 20
+  expect endings.count(ending => ending is :made(none)) > 0
+  expect endings.count(ending => ending is :failed(e) and e.message.contains("from line")) > 20
 }
 
 // Returns the sites that are left when a line, or an item of a list, is deleted with all inside it.

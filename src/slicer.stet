@@ -16,6 +16,7 @@ pub type Sliced {
   pub readonly full: Program,
   pub readonly text: Text,
   short: Program,
+  origins: List<Int>,  // The author's number for each line of `text` that's below its header.
 }
   claim expansion.parse(@text) returns _ and identical(@short, expansion.parse(@text))
   claim reproduces(@full.body, @short.body, @output)
@@ -42,7 +43,7 @@ pub fn cut(script: Str, script_name: Str, output: Str) -> Sliced {
     panic("the selection keeps all that the table depends on")
   }
 
-  Sliced { output, full, short, text }
+  Sliced { output, full, short, text, origins: entries.map(entry => entry.line) }
 }
 
 pub type Comparison = same(List<Frozen<Panel>>) | never_made | different
@@ -50,15 +51,27 @@ pub type Comparison = same(List<Frozen<Panel>>) | never_made | different
 // Runs both versions. Fails if the full one does.
 pub fn Sliced.compare(self, files: Files) -> Comparison {
   spec from_full = table_made(@full.body, files, @output)
+  spec from_short = table_made(@short.body, files, @output)
   claim fails == (after_block(@full.body, empty_memory(), files) is none)
   claim if succeeds { result is not :different }
   claim if succeeds { (result is :never_made) == (from_full is none) }
-  claim if succeeds and result is :same(panels) { from_full == panels }
+  claim if succeeds and result is :same(panels) { from_full == panels and from_short == panels }
 
   // The answers above are also true of a slice that's never run, since it's proved to agree.
   claim if succeeds and result is :same(_) { was_run(@full, files) and was_run(@short, files) }
 
   compare_runs(@full, @short, @output, files)
+}
+
+// Runs just the slice. Returns its table, or none if it never gets there. If it fails, the error
+// has the author's line numbers.
+pub fn Sliced.run_alone(self, files: Files) -> List<Frozen<Panel>>? {
+  claim fails == (after_block(@short.body, empty_memory(), files) is none)
+  claim if succeeds { result == table_made(@short.body, files, @output) }
+
+  header_size = @text.lines().size - @origins.size
+  short = @short.renumbered(line => @origins[line - header_size - 1])
+  machine.run(short, files).output(@output)
 }
 
 spec fn was_run(script: Program, files: Files) -> Bool {

@@ -1,4 +1,5 @@
 import ./panel
+import ./problem { ScriptError }
 import ./samples
 
 const paper = `
@@ -94,4 +95,38 @@ test "a list isn't shortened to a range that's too large to be read back" {
   ids = "9223372036854775807, 9223372036854775808"
   script = "for i in {ids}, 5\nlet $a\{i} = 1\nend\ntable t summarize $a9223372036854775807 + $a9223372036854775808"
   expect cut(script, "s", "t").text.contains("for i in {ids} ")
+}
+
+test "a slice that's run alone makes its table, or never gets to it" {
+  script = "load \"gone.csv\"\nload \"workers.csv\"\nif count() > 5\ntable t list id\nend\ntable u summarize max(age)"
+  expect cut(script, "s", "u").compare(samples.files()) fails ScriptError { line: 1, .. }
+  expect cut(script, "s", "t").run_alone(samples.files()) is none
+  expect cut(script, "s", "u").run_alone(samples.files()) is some(panels)
+    and panel.render("u", panels) == "Table u: summarize max(age)\nmax(age)\n      45\n"
+}
+
+test "a slice that fails alone gives the author's lines, for the statement and for each call" {
+  // The header has a second line only if the slice takes a column from loaded data.
+  (operand, reason) =
+    each(("$gone", "`$gone` hasn't been set"), ("sum(x)", "no data has been loaded"))
+  script = `
+    # A comment and a blank line.
+
+    let $unread = 1
+    proc inner(v)
+      let $unread = 2
+      let $k = {v}
+    end
+    proc outer(v)
+      call inner({v})
+    end
+    for v in 1, OPERAND
+      let $unread = 3
+      call outer({v})
+    end
+    table t summarize $k
+    `.replace("OPERAND", operand)
+  message =
+    "{reason} (in inner({operand}) from line 9; in outer({operand}) from line 13; v = {operand})"
+  expect cut(script, "s", "t").run_alone(samples.files()) fails ScriptError { line: 6, message }
 }
