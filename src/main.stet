@@ -1,6 +1,7 @@
 // The command line, and all that reads or writes a file.
 import cli
 import io
+import printf
 import system
 import ./computation { DataFile, Files }
 import ./dataset
@@ -36,17 +37,25 @@ Command is cli.Cli
 SliceOptions is cli.Cli { folder as "--data FOLDER", out as "-o --out" }
 RunOptions is cli.Cli { folder as "--data FOLDER" }
 
-table Exit      | code: u8 {
-  script_failed | 1
-  bad_request   | 2
-  output_lost   | 3
-  tables_differ | 4
+table Exit       | code: u8 {
+  script_failed  | 1
+  bad_request    | 2
+  output_lost    | 3
+  tables_differ  | 4
+  only_slice_ran | 5
 }
 
 data Failure { exit: Exit, message: Text }
 
+// What the editor is told once the slice is written. With no `exit`, the command has succeeded.
+data Report { text: Text, exit: Exit? = none }
+
+fn located(script: cli.File, error: ScriptError) -> Text {
+  "{script.text()}:{error.line}: {error.message}"
+}
+
 fn script_failure(script: cli.File, error: ScriptError) -> Failure {
-  Failure { exit: :script_failed, message: "{script.text()}:{error.line}: {error.message}" }
+  Failure { exit: :script_failed, message: located(script, error) }
 }
 
 fn read_script(script: cli.File) -> Text {
@@ -116,24 +125,67 @@ spec fn was_compared(sliced: Sliced, folder: Path) -> Bool {
   }
 }
 
-fn slice_script(script: cli.File, name: Str, options: SliceOptions) {
+// Whether the full script has failed on files from this folder, and the slice alone has made its
+// table from them.
+spec fn ran_alone(sliced: Sliced, folder: Path) -> Bool {
+  any read_files(script, from) returned files {
+    identical(script, sliced.full)
+      and identical(from, folder)
+      and any Sliced.compare(compared, supplied) failed _ {
+        identical(compared, sliced) and identical(supplied, files)
+      }
+      and any Sliced.run_alone(run, supplied) returned some(_) {
+        identical(run, sliced) and identical(supplied, files)
+      }
+  }
+}
+
+spec fn is_supplied(sliced: Sliced, files: Files) -> Bool {
+  (last cut returned made and identical(made, sliced))
+    and (last read_files returned found and identical(found, files))
+}
+
+// Returns the exit code.
+fn slice_script(script: cli.File, name: Str, options: SliceOptions) -> u8 {
   claim before cut(source, output) { identical(source, script) and output == name }
   claim before read_files(_, from) {
     options.folder is some(folder) and identical(from, folder.path())
   }
 
-  // If there's data, nothing is written until both versions have been run on it and agree.
+  // All that's run is the one slice, on the files that were read.
+  claim cut.calls.size <= 1
+  claim before Sliced.compare(sliced, files) { is_supplied(sliced, files) }
+  claim before Sliced.run_alone(sliced, files) { is_supplied(sliced, files) }
+
+  // If there's data, nothing is written until the slice has made its table from it.
   claim before write(_, text) {
     last cut returned sliced
       and text == sliced.text
-      and if options.folder is some(folder) { was_compared(sliced, folder.path()) }
+      and if options.folder is some(folder) {
+        was_compared(sliced, folder.path()) or ran_alone(sliced, folder.path())
+      }
   }
 
-  // The report comes after the slice, and shows a table only if it's the one that both made.
+  // With data, the exit code is 0 only if both versions ran and agreed.
+  claim if succeeds and options.folder is some(folder) {
+    last cut returned sliced
+      and if result == 0 {
+        was_compared(sliced, folder.path())
+      } else {
+        result == 5 and ran_alone(sliced, folder.path())
+      }
+  }
+
+  // The report comes after the slice. Its table is the slice's, and it says which versions ran.
   claim before io.print_error(_) { write returned _ }
   claim before io.print_error(report) {
     if options.folder is none {
       report == not_run_report
+    } else if Sliced.compare failed {
+      last Sliced.run_alone returned some(panels)
+        and any Sliced.compare(_, _) failed error {
+          report == lone_report(name, panels, script, error)
+        }
     } else {
       last Sliced.compare returned :same(panels) and report == agreement_report(name, panels)
     }
@@ -157,11 +209,12 @@ fn slice_script(script: cli.File, name: Str, options: SliceOptions) {
   verdict = if options.folder is some(folder) {
     report_on_runs(script, sliced, folder.path())
   } else {
-    not_run_report
+    Report { text: not_run_report }
   }
 
   write(options.out?.path(), sliced.text)
-  io.print_error(verdict)
+  io.print_error(verdict.text)
+  verdict.exit?.code else 0
 }
 
 fn cut(script: cli.File, name: Str) -> Sliced {
@@ -228,11 +281,19 @@ fn agreement_report(name: Str, panels: [Frozen<Panel>]) -> Text {
   "{panel.render(name, panels)}\nBoth versions were run, and they make exactly this table."
 }
 
-// Returns the report for the editor, if the two versions agree.
-fn report_on_runs(script: cli.File, sliced: Sliced, folder: Path) -> Text {
+fn lone_report(name: Str, panels: [Frozen<Panel>], script: cli.File, error: ScriptError) -> Text {
+  """
+    {panel.render(name, panels)}
+    The full script failed: {printf.replace_control_chars(located(script, error))}
+    Only the slice ran, so the two versions weren't compared.
+    """
+}
+
+// Fails unless the slice is fit to be written.
+fn report_on_runs(script: cli.File, sliced: Sliced, folder: Path) -> Report {
   files = read_files(sliced.full, folder)
-  match sliced.compare(files) catch e { fail script_failure(script, e) } {
-    :same(panels) => agreement_report(sliced.output, panels)
+  match sliced.compare(files) catch e { return report_on_slice(script, sliced, files, e) } {
+    :same(panels) => Report { text: agreement_report(sliced.output, panels) }
     :never_made => fail Failure {
       exit: :script_failed,
       message: "on this data, {script.text()} never gets to table {sliced.output}",
@@ -242,6 +303,20 @@ fn report_on_runs(script: cli.File, sliced: Sliced, folder: Path) -> Text {
       message: "the slice doesn't reproduce the table, which is a bug in onetable",
     }
   }
+}
+
+// Runs the slice alone, after the full script has failed with `error`.
+fn report_on_slice(script: cli.File, sliced: Sliced, files: Files, error: ScriptError) -> Report {
+  made = sliced.run_alone(files) catch e {
+    fail second_failure(script, error, "fails too: {located(script, e)}")
+  }
+
+  panels = made else fail second_failure(script, error, "never gets to table {sliced.output}")
+  Report { text: lone_report(sliced.output, panels, script, error), exit: :only_slice_ran }
+}
+
+fn second_failure(script: cli.File, first: ScriptError, ending: Str) -> Failure {
+  Failure { exit: :script_failed, message: "{located(script, first)}. The slice alone {ending}" }
 }
 
 fn run_script(script: cli.File, options: RunOptions) {
@@ -264,10 +339,15 @@ fn list_tables(script: cli.File) {
 }
 
 fn main() -> u8 {
+  // Nothing turns a failure, or a slice that only ran alone, into exit code 0.
+  claim after cli.read<Command> returned :slice(_, _, asked) {
+    result != 0 or any slice_script(_, _, options) returned 0 { identical(options, asked) }
+  }
+
   command = cli.read<Command>("onetable") catch e { return cli.report(e) }
   {
     match command {
-      :slice(script, name, options) => slice_script(script, name, options)
+      :slice(script, name, options) => return slice_script(script, name, options)
       :run(script, options) => run_script(script, options)
       :tables(script) => list_tables(script)
     }

@@ -96,13 +96,18 @@ test "a script can't read outside the data folder" with scenarios {
     "/./workers.csv",
     "./",
   )
-  command = each("run spy", "slice spy t")
   with_tool(() => {
     reason = "can't read \"{name}\": it has to be a path inside the data folder"
-    write_file("spy", "load \"{name}\"\ntable t list a")
-    expect run_command("{command} --data data") == failure(1, "spy:1: {reason}")
-    write_file("spy", "load \"workers.csv\"\nmerge \"{name}\" on id: a\ntable t list a")
-    expect run_command("{command} --data data") == failure(1, "spy:2: {reason}")
+    for (line, start) in [
+      (1, "load \"{name}\""),
+      (2, "load \"workers.csv\"\nmerge \"{name}\" on id: a"),
+    ] {
+      write_file("spy", "{start}\ntable t list a")
+      message = "spy:{line}: {reason}"
+      expect run_command("run spy --data data") == failure(1, message)
+      expect run_command("slice spy t --data data")
+        == failure(1, "{message}. The slice alone fails too: {message}")
+    }
   })
 }
 
@@ -142,13 +147,14 @@ test "without data, slice says that nothing was run" with scenarios {
   })
 }
 
-test "no slice is saved unless the full script makes the table" with scenarios {
+test "no slice is saved if the script has a mistake, or runs without making the table"
+    with scenarios {
   with_tool(() => {
     expect run_command("slice paper t -o short")
       == failure(2, "paper has no table t. It has ages, pay")
-    write_file("paper", "{paper}\nkeep if tall")
+    write_file("paper", "{paper}\nkeep if")
     expect run_command("slice paper pay --data data -o short")
-      == failure(1, "paper:6: there's no column `tall`")
+      == failure(1, "paper:6: expected a value at the end of the line")
     write_file("paper", "if 0\n{paper}\nend")
     expect run_command("slice paper pay --data data -o short")
       == failure(1, "on this data, paper never gets to table pay")
@@ -325,5 +331,117 @@ test "a fraction that rounds to a power of ten still has six digits" with scenar
 
         """,
     }
+  })
+}
+
+const not_compared = "Only the slice ran, so the two versions weren't compared."
+
+test "a table that doesn't use a restricted file still gets its slice" with scenarios {
+  with_tool(() => {
+    write_file("data/w.csv", "id,wage\n1,10\n2,20\n3,60\n")
+    write_file(
+      "paper",
+      """
+        load "w.csv"
+        merge "restricted.csv" on id: tax
+        drop if wage > 50
+        table taxes summarize mean(tax)
+        table pay summarize mean(wage)
+        """,
+    )
+    reason = `paper:2: can't read "restricted.csv": no such file or folder`
+    expect run_command("slice paper pay --data data") == CommandResult {
+      exit_code: 5,
+      stdout: """
+        # Table pay, sliced from paper
+        # Columns taken from loaded data: wage
+        load "w.csv"                    # line 1
+        drop if wage > 50               # line 3
+        table pay summarize mean(wage)  # line 5
+
+        """,
+      stderr: """
+        Table pay: summarize mean(wage)
+        mean(wage)
+                15
+
+        The full script failed: {reason}
+        {not_compared}
+
+        """,
+    }
+
+    expect run_command("run paper --data data") == failure(1, reason)
+  })
+}
+
+test "however the full script fails, the table that's shown is the saved slice's" with scenarios {
+  (line, reason) = each(
+    ("keep if tall", "there's no column `tall`"),
+    (`load "damaged.csv"`, `can't read "damaged.csv": line 2: a quote isn't closed`),
+    (
+      `load "../secret.csv"`,
+      `can't read "../secret.csv": it has to be a path inside the data folder`,
+    ),
+    ("let $k = log(0) + $j", "`$j` hasn't been set"),
+  )
+
+  // The failure comes before the table is begun, between its two panels, or after it's finished.
+  at = each(0, 5, 6)
+  with_tool(() => {
+    var lines = paper.lines().map(text => copy text) + ["table pay list id"]
+    lines.insert(at, "preserve\nload \"workers.csv\"\n{line}\nend")
+    write_file("paper", lines.join("\n"))
+    write_file("data/damaged.csv", "a\n\"1")
+    write_file("short", "an earlier slice")
+    shown = "{pay_table}\nTable pay: list id\nid\n 2\n 3\n 4\n 5\n"
+    expect run_command("slice paper pay --data data -o short") == CommandResult {
+      exit_code: 5,
+      stderr: "{shown}\nThe full script failed: paper:{at + 3}: {reason}\n{not_compared}\n",
+    }
+
+    expect run_command("run short --data data") == CommandResult { stdout: shown }
+  })
+}
+
+test "if the slice can't make the table either, both failures are given and nothing is written"
+    with scenarios {
+  (ending, outcome) = each(
+    (
+      "derive y = log(salary)\ntable pay summarize mean(y)",
+      "fails too: paper:6: there's no column `salary`",
+    ),
+    ("if count() > 3\ntable pay list id\nend", "never gets to table pay"),
+  )
+  out = each("", " -o short")
+  with_tool(() => {
+    write_file("data/w.csv", "id,wage\n1,10\n2,20\n3,60\n")
+    write_file(
+      "paper",
+      """
+        load "restricted.csv"
+        table taxes summarize mean(tax)
+
+        load "w.csv"
+        derive junk = 1
+        {ending}
+        """,
+    )
+    first = `paper:1: can't read "restricted.csv": no such file or folder`
+    expect run_command("slice paper pay --data data{out}")
+      == failure(1, "{first}. The slice alone {outcome}")
+    expect read_file("short") is none
+  })
+}
+
+test "a slice that only ran alone still can't overwrite an input, or be lost quietly"
+    with scenarios {
+  with_tool(() => {
+    write_file("paper", "{paper}\nload \"firms.csv\"\nkeep if tall")
+    write_file("data/firms.csv", samples.firms)
+    expect run_command("slice paper pay --data data -o data/firms.csv")
+      == failure(2, "data/firms.csv is an input, so it can't be overwritten")
+    expect run_command("slice paper pay --data data -o gone/short")
+      == failure(3, "can't write the output: gone/short: no such file or folder")
   })
 }

@@ -13,6 +13,18 @@ awk 'BEGIN {
 grep -q ' 100004$' report
 test "$(grep -c '# line' short)" = 50002
 
+# When the full script fails, that slice is run alone, and its own failure has the author's line.
+printf 'load "gone.csv"\n' | cat long - > failing
+code=0
+"$PROGRAM" slice failing t --data data -o short 2> report || code=$?
+test "$code" = 5
+grep -q ' 100004$' report
+printf 'load "gone.csv"\n' | cat - long | sed '$s/a50000/a50000 + tall/' > failing
+code=0
+"$PROGRAM" slice failing t --data data -o short 2> report || code=$?
+test "$code" = 1
+grep -q 'failing:1: .* fails too: failing:100003: ' report
+
 awk 'BEGIN {
   print "id,year,x"
   for (i = 0; i < 1000000; i++) printf "%d,%d,%d\n", i / 4, 3 - i % 4, i % 4
