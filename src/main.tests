@@ -445,3 +445,14 @@ test "a slice that only ran alone still can't overwrite an input, or be lost qui
       == failure(3, "can't write the output: gone/short: no such file or folder")
   })
 }
+
+test "subtraction, division and >= each bind at their own level" with scenarios {
+  with_tool(() => {
+    write_file(
+      "paper",
+      `table t "Binding" summarize 10 - 2 * 3 as a, 1997 % 100 / 10 as b, 0 and 1 >= 0 as c`,
+    )
+    expect run_command("run paper --data data")
+      == CommandResult { stdout: "Table t: Binding\na        b  c\n4  9.70000  0\n" }
+  })
+}
