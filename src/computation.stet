@@ -112,6 +112,16 @@ fn sort(keys: [SortKey], inputs: Inputs) -> List<Int> {
 fn add_panel(request: PanelRequest, inputs: Inputs) -> Stack {
   proved require inputs.has(:output(request.output)), can_make(inputs, request.content)
 
+  // The new panel goes after all that the table had.
+  claim if succeeds {
+    result.last.caption == request.caption
+      and if inputs.get(:output(request.output)) is some(:panels(had)) {
+        result.earlier == had
+      } else {
+        result.earlier is none
+      }
+  }
+
   panel =
     Frozen.of(Panel { caption: request.caption, columns: panel_columns(request.content, inputs) })
   some(:panels(earlier)) = inputs.get(:output(request.output))

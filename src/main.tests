@@ -456,3 +456,58 @@ test "subtraction, division and >= each bind at their own level" with scenarios 
       == CommandResult { stdout: "Table t: Binding\na        b  c\n4  9.70000  0\n" }
   })
 }
+
+test "three panels are printed in the order that a loop added them" with scenarios {
+  with_tool(() => {
+    write_file("data/w.csv", "id,wage\n1,10\n2,20\n3,60\n")
+    write_file(
+      "paper",
+      `
+        load "w.csv"
+        for k in 1..3
+          table t "Panel {k}" summarize sum(wage * (id == {k})) as w
+        end
+        `,
+    )
+    expect run_command("run paper --data data") == CommandResult {
+      stdout: "Table t: Panel 1\n w\n10\n\nTable t: Panel 2\n w\n20\n\nTable t: Panel 3\n w\n60\n",
+    }
+  })
+}
+
+// What's around a `table` statement.
+table Setting | text: Str {
+  plain       | "TABLE"
+  branch      | "if 0\nelse\nTABLE\nend"
+  preserved   | "preserve\nTABLE\nend"
+  after_load  | "load \"workers.csv\"\nTABLE"
+}
+
+type Passes = Int where 1 <= it <= 40
+data Addition { is_to_t: Bool, setting: Setting, passes: Passes }
+
+// The panels are numbered as they're added, to either table.
+test "a table has each panel that was added to it, in that order" (additions: List<Addition>)
+    with scenarios {
+  var script = "let $n = 0\ntable t summarize 0 as n\n", count = 0
+  var panels: List<Text> = ["Table t: summarize 0 as n\nn\n0\n"]
+  for addition in additions {
+    statement = "table {if addition.is_to_t { "t" } else { "u" }} \"Next\" summarize $n as n"
+    script.add("for i in 1..{addition.passes}\nlet $n = $n + 1\n")
+    script.add("{addition.setting.text.replace("TABLE", statement)}\nend\n")
+    for _ in 0..addition.passes {
+      count += 1
+      heading = "n".pad_start("{count}".size)
+      if addition.is_to_t { panels.push("Table t: Next\n{heading}\n{count}\n") }
+    }
+  }
+
+  shown = panels.join("\n")
+  with_tool(() => {
+    write_file("paper", script)
+    printed = run_command("run paper --data data").stdout
+    expect printed == shown or printed.starts_with("{shown}\nTable u: ")
+    expect run_command("slice paper t --data data").stderr
+      == "{shown}\nBoth versions were run, and they make exactly this table.\n"
+  })
+}
