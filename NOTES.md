@@ -1,7 +1,11 @@
 # Notes
 
 ## Open questions
-None.
+- A regression should be refused only when its columns really are collinear. Rounding makes an exact
+  test impossible, so a column counts as collinear when the constant and the earlier ones explain all
+  but 1e-10 of its length. That also refuses a few that aren't, such as the fourth power of the years
+  2001 to 2006, until the year is centered. Is that close enough? A much lower limit would let rounding
+  error pass for an estimate.
 
 ## Rules that must always hold
 1. Whenever the full script runs successfully, the slice runs too, and makes exactly the same table,

@@ -511,3 +511,25 @@ test "a table has each panel that was added to it, in that order" (additions: Li
       == "{shown}\nBoth versions were run, and they make exactly this table.\n"
   })
 }
+
+test "a calendar year and its square aren't collinear" with scenarios {
+  with_tool(() => {
+    write_file("data/y.csv", "year,y\n2001,3\n2002,1\n2003,4\n2004,1\n2005,5\n2006,9\n")
+    write_file(
+      "paper",
+      "load \"y.csv\"\nderive year2 = year * year\ntable t regress y on year, year2",
+    )
+    expect run_command("run paper --data data") == CommandResult {
+      stdout: """
+        Table t: regress y on year, year2
+        term         estimate  std_error
+        year         -2431.71    1157.31
+        year2        0.607143   0.288822
+        (constant)    2434848    1159336
+        (rows)              6          .
+        (R squared)  0.791609          .
+
+        """,
+    }
+  })
+}

@@ -27,3 +27,58 @@ test "a model that the data can't settle is refused" {
   expect fit(outcome[..3], [[0.1, 0.1, 0.1]]) fails :collinear(0)
   expect fit(outcome, [[1.0, 2.0, 3.0, 7.0], [1.1, 1.2, 1.3, 1.7]]) fails :collinear(1)
 }
+
+type Dummies = List<(Bool, Bool)> where it.size <= 12
+
+// Returns two columns of 0 and 1. Every pair is among their rows, so neither follows from the
+// other.
+fn independent_columns(drawn: Dummies) -> (List<F64>, List<F64>) {
+  rows = drawn + [(false, false), (false, false), (true, false), (false, true), (true, true)]
+  (rows.map(row => if row.0 { 1.0 } else { 0.0 }), rows.map(row => if row.1 { 1.0 } else { 0.0 }))
+}
+
+fn blend(a: F64, us: [F64], b: F64, vs: [F64], constant: F64) -> List<F64> {
+  List.filled_by(us.size, at => a * us[at] + b * vs[at] + constant)
+}
+
+// The units are powers of two, so that every value here is exact.
+test "columns that aren't collinear are fitted, in any units and however close they come" (
+  drawn: Dummies,
+) {
+  (us, vs) = independent_columns(drawn)
+  outcome = blend(2.0, us, -3.0, vs, 5.0)
+  unit = F64(2).powi(each(-100, -20, 0, 20, 100))
+  for power in 0..=9 {
+    large = F64(10).powi(power)
+    far_from_zero = blend(0.0, us, unit, vs, large * unit)
+    close_to_first = blend(large * unit, us, unit, vs, 0.0)
+    for (second, first_slope) in [(far_from_zero, 2.0), (close_to_first, 2.0 + 3.0 * large)] {
+      estimates = fit(outcome, [us, second]).estimates
+      expect (estimates[0] / first_slope - 1.0).abs() < 1e-5
+      expect (estimates[1] * unit + 3.0).abs() < 1e-5
+    }
+  }
+}
+
+test "a calendar year, its square and its cube are fitted" {
+  (start, count) = (each(1800, 1950, 2020), each(6, 10, 50))
+  years = List.filled_by(count, at => F64(start + at))
+  outcome = List.filled_by(count, at => F64(at * at * at))
+  powers = [years, years.map(year => year * year), years.map(year => year * year * year)]
+  expect (fit(outcome, powers).estimates[2] - 1.0).abs() < 1e-5
+}
+
+test "a column that follows from the others is refused, in any units and despite its rounding" (
+  drawn: Dummies,
+  a: i8,
+  b: i8,
+) {
+  (us, vs) = independent_columns(drawn)
+  unit = each(1e-30, 1e-6, 1.0, 1e6, 1e30)
+  for start in [0.0, 0.1, 1999.7] {
+    first = blend(0.3, us, 0.0, vs, start)
+    second = blend(0.0, us, 0.7, vs, start)
+    third = blend(F64(a) / 7.0, first, F64(b) / 7.0, second, 0.1).map(x => x * unit)
+    expect fit(us, [first, second, third]) fails :collinear(2)
+  }
+}
