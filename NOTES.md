@@ -23,9 +23,6 @@
 
 ## Other rules
 - The script's language is the one in LANGUAGE.md. Stata and R aren't read.
-- If the full script fails while running under `slice --data`, the slice is run alone. If it makes the
-  table, it's written and the exit code is 5. If not, nothing is written, the exit code is 1, and the
-  message has both failures, with the author's line numbers.
 - The author's comments and blank lines aren't copied into a slice, since they may describe what was
   cut. Its lines are indented afresh.
 - Origins are lines of the file that was sliced, even if that file is itself a slice.
