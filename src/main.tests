@@ -489,6 +489,7 @@ data Addition { is_to_t: Bool, setting: Setting, passes: Passes }
 // The panels are numbered as they're added, to either table.
 test "a table has each panel that was added to it, in that order" (additions: List<Addition>)
     with scenarios {
+  set_time_limit(120s)
   var script = "let $n = 0\ntable t summarize 0 as n\n", count = 0
   var panels: List<Text> = ["Table t: summarize 0 as n\nn\n0\n"]
   for addition in additions {

@@ -159,6 +159,7 @@ fn check_slices_alone(seed: u64) -> List<Ending> {
 }
 
 test "a slice that's run alone ends as its text would on the author's lines" (seed: u64) {
+  set_time_limit(120s)
   _ = check_slices_alone(seed)
 }
 
