@@ -1,15 +1,11 @@
 # Notes
 
 ## Open questions
-- A regression should be refused only when its columns really are collinear. Rounding makes an exact
-  test impossible, so a column counts as collinear when the constant and the earlier ones explain all
-  but 1e-10 of its length. That also refuses a few that aren't, such as the fourth power of the years
-  2001 to 2006, until the year is centered. Is that close enough? A much lower limit would let rounding
-  error pass for an estimate.
+None.
 
 ## Rules that must always hold
 1. Whenever the full script runs successfully, the slice runs too, and makes exactly the same table,
-   to the last bit of every number.
+   to the last bit of every number, however many stages lie behind that table.
 2. A step that drops or reorders rows is kept whenever it can affect the table, even if it mentions
    only other columns.
 3. The statements that survive are the author's own, in the author's order, and each says which line
@@ -20,6 +16,8 @@
 6. An author's script can't read outside the data folder, and the slice never overwrites a file
    that the command was given to read.
 7. Any table that `slice` shows me is the one that the written slice makes on my data.
+8. Loading a saved dataset gives me the data exactly as it was at its latest `save`, whatever has run
+   since.
 
 ## Other rules
 - The script's language is the one in LANGUAGE.md. Stata and R aren't read.
@@ -32,6 +30,14 @@
   replaced, even if the run would never get to that one.
 - A data file's path can have `./`, but it can't be absolute or have `..`, even to come back inside.
 - A data file that's missing or damaged is an error only if the run gets to it.
+- Only the rows that are left decide whether an `append` mixes numbers and text in a column. Once it
+  has, dropping rows or appending more doesn't mend that column, but a `derive` or a `merge` can
+  replace it. A `replace` reads it, and a `save` doesn't.
+- An appended column that's missing in every row holds text if it did on either side.
+- A `collapse` isn't shortened if its `by` comes from a placeholder. A placeholder that stands for
+  several measures counts as one, and is kept or cut whole.
+- The header lists a column that's merged from a saved dataset, if that took it from a loaded or
+  appended file. It doesn't list one that's merged straight from a file.
 - A long id that ends in a bare point, such as `9007199254740993.`, is text too.
 - A number is printed with all of its whole part, even if that has more than six digits. One that's
   closer to 0 than 1e-95 is printed in full, with an exponent.
