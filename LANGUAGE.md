@@ -26,6 +26,17 @@ mean missing. Otherwise it holds text, and only an empty cell is missing. So tha
 rounded, a run of more than 15 digits counts as text, whether or not it has a sign before it, or a point
 and only zeros after it. Any other spelling is a number.
 
+## Stages
+
+| Statement | What it does |
+|-|-|
+| `save adults` | Keeps the dataset, with its columns, remaining rows and order, for the rest of the run. It writes no file. Saving a name again replaces it. |
+
+Each of these is an error if no data has been loaded.
+
+A saved name, without quotes, can stand for the file in `load`, as in `load wave{y}`. Using one that
+this run hasn't saved is an error. These names are separate from those of columns, tables and files.
+
 ## Tables
 
 Each `table` statement adds a panel to the table that it names. A caption in quotes may follow the
@@ -47,7 +58,7 @@ Each block is closed by `end`, on a line of its own.
 |-|-|
 | `if CONDITION`, with an optional `else` | The condition is a single value, such as `count() > 30`. A missing one is an error. |
 | `while CONDITION` | Repeats for as long as such a condition is true. |
-| `preserve` | Puts the dataset back as it was when the block ends. Scalars and tables aren't put back. |
+| `preserve` | Puts the dataset back as it was when the block ends. Scalars, tables and saved data aren't put back. |
 | `for v in wage, hours, 1990..1995` | Runs once for each value. A range includes both ends, and its numbers have no leading zeros. |
 | `proc name(a, b)` | Defines a procedure, outside any block. `call name(wage, 0.05)` runs it. It has to end above the line that calls it, so there's no recursion. |
 

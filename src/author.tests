@@ -69,6 +69,9 @@ fn Author.grouping(edit self, words: Words) -> Text {
   @pick(["", "", "", " by region", " by {@column(words)}", " by firm, region"])
 }
 
+// Every script begins by saving each of these.
+fn Author.saved_name(edit self, words: Words) -> Text { @pick(["s1", "s2", "s{words.count}"]) }
+
 fn Author.data_step(edit self, words: Words) -> Text {
   x = @column(words)
   y = @column(words)
@@ -97,7 +100,7 @@ fn Author.write_step(edit self, words: Words) {
   value = @value(words, false)
   output =
     @pick(["t", "u", "of_{x}", "t{words.count}"]) + @pick(["", "", "", " \"Panel #{words.count}\""])
-  match @rng.below(20) {
+  match @rng.below(23) {
     0..=2 => @lines.push("let {@scalar()} = {@pick([value, value, "$j + 1", "3"])}")
     3 | 4 => @lines.push(
       "table {output} summarize {value}, {@value(words, false, 1)} as y{@grouping(words)}"
@@ -110,8 +113,14 @@ fn Author.write_step(edit self, words: Words) {
       @lines.push("if count({x} + {sum}) > 4 and sd(id) > 0")
       @lines.append(["table {output} regress {x} on {regressors}", "end"])
     }
+    8..=10 => @write_stage(words)
     else => @lines.push(@data_step(words))
   }
+}
+
+fn Author.write_stage(edit self, words: Words) {
+  name = @saved_name(words)
+  @lines.push(@pick(["save {name}", "save {name}", "save unread", "load {name}", "load {name}"]))
 }
 
 fn Author.write_block(edit self, depth: Int, words: Words) {
@@ -193,6 +202,7 @@ pub fn random_script(seed: u64) -> List<Text> {
   }
 
   author.lines.append([`load "workers.csv"`, "let $j = 1", "let $k = 2"])
+  author.lines.append(["for n in 1..3", "save s\{n}", "end"])
   author.write_block(0, Words { procedures: 3 })
   author.lines
 }

@@ -20,6 +20,7 @@ pub fn compute(work: Work, values: [Frozen<Value>?], files: Files) -> Frozen<Val
   inputs = Inputs(work.reads, values)
   value: Value = match work.action {
     :load(name) => :file(open(name, files))
+    :copy_of(place) => :file(inputs.file(place))
     :bring(lookup) => :column(bring(lookup, open(lookup.file, files), inputs))
     :derive(formula, group_by) => :column(derive(formula, group_by, inputs))
     :scalar(formula) => :column(Scope(inputs, []).evaluate(formula, :per_group))

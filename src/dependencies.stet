@@ -1,7 +1,7 @@
 // Builds the graph of what each statement depends on.
 import ./program { Program, Statement }
-import ./step { Work }
-import ./variable { Variable }
+import ./step { Step, Work }
+import ./variable { Place, Variable }
 
 // The first vertices are the program's sites. Each of the others is either a join, which stands for
 // a variable that has several possible sources, or stands for a variable that no step has set.
@@ -13,7 +13,7 @@ pub type Graph {
   pub readonly unset: Map<Variable, Vertex> = Map(),
 
   // Where each variable's value comes from, at the point that the walk has reached.
-  dataset: Map<Variable, Vertex> = Map(),
+  datasets: Map<Place, Map<Variable, Vertex>> = Map(),
   results: Map<Variable, Vertex> = Map(),
 }
 
@@ -33,11 +33,7 @@ fn Graph.walk_block(edit self, block: [Statement]) {
   for statement in block {
     site = statement.site
     match statement.kind {
-      :step(step) => {
-        @add_reads(site, step.work)
-        if step.target is :file { @dataset = Map() }
-        @set_source(step.target, site)
-      }
+      :step(step) => @walk_step(site, step)
       :branch(test, yes, no) => @walk_branch(site, test, yes, no)
       :repeat(test, body) => @walk_loop(site, test, body)
       :preserve(body) => {
@@ -48,6 +44,22 @@ fn Graph.walk_block(edit self, block: [Statement]) {
       }
     }
   }
+}
+
+// A part that's carried into another dataset keeps its sources. Whatever reads it there reads the
+// file too, and so needs this step.
+fn Graph.walk_step(edit self, site: Vertex, step: Step) {
+  @add_reads(site, step.work)
+  if step.target.replaced_place() is some(place) {
+    origins = step.work.action.origins()
+    carried = Map.of(@parts_set_in(origins).keys(), part => {
+      (copy part, @add_vertex(@sources(origins.map(origin => origin.variable(part)))))
+    })
+
+    @datasets[place] = carried
+  }
+
+  @set_source(step.target, site)
 }
 
 fn Graph.walk_branch(edit self, site: Vertex, test: Work, yes: [Statement], no: [Statement]) {
@@ -74,26 +86,50 @@ fn Graph.walk_loop(edit self, site: Vertex, test: Work, body: [Statement]) {
   @set_sources(changed, joins)
 }
 
+// The variables that may have another source once this block has run.
 fn Graph.changed_by(self, block: [Statement]) -> Set<Variable> {
-  var changed = Set<Variable>()
-  add_targets(edit changed, block)
+  var changed = Set<Variable>(), origins = Set<Place>()
+  add_targets(edit changed, edit origins, block)
 
-  // A load unsets the whole dataset.
-  if changed.has(:file) { changed.extend(@dataset.keys()) }
+  // A dataset that's replaced loses the parts that it had, and may gain any that the block can
+  // reach.
+  replaced = changed.filter_map(variable => variable.replaced_place())
+  if replaced.is_empty() { return changed }
+  var parts = @parts_set_in(replaced + origins.keys())
+  for variable in changed {
+    if variable.place() is not none { parts.add(variable.part()) }
+  }
+
+  for place in replaced {
+    for part in parts { changed.add(place.variable(part)) }
+  }
+
   changed
 }
 
-fn add_targets(edit targets: Set<Variable>, block: [Statement]) {
+fn add_targets(edit targets: Set<Variable>, edit origins: Set<Place>, block: [Statement]) {
   for statement in block {
     match statement.kind {
-      :step(step) => targets.add(step.target)
-      :branch(_, yes, no) => {
-        add_targets(edit targets, yes)
-        add_targets(edit targets, no)
+      :step(step) => {
+        targets.add(step.target)
+        origins.extend(step.work.action.origins())
       }
-      :repeat(_, body) | :preserve(body) => add_targets(edit targets, body)
+      :branch(_, yes, no) => {
+        add_targets(edit targets, edit origins, yes)
+        add_targets(edit targets, edit origins, no)
+      }
+      :repeat(_, body) | :preserve(body) => add_targets(edit targets, edit origins, body)
     }
   }
+}
+
+fn Graph.parts_set_in(self, places: [Place]) -> Set<Variable> {
+  var parts = Set<Variable>()
+  for place in places {
+    if @datasets.get(place) is some(dataset) { parts.extend(dataset.keys()) }
+  }
+
+  parts
 }
 
 fn Graph.add_reads(edit self, site: Vertex, work: Work) {
@@ -111,7 +147,12 @@ fn Graph.sources(edit self, variables: [Variable]) -> List<Vertex> {
 }
 
 fn Graph.source(edit self, variable: Variable) -> Vertex {
-  known = if variable.is_in_dataset() { @dataset.get(variable) } else { @results.get(variable) }
+  known = if variable.place() is some(place) {
+    @datasets.get(place)?.get(variable.part())
+  } else {
+    @results.get(variable)
+  }
+
   if (known else @unset.get(variable)) is some(vertex) { return vertex }
   added = @add_vertex([])
   @unset[variable] = added
@@ -123,5 +164,9 @@ fn Graph.set_sources(edit self, variables: [Variable], vertices: [Vertex]) {
 }
 
 fn Graph.set_source(edit self, variable: Variable, vertex: Vertex) {
-  if variable.is_in_dataset() { @dataset[variable] = vertex } else { @results[variable] = vertex }
+  if variable.place() is some(place) {
+    @datasets.get_or_insert(place, Map())[variable.part()] = vertex
+  } else {
+    @results[variable] = vertex
+  }
 }

@@ -132,7 +132,14 @@ fn check_pair(
 fn check_step(step: Step, edit live: Set<Variable>) {
   claim is_enough_for(step, live, old live)
 
-  if step.target is :file { live.retain(variable => not variable.is_in_dataset()) }
+  if step.target.replaced_place() is some(place) {
+    replaced = live.filter(variable => variable.place() == place)
+    live.retain(variable => variable.place() != place)
+    for origin in step.work.action.origins() {
+      for variable in replaced { live.add(origin.variable(variable.part())) }
+    }
+  }
+
   live.swap_remove(step.target)
   live.extend(step.work.reads)
 }
@@ -166,7 +173,10 @@ fn can_skip(statement: Statement, live: Set<Variable>) -> Bool {
   match statement.kind {
     :step(step) => {
       if live.has(step.target) { return false }
-      if step.target is :file and live.any(variable => variable.is_in_dataset()) { return false }
+      if step.target.replaced_place() is some(place)
+          and live.any(variable => variable.place() == place) {
+        return false
+      }
     }
     :branch(_, yes, no) => {
       if not can_skip_all(yes, live) or not can_skip_all(no, live) { return false }

@@ -32,6 +32,15 @@ test "a slice may not leave out a drop, a sort, a load or a panel" {
   expect not accepts([`load "a"`, block, needed, "-end", "table t list x"])
 }
 
+test "a slice may not leave out a save that's loaded, or what it needs from before that save" {
+  needed = each("-drop if y", "-sort by y", `-load "b"`, "-derive x = 1")
+  expect not accepts([`load "a"`, needed, "save s", `load "c"`, "load s", "table t list x"])
+  expect accepts([`load "a"`, "save s", needed, "-save other", "load s", "table t list x"])
+  expect not accepts(["save s", "-preserve", "-save s", "-end", "load s", "table t list x"])
+  expect not accepts(["save s", "-load s", "table t list x"])
+  expect not accepts([`-load "a"`, "save s", "table t summarize 1"])
+}
+
 test "a slice may not leave out what a condition, a later pass or a restore depends on" {
   expect not accepts(["-let $a = 1", "if $a", "table t summarize 1", "end"])
   expect not accepts(["-let $a = 1", "if 1", "let $a = 2", "end", "table t summarize $a"])

@@ -1,24 +1,32 @@
 // Runs a program.
 import ./computation { Files, compute }
 import ./meaning {
-  Memory, after_block, after_loop, after_statement, empty_memory, lookup, max_passes, stored,
+  Memory, Save, after_block, after_loop, after_statement, empty_memory, lookup, max_passes, stored,
   value_of,
 }
 import ./panel { Panel }
 import ./program { Program, Statement }
-import ./step { Work }
-import ./variable { Value, Variable }
+import ./step { Action, Step, Work }
+import ./variable { Place, Value, Variable }
 
-// A `load` starts `dataset` afresh, while scalars and tables last for the whole run.
+type Parts = Map<Variable, Frozen<Value>>
+
+// A `load` starts `dataset` afresh, while saved data, scalars and tables last for the whole run.
 pub type State {
-  dataset: Map<Variable, Frozen<Value>> = Map(),
+  dataset: Parts = Map(),
+  saved: Map<Text, Parts> = Map(),
   results: Map<Variable, Frozen<Value>> = Map(),
+  saves: ProofOnly<[Save]> = proof_only([]),
 }
 
 data Stopped { site: Size, message: Text }
 
 pub spec fn memory_of(state: State) -> Memory {
-  Memory { dataset: SpecMap.of(state.dataset), results: SpecMap.of(state.results) }
+  Memory {
+    dataset: SpecMap.of(state.dataset),
+    saves: state.saves,
+    results: SpecMap.of(state.results),
+  }
 }
 
 // Whether a run that failed, or else ended in `state`, did what its meaning says.
@@ -51,14 +59,41 @@ pub fn State.output(self, name: Str) -> List<Frozen<Panel>>? {
 fn State.get(self, variable: Variable) -> Frozen<Value>? {
   claim identical(result, lookup(memory_of(self), variable))
 
-  if variable.is_in_dataset() { @dataset.get(variable) } else { @results.get(variable) }
+  match variable.place() else return @results.get(variable) {
+    :current => @dataset.get(variable)
+    :saved(name) => (try @saved.get(name)).get(variable.part())
+  }
 }
 
-fn State.set(edit self, variable: Variable, take value: Frozen<Value>) {
-  claim identical(memory_of(self), stored(memory_of(old self), variable, old value))
+fn State.set(edit self, step: Step, take value: Frozen<Value>) {
+  claim identical(memory_of(self), stored(memory_of(old self), step, old value))
 
-  if variable is :file { @dataset = Map() }
-  if variable.is_in_dataset() { @dataset[variable] = value } else { @results[variable] = value }
+  part = step.target.part()
+  match step.target.place() {
+    none => @results[step.target] = value
+    some(:current) => {
+      if part is :file { @dataset = @carry(step.work.action) }
+      @dataset[part] = value
+    }
+    some(:saved(name)) => {
+      var parts = if part is :file { @carry(step.work.action) } else { @parts_at(:saved(name)) }
+      parts[part] = value
+      @saves = proof_only(@saves + [Save { name, dataset: SpecMap.of(parts) }])
+      @saved[name] = parts
+    }
+  }
+}
+
+fn State.carry(self, action: Action) -> Parts {
+  if action is :copy_of(place) { @parts_at(place) } else { Map() }
+}
+
+// The values are shared, so this copies no data.
+fn State.parts_at(self, place: Place) -> Parts {
+  match place {
+    :current => @dataset
+    :saved(name) => @saved.get(name) else Map()
+  }
 }
 
 fn State.evaluate(self, work: Work, site: Size, files: Files) -> Frozen<Value> {
@@ -88,7 +123,7 @@ fn State.run_statement(edit self, statement: Statement, files: Files) {
 
   site = statement.site
   match statement.kind {
-    :step(step) => @set(step.target, @evaluate(step.work, site, files))
+    :step(step) => @set(step, @evaluate(step.work, site, files))
     :branch(test, yes, no) => if @evaluate(test, site, files) is :truth(true) {
       @run_block(yes, files)
     } else {

@@ -534,3 +534,99 @@ test "a calendar year and its square aren't collinear" with scenarios {
     }
   })
 }
+
+test "a saved dataset comes back as it was at its latest save" with scenarios {
+  with_tool(() => {
+    write_file("data/w.csv", "id,wage\n1,12\n2,30\n3,8\n4,20\n")
+    write_file(
+      "paper.script",
+      """
+        load "w.csv"
+        save paid
+        preserve
+          drop if wage < 10
+          sort by wage desc
+          derive twice = wage * 2
+          save paid
+        end
+        derive wage = 0
+        table now list id, wage
+        load paid
+        replace twice = 1 if id == 2
+        keep if id > 1
+        sort by id desc
+        load paid
+        table later list id, wage, twice
+        """,
+    )
+    expect run_command("run paper.script --data data") == CommandResult {
+      stdout: """
+        Table now: list id, wage
+        id  wage
+         1     0
+         2     0
+         3     0
+         4     0
+
+        Table later: list id, wage, twice
+        id  wage  twice
+         2    30     60
+         4    20     40
+         1    12     24
+
+        """,
+    }
+  })
+}
+
+test "a saved stage that the table doesn't use can lack its file" with scenarios {
+  with_tool(() => {
+    write_file("data/public.csv", "age,wage\n17,5\n30,10\n40,20\n")
+    write_file(
+      "paper.script",
+      `
+        for f in restricted, public
+          load "{f}.csv"
+          keep if age >= 18
+          save {f}
+        end
+        load restricted
+        table taxes summarize mean(tax)
+        load public
+        table pay summarize mean(wage)
+        `,
+    )
+    expect run_command("slice paper.script pay --data data") == CommandResult {
+      exit_code: 5,
+      stdout: `
+        # Table pay, sliced from paper.script
+        # Columns taken from loaded data: age, wage
+        for f in public                 # line 1, keeping 1 of 2
+          load "{f}.csv"                # line 2
+          keep if age >= 18             # line 3
+          save {f}                      # line 4
+        end                             # line 5
+        load public                     # line 8
+        table pay summarize mean(wage)  # line 9
+
+        `,
+      stderr: """
+        Table pay: summarize mean(wage)
+        mean(wage)
+                15
+
+        The full script failed: paper.script:2: can't read "restricted.csv": no such file or folder (f = restricted)
+        Only the slice ran, so the two versions weren't compared.
+
+        """,
+    }
+  })
+}
+
+test "a stage can't begin before any data has been loaded" with scenarios {
+  line = "save s"
+  with_tool(() => {
+    write_file("paper", "preserve\nload \"workers.csv\"\nsave w\nend\n{line}")
+    expect run_command("run paper --data data") == failure(1, "paper:5: no data has been loaded")
+  })
+}

@@ -3,31 +3,55 @@
 import ./computation { Files, compute }
 import ./panel { Panel }
 import ./program { Statement }
-import ./step { Work }
-import ./variable { Value, Variable }
+import ./step { Action, Step, Work }
+import ./variable { Place, Value, Variable }
 
-pub spec data Memory {
-  dataset: SpecMap<Variable, Frozen<Value>>,
-  results: SpecMap<Variable, Frozen<Value>>,
-}
+pub type Values = SpecMap<Variable, Frozen<Value>>
+
+// `saves` has each dataset that's been saved, with the latest last.
+pub spec data Memory { dataset: Values, saves: [Save], results: Values }
+pub spec data Save { name: Text, dataset: Values }
 
 // A recursion needs a bound, and no machine could get to this one.
 pub const max_passes: Int = Int.max_value()
 
-pub spec fn empty_memory() -> Memory { Memory { dataset: SpecMap(), results: SpecMap() } }
-
-pub spec fn lookup(memory: Memory, variable: Variable) -> Frozen<Value>? {
-  if variable.is_in_dataset() { memory.dataset.get(variable) } else { memory.results.get(variable) }
+pub spec fn empty_memory() -> Memory {
+  Memory { dataset: SpecMap(), saves: [], results: SpecMap() }
 }
 
-pub spec fn stored(memory: Memory, variable: Variable, value: Frozen<Value>) -> Memory {
-  if variable is :file {
-    Memory { ..memory, dataset: SpecMap<Variable, Frozen<Value>>().with_entry(variable, value) }
-  } else if variable.is_in_dataset() {
-    Memory { ..memory, dataset: memory.dataset.with_entry(variable, value) }
-  } else {
-    Memory { ..memory, results: memory.results.with_entry(variable, value) }
+pub spec fn latest_save(saves: [Save], name: Text) -> Values {
+  last = saves.last() else return SpecMap()
+  if last.name == name { last.dataset } else { latest_save(saves[..saves.size - 1], name) }
+}
+
+pub spec fn dataset_at(memory: Memory, place: Place) -> Values {
+  match place {
+    :current => memory.dataset
+    :saved(name) => latest_save(memory.saves, name)
   }
+}
+
+pub spec fn lookup(memory: Memory, variable: Variable) -> Frozen<Value>? {
+  place = variable.place() else return memory.results.get(variable)
+  dataset_at(memory, place).get(variable.part())
+}
+
+// The memory once a step has set its target to this value.
+pub spec fn stored(memory: Memory, step: Step, value: Frozen<Value>) -> Memory {
+  place = step.target.place()
+    else return Memory { ..memory, results: memory.results.with_entry(step.target, value) }
+  part = step.target.part()
+  others = if part is :file { carried(memory, step.work.action) } else { dataset_at(memory, place) }
+  dataset = others.with_entry(part, value)
+  match place {
+    :current => Memory { ..memory, dataset }
+    :saved(name) => Memory { ..memory, saves: memory.saves + [Save { name, dataset }] }
+  }
+}
+
+// What a dataset starts with, when this action replaces it.
+pub spec fn carried(memory: Memory, action: Action) -> Values {
+  if action is :copy_of(place) { dataset_at(memory, place) } else { SpecMap() }
 }
 
 // The proofs assume nothing of `compute`, except that equal arguments end in the same way. A step
@@ -48,7 +72,7 @@ pub spec fn after_block(block: [Statement], memory: Memory, files: Files) -> Mem
 
 pub spec fn after_statement(statement: Statement, memory: Memory, files: Files) -> Memory? {
   match statement.kind {
-    :step(step) => stored(memory, step.target, try value_of(step.work, memory, files))
+    :step(step) => stored(memory, step, try value_of(step.work, memory, files))
     :branch(test, yes, no) => if (try value_of(test, memory, files)) is :truth(true) {
       after_block(yes, memory, files)
     } else {

@@ -7,6 +7,7 @@ import ./variable { Inputs, Variable }
 pub spec fn action_needs(action: Action, variable: Variable) -> Bool {
   match action {
     :load(_) => false
+    :copy_of(place) => variable == place.variable(:file)
     :bring(lookup) => rows_need(lookup.keys, variable)
     :derive(value, group_by) | :keep(value, group_by) =>
       rows_need(group_by, variable) or expression_needs(value, variable)

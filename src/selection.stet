@@ -24,13 +24,13 @@ pub fn select(script: Program, output: Str) -> Selection? {
   }
 
   loaded_columns = graph.unset.filter_map((variable, vertex) => {
-    if variable is :column(name) and search.is_reached[vertex] { copy name } else { none }
+    if variable.part() is :column(name) and search.is_reached[vertex] { copy name } else { none }
   })
 
   Selection {
     sites: search.kept_sites,
     pieces: search.pieces,
-    loaded_columns: loaded_columns.sorted(),
+    loaded_columns: Set.of(loaded_columns).keys().sorted(),
   }
 }
 

@@ -117,6 +117,58 @@ test "a line that's kept for one call gets what it needs in the others that are 
   ])
 }
 
+test "a column is followed through a save, to the latest one of that name" {
+  expect_kept([
+    `+load "a"`,
+    "+derive x = y",
+    " derive unused = 1",
+    " sort by y",
+    " save s",
+    "+drop if z",
+    "+save s",
+    " save other",
+    " derive x = 2",
+    " drop if w",
+    "+load s",
+    "+table t summarize sum(x)",
+  ])
+  expect_kept([`+load "a"`, "+sort by y", "+save s", " sort by z", "+load s", "+table t list x"])
+}
+
+test "a save outlasts a preserve, and one in a branch or a loop may not run" {
+  block = each("+if $c", "+while $c")
+  expect_kept([
+    `+load "a"`,
+    "+derive x = 1",
+    "+save s",
+    "+preserve",
+    `+  load "b"`,
+    "+  derive y = 1",
+    "   derive z = 1",
+    block,
+    "+    save s",
+    "end",
+    "end",
+    "+load s",
+    "+table t list x, y",
+  ])
+}
+
+test "a column can reach the table by way of several passes and saves" {
+  expect_kept([
+    "+while $c",
+    "+  load b",
+    "+  table t list x",
+    "+  load a",
+    "+  save b",
+    `+  load "new"`,
+    "+  derive x = 1",
+    "   derive y = 1",
+    "+  save a",
+    "end",
+  ])
+}
+
 test "the columns that come from the data are listed" {
   script = expansion.parse("load \"a\"\nderive x = b + a\nderive y = c\ndrop if d\ntable t list x")
   expect select(script, "t")?.loaded_columns == ["a", "b", "d"]

@@ -3,12 +3,13 @@ import scan { Scanner }
 import ./expression { Expression }
 import ./needs { action_needs, content_needs, expression_needs, rows_need }
 import ./problem { problem }
-import ./variable { Variable }
+import ./variable { Place, Variable }
 import ./words { eat_keyword, expect_keyword, expect_symbol, expected, max_nesting, read_name }
 
 // Each action computes one value. A list of names is what the rows are grouped by.
 pub type Action =
   | load(Text)
+  | copy_of(Place)
   | bring(Lookup)
   | derive(Expression, List<Text>)
   | scalar(Expression)
@@ -17,6 +18,13 @@ pub type Action =
   | sort(List<SortKey>)
   | add_panel(PanelRequest)
 
+// An action that replaces a dataset computes only its file. Each of the other parts is carried over
+// from the same part of these datasets, so that it can still be followed by itself.
+pub fn Action.origins(self) -> List<Place> {
+  if self is :copy_of(place) { [place] } else { [] }
+}
+
+pub type Source = file(Text) | saved(Text)
 pub data Lookup { file: Text, keys: List<Text>, column: Text }
 pub data SortKey { column: Text, is_descending: Bool }
 pub data PanelRequest { output: Text, caption: Text, content: Content }
@@ -76,7 +84,12 @@ pub fn parse_merge(head: Str, column_list: Str) -> List<Step> {
 
 fn parse_action(edit line: Scanner) -> (Variable, Action) {
   if eat_keyword(edit line, "load") {
-    (:file, :load(words.read_quoted(edit line, "a file's name in quotes")))
+    match parse_source(edit line) {
+      :file(name) => (:file, :load(name))
+      :saved(name) => (:file, :copy_of(:saved(name)))
+    }
+  } else if eat_keyword(edit line, "save") {
+    (:saved(read_name(edit line, "a name for the data"), :file), :copy_of(:current))
   } else if eat_keyword(edit line, "derive") {
     name = read_name(edit line, "a column's name")
     check_new_column(name)
@@ -104,6 +117,17 @@ fn parse_action(edit line: Scanner) -> (Variable, Action) {
   } else {
     fail expected(edit line, "a statement")
   }
+}
+
+fn parse_source(edit line: Scanner) -> Source {
+  if line.skip_to_token() == '"' { return :file(words.read_quoted(edit line, "a file's name")) }
+
+  // Such a word is a file's name that has lost its quotes.
+  if line.rest.words().first() is some(word) and (word.has('.') or word.has('/')) {
+    fail expected(edit line, "a file's name in quotes")
+  }
+
+  :saved(read_name(edit line, "a file's name in quotes or a saved name"))
 }
 
 // An expression would never read such a column, since it takes these words for its own.
@@ -189,6 +213,7 @@ fn Reads.add_action(edit self, action: Action) {
 
   match action {
     :load(_) => {}
+    :copy_of(place) => @variables.add(place.variable(:file))
     :bring(lookup) => @add_rows_of(lookup.keys)
     :derive(value, group_by) | :keep(value, group_by) => {
       @add_rows_of(group_by)

@@ -6,6 +6,7 @@ fn short_name(variable: Variable) -> Text {
     :column(name) => name
     :scalar(name) => "${name}"
     :output(name) => "[{name}]"
+    :saved(name, part) => "{name}.{short_name(part)}"
   }
 }
 
@@ -17,6 +18,7 @@ fn flow(text: Str) -> Text {
 
 test "what each statement writes and reads" {
   expect flow(`load "a.csv"`) == "FILE <- "
+  expect flow("save a") == "a.FILE <- FILE" and flow("load a") == "FILE <- a.FILE"
   expect flow("derive x = log(y) * $k") == "x <- $k FILE ROWS y"
   expect flow("replace x = 0 if y < 0 by g") == "x <- FILE ROWS g x y"
   expect flow("let $k = $j + 1") == "$k <- $j"
@@ -37,6 +39,8 @@ test "these functions read the order" {
 test "mistakes are explained" {
   expect flow("generate x = 1") == "expected a statement at `generate x = 1`"
   expect flow("load a.csv") == "expected a file's name in quotes at `a.csv`"
+  expect flow("load") == "expected a file's name in quotes or a saved name at the end of the line"
+  expect flow(`save "a"`) == "expected a name for the data at `\"a\"`"
   expect flow("replace x = 1") == "expected `if` at the end of the line"
   expect flow("let k = 1") == "expected `$` at `k = 1`"
   expect flow("keep if x = 1") == "expected the end of the line at `= 1`"

@@ -14,9 +14,37 @@ pub type Variable =
   | order  // All the rows, even dropped ones, in their sorted order. If unset, the file's order.
   | column(Text)
   | scalar(Text)
-  | output(Text)  // A table, with the panels that it has so far.
+  | output(Text)           // A table, with the panels that it has so far.
+  | saved(Text, Variable)  // One of the first four, in the dataset that has this name.
 
+// Where a dataset is kept. Its parts are its file, its rows, its order and its columns.
+pub type Place = current | saved(Text)
+
+// Whether this is part of the current dataset.
 pub fn Variable.is_in_dataset(self) -> Bool { self is :file | :rows | :order | :column(_) }
+
+// The dataset that this is part of, if any.
+pub fn Variable.place(self) -> Place? {
+  if self is :saved(name, part) and part.is_in_dataset() { return :saved(name) }
+  if @is_in_dataset() { :current } else { none }
+}
+
+// What this is called within its dataset.
+pub fn Variable.part(self) -> read Variable {
+  if self is :saved(_, part) { part } else { self }
+}
+
+pub fn Place.variable(self, part: Variable) -> Variable {
+  match self {
+    :current => part
+    :saved(name) => :saved(name, part)
+  }
+}
+
+// To set a dataset's file is to replace that whole dataset.
+pub fn Variable.replaced_place(self) -> Place? {
+  if @part() is :file { @place() } else { none }
+}
 
 // A scalar is a column of one row.
 pub type Value =
@@ -54,11 +82,15 @@ pub fn Inputs.get(self, variable: Variable) -> read Value? {
   if @values[at] is some(shared_value) { shared_value.value } else { none }
 }
 
-pub fn Inputs.file(self) -> read Dataset {
-  proved require @has(:file)
+pub fn Inputs.file(self, place: Place = :current) -> read Frozen<Dataset> {
+  from self
+  proved require @has(place.variable(:file))
 
-  some(:file(loaded)) = @get(:file) else fail problem("no data has been loaded")
-  loaded.value
+  if @get(place.variable(:file)) is some(:file(loaded)) { return loaded }
+  fail problem(match place {
+    :current => "no data has been loaded"
+    :saved(name) => "no data has been saved as `{name}`"
+  })
 }
 
 pub fn Inputs.rows(self) -> List<Int> {
