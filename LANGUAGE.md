@@ -34,8 +34,9 @@ and only zeros after it. Any other spelling is a number.
 
 Each of these is an error if no data has been loaded.
 
-A saved name, without quotes, can stand for the file in `load`, as in `load wave{y}`. Using one that
-this run hasn't saved is an error. These names are separate from those of columns, tables and files.
+A saved name, without quotes, can stand for the file in `load` and `merge`, as in `load wave{y}` or
+`merge states on state: pay`. Using one that this run hasn't saved is an error. These names are separate
+from those of columns, tables and files.
 
 ## Tables
 

@@ -120,7 +120,15 @@ fn Author.write_step(edit self, words: Words) {
 
 fn Author.write_stage(edit self, words: Words) {
   name = @saved_name(words)
-  @lines.push(@pick(["save {name}", "save {name}", "save unread", "load {name}", "load {name}"]))
+  match @rng.below(6) {
+    0 | 1 => @lines.push("save {@pick([name, name, "unread"])}")
+    2..=4 => @lines.push("load {name}")
+    else => {
+      // The keys have to be unique.
+      @lines.append(["preserve", "load {name}", "keep if row() == 1 by firm", "save firms", "end"])
+      @lines.push("merge firms on firm: {@pick(["age", "wage, age", words.columns])}")
+    }
+  }
 }
 
 fn Author.write_block(edit self, depth: Int, words: Words) {

@@ -3,10 +3,10 @@ import ./column { Column, missing, normalized }
 import ./dataset { Dataset }
 import ./evaluation { Scope, as_numbers, is_true }
 import ./expression { Expression }
-import ./matching { Key, match_rows }
-import ./needs { can_evaluate, can_make }
+import ./matching { Key, SameKey, match_rows }
+import ./needs { can_bring, can_evaluate, can_make }
 import ./panel { Panel, Series, Stack }
-import ./problem { problem }
+import ./problem { Problem, problem }
 import ./regression
 import ./step { Content, Lookup, Measure, PanelRequest, SortKey, Work }
 import ./variable { Inputs, Value }
@@ -21,7 +21,7 @@ pub fn compute(work: Work, values: [Frozen<Value>?], files: Files) -> Frozen<Val
   value: Value = match work.action {
     :load(name) => :file(open(name, files))
     :copy_of(place) => :file(inputs.file(place))
-    :bring(lookup) => :column(bring(lookup, open(lookup.file, files), inputs))
+    :bring(lookup) => :column(bring(lookup, inputs, files))
     :derive(formula, group_by) => :column(derive(formula, group_by, inputs))
     :scalar(formula) => :column(Scope(inputs, []).evaluate(formula, :per_group))
     :test(condition) => :truth(holds(condition, inputs))
@@ -40,22 +40,49 @@ fn open(name: Str, files: Files) -> Frozen<Dataset> {
   }
 }
 
-fn bring(lookup: Lookup, other: Dataset, inputs: Inputs) -> Column {
+fn bring(lookup: Lookup, inputs: Inputs, files: Files) -> Column {
+  proved require can_bring(inputs, lookup)
+
+  match lookup.source {
+    :file(name) => {
+      other = open(name, files)
+      bring_from(lookup, inputs, column => {
+        other.columns.get(column) else fail problem("\"{name}\" has no column `{column}`")
+      }) catch SameKey(twins) {
+        fail problem(
+          "rows {twins.first + 1} and {twins.second + 1} of the merged file have the same key"
+        )
+      }
+    }
+    :saved(name) => {
+      rows = inputs.rows(:saved(name))
+
+      // A merge doesn't read the order, so it can't say where the two rows now stand.
+      bring_from(
+        lookup,
+        inputs,
+        column => inputs.column(column, :saved(name)).pick(rows),
+      ) catch SameKey(_) {
+        fail problem("two rows of `{name}` have the same key")
+      }
+    }
+  }
+}
+
+fn bring_from(
+  lookup: Lookup,
+  inputs: Inputs,
+  their_column: fn(Str) -> Column fails Problem,
+) -> Column {
   proved require inputs.has_columns(lookup.keys)
 
   rows = inputs.rows()
   matches = match_rows(lookup.keys.map(name => {
-    Key { name, ours: inputs.column(name).pick(rows), theirs: other_column(lookup, other, name) }
+    Key { name, ours: inputs.column(name).pick(rows), theirs: their_column(name) }
   }))
 
-  values = other_column(lookup, other, lookup.column).gather(rows.size, at => matches[at])
+  values = their_column(lookup.column).gather(rows.size, at => matches[at])
   spread(values, rows, inputs)
-}
-
-fn other_column(lookup: Lookup, other: Dataset, name: Str) -> read Column {
-  from other
-
-  other.columns.get(name) else fail problem("\"{lookup.file}\" has no column `{name}`")
 }
 
 fn derive(formula: Expression, group_by: [Text], inputs: Inputs) -> Column {

@@ -169,6 +169,9 @@ fn Expander.add_site(edit self, take site: Site) -> Size {
 fn Expander.noted(edit self, take parsed: Step) -> Kind {
   if parsed.target is :output(name) { @expanded.table_names.add(name) }
   if parsed.work.action is :load(name) { @expanded.file_names.add(name) }
-  if parsed.work.action is :bring(lookup) { @expanded.file_names.add(lookup.file) }
+  if parsed.work.action is :bring(lookup) and lookup.source is :file(name) {
+    @expanded.file_names.add(name)
+  }
+
   :step(parsed)
 }

@@ -1,9 +1,12 @@
-// Finds the row of another file that a `merge` takes each row's value from.
+// Finds the row of other data that a `merge` takes each row's value from.
 import ./column { Column, group_rows }
 import ./problem { problem }
 
-// A key column, in the loaded data and in the other file.
+// A key column, in the current data and in the other.
 pub data Key { name: Text, ours: Column, theirs: Column }
+
+// Two rows of theirs, counted from 0, that a key can't tell apart.
+pub data SameKey { first: Int, second: Int }
 
 // Returns the matching row of theirs, for each row of ours. A missing key matches nothing.
 pub fn match_rows(keys: [Key]) -> List<Int?> {
@@ -19,8 +22,7 @@ pub fn match_rows(keys: [Key]) -> List<Int?> {
     match members[split..].map(row => row - our_count)[..] {
       [] => {}
       [theirs] => for ours in members[..split] { matches[ours] = theirs }
-      [first, second, ..] =>
-        fail problem("rows {first + 1} and {second + 1} of the merged file have the same key")
+      [first, second, ..] => fail SameKey { first, second }
     }
   }
 

@@ -30,3 +30,24 @@ test "a merge that's unclear is refused" {
   expect table_after([`merge "firms.csv" on firm`])
     == "line 2: expected `:` and the columns to bring in"
 }
+
+test "a merge from saved data sees its derived columns, and only its remaining rows" {
+  expect table_after([
+    "preserve",
+    "  sort by wage desc",
+    "  keep if row() == 1 by firm",
+    "  derive top = wage * 2",
+    "  drop if firm == 30",
+    "  save best",
+    "end",
+    "merge best on firm: top, age",
+    "table t list id, top, age",
+  ]) == "id top age / 1 40 30 / 2 40 30 / 3 80 30 / 4 . . / 5 80 30"
+}
+
+test "a merge from saved data that's unclear is refused" {
+  expect table_after(["merge s on id: age"]) == "line 2: no data has been saved as `s`"
+  expect table_after(["save s", "merge s on id: size"]) == "line 3: `s` has no column `size`"
+  expect table_after(["save s", "merge s on firm: age"])
+    == "line 3: two rows of `s` have the same key"
+}

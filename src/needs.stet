@@ -1,7 +1,7 @@
 // Which variables each action looks at, in the form that proofs use. None of this is run: a step is
 // proved to list exactly these, and the code that carries it out is proved to ask for no others.
 import ./expression { Expression }
-import ./step { Action, Content }
+import ./step { Action, Content, Lookup }
 import ./variable { Inputs, Variable }
 
 pub spec fn action_needs(action: Action, variable: Variable) -> Bool {
@@ -9,6 +9,8 @@ pub spec fn action_needs(action: Action, variable: Variable) -> Bool {
     :load(_) => false
     :copy_of(place) => variable == place.variable(:file)
     :bring(lookup) => rows_need(lookup.keys, variable)
+      or (lookup.source is :saved(name)
+        and saved_rows_need(name, lookup.keys + [lookup.column], variable))
     :derive(value, group_by) | :keep(value, group_by) =>
       rows_need(group_by, variable) or expression_needs(value, variable)
     :scalar(value) | :test(value) => expression_needs(value, variable)
@@ -31,6 +33,11 @@ pub spec fn content_needs(content: Content, variable: Variable) -> Bool {
 // To look at these columns, in the rows that are left.
 pub spec fn rows_need(columns: [Text], variable: Variable) -> Bool {
   variable is :file | :rows or (variable is :column(name) and columns.has(name))
+}
+
+// The same, in the dataset that was saved under this name.
+pub spec fn saved_rows_need(name: Str, columns: [Text], variable: Variable) -> Bool {
+  variable is :saved(saved, part) and saved == name and rows_need(columns, part)
 }
 
 pub spec fn expression_needs(expression: Expression, variable: Variable) -> Bool {
@@ -56,6 +63,12 @@ pub spec fn expression_needs(expression: Expression, variable: Variable) -> Bool
 pub spec fn can_evaluate(inputs: Inputs, expression: Expression) -> Bool {
   every variable: Variable {
     if expression_needs(expression, variable) { inputs.has(variable) }
+  }
+}
+
+pub spec fn can_bring(inputs: Inputs, lookup: Lookup) -> Bool {
+  every variable: Variable {
+    if action_needs(:bring(lookup), variable) { inputs.has(variable) }
   }
 }
 

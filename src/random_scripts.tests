@@ -104,7 +104,7 @@ const language = `
   in 1..2 |in 1..3 |1..{times}|"east, #2"|"{r}"|{l}|{list}|call r("|call {w}| missing|not | and | or
   % |log(|exp(|sqrt(|abs(|floor(|round(|pow(|least(|greatest(|is_missing(|choose(|count(|sum(
   mean(|sd(|min(|max(|median(|quantile(|first(|last(|row(|lag(|lead(|running_sum(
-  save s1|save s{n}|load s2|load s{n}
+  save s1|save s{n}|load s2|load s{n}|merge firms
   `
 
 test "most random scripts run and make tables, and their slices use the whole language" {

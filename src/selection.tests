@@ -135,6 +135,21 @@ test "a column is followed through a save, to the latest one of that name" {
   expect_kept([`+load "a"`, "+sort by y", "+save s", " sort by z", "+load s", "+table t list x"])
 }
 
+test "a merge needs the saved rows, keys and column, but not their order" {
+  expect_kept([
+    `+load "a"`,
+    "+derive k = 1",
+    "+derive x = 1",
+    " derive y = 1",
+    "+drop if z",
+    " sort by w",
+    "+save s",
+    `+load "b"`,
+    "+merge s on k: x, y",
+    "+table t list x",
+  ])
+}
+
 test "a save outlasts a preserve, and one in a branch or a loop may not run" {
   block = each("+if $c", "+while $c")
   expect_kept([

@@ -1,7 +1,7 @@
 // The statements that do a script's work: how each is parsed, and what it reads and writes.
 import scan { Scanner }
 import ./expression { Expression }
-import ./needs { action_needs, content_needs, expression_needs, rows_need }
+import ./needs { action_needs, content_needs, expression_needs, rows_need, saved_rows_need }
 import ./problem { problem }
 import ./variable { Place, Variable }
 import ./words { eat_keyword, expect_keyword, expect_symbol, expected, max_nesting, read_name }
@@ -25,7 +25,7 @@ pub fn Action.origins(self) -> List<Place> {
 }
 
 pub type Source = file(Text) | saved(Text)
-pub data Lookup { file: Text, keys: List<Text>, column: Text }
+pub data Lookup { source: Source, keys: List<Text>, column: Text }
 pub data SortKey { column: Text, is_descending: Bool }
 pub data PanelRequest { output: Text, caption: Text, content: Content }
 
@@ -64,7 +64,7 @@ pub fn parse_test(text: Str) -> Work {
 pub fn parse_merge(head: Str, column_list: Str) -> List<Step> {
   var line = scan.new(head)
   expect_keyword(edit line, "merge")
-  file = words.read_quoted(edit line, "a file's name in quotes")
+  source = parse_source(edit line)
   expect_keyword(edit line, "on")
   keys = parse_columns(edit line)
   words.expect_end(edit line)
@@ -78,7 +78,7 @@ pub fn parse_merge(head: Str, column_list: Str) -> List<Step> {
       fail problem("`{column}` is a key, so it can't be brought in too")
     }
 
-    Step { target: :column(column), work: work_for(:bring(Lookup { file, keys, column })) }
+    Step { target: :column(column), work: work_for(:bring(Lookup { source, keys, column })) }
   })
 }
 
@@ -214,7 +214,10 @@ fn Reads.add_action(edit self, action: Action) {
   match action {
     :load(_) => {}
     :copy_of(place) => @variables.add(place.variable(:file))
-    :bring(lookup) => @add_rows_of(lookup.keys)
+    :bring(lookup) => {
+      @add_rows_of(lookup.keys)
+      if lookup.source is :saved(name) { @add_saved_rows_of(name, lookup.keys + [lookup.column]) }
+    }
     :derive(value, group_by) | :keep(value, group_by) => {
       @add_rows_of(group_by)
       @add_expression(value)
@@ -261,6 +264,16 @@ fn Reads.add_rows_of(edit self, columns: [Text]) {
 
   @variables.extend([:file, :rows])
   for name in columns { @variables.add(:column(name)) }
+}
+
+fn Reads.add_saved_rows_of(edit self, name: Str, columns: [Text]) {
+  claim every variable: Variable {
+    @variables.has(variable)
+      == ((old @variables).has(variable) or saved_rows_need(name, columns, variable))
+  }
+
+  @variables.extend([:saved(name, :file), :saved(name, :rows)])
+  for column in columns { @variables.add(:saved(name, :column(column))) }
 }
 
 fn Reads.add_expression(edit self, value: Expression) {

@@ -93,31 +93,34 @@ pub fn Inputs.file(self, place: Place = :current) -> read Frozen<Dataset> {
   })
 }
 
-pub fn Inputs.rows(self) -> List<Int> {
-  proved require @has(:rows)
+pub fn Inputs.rows(self, place: Place = :current) -> List<Int> {
+  proved require @has(place.variable(:file)), @has(place.variable(:rows))
 
-  @row_list(:rows)
+  @row_list(:rows, place)
 }
 
 pub fn Inputs.order(self) -> List<Int> {
   proved require @has(:file), @has(:order)
 
-  @row_list(:order)
+  @row_list(:order, :current)
 }
 
-fn Inputs.row_list(self, variable: Variable) -> List<Int> {
-  proved require @has(:file), @has(variable)
+fn Inputs.row_list(self, part: Variable, place: Place) -> List<Int> {
+  proved require @has(place.variable(:file)), @has(place.variable(part))
 
-  if @get(variable) is some(:rows(rows)) { return rows }
-  List.filled_by(@file().row_count, row => Int(row))
+  if @get(place.variable(part)) is some(:rows(rows)) { return rows }
+  List.filled_by(@file(place).row_count, row => Int(row))
 }
 
-pub fn Inputs.column(self, name: Str) -> read Column {
+pub fn Inputs.column(self, name: Str, place: Place = :current) -> read Column {
   from self
-  proved require @has(:file), @has(:column(name))
+  proved require @has(place.variable(:file)), @has(place.variable(:column(name)))
 
-  if @get(:column(name)) is some(:column(derived)) { return derived }
-  @file().columns.get(name) else fail problem("there's no column `{name}`")
+  if @get(place.variable(:column(name))) is some(:column(derived)) { return derived }
+  @file(place).columns.get(name) else fail problem(match place {
+    :current => "there's no column `{name}`"
+    :saved(saved) => "`{saved}` has no column `{name}`"
+  })
 }
 
 pub fn Inputs.scalar(self, name: Str) -> read Column {
