@@ -31,12 +31,16 @@ and only zeros after it. Any other spelling is a number.
 | Statement | What it does |
 |-|-|
 | `save adults` | Keeps the dataset, with its columns, remaining rows and order, for the rest of the run. It writes no file. Saving a name again replaces it. |
+| `append "b.csv"` | Puts that data's rows after the current ones, each part in its own order. Columns match by name, and one that a side lacks is missing there. |
 
 Each of these is an error if no data has been loaded.
 
-A saved name, without quotes, can stand for the file in `load` and `merge`, as in `load wave{y}` or
-`merge states on state: pay`. Using one that this run hasn't saved is an error. These names are separate
-from those of columns, tables and files.
+A saved name, without quotes, can stand for the file in `load`, `merge` and `append`, as in
+`load wave{y}` or `merge states on state: pay`. Using one that this run hasn't saved is an error. These
+names are separate from those of columns, tables and files.
+
+In an `append`, a missing value fits with numbers or text. If a column would hold both numbers and
+text, the append succeeds, but reading that column afterward is an error.
 
 ## Tables
 
@@ -89,5 +93,6 @@ be listed, sorted by and grouped by, but that word is an error wherever it could
 | Summaries that depend on the order | `first(x)`, `last(x)` |
 | Other order functions | `row()`, which counts from 1, `lag(x)`, `lead(x)`, and `running_sum(x)`, which skips missing values |
 
-Sums and regressions add their rows in the loaded file's order, however they've been sorted. So a
-sort can affect a table only through `list` or a function that depends on the order.
+Sums and regressions add their rows in the loaded file's order, however they've been sorted, and
+take appended data in the order that it was appended. So a sort can affect a table only through `list`
+or a function that depends on the order.

@@ -120,9 +120,13 @@ fn Author.write_step(edit self, words: Words) {
 
 fn Author.write_stage(edit self, words: Words) {
   name = @saved_name(words)
-  match @rng.below(6) {
+  match @rng.below(9) {
     0 | 1 => @lines.push("save {@pick([name, name, "unread"])}")
     2..=4 => @lines.push("load {name}")
+    5 => @lines.push("append \"{@pick(["firms", "regions", words.file])}.csv\"")
+
+    // Otherwise the rows could double in each pass of a loop.
+    6 | 7 => @lines.append(["append {name}", "drop if count() > 60"])
     else => {
       // The keys have to be unique.
       @lines.append(["preserve", "load {name}", "keep if row() == 1 by firm", "save firms", "end"])

@@ -1,4 +1,5 @@
 // Carries out one action. Its result depends on nothing but its inputs and the data files.
+import ./appending { Side }
 import ./column { Column, missing, normalized }
 import ./dataset { Dataset }
 import ./evaluation { Scope, as_numbers, is_true }
@@ -9,7 +10,8 @@ import ./panel { Panel, Series, Stack }
 import ./problem { Problem, problem }
 import ./regression
 import ./step { Content, Lookup, Measure, PanelRequest, SortKey, Work }
-import ./variable { Inputs, Value }
+import ./stored
+import ./variable { Inputs, Place, Value }
 
 // The files that a script names. One that can't be read only matters if the script gets to it.
 pub type Files = Map<Text, DataFile>
@@ -21,9 +23,11 @@ pub fn compute(work: Work, values: [Frozen<Value>?], files: Files) -> Frozen<Val
   value: Value = match work.action {
     :load(name) => :file(open(name, files))
     :copy_of(place) => :file(inputs.file(place))
-    :bring(lookup) => :column(bring(lookup, inputs, files))
-    :derive(formula, group_by) => :column(derive(formula, group_by, inputs))
-    :scalar(formula) => :column(Scope(inputs, []).evaluate(formula, :per_group))
+    :append(name) =>
+      :file(Frozen.of(appending.stack_files(side(inputs, :current), side(inputs, :saved(name)))))
+    :bring(lookup) => :column(stored.whole(bring(lookup, inputs, files)))
+    :derive(formula, group_by) => :column(stored.whole(derive(formula, group_by, inputs)))
+    :scalar(formula) => :scalar(Scope(inputs, []).evaluate(formula, :per_group))
     :test(condition) => :truth(holds(condition, inputs))
     :keep(condition, group_by) => :rows(keep(condition, group_by, inputs))
     :sort(keys) => :rows(sort(keys, inputs))
@@ -40,6 +44,12 @@ fn open(name: Str, files: Files) -> Frozen<Dataset> {
   }
 }
 
+fn side(inputs: Inputs, place: Place) -> Side {
+  proved require inputs.has(place.variable(:file)), inputs.has(place.variable(:rows))
+
+  Side(inputs.file(place).value, inputs.get(place.variable(:rows)))
+}
+
 fn bring(lookup: Lookup, inputs: Inputs, files: Files) -> Column {
   proved require can_bring(inputs, lookup)
 
@@ -47,7 +57,8 @@ fn bring(lookup: Lookup, inputs: Inputs, files: Files) -> Column {
     :file(name) => {
       other = open(name, files)
       bring_from(lookup, inputs, column => {
-        other.columns.get(column) else fail problem("\"{name}\" has no column `{column}`")
+        found = other.columns.get(column) else fail problem("\"{name}\" has no column `{column}`")
+        found.values(column)
       }) catch SameKey(twins) {
         fail problem(
           "rows {twins.first + 1} and {twins.second + 1} of the merged file have the same key"
@@ -61,7 +72,7 @@ fn bring(lookup: Lookup, inputs: Inputs, files: Files) -> Column {
       bring_from(
         lookup,
         inputs,
-        column => inputs.column(column, :saved(name)).pick(rows),
+        column => Frozen.of(inputs.column(column, :saved(name)).pick(rows)),
       ) catch SameKey(_) {
         fail problem("two rows of `{name}` have the same key")
       }
@@ -72,13 +83,13 @@ fn bring(lookup: Lookup, inputs: Inputs, files: Files) -> Column {
 fn bring_from(
   lookup: Lookup,
   inputs: Inputs,
-  their_column: fn(Str) -> Column fails Problem,
+  their_column: fn(Str) -> Frozen<Column> fails Problem,
 ) -> Column {
   proved require inputs.has_columns(lookup.keys)
 
   rows = inputs.rows()
   matches = match_rows(lookup.keys.map(name => {
-    Key { name, ours: inputs.column(name).pick(rows), theirs: their_column(name) }
+    Key { name, ours: inputs.column(name).pick(rows), theirs: their_column(name).value }
   }))
 
   values = their_column(lookup.column).gather(rows.size, at => matches[at])
@@ -200,8 +211,8 @@ fn regress(outcome: Text, regressors: [Text], inputs: Inputs) -> List<Series> {
     rows.retain(row => not values.is_missing(row))
   }
 
-  ys = numbers_at(inputs.column(outcome), rows)
-  xs = regressors.map(name => numbers_at(inputs.column(name), rows))
+  ys = numbers_at(inputs.column(outcome).value, rows)
+  xs = regressors.map(name => numbers_at(inputs.column(name).value, rows))
   fit = regression.fit(ys, xs) catch e {
     fail problem(match e {
       :too_few_rows => "too few complete rows for this regression: {rows.size}"

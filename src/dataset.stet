@@ -2,8 +2,9 @@
 import csv
 import ./column { Column, missing, normalized }
 import ./problem { problem }
+import ./stored { Stored }
 
-pub data Dataset { row_count: Size, columns: Map<Text, Column> }
+pub data Dataset { row_count: Size, columns: Map<Text, Stored> }
 
 // A float tells whole numbers apart only up to this many digits.
 const exact_digits = 15
@@ -20,8 +21,11 @@ fn read_rows(text: Str) -> Dataset {
     row_count += 1
   }
 
-  var columns = Map<Text, Column>()
-  for at, column_cells in take cells { columns[reader.names[at]] = typed_column(column_cells) }
+  var columns = Map<Text, Stored>()
+  for at, column_cells in take cells {
+    columns[reader.names[at]] = stored.whole(typed_column(column_cells))
+  }
+
   Dataset { row_count, columns }
 }
 

@@ -1,27 +1,29 @@
 import ./column { group_rows }
 import ./problem { Problem }
 
+fn Dataset.column(self, name: Str) -> Column { @columns[name].values(name).value }
+
 test "a column holds numbers unless one of its cells is text" {
   read = parse("wage,region\r\n 1.5,north\r\n-2e1,7\r\n")
   expect read.row_count == 2
-  expect read.columns["wage"] == :numbers([1.5, -20.0])
-  expect read.columns["region"] == :texts(["north", "7"])
+  expect read.column("wage") == :numbers([1.5, -20.0])
+  expect read.column("region") == :texts(["north", "7"])
 }
 
 test "a blank, a dot and NA are missing numbers, but NA can be a country" {
   read = parse("wage,country\n,NA\n.,ZA\nNA,\n4,BW\n")
-  expect [0, 1, 2, 3].map(row => read.columns["wage"].is_missing(row)) == [true, true, true, false]
-  expect read.columns["country"] == :texts(["NA", "ZA", "", "BW"])
+  expect [0, 1, 2, 3].map(row => read.column("wage").is_missing(row)) == [true, true, true, false]
+  expect read.column("country") == :texts(["NA", "ZA", "", "BW"])
 }
 
 test "long ids stay distinct" {
   ids: List<Text> = ["9007199254740992", "9007199254740993"]
-  expect parse("id\n{ids.join("\n")}").columns["id"] == :texts(ids)
-  expect parse("id\n999999999999999").columns["id"] == :numbers([999_999_999_999_999.0])
+  expect parse("id\n{ids.join("\n")}").column("id") == :texts(ids)
+  expect parse("id\n999999999999999").column("id") == :numbers([999_999_999_999_999.0])
 }
 
 test "zero has no sign" {
-  expect parse("x\n-0").columns["x"] is :numbers(numbers) and numbers[0].bits() == 0
+  expect parse("x\n-0").column("x") is :numbers(numbers) and numbers[0].bits() == 0
 }
 
 test "a damaged file is refused, with its line" {
@@ -40,7 +42,7 @@ const other_words: List<Str> = ["na", "NAN", "Nan", "-nan", "INF", "+Inf", "Infi
 
 // The second column keeps a blank cell from being a blank line.
 fn column_of(cells: [Text]) -> Column {
-  copy parse("x,other\n" + cells.map(cell => "{cell},1\n").join("")).columns["x"]
+  parse("x,other\n" + cells.map(cell => "{cell},1\n").join("")).column("x")
 }
 
 test "any mark of a missing number is missing among numbers, and is itself among text" (

@@ -41,6 +41,13 @@ test "a slice may not leave out a save that's loaded, or what it needs from befo
   expect not accepts([`-load "a"`, "save s", "table t summarize 1"])
 }
 
+test "a slice may not leave out an append, or what it needs from either side" {
+  needed = each("-drop if y", "-sort by y", `-load "b"`, "-derive x = 1", `-append "c"`)
+  expect not accepts([`load "a"`, needed, "save s", `load "c"`, "append s", "table t list x"])
+  expect not accepts([`load "a"`, "save s", needed, "append s", "table t list x"])
+  expect accepts(["-derive y = 1", "-sort by x", "save s", "append s", "table t summarize sum(x)"])
+}
+
 test "a slice may not leave out what a condition, a later pass or a restore depends on" {
   expect not accepts(["-let $a = 1", "if $a", "table t summarize 1", "end"])
   expect not accepts(["-let $a = 1", "if 1", "let $a = 2", "end", "table t summarize $a"])

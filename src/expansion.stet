@@ -62,9 +62,11 @@ fn Expander.expand_node(
   bindings: [Binding],
 ) -> List<Statement> {
   match node.form {
-    :step => [
-      Statement { site: @add_site(place), kind: @noted(step.parse(fill(node.text, bindings))) },
-    ]
+    :step => {
+      steps = step.parse(fill(node.text, bindings))
+      site = @add_site(place)
+      steps.map(parsed => Statement { site, kind: @noted(parsed) })
+    }
     :branch(condition) => {
       test = step.parse_test(fill(condition, bindings))
       site = @add_site(place)

@@ -1,4 +1,5 @@
 // Runs a program.
+import ./appending { Half, stack_part }
 import ./computation { Files, compute }
 import ./meaning {
   Memory, Save, after_block, after_loop, after_statement, empty_memory, lookup, max_passes, stored,
@@ -85,7 +86,26 @@ fn State.set(edit self, step: Step, take value: Frozen<Value>) {
 }
 
 fn State.carry(self, action: Action) -> Parts {
-  if action is :copy_of(place) { @parts_at(place) } else { Map() }
+  match action {
+    :copy_of(place) => @parts_at(place)
+    :append(name) => stack_parts(@dataset, @parts_at(:saved(name)))
+    else => Map()
+  }
+}
+
+fn stack_parts(top: Parts, bottom: Parts) -> Parts {
+  var stacked = Parts()
+  for part in top.keys() + bottom.keys().filter(part => not top.has(part)) {
+    if stack_part(part, half_of(top, part), half_of(bottom, part)) is some(value) {
+      stacked[part] = value
+    }
+  }
+
+  stacked
+}
+
+fn half_of(parts: Parts, part: Variable) -> Half {
+  Half { file: parts.get(:file), rows: parts.get(:rows), own: parts.get(part) }
 }
 
 // The values are shared, so this copies no data.

@@ -101,6 +101,7 @@ test "a script can't read outside the data folder" with scenarios {
     for (line, start) in [
       (1, "load \"{name}\""),
       (2, "load \"workers.csv\"\nmerge \"{name}\" on id: a"),
+      (2, "load \"workers.csv\"\nappend \"{name}\""),
     ] {
       write_file("spy", "{start}\ntable t list a")
       message = "spy:{line}: {reason}"
@@ -180,9 +181,10 @@ test "without data, the slice is saved too, but not over the script" with scenar
   })
 }
 
-test "a file is an input even if it's only merged, or only the full script names it"
+test "a file is an input even if it's only merged or appended, or only the full script names it"
     with scenarios {
-  line = each(`merge "firms.csv" on firm: size`, "if 0\nload \"firms.csv\"\nend")
+  line =
+    each(`merge "firms.csv" on firm: size`, `append "firms.csv"`, "if 0\nload \"firms.csv\"\nend")
   with_tool(() => {
     write_file("paper", "{paper}\n{line}")
     write_file("data/firms.csv", samples.firms)
@@ -624,9 +626,97 @@ test "a saved stage that the table doesn't use can lack its file" with scenarios
 }
 
 test "a stage can't begin before any data has been loaded" with scenarios {
-  line = "save s"
+  line = each("save s", "append w", `append "workers.csv"`)
   with_tool(() => {
     write_file("paper", "preserve\nload \"workers.csv\"\nsave w\nend\n{line}")
     expect run_command("run paper --data data") == failure(1, "paper:5: no data has been loaded")
+  })
+}
+
+test "an append puts each part in its own order, and matches columns by name" with scenarios {
+  with_tool(() => {
+    write_file("data/a.csv", "id,wage,job\n1,10,\n2,20,\n3,30,\n")
+    write_file("data/b.csv", "hours,job,id\n40,cook,5\n20,nurse,4\n")
+    write_file(
+      "paper.script",
+      """
+        load "a.csv"
+        sort by wage desc
+        drop if id == 1
+        save first_wave
+        append "b.csv"
+        append first_wave
+        table t list id, wage, job, hours
+        """,
+    )
+    expect run_command("run paper.script --data data") == CommandResult {
+      stdout: """
+        Table t: list id, wage, job, hours
+        id  wage  job    hours
+         3    30  .          .
+         2    20  .          .
+         5     .  cook      40
+         4     .  nurse     20
+         3    30  .          .
+         2    20  .          .
+
+        """,
+    }
+  })
+}
+
+test "a slice may leave mixed a column that it never reads" with scenarios {
+  with_tool(() => {
+    write_file("data/a.csv", "id,region,wage\n1,north,10\n2,south,20\n")
+    write_file("data/b.csv", "id,region,wage\n3,7,60\n")
+    write_file(
+      "paper.script",
+      """
+        load "a.csv"
+        derive region = choose(region == "north", 1, 2)
+        sort by id desc
+        append "b.csv"
+        table regions summarize count() by region
+        table pay summarize mean(wage)
+        """,
+    )
+    expect run_command("slice paper.script pay --data data") == CommandResult {
+      stdout: """
+        # Table pay, sliced from paper.script
+        # Columns taken from loaded data: wage
+        load "a.csv"                    # line 1
+        append "b.csv"                  # line 4
+        table pay summarize mean(wage)  # line 6
+
+        """,
+      stderr: """
+        Table pay: summarize mean(wage)
+        mean(wage)
+                30
+
+        Both versions were run, and they make exactly this table.
+
+        """,
+    }
+  })
+}
+
+test "reading a column that an append has mixed is an error" with scenarios {
+  with_tool(() => {
+    write_file("data/a.csv", "id,region,wage\n1,north,10\n2,south,20\n")
+    write_file("data/b.csv", "id,region,wage\n3,7,60\n")
+    write_file(
+      "paper.script",
+      """
+        load "a.csv"
+        append "b.csv"
+        table pay summarize mean(wage)
+        table t summarize count() by region
+        """,
+    )
+    expect run_command("run paper.script --data data") == failure(
+      1,
+      "paper.script:4: `region` can't be read, since an append put both numbers and text in it",
+    )
   })
 }

@@ -8,6 +8,7 @@ pub spec fn action_needs(action: Action, variable: Variable) -> Bool {
   match action {
     :load(_) => false
     :copy_of(place) => variable == place.variable(:file)
+    :append(name) => rows_need([], variable) or saved_rows_need(name, [], variable)
     :bring(lookup) => rows_need(lookup.keys, variable)
       or (lookup.source is :saved(name)
         and saved_rows_need(name, lookup.keys + [lookup.column], variable))

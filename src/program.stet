@@ -10,7 +10,7 @@ pub data Program {
   file_names: Set<Text> = Set(),
 }
 
-// `site` is a position in the program's `sites`.
+// `site` is a position in the program's `sites`. Steps that can't be parted have the same one.
 pub data Statement { site: Size, kind: Kind }
 
 pub type Kind =

@@ -104,7 +104,7 @@ const language = `
   in 1..2 |in 1..3 |1..{times}|"east, #2"|"{r}"|{l}|{list}|call r("|call {w}| missing|not | and | or
   % |log(|exp(|sqrt(|abs(|floor(|round(|pow(|least(|greatest(|is_missing(|choose(|count(|sum(
   mean(|sd(|min(|max(|median(|quantile(|first(|last(|row(|lag(|lead(|running_sum(
-  save s1|save s{n}|load s2|load s{n}|merge firms
+  save s1|save s{n}|load s2|load s{n}|merge firms|append s1|append s{n}|append "{f}
   `
 
 test "most random scripts run and make tables, and their slices use the whole language" {
@@ -229,7 +229,8 @@ test "a slice makes its table from just the loaded columns that its header lists
         :readable(Frozen.of(Dataset { row_count: whole.row_count, columns }))
     }
 
-    short = expansion.parse(slice.replace(`load "`, `load "narrow `))
+    narrow = slice.replace(`load "`, `load "narrow `).replace(`append "`, `append "narrow `)
+    short = expansion.parse(narrow)
     expect run_on(short, with_narrow).output(output) == state.output(output)
   }
 }

@@ -150,6 +150,27 @@ test "a merge needs the saved rows, keys and column, but not their order" {
   ])
 }
 
+test "an append needs the rows of both sides, but only the columns and the order that are used" {
+  (sorting, content) = each((" ", "summarize sum(x)"), ("+", "list x"))
+  expect_kept([
+    `+load "a"`,
+    "+derive x = 1",
+    " derive y = 1",
+    "+drop if z",
+    "{sorting}sort by z",
+    "+save s",
+    `+load "b"`,
+    "+derive x = 2",
+    " derive y = 2",
+    "+drop if z",
+    "{sorting}sort by z",
+    "+append s",
+    `+append "c"`,
+    "+table t {content}",
+    ` append "d"`,
+  ])
+}
+
 test "a save outlasts a preserve, and one in a branch or a loop may not run" {
   block = each("+if $c", "+while $c")
   expect_kept([

@@ -10,6 +10,7 @@ import ./words { eat_keyword, expect_keyword, expect_symbol, expected, max_nesti
 pub type Action =
   | load(Text)
   | copy_of(Place)
+  | append(Text)  // The name is that of a saved dataset.
   | bring(Lookup)
   | derive(Expression, List<Text>)
   | scalar(Expression)
@@ -21,8 +22,16 @@ pub type Action =
 // An action that replaces a dataset computes only its file. Each of the other parts is carried over
 // from the same part of these datasets, so that it can still be followed by itself.
 pub fn Action.origins(self) -> List<Place> {
-  if self is :copy_of(place) { [place] } else { [] }
+  match self {
+    :copy_of(place) => [place]
+    :append(name) => [:current, :saved(name)]
+    else => []
+  }
 }
+
+// A statement that takes several steps puts its data together under this saved name, which no
+// script can write.
+const scratch = ""
 
 pub type Source = file(Text) | saved(Text)
 pub data Lookup { source: Source, keys: List<Text>, column: Text }
@@ -44,11 +53,20 @@ pub type Work { pub readonly action: Action, pub readonly reads: List<Variable> 
 
 pub data Step { target: Variable, work: Work }
 
-pub fn parse(text: Str) -> Step {
+// The steps of one line are kept or cut together.
+pub fn parse(text: Str) -> List<Step> {
   var line = scan.new(text)
-  (target, action) = parse_action(edit line)
+  actions: List<(Variable, Action)> = if eat_keyword(edit line, "append") {
+    match parse_source(edit line) {
+      :file(name) => [(:saved(scratch, :file), :load(name)), (:file, :append(scratch))]
+      :saved(name) => [(:file, :append(name))]
+    }
+  } else {
+    [parse_action(edit line)]
+  }
+
   words.expect_end(edit line)
-  Step { target, work: work_for(action) }
+  actions.map(((target, action)) => Step { target, work: work_for(action) })
 }
 
 // Parses the condition of an `if` or a `while`.
@@ -214,6 +232,10 @@ fn Reads.add_action(edit self, action: Action) {
   match action {
     :load(_) => {}
     :copy_of(place) => @variables.add(place.variable(:file))
+    :append(name) => {
+      @add_rows_of([])
+      @add_saved_rows_of(name, [])
+    }
     :bring(lookup) => {
       @add_rows_of(lookup.keys)
       if lookup.source is :saved(name) { @add_saved_rows_of(name, lookup.keys + [lookup.column]) }

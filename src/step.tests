@@ -12,13 +12,19 @@ fn short_name(variable: Variable) -> Text {
 
 // Shows what a statement writes and reads, or why it's refused.
 fn flow(text: Str) -> Text {
-  step = parse(text) catch e { return e.message }
-  "{short_name(step.target)} <- {step.work.reads.map(v => short_name(v)).sorted().join(" ")}"
+  steps = parse(text) catch e { return e.message }
+  steps
+    .map(step => {
+      "{short_name(step.target)} <- {step.work.reads.map(v => short_name(v)).sorted().join(" ")}"
+    })
+    .join("; ")
 }
 
 test "what each statement writes and reads" {
   expect flow(`load "a.csv"`) == "FILE <- "
   expect flow("save a") == "a.FILE <- FILE" and flow("load a") == "FILE <- a.FILE"
+  expect flow("append a") == "FILE <- FILE ROWS a.FILE a.ROWS"
+  expect flow(`append "a.csv"`) == ".FILE <- ; FILE <- .FILE .ROWS FILE ROWS"
   expect flow("derive x = log(y) * $k") == "x <- $k FILE ROWS y"
   expect flow("replace x = 0 if y < 0 by g") == "x <- FILE ROWS g x y"
   expect flow("let $k = $j + 1") == "$k <- $j"

@@ -2,11 +2,13 @@
 //
 // A row never moves: in every column, it keeps the position that it had in the loaded file.
 // Dropping rows only changes `rows`, and sorting only changes `order`. So such a step is needed by
-// just those later steps that read that variable, whatever columns any of them mention.
+// just those later steps that read that variable, whatever columns any of them mention. An `append`
+// makes a new file, in memory, from the rows that are left.
 import ./column { Column }
 import ./dataset { Dataset }
 import ./panel { Stack }
 import ./problem { problem }
+import ./stored { Stored }
 
 pub type Variable =
   | file   // The loaded file, which supplies each column that no step has set.
@@ -46,11 +48,11 @@ pub fn Variable.replaced_place(self) -> Place? {
   if @part() is :file { @place() } else { none }
 }
 
-// A scalar is a column of one row.
 pub type Value =
   | file(Frozen<Dataset>)
   | rows(List<Int>)
-  | column(Column)
+  | column(Stored)
+  | scalar(Column)  // It has one row.
   | panels(Frozen<Stack>)
   | truth(Bool)
 
@@ -112,21 +114,22 @@ fn Inputs.row_list(self, part: Variable, place: Place) -> List<Int> {
   List.filled_by(@file(place).row_count, row => Int(row))
 }
 
-pub fn Inputs.column(self, name: Str, place: Place = :current) -> read Column {
-  from self
+pub fn Inputs.column(self, name: Str, place: Place = :current) -> Frozen<Column> {
   proved require @has(place.variable(:file)), @has(place.variable(:column(name)))
 
-  if @get(place.variable(:column(name))) is some(:column(derived)) { return derived }
-  @file(place).columns.get(name) else fail problem(match place {
+  if @get(place.variable(:column(name))) is some(:column(derived)) { return derived.values(name) }
+  loaded = @file(place).columns.get(name) else fail problem(match place {
     :current => "there's no column `{name}`"
     :saved(saved) => "`{saved}` has no column `{name}`"
   })
+
+  loaded.values(name)
 }
 
 pub fn Inputs.scalar(self, name: Str) -> read Column {
   from self
   proved require @has(:scalar(name))
 
-  some(:column(value)) = @get(:scalar(name)) else fail problem("`${name}` hasn't been set")
+  some(:scalar(value)) = @get(:scalar(name)) else fail problem("`${name}` hasn't been set")
   value
 }

@@ -1,0 +1,68 @@
+// Stacks two datasets, a part at a time.
+//
+// The result is like a file that has the remaining rows of one side and then of the other, each in
+// its own file's order. So a sort on either side is carried over only by the order, and still can't
+// change a sum.
+import ./dataset { Dataset }
+import ./stored { Stored }
+import ./variable { Value, Variable }
+
+// `rows` are those that are left, or none for all of them.
+pub type Side { file: read Dataset, rows: [Int]? }
+
+pub fn Side.new(file: read Dataset, rows: read Value?) -> Side {
+  Side { file, rows: if rows is some(:rows(left)) { left[..] } else { none } }
+}
+
+pub fn stack_files(top: Side, bottom: Side) -> Dataset {
+  var columns = Map<Text, Stored>()
+  for name in top.file.columns.keys() + bottom.file.columns.keys() {
+    if columns.has(name) { continue }
+    columns[name] =
+      stored.stack(top.column(name, none), top.rows, bottom.column(name, none), bottom.rows)
+  }
+
+  Dataset { row_count: top.row_count() + bottom.row_count(), columns }
+}
+
+// All that one part of the result may depend on, from one side. `own` is that side's same part.
+pub data Half { file: Frozen<Value>?, rows: Frozen<Value>?, own: Frozen<Value>? }
+
+// Returns none for a part that's left unset. This mustn't fail, since a slice also stacks columns
+// that it has no use for, and those can differ from the full script's.
+pub fn stack_part(part: Variable, upper: Half, lower: Half) -> Frozen<Value>? {
+  if upper.own is none and lower.own is none { return none }
+  (top, bottom) = (upper.side(), lower.side())
+  match part {
+    :order => {
+      below = bottom.order(lower.own).map(row => top.row_count() + row)
+      Frozen.of(Value.rows(top.order(upper.own) + below))
+    }
+    :column(name) => {
+      (ours, theirs) = (top.column(name, upper.own), bottom.column(name, lower.own))
+      Frozen.of(Value.column(stored.stack(ours, top.rows, theirs, bottom.rows)))
+    }
+    else => none
+  }
+}
+
+fn Half.side(self) -> Side {
+  some(:file(file)) = @file else panic("the step has found data on both sides")
+  Side(file.value, if @rows is some(rows) { rows.value } else { none })
+}
+
+fn Side.row_count(self) -> Size { @rows?.size else @file.row_count }
+
+fn Side.column(self, name: Str, own: Frozen<Value>?) -> Stored {
+  if own is some(:column(derived)) { return derived }
+  @file.columns.get(name) else stored.absent(@file.row_count)
+}
+
+// The remaining rows in their sorted order, numbered as if the dropped ones had never been there.
+fn Side.order(self, own: Frozen<Value>?) -> List<Int> {
+  some(:rows(order)) = own else return List.filled_by(@row_count(), row => Int(row))
+  rows = @rows else return order
+  var positions = List<Int?>.filled(@file.row_count, none)
+  for at, row in rows { positions[row] = at }
+  order.filter_map(row => positions[row])
+}
