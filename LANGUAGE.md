@@ -32,6 +32,7 @@ and only zeros after it. Any other spelling is a number.
 |-|-|
 | `save adults` | Keeps the dataset, with its columns, remaining rows and order, for the rest of the run. It writes no file. Saving a name again replaces it. |
 | `append "b.csv"` | Puts that data's rows after the current ones, each part in its own order. Columns match by name, and one that a side lacks is missing there. |
+| `collapse mean(wage) as pay, count() as n by state, year` | Replaces the dataset with the rows that `summarize` would give, in the same order and at full precision. Only the keys and the named columns remain. |
 
 Each of these is an error if no data has been loaded.
 
@@ -41,6 +42,10 @@ names are separate from those of columns, tables and files.
 
 In an `append`, a missing value fits with numbers or text. If a column would hold both numbers and
 text, the append succeeds, but reading that column afterward is an error.
+
+A `collapse` needs `by`, and each measure needs `as`. No name can be repeated among the keys and
+measures. Every measure is worked out from the data before the collapse, so `mean(wage) as wage` is
+fine. With no measures, `collapse by state` leaves just the keys.
 
 ## Tables
 
@@ -83,8 +88,9 @@ as `log(0)`. The exceptions are `0 and missing`, which is false, and `1 or missi
 Missing text compares as `""`. A comparison that has the word `missing` as one side, even in brackets or
 through a placeholder, is a mistake in the script: write `is_missing(x)`.
 
-A script can't derive or merge a column called `missing` or `not`. If the loaded file has one, it can
-be listed, sorted by and grouped by, but that word is an error wherever it could mean the column.
+A script can't derive, merge or collapse into a column called `missing` or `not`. If a loaded or
+appended file has one, it can be listed, sorted by and grouped by, but that word is an error wherever it
+could mean the column.
 
 | Kind | Functions |
 |-|-|

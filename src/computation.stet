@@ -27,6 +27,9 @@ pub fn compute(work: Work, values: [Frozen<Value>?], files: Files) -> Frozen<Val
       :file(Frozen.of(appending.stack_files(side(inputs, :current), side(inputs, :saved(name)))))
     :bring(lookup) => :column(stored.whole(bring(lookup, inputs, files)))
     :derive(formula, group_by) => :column(stored.whole(derive(formula, group_by, inputs)))
+    :group_keys(keys) => :file(Frozen.of(group_keys(keys, inputs)))
+    :measure(formula, keys) =>
+      :column(stored.whole(Scope(inputs, keys).evaluate(formula, :per_group)))
     :scalar(formula) => :scalar(Scope(inputs, []).evaluate(formula, :per_group))
     :test(condition) => :truth(holds(condition, inputs))
     :keep(condition, group_by) => :rows(keep(condition, group_by, inputs))
@@ -112,6 +115,14 @@ fn spread(values: Column, rows: [Int], inputs: Inputs) -> Column {
   values.gather(positions.size, row => positions[row])
 }
 
+fn group_keys(keys: [Text], inputs: Inputs) -> Dataset {
+  proved require inputs.has_columns(keys)
+
+  scope = Scope(inputs, keys)
+  columns = Map.of(keys, name => (copy name, stored.whole(scope.key_values(name))))
+  Dataset { row_count: scope.groups.size, columns }
+}
+
 fn holds(condition: Expression, inputs: Inputs) -> Bool {
   proved require can_evaluate(inputs, condition)
 
@@ -187,10 +198,7 @@ fn summarize(measures: [Measure], group_by: [Text], inputs: Inputs) -> List<Seri
   proved require every measure in measures { can_evaluate(inputs, measure.expression) }
 
   scope = Scope(inputs, group_by)
-  var columns = group_by.map(name => {
-    Series(name, inputs.column(name).pick(scope.groups.map(members => scope.rows[members[0]])))
-  })
-
+  var columns = group_by.map(name => Series(name, scope.key_values(name)))
   for measure in measures {
     columns.push(Series(measure.label, scope.evaluate(measure.expression, :per_group)))
   }

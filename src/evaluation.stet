@@ -62,6 +62,13 @@ pub fn Scope.evaluate(self, expression: Expression, level: Level) -> Column {
   }
 }
 
+// Returns each group's value of a column that the rows are grouped by.
+pub fn Scope.key_values(self, name: Str) -> Column {
+  proved require @inputs.has(:file), @inputs.has(:column(name))
+
+  @inputs.column(name).pick(@groups.map(members => @rows[members[0]]))
+}
+
 // A script can't give a column such a name, but a data file can.
 fn Scope.check_not_column(self, word: Str) {
   proved require @inputs.has(:file)

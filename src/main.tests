@@ -626,7 +626,8 @@ test "a saved stage that the table doesn't use can lack its file" with scenarios
 }
 
 test "a stage can't begin before any data has been loaded" with scenarios {
-  line = each("save s", "append w", `append "workers.csv"`)
+  line =
+    each("save s", "append w", `append "workers.csv"`, "collapse by id", "collapse 1 as x by id")
   with_tool(() => {
     write_file("paper", "preserve\nload \"workers.csv\"\nsave w\nend\n{line}")
     expect run_command("run paper --data data") == failure(1, "paper:5: no data has been loaded")
@@ -718,5 +719,45 @@ test "reading a column that an append has mixed is an error" with scenarios {
       1,
       "paper.script:4: `region` can't be read, since an append put both numbers and text in it",
     )
+  })
+}
+
+test "a collapse has summarize's rows, and can be saved and merged back" with scenarios {
+  with_tool(() => {
+    write_file("data/p.csv", "id,state,wage\n1,NY,10\n2,CA,20\n3,NY,35\n4,,50\n5,CA,NA\n6,TX,7\n")
+    write_file(
+      "paper.script",
+      """
+        load "p.csv"
+        preserve
+          collapse mean(wage) as wage, max(wage) as top, count() as n by state
+          table states list state, wage, top, n
+          drop if state == "TX"
+          save states
+        end
+        merge states on state: top, n
+        table people list id, wage, top, n
+        """,
+    )
+    expect run_command("run paper.script --data data") == CommandResult {
+      stdout: """
+        Table states: list state, wage, top, n
+        state     wage  top  n
+        CA          20   20  2
+        NY     22.5000   35  2
+        TX           7    7  1
+        .           50   50  1
+
+        Table people: list id, wage, top, n
+        id  wage  top  n
+         1    10   35  2
+         2    20   20  2
+         3    35   35  2
+         4    50    .  .
+         5     .   20  2
+         6     7    .  .
+
+        """,
+    }
   })
 }

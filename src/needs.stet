@@ -12,7 +12,8 @@ pub spec fn action_needs(action: Action, variable: Variable) -> Bool {
     :bring(lookup) => rows_need(lookup.keys, variable)
       or (lookup.source is :saved(name)
         and saved_rows_need(name, lookup.keys + [lookup.column], variable))
-    :derive(value, group_by) | :keep(value, group_by) =>
+    :group_keys(keys) => rows_need(keys, variable)
+    :derive(value, group_by) | :measure(value, group_by) | :keep(value, group_by) =>
       rows_need(group_by, variable) or expression_needs(value, variable)
     :scalar(value) | :test(value) => expression_needs(value, variable)
     :sort(keys) => variable is :file | :order

@@ -171,6 +171,20 @@ test "an append needs the rows of both sides, but only the columns and the order
   ])
 }
 
+test "a sort reaches through a collapse only by a measure that looks at the order" {
+  (sorting, measure) = each((" ", "mean(x)"), ("+", "last(x)"))
+  expect_kept([
+    `+load "a"`,
+    "+derive x = 1",
+    "+derive g = 1",
+    " derive m = 1",
+    "+drop if z",
+    "{sorting}sort by z",
+    "+collapse {measure} as m by g",
+    "+table t list m",
+  ])
+}
+
 test "a save outlasts a preserve, and one in a branch or a loop may not run" {
   block = each("+if $c", "+while $c")
   expect_kept([

@@ -13,6 +13,8 @@ pub type Action =
   | append(Text)  // The name is that of a saved dataset.
   | bring(Lookup)
   | derive(Expression, List<Text>)
+  | group_keys(List<Text>)           // A file with a row for each group, which has just the keys.
+  | measure(Expression, List<Text>)  // A column of that file.
   | scalar(Expression)
   | test(Expression)
   | keep(Expression, List<Text>)
@@ -56,11 +58,9 @@ pub data Step { target: Variable, work: Work }
 // The steps of one line are kept or cut together.
 pub fn parse(text: Str) -> List<Step> {
   var line = scan.new(text)
-  actions: List<(Variable, Action)> = if eat_keyword(edit line, "append") {
-    match parse_source(edit line) {
-      :file(name) => [(:saved(scratch, :file), :load(name)), (:file, :append(scratch))]
-      :saved(name) => [(:file, :append(name))]
-    }
+  if eat_keyword(edit line, "collapse") { return parse_collapse(edit line) }
+  actions = if eat_keyword(edit line, "append") {
+    parse_append(edit line)
   } else {
     [parse_action(edit line)]
   }
@@ -134,6 +134,60 @@ fn parse_action(edit line: Scanner) -> (Variable, Action) {
     (:output(request.output), :add_panel(request))
   } else {
     fail expected(edit line, "a statement")
+  }
+}
+
+fn parse_append(edit line: Scanner) -> List<(Variable, Action)> {
+  match parse_source(edit line) {
+    :file(name) => [(:saved(scratch, :file), :load(name)), (:file, :append(scratch))]
+    :saved(name) => [(:file, :append(name))]
+  }
+}
+
+// The new dataset is put together on the side, so that every measure sees the data as it was.
+fn parse_collapse(edit line: Scanner) -> List<Step> {
+  var measures = List<Measure>()
+  if not eat_keyword(edit line, "by") {
+    measures = parse_named_measures(edit line)
+    expect_keyword(edit line, "by")
+  }
+
+  keys = parse_columns(edit line)
+  words.expect_end(edit line)
+  check_distinct(keys + measures.map(measure => copy measure.label))
+
+  var steps: List<Step> = [
+    Step { target: :saved(scratch, :file), work: work_for(:group_keys(keys)) },
+  ]
+  for measure in measures {
+    target = Variable.saved(scratch, :column(measure.label))
+    steps.push(Step { target, work: work_for(:measure(measure.expression, keys)) })
+  }
+
+  steps + [Step { target: :file, work: work_for(:copy_of(:saved(scratch))) }]
+}
+
+fn parse_named_measures(edit line: Scanner) -> List<Measure> {
+  var measures = List<Measure>()
+  loop {
+    measured = expression.parse(edit line)
+    if not eat_keyword(edit line, "as") {
+      fail problem("each measure of a collapse needs `as` and a name")
+    }
+
+    label = read_name(edit line, "a column's name")
+    check_new_column(label)
+    measures.push(Measure { label, expression: measured })
+    if not line.eat_token(",") { return measures }
+  }
+}
+
+fn check_distinct(names: [Text]) {
+  var seen = Set<Text>()
+  for name in names {
+    if not seen.add(name) {
+      fail problem("`{name}` is repeated among this collapse's keys and measures")
+    }
   }
 }
 
@@ -240,7 +294,8 @@ fn Reads.add_action(edit self, action: Action) {
       @add_rows_of(lookup.keys)
       if lookup.source is :saved(name) { @add_saved_rows_of(name, lookup.keys + [lookup.column]) }
     }
-    :derive(value, group_by) | :keep(value, group_by) => {
+    :group_keys(keys) => @add_rows_of(keys)
+    :derive(value, group_by) | :measure(value, group_by) | :keep(value, group_by) => {
       @add_rows_of(group_by)
       @add_expression(value)
     }
