@@ -118,18 +118,39 @@ fn Author.write_step(edit self, words: Words) {
   }
 }
 
+// Each column that a later line may use is either a key or a measure.
+fn Author.collapse(edit self, words: Words) -> Text {
+  keys = @pick(["firm, region", "id", "region, age", "wage, firm"])
+  var measures: List<Text> = ["{@value(words, false)} as unread"]
+  for name in ["id", "firm", "age", "wage"] {
+    measure = @pick(["mean({name})", "max({name})", "sum({@column(words)})", @value(words, false)])
+    if not keys.contains(name) { measures.push("{measure} as {name}") }
+  }
+
+  if not keys.contains("region") { measures.push("first(region) as region") }
+  @rng.shuffle(edit measures)
+  "collapse {measures.join(", ")} by {keys}"
+}
+
 fn Author.write_stage(edit self, words: Words) {
   name = @saved_name(words)
-  match @rng.below(9) {
+  match @rng.below(14) {
     0 | 1 => @lines.push("save {@pick([name, name, "unread"])}")
     2..=4 => @lines.push("load {name}")
-    5 => @lines.push("append \"{@pick(["firms", "regions", words.file])}.csv\"")
+    5 | 6 => @lines.push("append \"{@pick(["firms", words.file, words.file])}.csv\"")
 
     // Otherwise the rows could double in each pass of a loop.
-    6 | 7 => @lines.append(["append {name}", "drop if count() > 60"])
+    7 | 8 => @lines.append(["append {name}", "drop if count() > 60"])
+    9..=11 => @lines.push(@collapse(words))
     else => {
       // The keys have to be unique.
-      @lines.append(["preserve", "load {name}", "keep if row() == 1 by firm", "save firms", "end"])
+      unique = if @rng.chance(0.5) {
+        "keep if row() == 1 by firm"
+      } else {
+        "collapse {@value(words, false)} as age, mean({@column(words)}) as wage by firm"
+      }
+
+      @lines.append(["preserve", "load {name}", unique, "save firms", "end"])
       @lines.push("merge firms on firm: {@pick(["age", "wage, age", words.columns])}")
     }
   }

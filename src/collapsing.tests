@@ -1,4 +1,5 @@
 import ./samples { table_after }
+import ./slicer
 
 test "a collapse has the rows that summarize would give, in that order" {
   before = each("", "sort by wage desc", "drop if id == 2", "keep if 0")
@@ -64,4 +65,66 @@ test "a collapse's mistakes are found before the script runs" {
 test "a measure needs one value for each group" {
   expect table_after(["collapse wage as pay by firm"])
     == "line 2: `wage` has a value for each row, so it needs a summary such as mean()"
+}
+
+// Returns the collapse's line in the slice, with its mark. The script may use `{m}` for this text.
+fn shortened(line: Str, listed: Str, placeholder: Str = "") -> Text {
+  script = "proc p(m)\nload \"a\"\n{line}\ntable t list {listed}\nend\ncall p(\"{placeholder}\")"
+  slice = slicer.cut(script, "s", "t").text
+  found = slice.lines().first_where(text => text.contains("# line 3")) else return "cut"
+  found.words().list().join(" ")
+}
+
+test "a collapse is shortened to the measures that are needed" {
+  line = "collapse sum(x) as a,max(x) as b, min(x) as c by g,h"
+  expect shortened(line, "c, a")
+    == "collapse sum(x) as a, min(x) as c by g,h # line 3, keeping 2 of 3"
+  expect shortened(line, "g") == "collapse by g,h # line 3, keeping 0 of 3"
+  expect shortened(line, "a, b, c") == "{line} # line 3"
+  expect shortened("collapse by g", "g") == "collapse by g # line 3"
+}
+
+test "a comma or a `by` that's inside a measure doesn't end it" {
+  (measure, name) = each(
+    ("quantile(pow(x, 2), 0.5) as q", "q"),
+    (`sum(x == "a), by é") as q`, "q"),
+    ("mean(by) as by", "by"),
+    ("mean(as) as as", "as"),
+    ("$by + $ by + $as as by_g", "by_g"),
+    (`1 as {m}by`, "by"),
+  )
+  for line in ["collapse {measure}, 2 as other by g", "collapse 2 as other, {measure} by g"] {
+    expect shortened(line, name) == "collapse {measure} by g # line 3, keeping 1 of 2"
+    expect shortened(line, "other") == "collapse 2 as other by g # line 3, keeping 1 of 2"
+  }
+
+  expect shortened("collapse 1 as a by by, as", "by")
+    == "collapse by by, as # line 3, keeping 0 of 1"
+}
+
+test "a placeholder can stand for several measures or none, or for the `by`" {
+  line = `collapse {m}, 3 as c by g`
+  expect shortened(line, "a", "1 as a, 2 as b") == `collapse {m} by g # line 3, keeping 1 of 2`
+  expect shortened(line, "c", "1 as a, 2 as b") == "collapse 3 as c by g # line 3, keeping 1 of 2"
+  expect shortened(`collapse {m} by g`, "g") == "collapse by g # line 3, keeping 0 of 1"
+  expect shortened(`collapse 1 as a, 2 as b {m}`, "a", "by g")
+    == `collapse 1 as a, 2 as b {m} # line 3`
+  expect table_after([`for m in "by firm"`, `collapse count() as n {m}`, "end", "table t list n"])
+    == "n / 2 / 2 / 1"
+}
+
+test "a measure that's kept for one pass gets what it needs in the others that are kept" {
+  script = `
+    for v in a, b
+      load "w"
+      derive x_{v} = 1
+      derive y_{v} = 1
+      collapse sum(x_{v}) as x, sum(y_{v}) as y by g
+      save {v}
+    end
+    merge a on g: x
+    table t list x
+    `
+  slice = slicer.cut(script, "s", "t").text
+  expect slice.contains(`collapse sum(x_{v}) as x by g`) and not slice.contains("y_")
 }

@@ -86,6 +86,7 @@ fn Expander.expand_node(
     :each(name, items) => @unroll(name, items, node.body, place, bindings)
     :call(target) => @expand_call(fill(target, bindings), place)
     :merge(head, items) => @expand_merge(fill(head, bindings), items, place, bindings)
+    :collapse(items, keys) => @expand_collapse(items, keys, place, bindings)
     :procedure(_, _) => fail problem("a procedure can't be defined inside a block")
   }
 }
@@ -127,6 +128,24 @@ fn Expander.expand_merge(
   }
 
   steps
+}
+
+fn Expander.expand_collapse(
+  edit self,
+  items: [Text],
+  keys: Str,
+  place: Site,
+  bindings: [Binding],
+) -> List<Statement> {
+  collapse = step.parse_collapse(items.map(item => fill(item, bindings)), fill(keys, bindings))
+  site = @add_site(place)
+  var steps: List<Statement> = [Statement { site, kind: :step(collapse.start) }]
+  for at, measures in collapse.measures {
+    inner = @add_site(Site { line: place.line, parent: site, item: at + 1 })
+    for measure in measures { steps.push(Statement { site: inner, kind: :step(measure) }) }
+  }
+
+  steps + [Statement { site, kind: :step(collapse.finish) }]
 }
 
 fn Expander.expand_call(edit self, target: Str, place: Site) -> List<Statement> {

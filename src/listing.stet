@@ -1,12 +1,12 @@
 // Writes out the lines that a selection keeps, each marked with where it came from.
 import printf
-import ./outline { Node, has_list, is_block_of, is_line_of, is_node_of, last_line }
+import ./outline { Node, has_list, has_measures, is_block_of, is_line_of, is_node_of, last_line }
 import ./selection { Piece }
 
 // One line of a slice. `line` is its origin.
 pub data Entry { line: Int, code: Text, depth: Int, narrowing: Narrowing? = none }
 
-// How much is left of the list of a `for` or a `merge`, if some of it was cut.
+// How much is left of the list of a `for`, a `merge` or a `collapse`, if some of it was cut.
 pub data Narrowing { kept: Size, total: Size }
 
 // Each entry is the author's own line, and they're in the author's order, with none repeated.
@@ -16,12 +16,14 @@ pub spec fn is_excerpt_of(source: [Str], entries: [Entry]) -> Bool {
   }
 }
 
-// Only a `for` or a `merge` may differ from the line that it names, and then it says so.
+// Only a `for`, a `merge` or a `collapse` may differ from the line that it names, and then it says
+// so. Only a `collapse` may be left with none of its list.
 pub spec fn is_entry_of(source: [Str], entry: Entry) -> Bool {
   narrowing = entry.narrowing else return is_line_of(source, entry.line, entry.code)
   1 <= entry.line <= source.size
-    and has_list(source[entry.line - 1])
-    and 0 < narrowing.kept < narrowing.total
+    and narrowing.kept < narrowing.total
+    and (has_measures(source[entry.line - 1])
+      or (has_list(source[entry.line - 1]) and narrowing.kept > 0))
 }
 
 // The marks line up, except after lines that are longer than this.
@@ -98,7 +100,9 @@ fn opening(node: Node, pieces: Set<Piece>, depth: Int) -> Entry? {
   claim if result is some(entry) {
     entry.line == node.line
       and if entry.narrowing is some(list) {
-        node.form is :each(_, _) | :merge(_, _) and 0 < list.kept < list.total
+        list.kept < list.total
+          and (node.form is :collapse(_, _)
+            or (node.form is :each(_, _) | :merge(_, _) and list.kept > 0))
       } else {
         entry.code == node.text
       }
@@ -108,6 +112,7 @@ fn opening(node: Node, pieces: Set<Piece>, depth: Int) -> Entry? {
   match node.form {
     :each(name, items) => narrowed(whole, "for {name} in", items, pieces)
     :merge(head, items) => narrowed(whole, "{head}:", items, pieces)
+    :collapse(items, keys) => narrowed_collapse(whole, items, keys, pieces)
     :step | :branch(_) | :repeat(_) | :preserve | :procedure(_, _) | :call(_) => if pieces.has(
       Piece { line: node.line }
     ) {
@@ -118,17 +123,35 @@ fn opening(node: Node, pieces: Set<Piece>, depth: Int) -> Entry? {
   }
 }
 
-fn narrowed(take whole: Entry, head: Str, items: [Text], pieces: Set<Piece>) -> Entry? {
+// `first` is the first item's number, as a piece of this line.
+fn kept_items(items: [Text], line: Int, first: Size, pieces: Set<Piece>) -> List<Text> {
   var kept = List<Text>()
-  for item, text in items {
-    if pieces.has(Piece { line: whole.line, item }) { kept.push(text) }
+  for at, text in items {
+    if pieces.has(Piece { line, item: first + at }) { kept.push(text) }
   }
 
+  kept
+}
+
+fn narrowed(take whole: Entry, head: Str, items: [Text], pieces: Set<Piece>) -> Entry? {
+  kept = kept_items(items, whole.line, 0, pieces)
   if kept.is_empty() { return none }
   if kept.size == items.size { return whole }
   Entry {
     ..whole,
     code: "{head} {with_ranges(kept).join(", ")}",
+    narrowing: Narrowing { kept: kept.size, total: items.size },
+  }
+}
+
+fn narrowed_collapse(take whole: Entry, items: [Text], keys: Str, pieces: Set<Piece>) -> Entry? {
+  if not pieces.has(Piece { line: whole.line }) { return none }
+  kept = kept_items(items, whole.line, 1, pieces)
+  if kept.size == items.size { return whole }
+  measures = if kept.is_empty() { "" } else { "{kept.join(", ")} " }
+  Entry {
+    ..whole,
+    code: "collapse {measures}by {keys}",
     narrowing: Narrowing { kept: kept.size, total: items.size },
   }
 }

@@ -1,4 +1,5 @@
-// The lists that loops and calls are given, and the placeholders that their values fill.
+// The lists that loops, calls and collapses are given, and the placeholders that values fill.
+import scan { Scanner }
 import ./problem { problem }
 
 pub data Binding { name: Text, value: Text }
@@ -17,6 +18,47 @@ pub fn split_items(text: Str) -> List<Text> {
   items.push(text[start..].trim())
   if items.has("") { fail problem("a value is missing from this list") }
   items
+}
+
+// A word may have placeholders in it.
+const word_bytes = ascii_set_where(c => c is 'a'..='z' | 'A'..='Z' | '0'..='9' | '_' | '{' | '}')
+
+// Splits what follows `collapse` into its measures, and the keys after its `by`. Returns none if
+// that can't be done until the placeholders are filled, or if the line has a mistake.
+pub fn split_measures(text: Str) -> (List<Text>, Text)? {
+  var line = scan.new(text), items = List<Text>(), start = 0, depth = 0, is_name_next = false
+  while line.skip_to_token() is not none {
+    at = line.offset()
+    token = next_token(edit line)
+    if depth == 0 and token == "," and is_name_next { return none }
+    if depth == 0 and token is "," | "by" and not is_name_next {
+      items.push(text[start..at].trim())
+      if items.has("") { return none }
+      if token == "by" { return (items, line.rest.trim()) }
+      start = line.offset()
+    }
+
+    if token == "(" { depth += 1 }
+    if token == ")" { depth -= 1 }
+
+    // A measure or a scalar can be called `by`, or `as`.
+    is_name_next = token is "as" | "$" and not is_name_next
+  }
+
+  none
+}
+
+// Reads a word, a quoted text or one other character.
+fn next_token(edit line: Scanner) -> Str {
+  start = line.offset()
+  if line.eat("\"") {
+    _ = line.eat_until('"')
+    _ = line.eat("\"")
+  } else if line.eat_while(word_bytes).is_empty() {
+    _ = line.next()
+  }
+
+  line.text_since(start)
 }
 
 // Splits a list, and replaces each range such as 1990..1992 with its numbers.

@@ -761,3 +761,110 @@ test "a collapse has summarize's rows, and can be saved and merged back" with sc
     }
   })
 }
+
+test "a slice follows a column through a save, a collapse and a merge" with scenarios {
+  with_tool(() => {
+    write_file(
+      "data/people.csv",
+      "state,age,wage,hours,tenure\nNY,30,10,40,12\nNY,17,1,1,0\nNY,50,20,40,3\nCA,40,30,10,5\n",
+    )
+    write_file("data/firms.csv", "firm,size\n1,5\n")
+    write_file(
+      "paper.script",
+      """
+        load "people.csv"
+        drop if age < 18
+        derive pay = wage * hours
+        derive senior = tenure > 10
+        sort by tenure
+        save adults
+        collapse sum(senior) as old, mean(pay) as usual, count() as n by state
+        save states
+        load "firms.csv"
+        save firms
+        load adults
+        merge states on state: usual, old
+        derive gap = pay - usual
+        table gaps summarize max(gap)
+        """,
+    )
+    expect run_command("slice paper.script gaps --data data") == CommandResult {
+      stdout: """
+        # Table gaps, sliced from paper.script
+        # Columns taken from loaded data: age, hours, state, wage
+        load "people.csv"                     # line 1
+        drop if age < 18                      # line 2
+        derive pay = wage * hours             # line 3
+        save adults                           # line 6
+        collapse mean(pay) as usual by state  # line 7, keeping 1 of 3
+        save states                           # line 8
+        load adults                           # line 11
+        merge states on state: usual          # line 12, keeping 1 of 2
+        derive gap = pay - usual              # line 13
+        table gaps summarize max(gap)         # line 14
+
+        """,
+      stderr: """
+        Table gaps: summarize max(gap)
+        max(gap)
+             200
+
+        Both versions were run, and they make exactly this table.
+
+        """,
+    }
+  })
+}
+
+test "a collapse whose rows alone matter keeps none of its measures" with scenarios {
+  with_tool(() => {
+    write_file(
+      "data/wave1.csv",
+      "id,month,firm,wage,hours\n1,9,7,60,40\n1,2,8,40,40\n2,5,9,30,40\n",
+    )
+    write_file("data/wave2.csv", "id,month,firm,wage,hours\n2,8,7,35,40\n2,1,6,35,40\n3,4,5,70,0\n")
+    write_file(
+      "paper.script",
+      `
+        for y in 1..2
+          load "wave{y}.csv"
+          sort by month
+          derive high = wage > 50
+          drop if hours == 0
+          save wave{y}
+        end
+        load wave1
+        append wave2
+        keep if row() == count() by id
+        collapse mean(wage) as pay, sum(high) as high by firm
+        table firms summarize count()
+        `,
+    )
+    expect run_command("slice paper.script firms --data data") == CommandResult {
+      stdout: `
+        # Table firms, sliced from paper.script
+        # Columns taken from loaded data: firm, hours, id, month
+        for y in 1..2                   # line 1
+          load "wave{y}.csv"            # line 2
+          sort by month                 # line 3
+          drop if hours == 0            # line 5
+          save wave{y}                  # line 6
+        end                             # line 7
+        load wave1                      # line 8
+        append wave2                    # line 9
+        keep if row() == count() by id  # line 10
+        collapse by firm                # line 11, keeping 0 of 2
+        table firms summarize count()   # line 12
+
+        `,
+      stderr: """
+        Table firms: summarize count()
+        count()
+              1
+
+        Both versions were run, and they make exactly this table.
+
+        """,
+    }
+  })
+}

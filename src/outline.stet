@@ -25,6 +25,7 @@ pub type Form =
   | procedure(name: Text, parameters: List<Text>)
   | call(target: Text)
   | merge(head: Text, items: List<Text>)
+  | collapse(items: List<Text>, keys: Text)  // One that can't be shortened is a `step`.
 
 data Line { number: Int, text: Str }
 
@@ -44,6 +45,7 @@ pub spec fn is_node_of(source: [Str], node: Node) -> Bool {
   body_end = last_line(node.body, node.line)
   is_line_of(source, node.line, node.text)
     and (if node.form is :each(_, _) | :merge(_, _) { has_list(node.text) } else { true })
+    and (if node.form is :collapse(_, _) { has_measures(node.text) } else { true })
     and is_block_of(source, node.body, node.line)
     and match (node.else_line, node.end_line) {
       (none, none) => node.body.size == 0
@@ -61,6 +63,13 @@ pub spec fn is_node_of(source: [Str], node: Node) -> Bool {
 pub spec fn has_list(code: Str) -> Bool {
   if code.size > Size.max_items() { return false }  // No real line is this long.
   if parse_form(code) returns form { return form is :each(_, _) | :merge(_, _) }
+  false
+}
+
+// Whether this is a `collapse` that lists measures.
+pub spec fn has_measures(code: Str) -> Bool {
+  if code.size > Size.max_items() { return false }
+  if parse_form(code) returns form { return form is :collapse(_, _) }
   false
 }
 
@@ -185,7 +194,7 @@ fn eat_line(edit lines: Deque<Line>, word: Str) -> Int? {
 
 fn Form.has_body(self) -> Bool {
   match self {
-    :step | :call(_) | :merge(_, _) => false
+    :step | :call(_) | :merge(_, _) | :collapse(_, _) => false
     :branch(_) | :repeat(_) | :preserve | :each(_, _) | :procedure(_, _) => true
   }
 }
@@ -198,6 +207,10 @@ fn parse_form(text: Str) -> Form {
   if eat_keyword(edit line, "for") { return parse_each(edit line) }
   if eat_keyword(edit line, "proc") { return parse_procedure(edit line) }
   if eat_keyword(edit line, "merge") { return parse_merge(text) }
+  if eat_keyword(edit line, "collapse") and lists.split_measures(line.rest) is some((items, keys)) {
+    return :collapse(items, keys)
+  }
+
   if text == "preserve" { :preserve } else { :step }
 }
 

@@ -23,8 +23,8 @@ pub type Kind =
 // into, and the passes and the calls have sites of their own.
 pub data Site {
   line: Int,
-  parent: Size?,  // The block, the pass or the call that this is directly inside.
-  item: Size = 0,  // For a pass or a merged column, its position in the list on that line.
+  parent: Size?,  // The block, the pass, the call or the collapse that this is directly inside.
+  item: Size = 0,  // For a pass, a merged column or a measure, which piece of its line it is.
   procedure_line: Int? = none,  // For a call, where its procedure is defined.
   context: Text = "",  // For a pass or a call, how an error describes it, apart from its line.
 }

@@ -25,10 +25,25 @@ fn marked_lines(slice: Str) -> List<MarkedLine> {
   })
 }
 
-// Splits a `for` or a `merge` into what's before its list, and the items with ranges written out.
+// Splits a `collapse` into its keys and its measures. In a random script, each of those ends with
+// `as` and a name.
+fn keys_and_measures(rest: Str) -> (Text, List<Text>) {
+  (list, some(keys)) = rest.cut_text("by ") else panic("a collapse has keys")
+  var measures = List<Text>(), measure = ""
+  for part in list.split(',') {
+    measure.add(part)
+    if part.contains(" as ") { measures.push(replace(edit measure, "").trim()) }
+  }
+
+  (keys, measures)
+}
+
+// Splits a `for`, a `merge` or a `collapse` into what's outside its list, and the items with ranges
+// written out.
 fn head_and_items(code: Str) -> (Text, List<Text>) {
+  if code.strip_prefix("collapse ") is some(rest) { return keys_and_measures(rest) }
   (head, some(list)) = code.cut_text(if code.starts_with("for ") { " in " } else { ": " })
-    else panic("only a for or a merge is narrowed")
+    else panic("no other line is narrowed")
   var items = List<Text>()
   for item in list.split(',') {
     (low, high) = item.trim().cut_text("..")
@@ -105,6 +120,7 @@ const language = `
   % |log(|exp(|sqrt(|abs(|floor(|round(|pow(|least(|greatest(|is_missing(|choose(|count(|sum(
   mean(|sd(|min(|max(|median(|quantile(|first(|last(|row(|lag(|lead(|running_sum(
   save s1|save s{n}|load s2|load s{n}|merge firms|append s1|append s{n}|append "{f}
+  collapse by| as age by|keeping 0 of
   `
 
 test "most random scripts run and make tables, and their slices use the whole language" {

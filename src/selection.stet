@@ -3,7 +3,8 @@ import ./dependencies { Graph, Vertex }
 import ./program { Program, Site }
 
 // What can be kept or cut in the script's text: a line, or one item in the list of a `for` or a
-// `merge`. Any other line has just item 0.
+// `merge`. A `collapse` can do without all of its measures, so it's item 0 and they count from 1.
+// Any other line has just item 0.
 pub data Piece { line: Int, item: Size = 0 }
 
 pub data Selection {

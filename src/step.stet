@@ -58,7 +58,7 @@ pub data Step { target: Variable, work: Work }
 // The steps of one line are kept or cut together.
 pub fn parse(text: Str) -> List<Step> {
   var line = scan.new(text)
-  if eat_keyword(edit line, "collapse") { return parse_collapse(edit line) }
+  if eat_keyword(edit line, "collapse") { return parse_whole_collapse(edit line) }
   actions = if eat_keyword(edit line, "append") {
     parse_append(edit line)
   } else {
@@ -87,10 +87,7 @@ pub fn parse_merge(head: Str, column_list: Str) -> List<Step> {
   keys = parse_columns(edit line)
   words.expect_end(edit line)
 
-  var rest = scan.new(column_list)
-  columns = parse_columns(edit rest)
-  words.expect_end(edit rest)
-  columns.map(column => {
+  parse_column_list(column_list).map(column => {
     check_new_column(column)
     if keys.has(column) {
       fail problem("`{column}` is a key, so it can't be brought in too")
@@ -98,6 +95,23 @@ pub fn parse_merge(head: Str, column_list: Str) -> List<Step> {
 
     Step { target: :column(column), work: work_for(:bring(Lookup { source, keys, column })) }
   })
+}
+
+// The new dataset is put together on the side, so that every measure sees the data as it was. Each
+// measure is a step of its own, so that a slice can do without the others.
+pub data Collapse { start: Step, measures: List<List<Step>>, finish: Step }
+
+// Parses what's before and after the `by` of a `collapse`. An item that was a placeholder may have
+// any number of measures.
+pub fn parse_collapse(items: [Text], key_list: Str) -> Collapse {
+  measures = items.map(item => {
+    var line = scan.new(item)
+    listed = if item.is_blank() { [] } else { parse_named_measures(edit line) }
+    words.expect_end(edit line)
+    listed
+  })
+
+  collapse_of(measures, parse_column_list(key_list))
 }
 
 fn parse_action(edit line: Scanner) -> (Variable, Action) {
@@ -144,27 +158,27 @@ fn parse_append(edit line: Scanner) -> List<(Variable, Action)> {
   }
 }
 
-// The new dataset is put together on the side, so that every measure sees the data as it was.
-fn parse_collapse(edit line: Scanner) -> List<Step> {
+fn parse_whole_collapse(edit line: Scanner) -> List<Step> {
   var measures = List<Measure>()
   if not eat_keyword(edit line, "by") {
     measures = parse_named_measures(edit line)
     expect_keyword(edit line, "by")
   }
 
-  keys = parse_columns(edit line)
-  words.expect_end(edit line)
-  check_distinct(keys + measures.map(measure => copy measure.label))
+  collapse = collapse_of([measures], parse_column_list(line.rest))
+  [collapse.start] + collapse.measures[0] + [collapse.finish]
+}
 
-  var steps: List<Step> = [
-    Step { target: :saved(scratch, :file), work: work_for(:group_keys(keys)) },
-  ]
-  for measure in measures {
-    target = Variable.saved(scratch, :column(measure.label))
-    steps.push(Step { target, work: work_for(:measure(measure.expression, keys)) })
+fn collapse_of(items: [List<Measure>], keys: [Text]) -> Collapse {
+  check_distinct(keys + items.flat_map(measures => measures.map(measure => copy measure.label)))
+  Collapse {
+    start: Step { target: :saved(scratch, :file), work: work_for(:group_keys(keys)) },
+    measures: items.map(measures => measures.map(measure => Step {
+      target: :saved(scratch, :column(measure.label)),
+      work: work_for(:measure(measure.expression, keys)),
+    })),
+    finish: Step { target: :file, work: work_for(:copy_of(:saved(scratch))) },
   }
-
-  steps + [Step { target: :file, work: work_for(:copy_of(:saved(scratch))) }]
 }
 
 fn parse_named_measures(edit line: Scanner) -> List<Measure> {
@@ -221,6 +235,13 @@ fn parse_if(edit line: Scanner) -> Expression {
 
 fn parse_columns(edit line: Scanner) -> List<Text> {
   words.read_names(edit line, "a column's name")
+}
+
+fn parse_column_list(text: Str) -> List<Text> {
+  var line = scan.new(text)
+  columns = parse_columns(edit line)
+  words.expect_end(edit line)
+  columns
 }
 
 fn parse_grouping(edit line: Scanner) -> List<Text> {
