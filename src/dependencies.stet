@@ -10,7 +10,13 @@ pub type Vertex = Size
 pub type Graph {
   // A site needs the sources of what it reads (data), and the block that it's in (control).
   pub readonly needs: List<List<Vertex>>,
-  pub readonly unset: Map<Variable, Vertex> = Map(),
+  unset: Map<Variable, Vertex> = Map(),
+
+  // A column that no step has set is taken from its dataset's file, so it has a vertex for each
+  // file. That's a data file, or a collapse's keys, or was made from other files.
+  file_columns: Map<(Text, Vertex), Vertex> = Map(),
+  loads: List<Vertex> = [],
+  made_into: Map<Vertex, List<Vertex>> = Map(),
 
   // Where each variable's value comes from, at the point that the walk has reached.
   datasets: Map<Place, Map<Variable, Vertex>> = Map(),
@@ -29,6 +35,23 @@ pub fn Graph.new(script: Program) -> Graph {
 // Where a table comes from when the script ends.
 pub fn Graph.output_source(self, name: Str) -> Vertex? { @results.get(:output(name)) }
 
+// The columns that these vertices may take from a loaded or appended file.
+pub fn Graph.loaded_columns(self, is_reached: [Bool]) -> List<Text> {
+  // A script that loads nothing still shows which columns it would need.
+  var waiting = @loads + (if @unset.get(:file) is some(nothing) { [nothing] } else { [] })
+  var from_data_files = Set<Vertex>()
+  while waiting.pop() is some(file) {
+    if from_data_files.add(file) and @made_into.get(file) is some(later) { waiting.extend(later) }
+  }
+
+  var names = Set<Text>()
+  for (name, file), vertex in @file_columns {
+    if is_reached[vertex] and from_data_files.has(file) { names.add(name) }
+  }
+
+  names.keys().sorted()
+}
+
 fn Graph.walk_block(edit self, block: [Statement]) {
   for statement in block {
     site = statement.site
@@ -37,7 +60,7 @@ fn Graph.walk_block(edit self, block: [Statement]) {
       :branch(test, yes, no) => @walk_branch(site, test, yes, no)
       :repeat(test, body) => @walk_loop(site, test, body)
       :preserve(body) => {
-        restored = @changed_by(body).keys().filter(variable => variable.is_in_dataset())
+        restored = @changed_by([body]).filter(variable => variable.is_in_dataset())
         before = @sources(restored)
         @walk_block(body)
         @set_sources(restored, before)
@@ -52,6 +75,8 @@ fn Graph.walk_step(edit self, site: Vertex, step: Step) {
   @add_reads(site, step.work)
   if step.target.replaced_place() is some(place) {
     origins = step.work.action.origins()
+    if step.work.action is :load(_) { @loads.push(site) }
+    for origin in origins { @note_made_into(@source(origin.variable(:file)), site) }
     carried = Map.of(@parts_set_in(origins).keys(), part => {
       (copy part, @add_vertex(@sources(origins.map(origin => origin.variable(part)))))
     })
@@ -64,37 +89,50 @@ fn Graph.walk_step(edit self, site: Vertex, step: Step) {
 
 fn Graph.walk_branch(edit self, site: Vertex, test: Work, yes: [Statement], no: [Statement]) {
   @add_reads(site, test)
-  changed = @changed_by(yes).union(@changed_by(no)).keys()
+  changed = @changed_by([yes, no])
   before = @sources(changed)
   @walk_block(yes)
   after_yes = @sources(changed)
   @set_sources(changed, before)
   @walk_block(no)
   for at, after_no in @sources(changed) {
-    @set_source(changed[at], @add_vertex([after_yes[at], after_no]))
+    join = @add_vertex([])
+    @add_to_join(join, changed[at], after_yes[at])
+    @add_to_join(join, changed[at], after_no)
+    @set_source(changed[at], join)
   }
 }
 
 // At the top of a loop, and after it, a variable comes from before the loop or from the last pass.
 fn Graph.walk_loop(edit self, site: Vertex, test: Work, body: [Statement]) {
-  changed = @changed_by(body).keys()
-  joins = @sources(changed).map(before => @add_vertex([before]))
+  changed = @changed_by([body])
+  joins = changed.map(_ => @add_vertex([]))
+  for at, before in @sources(changed) { @add_to_join(joins[at], changed[at], before) }
   @set_sources(changed, joins)
   @add_reads(site, test)
   @walk_block(body)
-  for at, after_pass in @sources(changed) { @needs[joins[at]].push(after_pass) }
+  for at, after_pass in @sources(changed) { @add_to_join(joins[at], changed[at], after_pass) }
   @set_sources(changed, joins)
 }
 
-// The variables that may have another source once this block has run.
-fn Graph.changed_by(self, block: [Statement]) -> Set<Variable> {
-  var changed = Set<Variable>(), origins = Set<Place>()
-  add_targets(edit changed, edit origins, block)
+fn Graph.add_to_join(edit self, join: Vertex, variable: Variable, source: Vertex) {
+  @needs[join].push(source)
+  if variable.part() is :file { @note_made_into(source, join) }
+}
 
-  // A dataset that's replaced loses the parts that it had, and may gain any that the block can
+fn Graph.note_made_into(edit self, file: Vertex, later: Vertex) {
+  @made_into.get_or_insert(file, []).push(later)
+}
+
+// The variables that may have another source once any of these blocks has run.
+fn Graph.changed_by(self, blocks: [[Statement]]) -> List<Variable> {
+  var changed = Set<Variable>(), origins = Set<Place>()
+  for block in blocks { add_targets(edit changed, edit origins, block) }
+
+  // A dataset that's replaced loses the parts that it had, and may gain any that the blocks can
   // reach.
   replaced = changed.filter_map(variable => variable.replaced_place())
-  if replaced.is_empty() { return changed }
+  if replaced.is_empty() { return changed.keys() }
   var parts = @parts_set_in(replaced + origins.keys())
   for variable in changed {
     if variable.place() is not none { parts.add(variable.part()) }
@@ -104,7 +142,7 @@ fn Graph.changed_by(self, block: [Statement]) -> Set<Variable> {
     for part in parts { changed.add(place.variable(part)) }
   }
 
-  changed
+  changed.keys()
 }
 
 fn add_targets(edit targets: Set<Variable>, edit origins: Set<Place>, block: [Statement]) {
@@ -154,8 +192,20 @@ fn Graph.source(edit self, variable: Variable) -> Vertex {
   }
 
   if (known else @unset.get(variable)) is some(vertex) { return vertex }
+  if variable.place() is some(place) and variable.part() is :column(name) {
+    return @file_column(name, @source(place.variable(:file)))
+  }
+
   added = @add_vertex([])
   @unset[variable] = added
+  added
+}
+
+fn Graph.file_column(edit self, name: Str, file: Vertex) -> Vertex {
+  key = (copy name, file)
+  if @file_columns.get(key) is some(vertex) { return vertex }
+  added = @add_vertex([])
+  @file_columns[key] = added
   added
 }
 

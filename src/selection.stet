@@ -10,7 +10,8 @@ pub data Piece { line: Int, item: Size = 0 }
 pub data Selection {
   sites: Set<Size>,
   pieces: Set<Piece>,
-  loaded_columns: List<Text>,  // The columns that the slice may take from a loaded file.
+  // The columns that the slice may take from a loaded or appended file.
+  loaded_columns: List<Text>,
 }
 
 // Returns none if no statement adds to this table.
@@ -24,14 +25,10 @@ pub fn select(script: Program, output: Str) -> Selection? {
     if vertex < script.sites.size { search.keep(vertex) }
   }
 
-  loaded_columns = graph.unset.filter_map((variable, vertex) => {
-    if variable.part() is :column(name) and search.is_reached[vertex] { copy name } else { none }
-  })
-
   Selection {
     sites: search.kept_sites,
     pieces: search.pieces,
-    loaded_columns: Set.of(loaded_columns).keys().sorted(),
+    loaded_columns: graph.loaded_columns(search.is_reached),
   }
 }
 

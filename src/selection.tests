@@ -224,3 +224,40 @@ test "the columns that come from the data are listed" {
   expect select(script, "t")?.loaded_columns == ["a", "b", "d"]
   expect select(script, "u") is none
 }
+
+// A semicolon ends a line.
+fn header_of(script: Str) -> Text {
+  selection =
+    select(expansion.parse(script.replace(";", "\n")), "t") else panic("there's a table t")
+  selection.loaded_columns.join(" ")
+}
+
+test "a column is traced back through a save, an append and a merge" {
+  expect header_of(`load "a"; derive x = y; save s; load "b"; load s; table t list x, z`) == "y z"
+  expect header_of(`load "a"; derive x = y; append "b"; table t list x`) == "x y"
+  expect header_of(`load "a"; derive x = y; save s; derive x = z; append s; table t list x`)
+    == "y z"
+  expect header_of(
+    `load "a"; derive k = j; save s; derive k = 1; merge s on k: x, y; table t list x`
+  ) == "j x"
+}
+
+test "a collapsed dataset has no columns of a file, but for those that it was made from" {
+  collapsed = `load "a"; derive g = h; collapse mean(x) as m, sum(y) as n by g`
+  expect header_of("{collapsed}; table t list g, m") == "h x"
+  expect header_of("{collapsed}; append \"b\"; table t list g, m") == "g h m x"
+  expect header_of("{collapsed}; save s; load \"b\"; derive z = 1; append s; table t list z") == "h"
+  block = each("if $c", "while $c")
+  expect header_of("{collapsed}; save s; {block}; load s; append s; end; table t list g") == "h"
+  expect header_of("{collapsed}; {block}; load \"b\"; end; table t list g") == "g h"
+}
+
+test "a name that wasn't saved supplies no columns" {
+  expect header_of(`load "a"; derive x = y; if $c; save s; end; load s; table t list x`) == "y"
+}
+
+test "a column that one branch sets and the other saves still comes from the earlier save" {
+  expect header_of(
+    `load "a"; save s; collapse by g; if $c; derive x = 1; else; save s; end; load s; table t list x`
+  ) == "g x"
+}
