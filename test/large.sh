@@ -1,5 +1,5 @@
 #!/bin/sh
-# Slices a script of 100,000 lines, a short one with a million rows of data, and the deepest one.
+# Slices a script of 100,000 lines, short ones with a million rows of data, and the deepest one.
 set -eu
 
 mkdir data
@@ -95,3 +95,39 @@ END
 timeout 60 "$PROGRAM" slice repeated t --data data -o short 2> report
 test "$(grep -c '# line' short)" = 17
 test "$(grep -c '^Table t' report)" = 400000
+
+# Forty files of 25,000 rows are stacked in a loop, under the earlier ones and then over them.
+awk 'BEGIN {
+  for (year = 1; year <= 40; year++) {
+    file = "data/wave" year ".csv"
+    print "id,year,state,name,age,wage" > file
+    for (i = 0; i < 25000; i++) {
+      printf "%d,%d,S%d,person number %d,%d,%d\n", i, year, i % 50, i, i % 100, year > file
+    }
+    close(file)
+  }
+}'
+cat > stacked <<'END'
+load "wave1.csv"
+for y in 2..40
+  append "wave{y}.csv"
+end
+collapse sum(wage) as total, count() as n by state, year
+table under summarize sum(total)
+keep if 0
+save all
+for y in 1..40
+  load "wave{y}.csv"
+  derive label = name
+  drop if age < 20
+  sort by age desc
+  append all
+  save all
+end
+table over summarize count(label), first(year), first(age), last(year), last(age)
+END
+timeout 60 "$PROGRAM" slice stacked under --data data -o short 2> report
+grep -q ' 20500000$' report
+test "$(grep -c '# line' short)" = 6
+timeout 60 "$PROGRAM" slice stacked over --data data -o short 2> report
+grep -Eq '^ +800000 +40 +99 +1 +20$' report
