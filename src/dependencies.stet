@@ -15,7 +15,7 @@ pub type Graph {
   // A column that no step has set is taken from its dataset's file, so it has a vertex for each
   // file. That's a data file, or a collapse's keys, or was made from other files.
   file_columns: Map<(Text, Vertex), Vertex> = Map(),
-  loads: List<Vertex> = [],
+  loads: Set<Vertex> = Set(),
   made_into: Map<Vertex, List<Vertex>> = Map(),
 
   // Where each variable's value comes from, at the point that the walk has reached.
@@ -38,7 +38,7 @@ pub fn Graph.output_source(self, name: Str) -> Vertex? { @results.get(:output(na
 // The columns that these vertices may take from a loaded or appended file.
 pub fn Graph.loaded_columns(self, is_reached: [Bool]) -> List<Text> {
   // A script that loads nothing still shows which columns it would need.
-  var waiting = @loads + (if @unset.get(:file) is some(nothing) { [nothing] } else { [] })
+  var waiting = @loads.keys() + (if @unset.get(:file) is some(nothing) { [nothing] } else { [] })
   var from_data_files = Set<Vertex>()
   while waiting.pop() is some(file) {
     if from_data_files.add(file) and @made_into.get(file) is some(later) { waiting.extend(later) }
@@ -75,7 +75,7 @@ fn Graph.walk_step(edit self, site: Vertex, step: Step) {
   @add_reads(site, step.work)
   if step.target.replaced_place() is some(place) {
     origins = step.work.action.origins()
-    if step.work.action is :load(_) { @loads.push(site) }
+    if step.work.action is :load(_) { @loads.add(site) }
     for origin in origins { @note_made_into(@source(origin.variable(:file)), site) }
     carried = Map.of(@parts_set_in(origins).keys(), part => {
       (copy part, @add_vertex(@sources(origins.map(origin => origin.variable(part)))))
@@ -202,7 +202,8 @@ fn Graph.source(edit self, variable: Variable) -> Vertex {
 }
 
 fn Graph.file_column(edit self, name: Str, file: Vertex) -> Vertex {
-  key = (copy name, file)
+  // Which data file it is makes no difference, and a long script can have very many.
+  key = (copy name, if @loads.has(file) { @loads.key_at(0) } else { file })
   if @file_columns.get(key) is some(vertex) { return vertex }
   added = @add_vertex([])
   @file_columns[key] = added
