@@ -5,7 +5,7 @@
 // change a sum.
 import ./dataset { Dataset }
 import ./stored { Stored }
-import ./variable { Value, Variable }
+import ./variable { Part, Value }
 
 // `rows` are those that are left, or none for all of them.
 pub type Side { file: read Dataset, rows: [Int]? }
@@ -30,7 +30,7 @@ pub data Half { file: Frozen<Value>?, rows: Frozen<Value>?, own: Frozen<Value>? 
 
 // Returns none for a part that's left unset. This mustn't fail, since a slice also stacks columns
 // that it has no use for, and those can differ from the full script's.
-pub fn stack_part(part: Variable, upper: Half, lower: Half) -> Frozen<Value>? {
+pub fn stack_part(part: Part, upper: Half, lower: Half) -> Frozen<Value>? {
   if upper.own is none and lower.own is none { return none }
   (top, bottom) = (upper.side(), lower.side())
   match part {
@@ -42,7 +42,7 @@ pub fn stack_part(part: Variable, upper: Half, lower: Half) -> Frozen<Value>? {
       (ours, theirs) = (top.column(name, upper.own), bottom.column(name, lower.own))
       Frozen.of(Value.column(stored.stack(ours, top.rows, theirs, bottom.rows)))
     }
-    else => none
+    :file | :rows => none  // The step computes the file, and all of its rows are left.
   }
 }
 

@@ -1,7 +1,7 @@
 // Builds the graph of what each statement depends on.
 import ./program { Program, Statement }
 import ./step { Step, Work }
-import ./variable { Place, Variable }
+import ./variable { Part, Place, Variable }
 
 // The first vertices are the program's sites. Each of the others is either a join, which stands for
 // a variable that has several possible sources, or stands for a variable that no step has set.
@@ -19,7 +19,7 @@ pub type Graph {
   made_into: Map<Vertex, List<Vertex>> = Map(),
 
   // Where each variable's value comes from, at the point that the walk has reached.
-  datasets: Map<Place, Map<Variable, Vertex>> = Map(),
+  datasets: Map<Place, Map<Part, Vertex>> = Map(),
   results: Map<Variable, Vertex> = Map(),
 }
 
@@ -117,7 +117,7 @@ fn Graph.walk_loop(edit self, site: Vertex, test: Work, body: [Statement]) {
 
 fn Graph.add_to_join(edit self, join: Vertex, variable: Variable, source: Vertex) {
   @needs[join].push(source)
-  if variable.part() is :file { @note_made_into(source, join) }
+  if variable.replaced_place() is not none { @note_made_into(source, join) }
 }
 
 fn Graph.note_made_into(edit self, file: Vertex, later: Vertex) {
@@ -135,7 +135,7 @@ fn Graph.changed_by(self, blocks: [[Statement]]) -> List<Variable> {
   if replaced.is_empty() { return changed.keys() }
   var parts = @parts_set_in(replaced + origins.keys())
   for variable in changed {
-    if variable.place() is not none { parts.add(variable.part()) }
+    if variable.location() is some((_, part)) { parts.add(part) }
   }
 
   for place in replaced {
@@ -161,8 +161,8 @@ fn add_targets(edit targets: Set<Variable>, edit origins: Set<Place>, block: [St
   }
 }
 
-fn Graph.parts_set_in(self, places: [Place]) -> Set<Variable> {
-  var parts = Set<Variable>()
+fn Graph.parts_set_in(self, places: [Place]) -> Set<Part> {
+  var parts = Set<Part>()
   for place in places {
     if @datasets.get(place) is some(dataset) { parts.extend(dataset.keys()) }
   }
@@ -185,14 +185,15 @@ fn Graph.sources(edit self, variables: [Variable]) -> List<Vertex> {
 }
 
 fn Graph.source(edit self, variable: Variable) -> Vertex {
-  known = if variable.place() is some(place) {
-    @datasets.get(place)?.get(variable.part())
+  location = variable.location()
+  known = if location is some((place, part)) {
+    @datasets.get(place)?.get(part)
   } else {
     @results.get(variable)
   }
 
   if (known else @unset.get(variable)) is some(vertex) { return vertex }
-  if variable.place() is some(place) and variable.part() is :column(name) {
+  if location is some((place, :column(name))) {
     return @file_column(name, @source(place.variable(:file)))
   }
 
@@ -215,8 +216,8 @@ fn Graph.set_sources(edit self, variables: [Variable], vertices: [Vertex]) {
 }
 
 fn Graph.set_source(edit self, variable: Variable, vertex: Vertex) {
-  if variable.place() is some(place) {
-    @datasets.get_or_insert(place, Map())[variable.part()] = vertex
+  if variable.location() is some((place, part)) {
+    @datasets.get_or_insert(place, Map())[part] = vertex
   } else {
     @results[variable] = vertex
   }

@@ -133,10 +133,12 @@ fn check_step(step: Step, edit live: Set<Variable>) {
   claim is_enough_for(step, live, old live)
 
   if step.target.replaced_place() is some(place) {
-    replaced = live.filter(variable => variable.place() == place)
+    replaced = live.filter_map(
+      variable => if variable.location() is some((at, part)) and at == place { part } else { none }
+    )
     live.retain(variable => variable.place() != place)
     for origin in step.work.action.origins() {
-      for variable in replaced { live.add(origin.variable(variable.part())) }
+      live.extend(replaced.map(part => origin.variable(part)))
     }
   }
 

@@ -8,9 +8,9 @@ import ./meaning {
 import ./panel { Panel }
 import ./program { Program, Statement }
 import ./step { Action, Step, Work }
-import ./variable { Place, Value, Variable }
+import ./variable { Part, Place, Value, Variable }
 
-type Parts = Map<Variable, Frozen<Value>>
+type Parts = Map<Part, Frozen<Value>>
 
 // A `load` starts `dataset` afresh, while saved data, scalars and tables last for the whole run.
 pub type State {
@@ -60,23 +60,23 @@ pub fn State.output(self, name: Str) -> List<Frozen<Panel>>? {
 fn State.get(self, variable: Variable) -> Frozen<Value>? {
   claim identical(result, lookup(memory_of(self), variable))
 
-  match variable.place() else return @results.get(variable) {
-    :current => @dataset.get(variable)
-    :saved(name) => (try @saved.get(name)).get(variable.part())
+  match variable.location() {
+    none => @results.get(variable)
+    some((:current, part)) => @dataset.get(part)
+    some((:saved(name), part)) => (try @saved.get(name)).get(part)
   }
 }
 
 fn State.set(edit self, step: Step, take value: Frozen<Value>) {
   claim identical(memory_of(self), stored(memory_of(old self), step, old value))
 
-  part = step.target.part()
-  match step.target.place() {
+  match step.target.location() {
     none => @results[step.target] = value
-    some(:current) => {
+    some((:current, part)) => {
       if part is :file { @dataset = @carry(step.work.action) }
       @dataset[part] = value
     }
-    some(:saved(name)) => {
+    some((:saved(name), part)) => {
       var parts = if part is :file { @carry(step.work.action) } else { @parts_at(:saved(name)) }
       parts[part] = value
       @saves = proof_only(@saves + [Save { name, dataset: SpecMap.of(parts) }])
@@ -104,7 +104,7 @@ fn stack_parts(top: Parts, bottom: Parts) -> Parts {
   stacked
 }
 
-fn half_of(parts: Parts, part: Variable) -> Half {
+fn half_of(parts: Parts, part: Part) -> Half {
   Half { file: parts.get(:file), rows: parts.get(:rows), own: parts.get(part) }
 }
 

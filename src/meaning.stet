@@ -4,12 +4,12 @@ import ./computation { Files, compute }
 import ./panel { Panel }
 import ./program { Statement }
 import ./step { Action, Step, Work }
-import ./variable { Place, Value, Variable }
+import ./variable { Part, Place, Value, Variable }
 
-pub type Values = SpecMap<Variable, Frozen<Value>>
+pub type Values = SpecMap<Part, Frozen<Value>>
 
 // `saves` has each dataset that's been saved, with the latest last.
-pub spec data Memory { dataset: Values, saves: [Save], results: Values }
+pub spec data Memory { dataset: Values, saves: [Save], results: SpecMap<Variable, Frozen<Value>> }
 pub spec data Save { name: Text, dataset: Values }
 
 // A recursion needs a bound, and no machine could get to this one.
@@ -32,15 +32,14 @@ pub spec fn dataset_at(memory: Memory, place: Place) -> Values {
 }
 
 pub spec fn lookup(memory: Memory, variable: Variable) -> Frozen<Value>? {
-  place = variable.place() else return memory.results.get(variable)
-  dataset_at(memory, place).get(variable.part())
+  (place, part) = variable.location() else return memory.results.get(variable)
+  dataset_at(memory, place).get(part)
 }
 
 // The memory once a step has set its target to this value.
 pub spec fn stored(memory: Memory, step: Step, value: Frozen<Value>) -> Memory {
-  place = step.target.place()
+  (place, part) = step.target.location()
     else return Memory { ..memory, results: memory.results.with_entry(step.target, value) }
-  part = step.target.part()
   others = if part is :file { carried(memory, step.work.action) } else { dataset_at(memory, place) }
   dataset = others.with_entry(part, value)
   match place {

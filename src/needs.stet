@@ -39,7 +39,9 @@ pub spec fn rows_need(columns: [Text], variable: Variable) -> Bool {
 
 // The same, in the dataset that was saved under this name.
 pub spec fn saved_rows_need(name: Str, columns: [Text], variable: Variable) -> Bool {
-  variable is :saved(saved, part) and saved == name and rows_need(columns, part)
+  variable is :saved(saved, part)
+    and saved == name
+    and (part is :file | :rows or (part is :column(column) and columns.has(column)))
 }
 
 pub spec fn expression_needs(expression: Expression, variable: Variable) -> Bool {

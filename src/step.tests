@@ -6,7 +6,7 @@ fn short_name(variable: Variable) -> Text {
     :column(name) => name
     :scalar(name) => "${name}"
     :output(name) => "[{name}]"
-    :saved(name, part) => "{name}.{short_name(part)}"
+    :saved(name, part) => "{name}.{short_name(Place.current.variable(part))}"
   }
 }
 

@@ -16,36 +16,50 @@ pub type Variable =
   | order  // All the rows, even dropped ones, in their sorted order. If unset, the file's order.
   | column(Text)
   | scalar(Text)
-  | output(Text)           // A table, with the panels that it has so far.
-  | saved(Text, Variable)  // One of the first four, in the dataset that has this name.
+  | output(Text)       // A table, with the panels that it has so far.
+  | saved(Text, Part)  // Like one of the first four, but in the dataset that has this name.
 
-// Where a dataset is kept. Its parts are its file, its rows, its order and its columns.
+// Where a dataset is kept, and what it's made of.
 pub type Place = current | saved(Text)
+pub type Part = file | rows | order | column(Text)
 
 // Whether this is part of the current dataset.
 pub fn Variable.is_in_dataset(self) -> Bool { self is :file | :rows | :order | :column(_) }
 
 // The dataset that this is part of, if any.
 pub fn Variable.place(self) -> Place? {
-  if self is :saved(name, part) and part.is_in_dataset() { return :saved(name) }
+  if self is :saved(name, _) { return :saved(name) }
   if @is_in_dataset() { :current } else { none }
 }
 
-// What this is called within its dataset.
-pub fn Variable.part(self) -> read Variable {
-  if self is :saved(_, part) { part } else { self }
+// That dataset, and which part of it this is.
+pub fn Variable.location(self) -> (Place, Part)? {
+  claim (result is none) == (self is :scalar(_) | :output(_))
+  claim if result is some((place, part)) { @place() == place and place.variable(part) == self }
+
+  match self {
+    :file => (:current, :file)
+    :rows => (:current, :rows)
+    :order => (:current, :order)
+    :column(name) => (:current, :column(name))
+    :saved(name, part) => (:saved(name), part)
+    :scalar(_) | :output(_) => none
+  }
 }
 
-pub fn Place.variable(self, part: Variable) -> Variable {
-  match self {
-    :current => part
-    :saved(name) => :saved(name, part)
+pub fn Place.variable(self, part: Part) -> Variable {
+  if self is :saved(name) { return :saved(name, part) }
+  match part {
+    :file => :file
+    :rows => :rows
+    :order => :order
+    :column(name) => :column(name)
   }
 }
 
 // To set a dataset's file is to replace that whole dataset.
 pub fn Variable.replaced_place(self) -> Place? {
-  if @part() is :file { @place() } else { none }
+  if self is :file | :saved(_, :file) { @place() } else { none }
 }
 
 pub type Value =
@@ -107,7 +121,7 @@ pub fn Inputs.order(self) -> List<Int> {
   @row_list(:order, :current)
 }
 
-fn Inputs.row_list(self, part: Variable, place: Place) -> List<Int> {
+fn Inputs.row_list(self, part: Part, place: Place) -> List<Int> {
   proved require @has(place.variable(:file)), @has(place.variable(part))
 
   if @get(place.variable(part)) is some(:rows(rows)) { return rows }
