@@ -31,7 +31,6 @@ pub data Half { file: Frozen<Value>?, rows: Frozen<Value>?, own: Frozen<Value>? 
 // Returns none for a part that's left unset. This mustn't fail, since a slice also stacks columns
 // that it has no use for, and those can differ from the full script's.
 pub fn stack_part(part: Part, upper: Half, lower: Half) -> Frozen<Value>? {
-  if upper.own is none and lower.own is none { return none }
   (top, bottom) = (upper.side(), lower.side())
   match part {
     :order => {

@@ -6,12 +6,12 @@ part proofs/equivalence
 
 import ./computation { Files }
 import ./meaning {
-  Memory, after_block, after_loop, after_statement, empty_memory, lookup, max_passes, stored,
-  value_of,
+  Memory, after_block, after_loop, after_statement, carried, dataset_at, empty_memory, lookup,
+  max_passes, stored, value_of,
 }
 import ./program { Statement }
 import ./step { Step, Work }
-import ./variable { Variable }
+import ./variable { Part, Place, Value, Variable }
 
 // On any data, if `full` runs successfully, so does `short`, and it ends with the same table.
 pub spec fn reproduces(full: [Statement], short: [Statement], output: Text) -> Bool {
@@ -133,17 +133,37 @@ fn check_step(step: Step, edit live: Set<Variable>) {
   claim is_enough_for(step, live, old live)
 
   if step.target.replaced_place() is some(place) {
-    replaced = live.filter_map(
-      variable => if variable.location() is some((at, part)) and at == place { part } else { none }
-    )
-    live.retain(variable => variable.place() != place)
-    for origin in step.work.action.origins() {
-      live.extend(replaced.map(part => origin.variable(part)))
-    }
+    carry_back(place, step.work.action.origins(), edit live)
   }
 
   live.swap_remove(step.target)
   live.extend(step.work.reads)
+}
+
+// Each live part of a dataset that's replaced is live in those that it's carried over from instead.
+fn carry_back(place: Place, origins: [Place], edit live: Set<Variable>) {
+  claim every variable in old live {
+    if variable.location() is some((at, part)) and at == place {
+      every origin in origins { live.has(origin.variable(part)) }
+    } else {
+      live.has(variable)
+    }
+  }
+
+  replaced = live.filter(variable => variable.place() == place).keys()
+  live.retain(variable => variable.place() != place)
+  spec others = live
+  for done, variable in replaced {
+    invariant includes(live, others)
+    invariant every earlier in replaced[..done] {
+      if earlier.location() is some((_, part)) {
+        every origin in origins { live.has(origin.variable(part)) }
+      }
+    }
+
+    (_, part) = variable.location() else panic("it's part of a dataset")
+    live.extend(origins.map(origin => origin.variable(part)))
+  }
 }
 
 // Grows `live` until it has all that one pass needs from the pass before.

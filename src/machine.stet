@@ -2,7 +2,8 @@
 import ./appending { Half, stack_part }
 import ./computation { Files, compute }
 import ./meaning {
-  Memory, Save, after_block, after_loop, after_statement, empty_memory, lookup, max_passes, stored,
+  Memory, Save, after_block, after_loop, after_statement, appended, appended_part, appended_parts,
+  carried, dataset_at, empty_memory, latest_save, lookup, max_passes, parts_of_either, stored,
   value_of,
 }
 import ./panel { Panel }
@@ -19,6 +20,12 @@ pub type State {
   results: Map<Variable, Frozen<Value>> = Map(),
   saves: ProofOnly<[Save]> = proof_only([]),
 }
+  claim every name: Text {
+    identical(
+      latest_save(@saves, name),
+      if @saved.get(name) is some(parts) { SpecMap.of(parts) } else { SpecMap() },
+    )
+  }
 
 data Stopped { site: Size, message: Text }
 
@@ -78,14 +85,16 @@ fn State.set(edit self, step: Step, take value: Frozen<Value>) {
     }
     some((:saved(name), part)) => {
       var parts = if part is :file { @carry(step.work.action) } else { @parts_at(:saved(name)) }
+      @saves = proof_only(stored(memory_of(self), step, value).saves)
       parts[part] = value
-      @saves = proof_only(@saves + [Save { name, dataset: SpecMap.of(parts) }])
       @saved[name] = parts
     }
   }
 }
 
 fn State.carry(self, action: Action) -> Parts {
+  claim identical(SpecMap.of(result), carried(memory_of(self), action))
+
   match action {
     :copy_of(place) => @parts_at(place)
     :append(name) => stack_parts(@dataset, @parts_at(:saved(name)))
@@ -94,22 +103,52 @@ fn State.carry(self, action: Action) -> Parts {
 }
 
 fn stack_parts(top: Parts, bottom: Parts) -> Parts {
+  claim identical(SpecMap.of(result), appended(SpecMap.of(top), SpecMap.of(bottom)))
+
+  parts = top.keys() + bottom.keys().filter(part => not top.has(part))
+  prove top.keys() == SpecMap.of(top).keys() and bottom.keys() == SpecMap.of(bottom).keys()
+  prove bottom.keys().filter(part => not top.has(part))
+    == SpecMap.of(bottom).keys().filter(part => not SpecMap.of(top).has(part))
   var stacked = Parts()
-  for part in top.keys() + bottom.keys().filter(part => not top.has(part)) {
-    if stack_part(part, half_of(top, part), half_of(bottom, part)) is some(value) {
-      stacked[part] = value
-    }
+  for at, part in parts {
+    invariant identical(
+      SpecMap.of(stacked),
+      appended_parts(SpecMap.of(top), SpecMap.of(bottom), parts[..at]),
+    )
+
+    prove parts[..at + 1][..at] == parts[..at]
+    value = stacked_part(top, bottom, part) else continue
+    spec next = SpecMap.of(stacked).with_entry(part, value)
+    prove identical(next, appended_parts(SpecMap.of(top), SpecMap.of(bottom), parts[..at + 1]))
+    set_part(edit stacked, part, value)
+    prove identical(SpecMap.of(stacked), next)
   }
 
+  prove parts == parts_of_either(SpecMap.of(top), SpecMap.of(bottom))
+  prove parts[..parts.size] == parts
+  prove identical(SpecMap.of(stacked), appended_parts(SpecMap.of(top), SpecMap.of(bottom), parts))
   stacked
 }
 
-fn half_of(parts: Parts, part: Part) -> Half {
-  Half { file: parts.get(:file), rows: parts.get(:rows), own: parts.get(part) }
+fn set_part(edit parts: Parts, part: Part, take value: Frozen<Value>) {
+  claim identical(SpecMap.of(parts), SpecMap.of(old parts).with_entry(part, old value))
+
+  parts[part] = value
+}
+
+fn stacked_part(top: Parts, bottom: Parts, part: Part) -> Frozen<Value>? {
+  proved require top.has(part) or bottom.has(part)
+  claim identical(result, appended_part(SpecMap.of(top), SpecMap.of(bottom), part))
+
+  upper = Half { file: top.get(:file), rows: top.get(:rows), own: top.get(part) }
+  lower = Half { file: bottom.get(:file), rows: bottom.get(:rows), own: bottom.get(part) }
+  stack_part(part, upper, lower)
 }
 
 // The values are shared, so this copies no data.
 fn State.parts_at(self, place: Place) -> Parts {
+  claim identical(SpecMap.of(result), dataset_at(memory_of(self), place))
+
   match place {
     :current => @dataset
     :saved(name) => @saved.get(name) else Map()

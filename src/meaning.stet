@@ -1,5 +1,6 @@
 // What a program does, in the form that proofs use. None of this is run: the machine is proved to
 // follow it, and the check of a slice is proved against it. A result of none is a failed run.
+import ./appending { Half, stack_part }
 import ./computation { Files, compute }
 import ./panel { Panel }
 import ./program { Statement }
@@ -50,7 +51,47 @@ pub spec fn stored(memory: Memory, step: Step, value: Frozen<Value>) -> Memory {
 
 // What a dataset starts with, when this action replaces it.
 pub spec fn carried(memory: Memory, action: Action) -> Values {
-  if action is :copy_of(place) { dataset_at(memory, place) } else { SpecMap() }
+  match action {
+    :copy_of(place) => dataset_at(memory, place)
+    :append(name) => appended(memory.dataset, latest_save(memory.saves, name))
+    else => SpecMap()
+  }
+}
+
+pub spec fn appended(top: Values, bottom: Values) -> Values {
+  claim every part: Part {
+    identical(result.get(part), appended_part(top, bottom, part))
+  }
+
+  appended_parts(top, bottom, parts_of_either(top, bottom))
+}
+
+pub spec fn parts_of_either(top: Values, bottom: Values) -> [Part] {
+  top.keys() + bottom.keys().filter(part => not top.has(part))
+}
+
+pub spec fn appended_parts(top: Values, bottom: Values, parts: [Part]) -> Values {
+  claim every part: Part {
+    identical(
+      result.get(part),
+      if parts.has(part) { appended_part(top, bottom, part) } else { none },
+    )
+  }
+
+  last = parts.last() else return SpecMap()
+  earlier = appended_parts(top, bottom, parts[..parts.size - 1])
+  value = appended_part(top, bottom, last) else return earlier
+  earlier.with_entry(last, value)
+}
+
+// Unlike `compute`, this is also called on values that differ between a script and its slice. That
+// it then doesn't panic is only tested.
+pub spec fn appended_part(top: Values, bottom: Values, part: Part) -> Frozen<Value>? {
+  if not top.has(part) and not bottom.has(part) { return none }
+  upper = Half { file: top.get(:file), rows: top.get(:rows), own: top.get(part) }
+  lower = Half { file: bottom.get(:file), rows: bottom.get(:rows), own: bottom.get(part) }
+  if stack_part(part, upper, lower) returns value { return value }
+  none
 }
 
 // The proofs assume nothing of `compute`, except that equal arguments end in the same way. A step

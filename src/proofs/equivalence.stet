@@ -56,13 +56,76 @@ spec fn block_leaves_alone(block: [Statement], live: Set<Variable>) -> Bool {
   every start: Memory, files: Files { matches(after_block(block, start, files), start, live) }
 }
 
-spec fn overwrites(step: Step, variable: Variable) -> Bool {
-  variable == step.target or (step.target is :file and variable.is_in_dataset())
+// Whether agreeing on `before` is enough to agree on this variable after the step.
+spec fn is_settled(step: Step, variable: Variable, before: Set<Variable>) -> Bool {
+  if variable == step.target { return true }
+  if variable.location() is some((place, part)) and step.target.replaced_place() == place {
+    return every origin in step.work.action.origins() { before.has(origin.variable(part)) }
+  }
+
+  before.has(variable)
 }
 
 spec fn is_enough_for(step: Step, before: Set<Variable>, after: Set<Variable>) -> Bool {
-  has_reads(before, step.work)
-    and every variable in after { overwrites(step, variable) or before.has(variable) }
+  has_reads(before, step.work) and every variable in after { is_settled(step, variable, before) }
+}
+
+// What a step does to each variable.
+proof fn lookup_stored(memory: Memory, step: Step, value: Frozen<Value>, variable: Variable) {
+  claim identical(
+    lookup(stored(memory, step, value), variable),
+    if variable == step.target {
+      value
+    } else if variable.location() is some((place, part)) and step.target.replaced_place() == place {
+      carried(memory, step.work.action).get(part)
+    } else {
+      lookup(memory, variable)
+    },
+  )
+}
+
+proof fn same_carried(work: Work, part: Part, a: Memory, b: Memory, live: Set<Variable>) {
+  require agree(a, b, live), has_reads(live, work)
+  require every origin in work.action.origins() { live.has(origin.variable(part)) }
+  claim identical(carried(a, work.action).get(part), carried(b, work.action).get(part))
+
+  if work.action is :append(name) {
+    same_part(:current, :file, a, b, live)
+    same_part(:current, :rows, a, b, live)
+    same_part(:current, part, a, b, live)
+    same_part(:saved(name), :file, a, b, live)
+    same_part(:saved(name), :rows, a, b, live)
+    same_part(:saved(name), part, a, b, live)
+  }
+}
+
+proof fn same_part(place: Place, part: Part, a: Memory, b: Memory, live: Set<Variable>) {
+  require agree(a, b, live), live.has(place.variable(part))
+  claim identical(dataset_at(a, place).get(part), dataset_at(b, place).get(part))
+}
+
+proof fn same_stored(
+  step: Step,
+  value: Frozen<Value>,
+  a: Memory,
+  b: Memory,
+  before: Set<Variable>,
+  after: Set<Variable>,
+) {
+  require agree(a, b, before), is_enough_for(step, before, after)
+  claim agree(stored(a, step, value), stored(b, step, value), after)
+
+  prove every variable in after {
+    identical(lookup(stored(a, step, value), variable), lookup(stored(b, step, value), variable))
+  } by {
+    lookup_stored(a, step, value, variable)
+    lookup_stored(b, step, value, variable)
+    if variable != step.target
+        and variable.location() is some((place, part))
+        and step.target.replaced_place() == place {
+      same_carried(step.work, part, a, b, before)
+    }
+  }
 }
 
 proof fn same_value(work: Work, a: Memory, b: Memory, live: Set<Variable>, files: Files) {
@@ -98,6 +161,9 @@ proof fn paired_steps(
     }
   } by {
     same_value(step.work, a, b, before, files)
+    if value_of(step.work, a, files) is some(value) {
+      same_stored(step, value, a, b, before, after)
+    }
   }
 }
 
