@@ -19,6 +19,11 @@ pub type DataFile = readable(Frozen<Dataset>) | unreadable(Text)
 
 // `values` has the value of each variable in `work.reads`.
 pub fn compute(work: Work, values: [Frozen<Value>?], files: Files) -> Frozen<Value> {
+  // A `save`, or a `load` of saved data, passes the file on as it is.
+  claim if succeeds and work.action is :copy_of(place) {
+    work.reads.find(place.variable(:file)) is some(at) and identical(values[at], result)
+  }
+
   inputs = Inputs(work.reads, values)
   value: Value = match work.action {
     :load(name) => :file(open(name, files))
