@@ -56,6 +56,7 @@ pub proof fn loads_what_was_saved(
   if after_statement(save, start, files) is some(saved) {
     block_keeps_save(between, name, saved, files)
     if after_block(between, saved, files) is some(later) {
+      // The load is the same kind of copy as the save, the other way.
       copies_exactly(load, :saved(name), :current, later, files)
     }
   }
@@ -65,10 +66,6 @@ proof fn copies_exactly(statement: Statement, from: Place, to: Place, start: Mem
   require is_copy(statement, from, to)
   claim if after_statement(statement, start, files) is some(end) {
     has_same_parts(dataset_at(end, to), dataset_at(start, from))
-  }
-
-  if statement.kind is :step(step) and value_of(step.work, start, files) is some(value) {
-    prove identical(lookup(start, from.variable(:file)), value)
   }
 }
 
