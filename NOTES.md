@@ -18,6 +18,9 @@ None.
 7. Any table that `slice` shows me is the one that the written slice makes on my data.
 8. Loading a saved dataset gives me the data exactly as it was at its latest `save`, whatever has run
    since.
+9. The same script and data give me the same numbers on every run.
+10. A `draw` gives every remaining row a number that's at least 0 and below 1, and changes no other
+    column.
 
 ## Other rules
 - The script's language is the one in LANGUAGE.md. Stata and R aren't read.
@@ -31,13 +34,16 @@ None.
 - A data file's path can have `./`, but it can't be absolute or have `..`, even to come back inside.
 - A data file that's missing or damaged is an error only if the run gets to it.
 - Only the rows that are left decide whether an `append` mixes numbers and text in a column. Once it
-  has, dropping rows or appending more doesn't mend that column, but a `derive` or a `merge` can
-  replace it. A `replace` reads it, and a `save` doesn't.
+  has, dropping rows or appending more doesn't mend that column, but a `derive`, a `draw` or a
+  `merge` can replace it. A `replace` reads it, and a `save` doesn't.
 - An appended column that's missing in every row holds text if it did on either side.
 - A `collapse` isn't shortened if its `by` comes from a placeholder. A placeholder that stands for
   several measures counts as one, and is kept or cut whole.
 - The header lists a column that's merged from a saved dataset, if that took it from a loaded or
   appended file. It doesn't list one that's merged straight from a file.
+- A `draw` whose column isn't needed is still kept if a needed one follows it with no `seed` between,
+  since it uses up numbers. So is whatever decides how many rows it has, but not a sort before it.
+- A `draw` with no rows left uses no numbers, but still needs a `seed`.
 - A long id that ends in a bare point, such as `9007199254740993.`, is text too.
 - A number is printed with all of its whole part, even if that has more than six digits. One that's
   closer to 0 than 1e-95 is printed in full, with an exponent.
