@@ -47,6 +47,27 @@ A `collapse` needs `by`, and each measure needs `as`. No name can be repeated am
 measures. Every measure is worked out from the data before the collapse, so `mean(wage) as wage` is
 fine. With no measures, `collapse by state` leaves just the keys.
 
+## Random numbers
+
+| Statement | What it does |
+|-|-|
+| `seed EXPRESSION` | Starts the run's one sequence of random numbers, or starts it afresh. Like `let`, it takes a single value, and needs no data. Anything but a whole number from 0 to 2147483647 is an error. |
+| `draw u` | Makes a column, or overwrites one. Each remaining row, in the current order, gets the sequence's next number, which is at least 0 and below 1. |
+
+So `draw u` and then `keep if u < 0.1` keeps about a tenth of the rows. A `draw` is an error if no data
+has been loaded, or if this run hasn't yet reached a `seed`. The sequence is no part of a dataset, so
+`load`, `save` and the end of a `preserve` leave it alone.
+
+The numbers come from SplitMix64. The state starts as the seed. For each number, modulo 2^64:
+
+    state = state + 0x9E3779B97F4A7C15
+    z = (state xor (state >> 30)) * 0xBF58476D1CE4E5B9
+    z = (z xor (z >> 27)) * 0x94D049BB133111EB
+    z = z xor (z >> 31)
+
+The number is (z >> 11) / 2^53. From seed 1234567, the first z is 6457827717110365317, and its number is
+printed as 0.350080.
+
 ## Tables
 
 Each `table` statement adds a panel to the table that it names. A caption in quotes may follow the
@@ -68,7 +89,7 @@ Each block is closed by `end`, on a line of its own.
 |-|-|
 | `if CONDITION`, with an optional `else` | The condition is a single value, such as `count() > 30`. A missing one is an error. |
 | `while CONDITION` | Repeats for as long as such a condition is true. |
-| `preserve` | Puts the dataset back as it was when the block ends. Scalars, tables and saved data aren't put back. |
+| `preserve` | Puts the dataset back as it was when the block ends. Scalars, tables, saved data and the random sequence aren't put back. |
 | `for v in wage, hours, 1990..1995` | Runs once for each value. A range includes both ends, and its numbers have no leading zeros. |
 | `proc name(a, b)` | Defines a procedure, outside any block. `call name(wage, 0.05)` runs it. It has to end above the line that calls it, so there's no recursion. |
 
@@ -88,7 +109,7 @@ as `log(0)`. The exceptions are `0 and missing`, which is false, and `1 or missi
 Missing text compares as `""`. A comparison that has the word `missing` as one side, even in brackets or
 through a placeholder, is a mistake in the script: write `is_missing(x)`.
 
-A script can't derive, merge or collapse into a column called `missing` or `not`. If a loaded or
+A script can't derive, draw, merge or collapse into a column called `missing` or `not`. If a loaded or
 appended file has one, it can be listed, sorted by and grouped by, but that word is an error wherever it
 could mean the column.
 
@@ -100,5 +121,5 @@ could mean the column.
 | Other order functions | `row()`, which counts from 1, `lag(x)`, `lead(x)`, and `running_sum(x)`, which skips missing values |
 
 Sums and regressions add their rows in the loaded file's order, however they've been sorted, and
-take appended data in the order that it was appended. So a sort can affect a table only through `list`
-or a function that depends on the order.
+take appended data in the order that it was appended. So a sort can affect a table only through `list`,
+`draw` or a function that depends on the order.

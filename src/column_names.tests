@@ -10,7 +10,7 @@ const language_words = `
   load merge on derive replace if keep drop sort by desc let table summarize as list regress else
   while preserve for in proc call end missing or and not log exp sqrt abs floor round pow least
   greatest is_missing choose count sum mean sd min max median quantile first last row lag lead
-  running_sum save append collapse
+  running_sum save append collapse seed draw
   `
 
 // Returns the cells of table t when NAME is replaced by this name, or none if the script is
@@ -34,6 +34,7 @@ test "renaming a column leaves the table as it was, or else is refused" {
     "load \"plain\"\nmerge \"named\" on id: NAME",
     "load \"named\"\ncollapse max(NAME) as NAME by id",
     "load \"plain\"\nappend \"named\"",
+    "load \"plain\"\nseed 1\ndraw NAME",
   )
 
   use = each(
@@ -43,6 +44,7 @@ test "renaming a column leaves the table as it was, or else is refused" {
     "table t summarize sum(NAME - 1), max(2 * NAME)",
     "sort by NAME desc\ntable t list NAME",
     "table t summarize count() by NAME",
+    "seed floor(max(NAME) * 9)\ndraw u\ntable t list u",
     "collapse by NAME\ntable t list NAME",
     "collapse sum(NAME) as NAME, count() as n by id\ntable t list NAME, n",
   )

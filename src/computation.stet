@@ -9,6 +9,7 @@ import ./needs { can_bring, can_evaluate, can_make }
 import ./panel { Panel, Series, Stack }
 import ./problem { Problem, problem }
 import ./regression
+import ./sequence { Sequence }
 import ./step { Content, Lookup, Measure, PanelRequest, SortKey, Work }
 import ./stored
 import ./variable { Inputs, Place, Value }
@@ -36,6 +37,9 @@ pub fn compute(work: Work, values: [Frozen<Value>?], files: Files) -> Frozen<Val
     :measure(formula, keys) =>
       :column(stored.whole(Scope(inputs, keys).evaluate(formula, :per_group)))
     :scalar(formula) => :scalar(Scope(inputs, []).evaluate(formula, :per_group))
+    :seed(formula) => :sequence(Sequence(Scope(inputs, []).evaluate(formula, :per_group)))
+    :draw => :column(stored.whole(draw(inputs)))
+    :advance => :sequence(inputs.sequence().after(inputs.rows().size))
     :test(condition) => :truth(holds(condition, inputs))
     :keep(condition, group_by) => :rows(keep(condition, group_by, inputs))
     :sort(keys) => :rows(sort(keys, inputs))
@@ -118,6 +122,13 @@ fn spread(values: Column, rows: [Int], inputs: Inputs) -> Column {
   var positions = List<Int?>.filled(inputs.file().row_count, none)
   for at, row in rows { positions[row] = at }
   values.gather(positions.size, row => positions[row])
+}
+
+fn draw(inputs: Inputs) -> Column {
+  proved require inputs.has(:rows), inputs.has(:order), inputs.has(:sequence)
+
+  rows = inputs.rows()
+  :numbers(inputs.sequence().draw(rows, inputs.order()))
 }
 
 fn group_keys(keys: [Text], inputs: Inputs) -> Dataset {

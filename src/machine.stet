@@ -13,7 +13,7 @@ import ./variable { Part, Place, Value, Variable }
 
 type Parts = Map<Part, Frozen<Value>>
 
-// A `load` starts `dataset` afresh, while saved data, scalars and tables last for the whole run.
+// A `load` starts `dataset` afresh, while everything else lasts for the whole run.
 pub type State {
   dataset: Parts = Map(),
   saved: Map<Text, Parts> = Map(),

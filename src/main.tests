@@ -868,3 +868,125 @@ test "a collapse whose rows alone matter keeps none of its measures" with scenar
     }
   })
 }
+
+fn with_wages(script: Str, scene: fn()) {
+  with_tool(() => {
+    write_file("data/w.csv", "id,age,wage\n1,34,20\n2,17,8\n3,51,31\n4,28,14\n5,45,26\n")
+    write_file("paper.script", script)
+    scene()
+  })
+}
+
+test "a draw picks a random subsample" with scenarios {
+  script = """
+    seed 1234567
+    load "w.csv"
+    draw u
+    table numbers list id, u
+    keep if u < 0.5
+    table sample list id, wage
+    """
+  with_wages(script, () => {
+    expect run_command("run paper.script --data data") == CommandResult {
+      stdout: """
+        Table numbers: list id, u
+        id         u
+         1  0.350080
+         2  0.173644
+         3  0.532207
+         4  0.249008
+         5  0.889529
+
+        Table sample: list id, wage
+        id  wage
+         1    20
+         2     8
+         4    14
+
+        """,
+    }
+  })
+}
+
+test "draws follow the current order, and a seed starts them afresh" with scenarios {
+  script = """
+    load "w.csv"
+    drop if age < 18
+    sort by wage desc
+    seed 0
+    draw u
+    draw wage
+    seed count() - 4
+    draw seed
+    seed 2147483647
+    draw draw
+    table t list id, u, wage, seed, draw
+    """
+  with_wages(script, () => {
+    expect run_command("run paper.script --data data") == CommandResult {
+      stdout: """
+        Table t: list id, u, wage, seed, draw
+        id          u      wage       seed       draw
+         3   0.883311  0.106347   0.883311   0.382724
+         5   0.431528  0.327326   0.431528  0.0370249
+         1  0.0264338  0.173868  0.0264338   0.395369
+         4   0.970882  0.771547   0.970882   0.871871
+
+        """,
+    }
+  })
+}
+
+test "the sequence is no part of a dataset" with scenarios {
+  script = """
+    seed 42
+    load "w.csv"
+    save all
+    preserve
+      keep if age > 40
+      draw u
+      table older list id, u
+    end
+    keep if age > 99
+    draw u
+    load all
+    draw u
+    table everyone list id, u
+    """
+  with_wages(script, () => {
+    expect run_command("run paper.script --data data") == CommandResult {
+      stdout: """
+        Table older: list id, u
+        id         u
+         3  0.741565
+         5  0.159910
+
+        Table everyone: list id, u
+        id          u
+         1   0.278601
+         2   0.344191
+         3  0.0380302
+         4   0.868228
+         5   0.218405
+
+        """,
+    }
+  })
+}
+
+test "a bad seed, or a draw with no seed or no data, is reported with its line" with scenarios {
+  (script, message) = each(
+    (
+      "load \"w.csv\"\nif count() > 100\n  seed 1\nend\ndraw u\ntable t list id, u\n",
+      "5: this run hasn't reached a `seed` yet",
+    ),
+    (
+      "load \"w.csv\"\ntable t list id\nseed mean(wage)\ndraw u\ntable t list u\n",
+      "3: a seed has to be a whole number from 0 to 2147483647",
+    ),
+    ("seed 1\ndraw u\n", "2: no data has been loaded"),
+  )
+  with_wages(script, () => {
+    expect run_command("run paper.script --data data") == failure(1, "paper.script:{message}")
+  })
+}

@@ -15,7 +15,9 @@ pub spec fn action_needs(action: Action, variable: Variable) -> Bool {
     :group_keys(keys) => rows_need(keys, variable)
     :derive(value, group_by) | :measure(value, group_by) | :keep(value, group_by) =>
       rows_need(group_by, variable) or expression_needs(value, variable)
-    :scalar(value) | :test(value) => expression_needs(value, variable)
+    :scalar(value) | :seed(value) | :test(value) => expression_needs(value, variable)
+    :draw => variable is :file | :rows | :order | :sequence
+    :advance => variable is :file | :rows | :sequence
     :sort(keys) => variable is :file | :order
       or (variable is :column(name) and any key in keys { key.column == name })
     :add_panel(request) =>

@@ -45,6 +45,12 @@ test "a saved name is apart from those of columns, scalars, tables and files" {
   expect table_after(["load workers"]) == "line 2: no data has been saved as `workers`"
 }
 
+test "saved data can be called seed or draw" {
+  name = each("seed", "draw")
+  expect table_after(["save {name}", "load {name}", "append {name}", "table t summarize count()"])
+    == "count() / 10"
+}
+
 test "a name is unknown until this run has saved it" {
   expect table_after(["if 0", "save s", "end", "load s"]) == "line 5: no data has been saved as `s`"
   expect table_after(["load s", "save s"]) == "line 2: no data has been saved as `s`"

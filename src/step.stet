@@ -16,6 +16,9 @@ pub type Action =
   | group_keys(List<Text>)           // A file with a row for each group, which has just the keys.
   | measure(Expression, List<Text>)  // A column of that file.
   | scalar(Expression)
+  | seed(Expression)
+  | draw     // A column of the sequence's next numbers.
+  | advance  // The sequence without those.
   | test(Expression)
   | keep(Expression, List<Text>)
   | sort(List<SortKey>)
@@ -61,6 +64,8 @@ pub fn parse(text: Str) -> List<Step> {
   if eat_keyword(edit line, "collapse") { return parse_whole_collapse(edit line) }
   actions = if eat_keyword(edit line, "append") {
     parse_append(edit line)
+  } else if eat_keyword(edit line, "draw") {
+    parse_draw(edit line)
   } else {
     [parse_action(edit line)]
   }
@@ -134,6 +139,8 @@ fn parse_action(edit line: Scanner) -> (Variable, Action) {
   } else if eat_keyword(edit line, "let") {
     expect_symbol(edit line, "$")
     (:scalar(read_name(edit line, "a scalar's name")), :scalar(parse_assigned(edit line)))
+  } else if eat_keyword(edit line, "seed") {
+    (:sequence, :seed(expression.parse(edit line)))
   } else if eat_keyword(edit line, "keep") {
     (:rows, :keep(parse_if(edit line), parse_grouping(edit line)))
   } else if eat_keyword(edit line, "drop") {
@@ -156,6 +163,12 @@ fn parse_append(edit line: Scanner) -> List<(Variable, Action)> {
     :file(name) => [(:saved(scratch, :file), :load(name)), (:file, :append(scratch))]
     :saved(name) => [(:file, :append(name))]
   }
+}
+
+fn parse_draw(edit line: Scanner) -> List<(Variable, Action)> {
+  name = read_name(edit line, "a column's name")
+  check_new_column(name)
+  [(:column(name), :draw), (:sequence, :advance)]
 }
 
 fn parse_whole_collapse(edit line: Scanner) -> List<Step> {
@@ -320,7 +333,9 @@ fn Reads.add_action(edit self, action: Action) {
       @add_rows_of(group_by)
       @add_expression(value)
     }
-    :scalar(value) | :test(value) => @add_expression(value)
+    :scalar(value) | :seed(value) | :test(value) => @add_expression(value)
+    :draw => @variables.extend([:file, :rows, :order, :sequence])
+    :advance => @variables.extend([:file, :rows, :sequence])
     :sort(keys) => {
       // The order covers dropped rows too, so it doesn't depend on which those are.
       @variables.extend([:file, :order])

@@ -5,6 +5,7 @@ fn short_name(variable: Variable) -> Text {
     :order => "ORDER"
     :column(name) => name
     :scalar(name) => "${name}"
+    :sequence => "SEQUENCE"
     :output(name) => "[{name}]"
     :saved(name, part) => "{name}.{short_name(Place.current.variable(part))}"
   }
@@ -29,6 +30,8 @@ test "what each statement writes and reads" {
   expect flow("replace x = 0 if y < 0 by g") == "x <- FILE ROWS g x y"
   expect flow("let $k = $j + 1") == "$k <- $j"
   expect flow("let $k = quantile(x, $p)") == "$k <- $p FILE ROWS x"
+  expect flow("seed $j + 1") == "SEQUENCE <- $j"
+  expect flow("draw x") == "x <- FILE ORDER ROWS SEQUENCE; SEQUENCE <- FILE ROWS SEQUENCE"
   expect flow("keep if x") == "ROWS <- FILE ROWS x"
   expect flow("drop if count() < 2 by g, h") == "ROWS <- FILE ROWS g h"
   expect flow("sort by x desc, y") == "ORDER <- FILE ORDER x y"
@@ -48,6 +51,9 @@ test "mistakes are explained" {
   expect flow("load") == "expected a file's name in quotes or a saved name at the end of the line"
   expect flow(`save "a"`) == "expected a name for the data at `\"a\"`"
   expect flow("replace x = 1") == "expected `if` at the end of the line"
+  expect flow("seed") == "expected a value at the end of the line"
+  expect flow("draw u by g") == "expected the end of the line at `by g`"
+  expect flow("draw not") == "`not` has a meaning of its own, so a column can't be given that name"
   expect flow("let k = 1") == "expected `$` at `k = 1`"
   expect flow("keep if x = 1") == "expected the end of the line at `= 1`"
   expect flow("let $k = 1{" + 1".repeat(1000)}") == "this is nested more than 500 levels deep"

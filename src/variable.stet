@@ -8,6 +8,7 @@ import ./column { Column }
 import ./dataset { Dataset }
 import ./panel { Stack }
 import ./problem { problem }
+import ./sequence { Sequence }
 import ./stored { Stored }
 
 pub type Variable =
@@ -16,6 +17,7 @@ pub type Variable =
   | order  // All the rows, even dropped ones, in their sorted order. If unset, the file's order.
   | column(Text)
   | scalar(Text)
+  | sequence           // The random numbers that are still to come.
   | output(Text)       // A table, with the panels that it has so far.
   | saved(Text, Part)  // Like one of the first four, but in the dataset that has this name.
 
@@ -34,7 +36,7 @@ pub fn Variable.place(self) -> Place? {
 
 // That dataset, and which part of it this is.
 pub fn Variable.location(self) -> (Place, Part)? {
-  claim (result is none) == (self is :scalar(_) | :output(_))
+  claim (result is none) == (self is :scalar(_) | :sequence | :output(_))
   claim if result is some((place, part)) { @place() == place and place.variable(part) == self }
 
   match self {
@@ -43,7 +45,7 @@ pub fn Variable.location(self) -> (Place, Part)? {
     :order => (:current, :order)
     :column(name) => (:current, :column(name))
     :saved(name, part) => (:saved(name), part)
-    :scalar(_) | :output(_) => none
+    :scalar(_) | :sequence | :output(_) => none
   }
 }
 
@@ -67,6 +69,7 @@ pub type Value =
   | rows(List<Int>)
   | column(Stored)
   | scalar(Column)  // It has one row.
+  | sequence(Sequence)
   | panels(Frozen<Stack>)
   | truth(Bool)
 
@@ -146,4 +149,11 @@ pub fn Inputs.scalar(self, name: Str) -> read Column {
 
   some(:scalar(value)) = @get(:scalar(name)) else fail problem("`${name}` hasn't been set")
   value
+}
+
+pub fn Inputs.sequence(self) -> Sequence {
+  proved require @has(:sequence)
+
+  some(:sequence(rest)) = @get(:sequence) else fail problem("this run hasn't reached a `seed` yet")
+  rest
 }
