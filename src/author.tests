@@ -100,7 +100,7 @@ fn Author.write_step(edit self, words: Words) {
   value = @value(words, false)
   output =
     @pick(["t", "u", "of_{x}", "t{words.count}"]) + @pick(["", "", "", " \"Panel #{words.count}\""])
-  match @rng.below(23) {
+  match @rng.below(26) {
     0..=2 => @lines.push("let {@scalar()} = {@pick([value, value, "$j + 1", "3"])}")
     3 | 4 => @lines.push(
       "table {output} summarize {value}, {@value(words, false, 1)} as y{@grouping(words)}"
@@ -114,6 +114,8 @@ fn Author.write_step(edit self, words: Words) {
       @lines.append(["table {output} regress {x} on {regressors}", "end"])
     }
     8..=10 => @write_stage(words)
+    11 => @lines.push("seed {@pick([words.count, "count()", "choose({side(value)} > 9, 7, 0)"])}")
+    12 | 13 => @lines.push("draw {@pick([x, "wage", "spare"])}")
     else => @lines.push(@data_step(words))
   }
 }
@@ -234,7 +236,7 @@ pub fn random_script(seed: u64) -> List<Text> {
     author.finish_block(1, words)
   }
 
-  author.lines.append([`load "workers.csv"`, "let $j = 1", "let $k = 2"])
+  author.lines.append([`load "workers.csv"`, "let $j = 1", "let $k = 2", "seed 2027"])
   author.lines.append(["for n in 1..3", "save s\{n}", "end"])
   author.write_block(0, Words { procedures: 3 })
   author.lines

@@ -48,6 +48,13 @@ test "a slice may not leave out an append, or what it needs from either side" {
   expect accepts(["-derive y = 1", "-sort by x", "save s", "append s", "table t summarize sum(x)"])
 }
 
+test "a slice may not leave out a seed or a draw that a later draw goes on from" {
+  needed = each("-seed 2", "-draw y", "-preserve\n-draw y\n-end", "-drop if y", "-sort by y")
+  expect not accepts(["seed 1"] + needed.lines() + ["draw x", "table t summarize sum(x)"])
+  expect not accepts(["seed 1", "-drop if y", "draw y", `load "a"`, "draw x", "table t list x"])
+  expect accepts(["-seed 1", "-draw y", "seed 2", "draw x", "-draw y", "table t list x"])
+}
+
 test "a slice may not leave out what a condition, a later pass or a restore depends on" {
   expect not accepts(["-let $a = 1", "if $a", "table t summarize 1", "end"])
   expect not accepts(["-let $a = 1", "if 1", "let $a = 2", "end", "table t summarize $a"])

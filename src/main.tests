@@ -990,3 +990,70 @@ test "a bad seed, or a draw with no seed or no data, is reported with its line" 
     expect run_command("run paper.script --data data") == failure(1, "paper.script:{message}")
   })
 }
+
+test "a slice has just the seeds and draws that its table needs" with scenarios {
+  script = """
+    load "w.csv"
+    derive log_wage = log(wage)
+    seed 2027
+    draw u
+    derive placebo = u < 0.5
+    table placebo summarize mean(wage), count() by placebo
+    draw noise
+    table noisy summarize mean(log_wage + noise)
+    table pay summarize mean(log_wage)
+    """
+  with_wages(script, () => {
+    placebo = run_command("slice paper.script placebo --data data")
+    expect placebo.exit_code == 0 and placebo.stderr.contains("they make exactly this table")
+    expect placebo.stdout == """
+      # Table placebo, sliced from paper.script
+      # Columns taken from loaded data: wage
+      load "w.csv"                                            # line 1
+      seed 2027                                               # line 3
+      draw u                                                  # line 4
+      derive placebo = u < 0.5                                # line 5
+      table placebo summarize mean(wage), count() by placebo  # line 6
+
+      """
+
+    pay = run_command("slice paper.script pay --data data")
+    expect pay.exit_code == 0 and pay.stderr.contains("they make exactly this table")
+    expect pay.stdout == """
+      # Table pay, sliced from paper.script
+      # Columns taken from loaded data: wage
+      load "w.csv"                        # line 1
+      derive log_wage = log(wage)         # line 2
+      table pay summarize mean(log_wage)  # line 9
+
+      """
+  })
+}
+
+test "a pass that has its own seed is sliced without the others" with scenarios {
+  script = `
+    load "w.csv"
+    let $base = 100
+    for r in 1..3
+      seed $base + {r}
+      draw u
+      table trial{r} summarize sum(wage * (u < 0.5)) as treated
+    end
+    `
+  with_wages(script, () => {
+    trial2 = run_command("slice paper.script trial2 --data data")
+    expect trial2.exit_code == 0 and trial2.stderr.contains("they make exactly this table")
+    expect trial2.stdout == `
+      # Table trial2, sliced from paper.script
+      # Columns taken from loaded data: wage
+      load "w.csv"                                                 # line 1
+      let $base = 100                                              # line 2
+      for r in 2                                                   # line 3, keeping 1 of 3
+        seed $base + {r}                                           # line 4
+        draw u                                                     # line 5
+        table trial{r} summarize sum(wage * (u < 0.5)) as treated  # line 6
+      end                                                          # line 7
+
+      `
+  })
+}

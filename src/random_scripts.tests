@@ -120,13 +120,13 @@ const language = `
   % |log(|exp(|sqrt(|abs(|floor(|round(|pow(|least(|greatest(|is_missing(|choose(|count(|sum(
   mean(|sd(|min(|max(|median(|quantile(|first(|last(|row(|lag(|lead(|running_sum(
   save s1|save s{n}|load s2|load s{n}|merge firms|append s1|append s{n}|append "{f}
-  collapse by| as age by|keeping 0 of
+  collapse by| as age by|keeping 0 of|seed 2027|seed count|seed {n}|draw wage|draw {c}|draw spare
   `
 
 test "most random scripts run and make tables, and their slices use the whole language" {
   set_time_limit(120s)
-  compared = List.filled_by(300, seed => u64(seed)).flat_map(seed => check_slices(seed))
-  expect compared.size > 1800
+  compared = List.filled_by(700, seed => u64(seed)).flat_map(seed => check_slices(seed))
+  expect compared.size > 4200
   words = language.lines().flat_map(line => line.split('|').list())
   expect words.filter(word => not compared.any(slice => slice.contains(word))) == []
 }

@@ -219,6 +219,59 @@ test "a column can reach the table by way of several passes and saves" {
   ])
 }
 
+test "a draw needs the latest seed, the draws since then and the order" {
+  expect_kept([
+    `+load "a"`,
+    " seed 1",
+    " draw early",
+    "+let $k = max(y)",
+    "+seed $k",
+    "+draw other",
+    " derive x = overwritten",
+    "+sort by z",
+    "+draw x",
+    " draw late",
+    " seed 3",
+    "+table t summarize sum(x)",
+  ])
+}
+
+test "an earlier draw is kept with whatever decides how many numbers it uses" {
+  expect_kept([
+    "+seed 1",
+    `+load "a"`,
+    `+append "b"`,
+    "+derive old = age > 65",
+    " derive unread = 1",
+    "+preserve",
+    "+  drop if old",
+    "+  draw u",
+    "   keep if u < 0.5",
+    "   table other list u",
+    "end",
+    "+collapse by g",
+    "+draw u",
+    `+load "c"`,
+    "+draw x",
+    "+table t summarize sum(x)",
+  ])
+}
+
+test "a seed that may not be reached doesn't end the need for earlier ones" {
+  block = each("+if $c", "+while $c")
+  expect_kept(["+seed 1", "+draw u", block, "+  seed 2", "end", "+draw x", "+table t list x"])
+  expect_kept([" seed 1", " draw u", "+preserve", "+  seed 2", "end", "+draw x", "+table t list x"])
+}
+
+test "a draw later in a loop is kept for the next pass, unless that has its own seed" {
+  expect_kept(["+seed 1", "+while $c", "+  draw x", "+  table t list x", "+  draw u", "end"])
+  expect_kept(["+while $c", "+  seed 1", "+  draw x", "+  table t list x", "   draw u", "end"])
+}
+
+test "a saved column needs no draw that came after it" {
+  expect_kept(["+seed 1", "+draw x", "+save s", " draw x", "+load s", "+table t list x"])
+}
+
 test "the columns that come from the data are listed" {
   script = expansion.parse("load \"a\"\nderive x = b + a\nderive y = c\ndrop if d\ntable t list x")
   expect select(script, "t")?.loaded_columns == ["a", "b", "d"]
