@@ -4,7 +4,8 @@ import ./step { Step, Work }
 import ./variable { Part, Place, Variable }
 
 // The first vertices are the program's sites. Each of the others is either a join, which stands for
-// a variable that has several possible sources, or stands for a variable that no step has set.
+// a variable that has several possible sources, or stands for a drawn column, or for a variable
+// that no step has set.
 pub type Vertex = Size
 
 pub type Graph {
@@ -72,6 +73,13 @@ fn Graph.walk_block(edit self, block: [Statement]) {
 // A part that's carried into another dataset keeps its sources. Whatever reads it there reads the
 // file too, and so needs this step.
 fn Graph.walk_step(edit self, site: Vertex, step: Step) {
+  // A draw may be needed just for the numbers that it uses up, and then the order doesn't matter.
+  // So only its column needs that. The site gets the rest from the line's other step.
+  if step.work.action is :draw {
+    @set_source(step.target, @add_vertex([site] + @sources(step.work.reads)))
+    return
+  }
+
   @add_reads(site, step.work)
   if step.target.replaced_place() is some(place) {
     origins = step.work.action.origins()

@@ -132,6 +132,13 @@ fn check_pair(
 fn check_step(step: Step, edit live: Set<Variable>) {
   claim is_enough_for(step, live, old live)
 
+  // If a draw's column is never read, it's enough that the step succeeds, which it does in any
+  // order.
+  if step.work.action is :draw and step.target is :column(_) and not live.has(step.target) {
+    live.extend([:file, :rows, :sequence])
+    return
+  }
+
   if step.target.replaced_place() is some(place) {
     carry_back(place, step.work.action.origins(), edit live)
   }

@@ -55,6 +55,14 @@ test "a slice may not leave out a seed or a draw that a later draw goes on from"
   expect accepts(["-seed 1", "-draw y", "seed 2", "draw x", "-draw y", "table t list x"])
 }
 
+test "a slice may leave out a sort before a draw only if that draw's column isn't read" {
+  before: List<Str> = ["seed 1", "-sort by y", "draw u"]
+  after: List<Str> = [`load "a"`, "draw x", "table t summarize sum(x), $k"]
+  expect accepts(before + ["let $k = count()"] + after)
+  expect not accepts(before + ["let $k = sum(u)"] + after)
+  expect not accepts(["-seed 1", "draw u", "table t summarize 1"])
+}
+
 test "a slice may not leave out what a condition, a later pass or a restore depends on" {
   expect not accepts(["-let $a = 1", "if $a", "table t summarize 1", "end"])
   expect not accepts(["-let $a = 1", "if 1", "let $a = 2", "end", "table t summarize $a"])

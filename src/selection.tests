@@ -257,6 +257,19 @@ test "an earlier draw is kept with whatever decides how many numbers it uses" {
   ])
 }
 
+test "a draw that's kept only for the numbers that it uses up needs no sort" {
+  expect_kept([
+    `+load "a"`,
+    ` merge "restricted" on id: z`,
+    " sort by z",
+    "+seed 1",
+    "+draw u",
+    `+load "b"`,
+    "+draw x",
+    "+table t summarize sum(x)",
+  ])
+}
+
 test "a seed that may not be reached doesn't end the need for earlier ones" {
   block = each("+if $c", "+while $c")
   expect_kept(["+seed 1", "+draw u", block, "+  seed 2", "end", "+draw x", "+table t list x"])
