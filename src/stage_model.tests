@@ -7,7 +7,7 @@ import ./problem { ScriptError }
 import ./slicer
 
 // Every dataset has id, g and x. Its y can hold numbers or text, be mixed, or not be there.
-type Entry = missing | number(Int) | text(Text)
+type Entry = missing | number(F64) | text(Text)
 data Row { id: Int, g: Int, x: Int?, y: Entry = :missing }
 type Presence = absent | readable | mixed
 data Data { rows: List<Row>, y: Presence }
@@ -28,13 +28,15 @@ type Edit =
   | drop_first_group
   | number_rows
   | word_second_group
+  | seed(u8)
+  | draw
   | preserve
   | end
 
 fn contents(file: File) -> Data {
   rows = List.filled_by(4, at => {
     y: Entry = match file {
-      :numbered if at % 2 == 0 => :number(at)
+      :numbered if at % 2 == 0 => :number(F64(at))
       :worded if at > 1 => :text("w{at}")
       else => :missing
     }
@@ -81,12 +83,27 @@ fn line_for(change: Edit) -> Text {
     :drop_first_group => "drop if g == 0"
     :number_rows => "derive y = row()"
     :word_second_group => `derive y = choose(g == 1, "one", "")`
+    :seed(number) => "seed {number}"
+    :draw => "draw y"
     :preserve => "preserve"
     :end => "end"
   }
 }
 
-data Model { current: Data, saved: Map<Name, Data> = Map(), preserved: List<Data> = [] }
+data Model {
+  current: Data,
+  saved: Map<Name, Data> = Map(),
+  preserved: List<Data> = [],
+  state: u64 = 7,
+}
+
+fn Model.next_number(edit self) -> F64 {
+  @state = @state +% 0x9E3779B97F4A7C15
+  var z = (@state ^ (@state >> 30)) *% 0xBF58476D1CE4E5B9
+  z = (z ^ (z >> 27)) *% 0x94D049BB133111EB
+  z = z ^ (z >> 31)
+  F64(z >> 11) / 9007199254740992.0
+}
 
 fn Model.data_of(self, source: Source) -> Data? {
   match source {
@@ -140,11 +157,16 @@ fn Model.apply(edit self, change: Edit) -> ()? {
     :drop_odd => @current.rows = rows.filter(row => row.id % 2 == 0)
     :drop_first_group => @current.rows = rows.filter(row => row.g != 0)
     :number_rows => @current = Data {
-      rows: List.filled_by(rows.size, at => Row { ..rows[at], y: :number(at + 1) }),
+      rows: List.filled_by(rows.size, at => Row { ..rows[at], y: :number(F64(at + 1)) }),
       y: :readable,
     }
     :word_second_group => @current = Data {
       rows: rows.map(row => Row { ..row, y: if row.g == 1 { :text("one") } else { :missing } }),
+      y: :readable,
+    }
+    :seed(number) => @state = number
+    :draw => @current = Data {
+      rows: rows.map(row => Row { ..row, y: :number(@next_number()) }),
       y: :readable,
     }
     :preserve => @preserved.push(@current)
@@ -159,7 +181,7 @@ fn number_cell(number: Int?) -> Cell { number.map(n => Cell.number(F64(n).bits()
 fn entry_cell(entry: Entry) -> Cell {
   match entry {
     :missing => :missing
-    :number(number) => number_cell(number)
+    :number(number) => :number(number.bits())
     :text(text) => :text(text)
   }
 }
@@ -175,7 +197,7 @@ fn listed(lines: [Text], names: Str) -> List<List<Cell>> {
 test "stages act as if whole rows were copied, in the full script and in its slice" (
   changes: List<Edit>,
 ) {
-  var model = Model { current: contents(:plain) }, lines: List<Text> = [`load "plain"`]
+  var model = Model { current: contents(:plain) }, lines: List<Text> = ["seed 7", `load "plain"`]
   for change in changes {
     // Otherwise the rows could double again and again.
     if change is :append(_) and model.current.rows.size > 50 { continue }
@@ -200,4 +222,8 @@ test "stages act as if whole rows were copied, in the full script and in its sli
   } else {
     expect listed(lines, "y") fails ScriptError { .. }
   }
+
+  // The next number shows how many have been used since the latest seed.
+  expect listed(lines + [`load "plain"`, "keep if id == 0", "draw y"], "y")
+    == [[Cell.number(model.next_number().bits())]]
 }
