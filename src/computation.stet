@@ -1,4 +1,6 @@
 // Carries out one action. Its result depends on nothing but its inputs and the data files.
+part proofs/computation
+
 import ./appending { Side }
 import ./column { Column, missing, normalized }
 import ./dataset { Dataset }
@@ -127,8 +129,8 @@ fn spread(values: Column, rows: [Int], inputs: Inputs) -> Column {
 fn draw(inputs: Inputs) -> Column {
   proved require inputs.has(:rows), inputs.has(:order), inputs.has(:sequence)
 
-  rows = inputs.rows()
-  :numbers(inputs.sequence().draw(rows, inputs.order()))
+  row_count = inputs.file().row_count
+  :numbers(inputs.sequence().draw(row_count, inputs.rows(), inputs.order()))
 }
 
 fn group_keys(keys: [Text], inputs: Inputs) -> Dataset {

@@ -4,7 +4,16 @@ import ./column { Column, missing, normalized }
 import ./problem { problem }
 import ./stored { Stored }
 
-pub data Dataset { row_count: Size, columns: Map<Text, Stored> }
+// A list can hold no more rows than this.
+pub type RowCount = Int where 0 <= it <= Size.max_items()
+
+pub data Dataset { row_count: RowCount, columns: Map<Text, Stored> }
+
+pub fn Dataset.all_rows(self) -> List<Int> {
+  claim every row in result { 0 <= row < @row_count }
+
+  List.filled_by(@row_count, row => Int(row))
+}
 
 // A float tells whole numbers apart only up to this many digits.
 const exact_digits = 15

@@ -4,7 +4,7 @@
 // may still read them.
 part proofs/equivalence
 
-import ./computation { Files }
+import ./computation { Files, draws_in_any_order }
 import ./meaning {
   Memory, after_block, after_loop, after_statement, carried, dataset_at, empty_memory, lookup,
   max_passes, stored, value_of,
@@ -130,7 +130,7 @@ fn check_pair(
 }
 
 fn check_step(step: Step, edit live: Set<Variable>) {
-  claim is_enough_for(step, live, old live)
+  claim is_enough_for(step, live, old live) or is_unread_draw(step, live, old live)
 
   // If a draw's column is never read, it's enough that the step succeeds, which it does in any
   // order.

@@ -1,6 +1,7 @@
 // The run's one sequence of random numbers, which comes from SplitMix64.
 import splitmix
 import ./column { Column, missing }
+import ./dataset { RowCount }
 import ./problem { problem }
 
 pub type Sequence { state: u64 }
@@ -23,18 +24,30 @@ pub fn Sequence.after(self, count: Size) -> Sequence {
   Sequence { state: @state +% u64(count) *% splitmix.increment }
 }
 
-// Gives the next numbers to `rows`, as they come in `order`. That has all of the file's rows, and
-// the dropped ones are missing in the result.
-pub fn Sequence.draw(self, rows: [Int], order: [Int]) -> List<F64> {
-  var is_left = List.filled(order.size, false)
+// Returns a column in which `rows` have the next numbers, as they come in `order`, and the file's
+// other rows are missing. No order can make this panic, since a slice may leave out a sort.
+pub fn Sequence.draw(self, row_count: RowCount, rows: [Int], order: [Int]) -> List<F64> {
+  require every row in rows { 0 <= row < row_count }
+  claim never panics
+  claim result.size == row_count and every row in rows { 0.0 <= result[row] < 1.0 }
+
+  var is_left = List.filled(row_count, false)
   for row in rows { is_left[row] = true }
 
-  var numbers = List.filled(order.size, missing), state = @state
-  for row in order {
-    if is_left[row] { numbers[row] = fraction(splitmix.next(edit state)) }
-  }
+  var turns = List.filled(row_count, Size(0))
+  for turn, row in order.filter(row => is_left.get(row) == true) { turns[row] = turn }
 
-  numbers
+  List.filled_by(row_count, row => if is_left[row] {
+    @after(turns[row]).next_number()
+  } else {
+    missing
+  })
 }
 
-fn fraction(bits: u64) -> F64 { F64(bits >> 11) / F64(1 << 53) }
+fn Sequence.next_number(self) -> F64 { fraction(splitmix.mix(@after(1).state)) }
+
+fn fraction(bits: u64) -> F64 {
+  claim 0.0 <= result < 1.0
+
+  F64(bits >> 11) / F64(1 << 53)
+}

@@ -1,7 +1,7 @@
 import ./samples { table_after }
 
 test "the numbers are SplitMix64's, to the last bit" {
-  expect Sequence(:numbers([1234567.0])).draw([0], [0])
+  expect Sequence(:numbers([1234567.0])).draw(1, [0], [0])
     == [F64(6457827717110365317 >> 11) / 9007199254740992.0]
 }
 

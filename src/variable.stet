@@ -128,7 +128,7 @@ fn Inputs.row_list(self, part: Part, place: Place) -> List<Int> {
   proved require @has(place.variable(:file)), @has(place.variable(part))
 
   if @get(place.variable(part)) is some(:rows(rows)) { return rows }
-  List.filled_by(@file(place).row_count, row => Int(row))
+  @file(place).all_rows()
 }
 
 pub fn Inputs.column(self, name: Str, place: Place = :current) -> Frozen<Column> {

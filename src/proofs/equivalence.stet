@@ -70,6 +70,17 @@ spec fn is_enough_for(step: Step, before: Set<Variable>, after: Set<Variable>) -
   has_reads(before, step.work) and every variable in after { is_settled(step, variable, before) }
 }
 
+// The two runs may put different numbers in this column, but neither reads them.
+spec fn is_unread_draw(step: Step, before: Set<Variable>, after: Set<Variable>) -> Bool {
+  step.work.action is :draw
+    and step.target is :column(_)
+    and not after.has(step.target)
+    and includes(before, after)
+    and before.has(:file)
+    and before.has(:rows)
+    and before.has(:sequence)
+}
+
 // What a step does to each variable.
 proof fn lookup_stored(memory: Memory, step: Step, value: Frozen<Value>, variable: Variable) {
   claim identical(
@@ -152,7 +163,8 @@ proof fn paired_steps(
   before: Set<Variable>,
   after: Set<Variable>,
 ) {
-  require full.kind == :step(step), short.kind == :step(step), is_enough_for(step, before, after)
+  require full.kind == :step(step), short.kind == :step(step)
+  require is_enough_for(step, before, after) or is_unread_draw(step, before, after)
   claim simulates(full, short, before, after)
 
   prove every a: Memory, b: Memory, files: Files {
@@ -160,11 +172,37 @@ proof fn paired_steps(
       matches(after_statement(full, a, files), after_statement(short, b, files), after)
     }
   } by {
-    same_value(step.work, a, b, before, files)
-    if value_of(step.work, a, files) is some(value) {
-      same_stored(step, value, a, b, before, after)
+    if is_unread_draw(step, before, after) {
+      unread_draws(step, a, b, before, after, files)
+    } else {
+      same_value(step.work, a, b, before, files)
+      if value_of(step.work, a, files) is some(value) {
+        same_stored(step, value, a, b, before, after)
+      }
     }
   }
+}
+
+proof fn unread_draws(
+  step: Step,
+  a: Memory,
+  b: Memory,
+  before: Set<Variable>,
+  after: Set<Variable>,
+  files: Files,
+) {
+  require agree(a, b, before), is_unread_draw(step, before, after)
+  claim if value_of(step.work, a, files) is some(ours) {
+    value_of(step.work, b, files) is some(theirs)
+      and agree(stored(a, step, ours), stored(b, step, theirs), after)
+  }
+
+  draws_in_any_order(
+    step.work,
+    step.work.reads.map(variable => lookup(a, variable)),
+    step.work.reads.map(variable => lookup(b, variable)),
+    files,
+  )
 }
 
 proof fn paired_branches(
