@@ -18,6 +18,10 @@ claim never uses write except [slice_script, run_script, list_tables]
 claim never uses read_files except [slice_script, run_script]
 claim never uses read_data_file except [read_files]
 
+// Nothing but a script's own seeds can decide its random numbers.
+claim never uses Random
+claim never uses Clock
+
 // Cuts an analysis script down to what one of its tables needs.
 type Command =
   | slice(script: cli.File, name: Text, SliceOptions)  // write the script for the table NAME

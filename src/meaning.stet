@@ -1,6 +1,6 @@
 // What a program does, in the form that proofs use. None of this is run: the machine is proved to
 // follow it, and the check of a slice is proved against it. A result of none is a failed run.
-part proofs/meaning
+part proofs/meaning, proofs/drawing
 
 import ./appending { Half, stack_part }
 import ./computation { Files, compute }
