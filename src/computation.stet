@@ -1,6 +1,4 @@
 // Carries out one action. Its result depends on nothing but its inputs and the data files.
-part proofs/computation
-
 import ./appending { Side }
 import ./column { Column, missing, normalized }
 import ./dataset { Dataset }
@@ -131,6 +129,18 @@ fn draw(inputs: Inputs) -> Column {
 
   row_count = inputs.file().row_count
   :numbers(inputs.sequence().draw(row_count, inputs.rows(), inputs.order()))
+}
+
+// The order can't decide whether a draw succeeds.
+pub proof fn draws_in_any_order(
+  work: Work,
+  a: [Frozen<Value>?],
+  b: [Frozen<Value>?],
+  files: Files,
+) {
+  require work.action is :draw, a.size == work.reads.size, b.size == work.reads.size
+  require every at, variable in work.reads { variable is :order or identical(a[at], b[at]) }
+  claim if compute(work, a, files) returns _ { compute(work, b, files) returns _ }
 }
 
 fn group_keys(keys: [Text], inputs: Inputs) -> Dataset {
