@@ -131,3 +131,32 @@ grep -q ' 20500000$' report
 test "$(grep -c '# line' short)" = 6
 timeout 60 "$PROGRAM" slice stacked over --data data -o short 2> report
 grep -Eq '^ +800000 +40 +99 +1 +20$' report
+
+# A million rows are drawn for in their sorted order, and a draw is repeated on each of many passes.
+cat > drawn <<'END'
+seed 1234567
+load "panel.csv"
+sort by id desc
+draw u
+table first summarize first(u)
+for trial in 1..20
+  draw u
+end
+keep if u < 0.1
+table share summarize round(count() / 10000) as percent
+load "small.csv"
+let $pass = 0
+while $pass < 200000
+  let $pass = $pass + 1
+  seed 1234567
+  draw u
+end
+table passes summarize last(u)
+END
+timeout 60 "$PROGRAM" slice drawn first --data data -o short 2> report
+grep -q '^0.350080$' report
+timeout 60 "$PROGRAM" slice drawn share --data data -o short 2> report
+grep -q '^     10$' report
+timeout 60 "$PROGRAM" slice drawn passes --data data -o short 2> report
+grep -q '^0.173644$' report
+test "$(grep -c '# line' short)" = 8
