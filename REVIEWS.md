@@ -110,3 +110,91 @@ Each of these was seen, and breaks no written rule, but could hurt a user.
   `x` = 5, not 36.
 - **A `while` that never ends hides the full script's failure.** If the slice has one and is run alone,
   the command hangs and prints nothing.
+
+## 2027-01-09, second review, at 68e4e39
+
+Three more bugs: two of cost, and one that refuses a good script. None gives a wrong table, or makes a
+slice differ from its script. The code hasn't changed since the review above, so its bugs still stand.
+
+**Tried.** About 35,000 random scripts whose placeholders stand for whole statements, lists, measures and
+saved names, half of them with a token or two damaged. None crashed or made two different tables, and each
+of the 20,000 slices was its own slice. The 72 that timed out had an endless `while`, or appended data to
+itself over and over. 3,000 regressions, with badly scaled columns, powers of years and dummies, against
+exact fractions, and the printing of 200,000 numbers against exact decimals: all were right. By hand: a
+data file and the script replaced during a run (both versions used the old ones); spellings of `--data`,
+with links in and out of it; odd script names; full and closed outputs; a chain of a million `or`s; three
+million panels; 5,000 columns; 500 regressors; and long loops inside blocks.
+
+### Bugs
+
+**1. An `if` around a long loop makes `slice` take gigabytes, even if the table doesn't need the loop.**
+
+    seed 1
+    if 1
+      for r in 1..10000
+        load "g.csv"
+        draw u
+        collapse mean(x * (u < 0.5)) as m{r} by g
+        save r{r}
+      end
+    end
+    load "g.csv"
+    table t summarize mean(x)
+
+`slice s t`, with no data, should print the last two lines at once. It takes 0.1 s and 49 MB without the
+`if` and its `end`, and `run` takes 0.1 s with them. README.md allows about 1 KB for each statement of each
+pass, which is 40 MB here. With the `if`, it had taken 14 GB after 34 s, and I stopped it. 1,000 passes
+took 0.4 GB, 2,000 took 1.6 GB, and 4,000 took 6.5 GB and 17 s, so 10,000 would need about 40 GB. An author
+who puts a stage for each of 3,000 counties under `if $rebuild` meets it too (3.9 GB), or under `preserve`
+(1.6 GB).
+
+**2. Stacking ten years of small daily files takes over a minute.** Write day1.csv to day3650.csv, each
+with the columns `c0` to `c299` and two rows of 1s.
+
+    load "day1.csv"
+    for d in 2..3650
+      append "day{d}.csv"
+    end
+    table t summarize sum(c1)
+
+`slice s t --data d` gave the right sum, but took 69 s for these 7,300 rows, and `run` took 33 s. It should
+take seconds: loading each file in turn takes 0.2 s, and so does slicing 365 of them with their data. This
+may be the second half of bug 3 above, but wide files meet it after far fewer passes. README.md's "20,000
+datasets ... about 15 seconds" doesn't prepare a user for it.
+
+**3. A `merge` or a `for` is checked too early, so a script that LANGUAGE.md allows is refused.**
+
+    proc old()
+      merge "b.csv" on id
+    end
+    table t summarize 1
+
+`slice s t` should print line 4, since a procedure's statements "are only read, and so only checked, when
+something calls it". It exits with 1 and says ``s:2: expected `:` and the columns to bring in``. So an
+unfinished procedure that nothing calls blocks every table. A loop in it such as `for v in a, b,` or
+`for y in 2020..2010` does the same, though `derive = =` is let through as it should be.
+
+Likewise `merge "b.csv" on {how}`, called with `"id: x"`, gets that error, though placeholders are replaced
+"before a line is read". `collapse {how}` works.
+
+### For the owner to decide
+
+Each of these was seen, and breaks no written rule, but could hurt a user.
+
+- **A `merge` wipes a column that's already there.** If `x` is 5 and 7 for ids 1 and 2, and b.csv has only
+  id 1, `merge "b.csv" on id: x` leaves id 2's `x` missing, without a word.
+- **A list without commas is one value.** `for r in north south` runs once, and `region == "{r}"` then
+  matches no row. `0.1..0.3` and `a..c` are single values too.
+- **One amount of 16 digits makes its column text.** With `gdp` of 980000000000000 and 1200000000000000,
+  `sort by gdp desc` puts the smaller first.
+- **An id that the script builds is rounded.** With `hh` = 123456789012345, `derive id = hh * 100 + p` puts
+  persons 3 and 4 in one group. README.md warns only of ids that are read from a file.
+- **A sum of nothing but missing values is 0,** so a group with no data looks like one with a true zero.
+- **A row of just commas is a row,** as when a spreadsheet leaves some at the end, and `count()` has it.
+- **A missing scalar gets past the ban on comparing with `missing`.** After `let $m = missing`,
+  `drop if x == $m` quietly drops nothing.
+- **Text and missing values don't mix.** `replace s = missing if s == "NA"` stops the run, and has to be
+  written with `""`. So does `s != "x"` on a file where `s` happens to be all blank, and a `merge` on a
+  text key with a file that has only its header.
+- **A lost report isn't an error.** If standard error is on a full disk, `slice --data` exits with 0,
+  though the table and the verdict weren't written.
