@@ -194,6 +194,37 @@ test "a file is an input even if it's only merged or appended, or only the full 
   })
 }
 
+const times = """
+  y,start,stop
+  2,1700000000,1700000075
+  8,1700000600,1700000725
+  7,1700001200,1700001263
+  8,1700001800,1700001817
+  3,1700002400,1700002491
+
+  """
+
+fn not_a_slice(out: Str) -> CommandResult {
+  failure(2, "{out} isn't empty or a slice, so it can't be overwritten")
+}
+
+test "a data file isn't overwritten, however the script names it, with or without --data"
+    with scenarios {
+  (naming, option) = each(
+    (`load "../data/v.csv"`, " --data data"),
+    (`load "/here/data/v.csv"`, " --data data"),
+    ("proc unused()\nload \"v.csv\"\nend", " --data data"),
+    (`load "v.csv"`, ""),
+  )
+  with_tool(() => {
+    write_file("data/v.csv", times)
+    write_file("data/w.csv", "id\n7\n")
+    write_file("paper", "{naming}\nload \"w.csv\"\ntable t list id\n")
+    expect run_command("slice paper t{option} -o data/v.csv") == not_a_slice("data/v.csv")
+    expect read_file("data/v.csv") == times
+  })
+}
+
 test "the slice replaces a file that isn't an input" with scenarios {
   with_tool(() => {
     write_file("data/short", "an earlier slice")
