@@ -1,5 +1,6 @@
 // These tests run the real main on a simulated machine.
-import server/scenarios { CommandResult, read_file, run_command, write_file }
+import file_details
+import server/scenarios { CommandResult, read_file, read_file_bytes, run_command, write_file }
 import ./samples
 
 const paper = """
@@ -222,6 +223,45 @@ test "a data file isn't overwritten, however the script names it, with or withou
     write_file("paper", "{naming}\nload \"w.csv\"\ntable t list id\n")
     expect run_command("slice paper t{option} -o data/v.csv") == not_a_slice("data/v.csv")
     expect read_file("data/v.csv") == times
+  })
+}
+
+table Opening | text: Str {
+  nothing     | ""
+  header      | "# Table "
+  cut_short   | "# Table"
+  lower_case  | "# table "
+  second_line | "\n# Table "
+  marked      | "\u{feff}# Table "
+}
+
+// The script never names this file, so only what it holds can save it.
+test "whatever a file holds, it's replaced if it's empty or a slice, and otherwise left as it is" (
+  opening: Opening,
+  rest: List<u8>,
+  has_data: Bool,
+) with scenarios {
+  contents = concat([opening.text, rest])
+  with_tool(() => {
+    write_file("old", contents)
+    outcome = run_command("slice paper pay -o old{if has_data { " --data data" } else { "" }}")
+    if contents.is_empty() or contents.starts_with("# Table ") {
+      expect outcome.exit_code == 0 and read_file("old") == pay_slice
+    } else {
+      expect outcome == not_a_slice("old") and read_file_bytes("old") == contents
+    }
+  })
+}
+
+test "a file that can't be read is left as it is" with scenarios {
+  contents = each("", pay_slice, times)
+  with_tool(() => {
+    write_file("locked", contents)
+    file_details.chmod("locked", 0o200)
+    outcome = run_command("slice paper pay -o locked")
+    expect outcome.exit_code == 2 and outcome.stderr.contains("locked: access is denied")
+    file_details.chmod("locked", 0o600)
+    expect read_file("locked") == contents
   })
 }
 
