@@ -1,7 +1,9 @@
 # Notes
 
 ## Open questions
-None.
+- A data file or a script that's empty, or begins with `# Table `, can't be told from a slice. So `-o`
+  replaces it, unless it's the script being sliced or a file that this names under `--data`. I took
+  the simple rule to be the meaning of "never destroys my data". Is that right?
 
 ## Rules that must always hold
 1. Whenever the full script runs successfully, the slice runs too, and makes exactly the same table,
@@ -14,7 +16,8 @@ None.
 5. I'm never told that the two versions agree, and `slice --data` never exits with 0, unless both ran
    on my data and did agree.
 6. An author's script can't read outside the data folder, and the slice never overwrites a file
-   that the command was given to read.
+   that the command was given to read. `-o` never destroys my data or my script, however the file is
+   named, with or without `--data`.
 7. Any table that `slice` shows me is the one that the written slice makes on my data.
 8. Loading a saved dataset gives me the data exactly as it was at its latest `save`, whatever has run
    since.
@@ -28,9 +31,11 @@ None.
   cut. Its lines are indented afresh.
 - Origins are lines of the file that was sliced, even if that file is itself a slice.
 - A slice may also add to other tables, where a kept line does that in a kept call or pass.
-- `-o` replaces an existing file, unless that's the script or a file that it names under `--data`.
-  If one of those can't be looked at, as with a link that leaves the folder, no existing file is
-  replaced, even if the run would never get to that one.
+- `-o` refuses even an empty file or a slice if that's the script or a file that it names under
+  `--data`. If one of those can't be looked at, as with a link that leaves the folder, no existing file
+  is replaced, even if the run would never get to that one.
+- `-o` takes `/dev/stdout`, `/dev/stderr`, `/dev/fd/N` and a link straight to one of them for a device,
+  even if the shell has sent that stream to a file.
 - A data file's path can have `./`, but it can't be absolute or have `..`, even to come back inside.
 - A data file that's missing or damaged is an error only if the run gets to it.
 - Only the rows that are left decide whether an `append` mixes numbers and text in a column. Once it

@@ -26,6 +26,9 @@ pub spec fn is_entry_of(source: [Str], entry: Entry) -> Bool {
       or (has_list(source[entry.line - 1]) and narrowing.kept > 0))
 }
 
+// Every slice begins with this, which is how `-o` knows that it may replace one.
+pub const slice_opening: Str = "# Table "
+
 // The marks line up, except after lines that are longer than this.
 const widest_aligned_line = 72
 
@@ -36,7 +39,7 @@ pub fn write(entries: [Entry], loaded_columns: [Text], script_name: Str, output:
       .max()
     else 0
 
-  var text = "# Table {output}, sliced from {printf.replace_control_chars(script_name)}\n"
+  var text = "{slice_opening}{output}, sliced from {printf.replace_control_chars(script_name)}\n"
   if not loaded_columns.is_empty() {
     text.add("# Columns taken from loaded data: {loaded_columns.join(", ")}\n")
   }

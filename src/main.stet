@@ -1,11 +1,13 @@
 // The command line, and all that reads or writes a file.
 import cli
+import file_details
 import io
 import printf
 import system
 import ./computation { DataFile, Files }
 import ./dataset
 import ./expansion
+import ./listing { slice_opening }
 import ./machine
 import ./panel { Panel }
 import ./problem { Problem, ScriptError }
@@ -13,7 +15,7 @@ import ./program { Program }
 import ./slicer { NoSuchTable, Sliced }
 
 // These are the only ways to a file. The claims on each say which files it may touch.
-claim never uses files except [read_script, read_data_file, is_input, write]
+claim never uses files except [read_script, read_data_file, is_input, is_expendable, write]
 claim never uses write except [slice_script, run_script, list_tables]
 claim never uses read_files except [slice_script, run_script]
 claim never uses read_data_file except [read_files]
@@ -202,6 +204,11 @@ fn slice_script(script: cli.File, name: Str, options: SliceOptions) -> u8 {
     }
   }
 
+  // Nor is it saved over anything but an empty file or a slice, whatever the script names.
+  claim before write(out, _) {
+    if out is some(path) { last is_expendable(path) returned true }
+  }
+
   sliced = cut(script, name)
   if options.out is some(out) and is_input(out.path(), script, sliced.full, options.folder) {
     fail Failure {
@@ -210,12 +217,14 @@ fn slice_script(script: cli.File, name: Str, options: SliceOptions) -> u8 {
     }
   }
 
+  check_output(options.out)
   verdict = if options.folder is some(folder) {
     report_on_runs(script, sliced, folder.path())
   } else {
     Report { text: not_run_report }
   }
 
+  check_output(options.out)  // The runs can be long, and the file may have changed meanwhile.
   write(options.out?.path(), sliced.text)
   io.print_error(verdict.text)
   verdict.exit?.code else 0
@@ -277,6 +286,44 @@ fn is_input(out: Path, script: cli.File, full: Program, folder: cli.File?) -> Bo
       message: "can't tell whether the output is an input: {e.unquoted()}",
     }
   }
+}
+
+fn check_output(out: cli.File?) {
+  file = out else return
+  may_replace = is_expendable(file.path()) catch e {
+    fail Failure {
+      exit: :bad_request,
+      message: "can't tell whether the output is a slice: {e.unquoted()}",
+    }
+  }
+
+  if not may_replace {
+    fail Failure {
+      exit: :bad_request,
+      message: "{file.text()} isn't empty or a slice, so it can't be overwritten",
+    }
+  }
+}
+
+// Whether writing here would replace no file, or else one that's empty or a slice.
+fn is_expendable(out: Path) -> Bool {
+  claim never uses files except [files.read]
+
+  found = io.stat(out) else return true
+  if found.kind is not :file or is_stream(out) { return true }
+  file = io.open(out)
+  file.read_exact(0, 1) is none or file.read_exact(0, slice_opening.size) == slice_opening.bytes
+}
+
+// A stream such as /dev/stdout is only added to, even if the shell has sent it to a file.
+fn is_stream(out: Path) -> Bool {
+  names_stream(out.display())
+    or names_stream(file_details.link_target(out) catch io.Error { reason: :invalid, .. } { [] })
+}
+
+fn names_stream(path: [u8]) -> Bool {
+  descriptor = path.strip_prefix("/dev/fd/") else path.strip_prefix("/proc/self/fd/")
+  path is "/dev/stdout" | "/dev/stderr" or descriptor?.to_u64() is not none
 }
 
 const not_run_report = "Neither version was run. To compare them, add --data FOLDER."

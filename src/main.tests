@@ -1,5 +1,6 @@
 // These tests run the real main on a simulated machine.
 import file_details
+import sim
 import server/scenarios { CommandResult, read_file, read_file_bytes, run_command, write_file }
 import ./samples
 
@@ -265,10 +266,33 @@ test "a file that can't be read is left as it is" with scenarios {
   })
 }
 
-test "the slice replaces a file that isn't an input" with scenarios {
+test "a file that appears while the data is being read isn't overwritten" with scenarios {
   with_tool(() => {
-    write_file("data/short", "an earlier slice")
+    names = List.filled_by(100, at => "{at}.csv")
+    for name in names { write_file("data/{name}", times) }
+    write_file("paper", names.map(name => "load \"{name}\"\n").join("") + "table t list y")
+    (outcome, _) = sim.pause_at_file_operation(
+      50,
+      1m,
+      () => run_command("slice paper t --data data -o late"),
+      _ => write_file("late", times),
+    )
+
+    expect outcome == not_a_slice("late") and read_file("late") == times
+  })
+}
+
+test "the slice replaces an earlier one, unless that's the script or a file that it names"
+    with scenarios {
+  with_tool(() => {
+    write_file("data/short", "# Table old, sliced from paper\n")
     expect run_command("slice paper pay --data data -o data/short").exit_code == 0
+    expect read_file("data/short") == pay_slice
+    expect run_command("slice data/short pay -o data/short")
+      == failure(2, "data/short is an input, so it can't be overwritten")
+    write_file("paper", "{paper}\nload \"short\"")
+    expect run_command("slice paper pay --data data -o data/short")
+      == failure(2, "data/short is an input, so it can't be overwritten")
     expect read_file("data/short") == pay_slice
   })
 }
@@ -466,7 +490,7 @@ test "however the full script fails, the table that's shown is the saved slice's
     lines.insert(at, "preserve\nload \"workers.csv\"\n{line}\nend")
     write_file("paper", lines.join("\n"))
     write_file("data/damaged.csv", "a\n\"1")
-    write_file("short", "an earlier slice")
+    write_file("short", "# Table old, sliced from paper\n")
     shown = "{pay_table}\nTable pay: list id\nid\n 2\n 3\n 4\n 5\n"
     expect run_command("slice paper pay --data data -o short") == CommandResult {
       exit_code: 5,

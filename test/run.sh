@@ -34,6 +34,29 @@ done
 expect_exit 0 "$PROGRAM" run paper --data data
 expect_text out 333
 
+# Without --data, a data file is known by what it holds, through any link.
+ln -s data/a.csv linked
+for name in data/a.csv hard linked; do
+  expect_exit 2 "$PROGRAM" slice paper t -o "$name"
+  expect_text err "$name isn't empty or a slice"
+done
+
+# Folders, devices and pipes aren't read, and a stream that's sent to a file is added to it.
+expect_exit 3 "$PROGRAM" slice paper t -o data
+expect_exit 0 "$PROGRAM" slice paper t -o /dev/null
+mkfifo pipe
+timeout 30 cat pipe > piped &
+expect_exit 0 "$PROGRAM" slice paper t -o pipe
+wait $!
+expect_text piped '# Table t'
+ln -s /dev/stdout stream
+for name in /dev/stdout /dev/stderr /dev/fd/1 stream; do
+  echo earlier > log
+  "$PROGRAM" slice paper t -o "$name" >> log 2>&1
+  expect_text log earlier
+  expect_text log '# Table t'
+done
+
 # A link that an author planted in the data can't lead out of it.
 mv data/a.csv secret.csv
 ln -s ../secret.csv data/a.csv
