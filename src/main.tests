@@ -632,6 +632,33 @@ test "a calendar year and its square aren't collinear" with scenarios {
   })
 }
 
+test "two Unix times are fitted, but not with their difference" with scenarios {
+  with_tool(() => {
+    write_file("data/v.csv", times)
+    write_file("paper", "load \"v.csv\"\ntable t regress y on start, stop")
+    expect run_command("run paper --data data") == CommandResult {
+      stdout: """
+        Table t: regress y on start, stop
+        term           estimate  std_error
+        start         0.0111740  0.0525239
+        stop         -0.0109797  0.0531547
+        (constant)      -330230    3768379
+        (rows)                5          .
+        (R squared)   0.0326848          .
+
+        """,
+    }
+
+    write_file(
+      "paper",
+      "load \"v.csv\"\nderive secs = stop - start\ntable t regress y on start, stop, secs",
+    )
+    message = "paper:3: `secs` is collinear with the constant and the columns before it"
+    expect run_command("slice paper t --data data")
+      == failure(1, "{message}. The slice alone fails too: {message}")
+  })
+}
+
 test "a saved dataset comes back as it was at its latest save" with scenarios {
   with_tool(() => {
     write_file("data/w.csv", "id,wage\n1,12\n2,30\n3,8\n4,20\n")

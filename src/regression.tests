@@ -82,3 +82,11 @@ test "a column that follows from the others is refused, in any units and despite
     expect fit(us, [first, second, third]) fails :collinear(2)
   }
 }
+
+test "two calendar years and their difference are refused, however many rows there are" {
+  count = each(1000, 100_000)
+  date = List.filled_by(count, at => F64(20_200 + at % 10) / 10.0)
+  hired = List.filled_by(count, at => F64(20_190 + at % 7) / 10.0)
+  tenure = List.filled_by(count, at => date[at] - hired[at])
+  expect fit(List.filled_by(count, at => F64(at % 17)), [date, hired, tenure]) fails :collinear(2)
+}
