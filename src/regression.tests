@@ -1,3 +1,5 @@
+import random
+
 fn are_close(actual: [F64], expected: [F64]) -> Bool {
   if actual.size != expected.size { return false }
   for at, x in expected {
@@ -89,4 +91,49 @@ test "two calendar years and their difference are refused, however many rows the
   hired = List.filled_by(count, at => F64(20_190 + at % 7) / 10.0)
   tenure = List.filled_by(count, at => date[at] - hired[at])
   expect fit(List.filled_by(count, at => F64(at % 17)), [date, hired, tenure]) fails :collinear(2)
+}
+
+type Digits = Int where 0 <= it <= 15
+type Places = Int where 0 <= it <= 3
+
+// Times near 10^`offset`, spread over 10^`spread`, which end within 10^`gap` of their start.
+// They're counted in the last of their decimal places.
+data Spells { seed: u64, offset: Digits, spread: Digits, gap: Digits, places: Places }
+
+// Returns the starts, the stops and the lengths, each rounded as it would be when read from a file.
+fn Spells.columns(self, count: Size) -> List<List<F64>> {
+  var rng = random.new(@seed)
+  starts = List.filled_by(count, _ => 10.pow(@offset) + rng.below(10.pow(@spread) + 1))
+  lengths = List.filled_by(count, _ => rng.below(10.pow(@gap) + 1))
+  stops = List.filled_by(count, at => starts[at] + lengths[at])
+  [starts, stops, lengths].map(ticks => ticks.map(tick => F64(tick) / F64(10.pow(@places))))
+}
+
+fn expect_refused_in_any_order(columns: [List<F64>]) {
+  outcome = List.filled_by(columns[0].size, at => F64(at % 17))
+  for order in [[0, 1, 2], [0, 2, 1], [1, 0, 2], [1, 2, 0], [2, 0, 1], [2, 1, 0]] {
+    expect fit(outcome, order.map(at => copy columns[at])) fails :collinear(_)
+  }
+}
+
+test "exactly collinear columns are refused in any order, at any size and in any units" (
+  spells: Spells,
+) {
+  columns = spells.columns(each(5, 40, 1000))
+  for power in [-1000, -535, 0, 500, 970] {
+    expect_refused_in_any_order(columns.map(values => values.map(x => x * F64(2).powi(power))))
+  }
+}
+
+test "exactly collinear columns are refused in many rows" {
+  (offset, spread, gap) = each((4, 1, 1), (9, 3, 2), (9, 9, 2), (12, 12, 4), (15, 7, 7))
+  spells = Spells { seed: 1, offset, spread, gap, places: each(0, 3) }
+  expect_refused_in_any_order(spells.columns(100_000))
+}
+
+test "a length that's a little off from its two times is fitted, in any number of rows" {
+  spells = Spells { seed: 1, offset: 9, spread: each(3, 9), gap: 2, places: 0 }
+  var columns = spells.columns(each(5, 1000, 100_000))
+  columns[2][0] += 1.0
+  expect (fit(columns[2], columns).estimates[2] - 1.0).abs() < 1e-3
 }
