@@ -24,6 +24,8 @@
 9. The same script and data give me the same numbers on every run.
 10. A `draw` gives every remaining row a number that's at least 0 and below 1, and changes no other
     column.
+11. A regression never gives estimates for exactly collinear columns, in any order, however large
+    their values and however many rows there are.
 
 ## Other rules
 - The script's language is the one in LANGUAGE.md. Stata and R aren't read.
