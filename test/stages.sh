@@ -28,3 +28,18 @@ end
 load "g.csv"
 table t summarize mean(x)
 END
+
+# Each kind of block is around the loop, and the table needs none of it, or just its last pass.
+for opening in 'if 1' 'if 0
+else' 'while 0' 'preserve'; do
+  passes="$opening
+    for r in 1..20000
+      load \"g.csv\"
+      collapse mean(x) as m{r} by g
+      save r{r}
+    end
+  end"
+  printf '%s\nload "g.csv"\ntable t list x\n' "$passes" | expect_lines 2
+  printf '%s\nload r20000\ntable t list m20000\n' "$passes" |
+    expect_lines $((8 + $(echo "$opening" | wc -l)))
+done
