@@ -58,5 +58,6 @@
 - Lines end with LF or CR LF. A lone CR with text after it is refused, even in a comment.
 - Blocks, calls and expressions can nest 500 deep. Each operator in a chain counts as a level, and so
   does the innermost statement or value.
+- Slicing a loop takes time and memory in proportion to its passes, inside a block as outside.
 - A `while` that never ends isn't detected, in the full script or in a slice that's run alone. Slicing
   without `--data` still works.

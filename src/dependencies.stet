@@ -8,19 +8,28 @@ import ./variable { Part, Place, Variable }
 // that no step has set.
 pub type Vertex = Size
 
+// Where each part of a dataset comes from. Those that aren't in `parts` are inherited from `base`.
+data Stage { parts: Map<Part, Vertex> = Map(), base: Base }
+
+// A position in the graph's `bases`. The first two have no stages behind them.
+type Base = Size
+const data_file: Base = 0
+const no_file: Base = 1  // Under a collapse, or a name that hasn't been saved.
+
 pub type Graph {
   // A site needs the sources of what it reads (data), and the block that it's in (control).
-  pub readonly needs: List<List<Vertex>>,
+  needs: List<List<Vertex>>,
   unset: Map<Variable, Vertex> = Map(),
 
-  // A column that no step has set is taken from its dataset's file, so it has a vertex for each
-  // file. That's a data file, or a collapse's keys, or was made from other files.
-  file_columns: Map<(Text, Vertex), Vertex> = Map(),
-  loads: Set<Vertex> = Set(),
-  made_into: Map<Vertex, List<Vertex>> = Map(),
+  // A base has the stages that meet in it, at an `append` or a block. A part is only traced through
+  // those if the table needs it, since a long loop can have thousands of both stages and parts.
+  bases: List<List<Stage>> = [[], []],
+  inherited: Map<(Part, Base), Vertex> = Map(),
+  inherits: Map<Vertex, (Part, Base)> = Map(),
+  traced: Map<Part, Set<Base>> = Map(),
 
   // Where each variable's value comes from, at the point that the walk has reached.
-  datasets: Map<Place, Map<Part, Vertex>> = Map(),
+  datasets: Map<Place, Stage> = Map(),
   results: Map<Variable, Vertex> = Map(),
 }
 
@@ -29,28 +38,44 @@ pub fn Graph.new(script: Program) -> Graph {
     needs: script.sites.map(site => if site.parent is some(parent) { [parent] } else { [] }),
   }
 
+  // A script that loads nothing still shows which columns it would need.
+  graph.datasets[:current] = Stage { base: data_file }
   graph.walk_block(script.body)
   graph
 }
 
+pub fn Graph.vertex_count(self) -> Size { @needs.size }
+
 // Where a table comes from when the script ends.
 pub fn Graph.output_source(self, name: Str) -> Vertex? { @results.get(:output(name)) }
 
-// The columns that these vertices may take from a loaded or appended file.
-pub fn Graph.loaded_columns(self, is_reached: [Bool]) -> List<Text> {
-  // A script that loads nothing still shows which columns it would need.
-  var waiting = @loads.keys() + (if @unset.get(:file) is some(nothing) { [nothing] } else { [] })
-  var from_data_files = Set<Vertex>()
-  while waiting.pop() is some(file) {
-    if from_data_files.add(file) and @made_into.get(file) is some(later) { waiting.extend(later) }
+// Returns what a vertex needs, though it may leave out some that an earlier call has returned.
+pub fn Graph.follow(edit self, vertex: Vertex) -> List<Vertex> {
+  (part, first) = @inherits.get(vertex) else return @needs[vertex]
+  edit traced = @traced.get_or_insert(part, Set())
+  var sources = List<Vertex>(), waiting: List<Base> = [first]
+  while waiting.pop() is some(base) {
+    if not traced.add(base) { continue }
+    for stage in @bases[base] {
+      if stage.parts.get(part) is some(source) {
+        sources.push(source)
+      } else {
+        waiting.push(stage.base)
+      }
+    }
   }
 
-  var names = Set<Text>()
-  for (name, file), vertex in @file_columns {
-    if is_reached[vertex] and from_data_files.has(file) { names.add(name) }
+  sources
+}
+
+// The columns that have been followed back to a loaded or appended file.
+pub fn Graph.loaded_columns(self) -> List<Text> {
+  var names = List<Text>()
+  for part, bases in @traced {
+    if part is :column(name) and bases.has(data_file) { names.push(name) }
   }
 
-  names.keys().sorted()
+  names.sorted()
 }
 
 fn Graph.walk_block(edit self, block: [Statement]) {
@@ -61,10 +86,10 @@ fn Graph.walk_block(edit self, block: [Statement]) {
       :branch(test, yes, no) => @walk_branch(site, test, yes, no)
       :repeat(test, body) => @walk_loop(site, test, body)
       :preserve(body) => {
-        restored = @changed_by([body]).filter(variable => variable.is_in_dataset())
-        before = @sources(restored)
+        restored = Changes(targets_of([body]).filter(variable => variable.is_in_dataset()))
+        before = @snapshot(restored)
         @walk_block(body)
-        @set_sources(restored, before)
+        @restore(restored, before)
       }
     }
   }
@@ -82,12 +107,11 @@ fn Graph.walk_step(edit self, site: Vertex, step: Step) {
 
   @add_reads(site, step.work)
   if step.target.replaced_place() is some(place) {
-    origins = step.work.action.origins()
-    if step.work.action is :load(_) { @loads.add(site) }
-    for origin in origins { @note_made_into(@source(origin.variable(:file)), site) }
-    carried = Map.of(@parts_set_in(origins).keys(), part => {
-      (copy part, @add_vertex(@sources(origins.map(origin => origin.variable(part)))))
-    })
+    carried = match step.work.action.origins()[..] {
+      [] => Stage { base: if step.work.action is :load(_) { data_file } else { no_file } }
+      [origin] => @stage_at(origin)
+      origins => Stage { base: @add_base(origins.map(origin => @stage_at(origin))) }
+    }
 
     @datasets[place] = carried
   }
@@ -97,85 +121,84 @@ fn Graph.walk_step(edit self, site: Vertex, step: Step) {
 
 fn Graph.walk_branch(edit self, site: Vertex, test: Work, yes: [Statement], no: [Statement]) {
   @add_reads(site, test)
-  changed = @changed_by([yes, no])
-  before = @sources(changed)
+  changed = Changes(targets_of([yes, no]))
+  before = @snapshot(changed)
+  joins = @add_joins(changed)
   @walk_block(yes)
-  after_yes = @sources(changed)
-  @set_sources(changed, before)
+  @add_to_joins(changed, joins)
+  @restore(changed, before)
   @walk_block(no)
-  for at, after_no in @sources(changed) {
-    join = @add_vertex([])
-    @add_to_join(join, changed[at], after_yes[at])
-    @add_to_join(join, changed[at], after_no)
-    @set_source(changed[at], join)
-  }
+  @add_to_joins(changed, joins)
+  @restore(changed, joins)
 }
 
 // At the top of a loop, and after it, a variable comes from before the loop or from the last pass.
 fn Graph.walk_loop(edit self, site: Vertex, test: Work, body: [Statement]) {
-  changed = @changed_by([body])
-  joins = changed.map(_ => @add_vertex([]))
-  for at, before in @sources(changed) { @add_to_join(joins[at], changed[at], before) }
-  @set_sources(changed, joins)
+  changed = Changes(targets_of([body]))
+  joins = @add_joins(changed)
+  @add_to_joins(changed, joins)
+  @restore(changed, joins)
   @add_reads(site, test)
   @walk_block(body)
-  for at, after_pass in @sources(changed) { @add_to_join(joins[at], changed[at], after_pass) }
-  @set_sources(changed, joins)
+  @add_to_joins(changed, joins)
+  @restore(changed, joins)
 }
 
-fn Graph.add_to_join(edit self, join: Vertex, variable: Variable, source: Vertex) {
-  @needs[join].push(source)
-  if variable.replaced_place() is not none { @note_made_into(source, join) }
-}
+// What may have another source once a block has run: whole datasets, and variables outside those.
+data Changes { places: List<Place>, variables: List<Variable> }
 
-fn Graph.note_made_into(edit self, file: Vertex, later: Vertex) {
-  @made_into.get_or_insert(file, []).push(later)
-}
+// The sources of some Changes, in the same order.
+data Snapshot { stages: List<Stage>, vertices: List<Vertex> }
 
-// The variables that may have another source once any of these blocks has run.
-fn Graph.changed_by(self, blocks: [[Statement]]) -> List<Variable> {
-  var changed = Set<Variable>(), origins = Set<Place>()
-  for block in blocks { add_targets(edit changed, edit origins, block) }
-
-  // A dataset that's replaced loses the parts that it had, and may gain any that the blocks can
-  // reach.
-  replaced = changed.filter_map(variable => variable.replaced_place())
-  if replaced.is_empty() { return changed.keys() }
-  var parts = @parts_set_in(replaced + origins.keys())
-  for variable in changed {
-    if variable.location() is some((_, part)) { parts.add(part) }
+fn Changes.new(targets: Set<Variable>) -> Changes {
+  Changes {
+    places: targets.filter_map(variable => variable.replaced_place()),
+    variables: targets.keys().filter(variable => {
+      not (variable.place() is some(place) and targets.has(place.variable(:file)))
+    }),
   }
-
-  for place in replaced {
-    for part in parts { changed.add(place.variable(part)) }
-  }
-
-  changed.keys()
 }
 
-fn add_targets(edit targets: Set<Variable>, edit origins: Set<Place>, block: [Statement]) {
+fn targets_of(blocks: [[Statement]]) -> Set<Variable> {
+  var targets = Set<Variable>()
+  for block in blocks { add_targets(edit targets, block) }
+  targets
+}
+
+fn add_targets(edit targets: Set<Variable>, block: [Statement]) {
   for statement in block {
     match statement.kind {
-      :step(step) => {
-        targets.add(step.target)
-        origins.extend(step.work.action.origins())
-      }
+      :step(step) => targets.add(step.target)
       :branch(_, yes, no) => {
-        add_targets(edit targets, edit origins, yes)
-        add_targets(edit targets, edit origins, no)
+        add_targets(edit targets, yes)
+        add_targets(edit targets, no)
       }
-      :repeat(_, body) | :preserve(body) => add_targets(edit targets, edit origins, body)
+      :repeat(_, body) | :preserve(body) => add_targets(edit targets, body)
     }
   }
 }
 
-fn Graph.parts_set_in(self, places: [Place]) -> Set<Part> {
-  var parts = Set<Part>()
-  for place in places {
-    if @datasets.get(place) is some(dataset) { parts.extend(dataset.keys()) }
-  }
+fn Graph.snapshot(edit self, changed: Changes) -> Snapshot {
+  stages = changed.places.map(place => @stage_at(place))
+  Snapshot { stages, vertices: @sources(changed.variables) }
+}
 
-  parts
+fn Graph.restore(edit self, changed: Changes, sources: Snapshot) {
+  for at, place in changed.places { @datasets[place] = sources.stages[at] }
+  for at, variable in changed.variables { @set_source(variable, sources.vertices[at]) }
+}
+
+// Returns a new base for each dataset and a new join for each variable, with no sources yet.
+fn Graph.add_joins(edit self, changed: Changes) -> Snapshot {
+  stages = changed.places.map(_ => Stage { base: @add_base([]) })
+  Snapshot { stages, vertices: changed.variables.map(_ => @add_vertex([])) }
+}
+
+// Gives the joins the sources at the point that the walk has reached.
+fn Graph.add_to_joins(edit self, changed: Changes, joins: Snapshot) {
+  Snapshot { stages, vertices } = @snapshot(changed)
+  for at, stage in stages { @bases[joins.stages[at].base].push(stage) }
+  for at, vertex in vertices { @needs[joins.vertices[at]].push(vertex) }
 }
 
 fn Graph.add_reads(edit self, site: Vertex, work: Work) {
@@ -188,44 +211,41 @@ fn Graph.add_vertex(edit self, take needs: List<Vertex>) -> Vertex {
   @needs.size - 1
 }
 
+fn Graph.add_base(edit self, take stages: List<Stage>) -> Base {
+  @bases.push(stages)
+  @bases.size - 1
+}
+
+fn Graph.stage_at(self, place: Place) -> Stage { @datasets.get(place) else Stage { base: no_file } }
+
 fn Graph.sources(edit self, variables: [Variable]) -> List<Vertex> {
   variables.map(variable => @source(variable))
 }
 
 fn Graph.source(edit self, variable: Variable) -> Vertex {
-  location = variable.location()
-  known = if location is some((place, part)) {
-    @datasets.get(place)?.get(part)
-  } else {
-    @results.get(variable)
+  if variable.location() is some((place, part)) {
+    if @datasets.get(place)?.parts.get(part) is some(vertex) { return vertex }
+    return @inherit(part, @datasets.get(place)?.base else no_file)
   }
 
-  if (known else @unset.get(variable)) is some(vertex) { return vertex }
-  if location is some((place, :column(name))) {
-    return @file_column(name, @source(place.variable(:file)))
-  }
-
+  if (@results.get(variable) else @unset.get(variable)) is some(vertex) { return vertex }
   added = @add_vertex([])
   @unset[variable] = added
   added
 }
 
-fn Graph.file_column(edit self, name: Str, file: Vertex) -> Vertex {
-  // Which data file it is makes no difference, and a long script can have very many.
-  key = (copy name, if @loads.has(file) { @loads.key_at(0) } else { file })
-  if @file_columns.get(key) is some(vertex) { return vertex }
+fn Graph.inherit(edit self, part: Part, base: Base) -> Vertex {
+  key = (copy part, base)
+  if @inherited.get(key) is some(vertex) { return vertex }
   added = @add_vertex([])
-  @file_columns[key] = added
+  @inherited[key] = added
+  @inherits[added] = key
   added
-}
-
-fn Graph.set_sources(edit self, variables: [Variable], vertices: [Vertex]) {
-  for at, variable in variables { @set_source(variable, vertices[at]) }
 }
 
 fn Graph.set_source(edit self, variable: Variable, vertex: Vertex) {
   if variable.location() is some((place, part)) {
-    @datasets.get_or_insert(place, Map())[part] = vertex
+    @datasets.get_or_insert(place, Stage { base: no_file }).parts[part] = vertex
   } else {
     @results[variable] = vertex
   }

@@ -17,18 +17,18 @@ pub data Selection {
 // Returns none if no statement adds to this table.
 pub fn select(script: Program, output: Str) -> Selection? {
   if not script.table_names.has(output) { return none }
-  graph = Graph(script)
-  var search = Search(script.sites, graph.needs.size)
+  var graph = Graph(script)
+  var search = Search(script.sites, graph.vertex_count())
   search.reach(graph.output_source(output) else panic("some statement adds to this table"))
   while search.waiting.pop() is some(vertex) {
-    for needed in graph.needs[vertex] { search.reach(needed) }
+    for needed in graph.follow(vertex) { search.reach(needed) }
     if vertex < script.sites.size { search.keep(vertex) }
   }
 
   Selection {
     sites: search.kept_sites,
     pieces: search.pieces,
-    loaded_columns: graph.loaded_columns(search.is_reached),
+    loaded_columns: graph.loaded_columns(),
   }
 }
 
