@@ -43,3 +43,63 @@ else' 'while 0' 'preserve'; do
   printf '%s\nload r20000\ntable t list m20000\n' "$passes" |
     expect_lines $((8 + $(echo "$opening" | wc -l)))
 done
+
+# Runs the script on standard input, and checks the last row of its table.
+expect_row() {
+  cat > paper
+  timeout 15 "$PROGRAM" run paper --data data > table || { echo "failed or slow:"; cat paper; exit 1; }
+  tail -n 1 table | grep -Eq "^ *$1\$" || { echo "expected $1 in:"; cat table; exit 1; }
+}
+
+# Ten years of daily files are stacked, each with two rows and 300 columns.
+awk 'BEGIN {
+  header = "c0"; row = "1"
+  for (c = 1; c < 300; c++) { header = header ",c" c; row = row ",1" }
+  for (day = 1; day <= 3650; day++) {
+    file = "data/day" day ".csv"
+    print header "\n" row "\n" row > file
+    close(file)
+  }
+}'
+expect_row 7300 <<'END'
+load "day1.csv"
+for d in 2..3650
+  append "day{d}.csv"
+end
+table t summarize sum(c1)
+END
+
+# A placebo test saves each pass under its own name, and then appends them all.
+expect_lines 15 <<'END'
+seed 1
+load "g.csv"
+for r in 1..20000
+  preserve
+    draw u
+    keep if u < 0.5
+    collapse mean(x) as m, sd(x) as s, count() as n by g
+    save r{r}
+  end
+end
+load r1
+for r in 2..20000
+  append r{r}
+end
+table t summarize mean(m), mean(n)
+END
+
+# Another gathers its passes under one name.
+expect_row 100000 <<'END'
+seed 1
+load "g.csv"
+keep if 0
+save res
+for r in 1..100000
+  load "g.csv"
+  draw u
+  collapse mean(x * (u < 0.5)) as m by g
+  append res
+  save res
+end
+table t summarize count(m)
+END
