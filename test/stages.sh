@@ -6,11 +6,22 @@ set -eu
 mkdir data
 awk 'BEGIN { print "g,x"; for (x = 1; x <= 100; x++) print 1 "," x }' > data/g.csv
 
-# Slices table t of the script on standard input, and checks how many lines are kept.
-expect_lines() {
+# Slices table t of the script on standard input.
+slice() {
   cat > paper
-  timeout 15 "$PROGRAM" slice paper t > short 2> report || { echo "failed or slow:"; cat paper; exit 1; }
+  timeout 20 "$PROGRAM" slice paper t "$@" > short 2> report || { echo "failed or slow:"; cat paper; exit 1; }
+}
+
+# Checks how many lines are kept.
+expect_lines() {
+  slice
   test "$(grep -c '# line' short)" = "$1" || { echo "expected $1 lines in:"; cat short; exit 1; }
+}
+
+# Runs both versions too, and checks the table's last row.
+expect_row() {
+  slice --data data
+  tail -n 3 report | grep -Eq "^ *$1\$" || { echo "expected $1 in:"; tail report; exit 1; }
 }
 
 # A loop that the table doesn't need is under an `if`.
@@ -44,13 +55,6 @@ else' 'while 0' 'preserve'; do
     expect_lines $((8 + $(echo "$opening" | wc -l)))
 done
 
-# Runs the script on standard input, and checks the last row of its table.
-expect_row() {
-  cat > paper
-  timeout 15 "$PROGRAM" run paper --data data > table || { echo "failed or slow:"; cat paper; exit 1; }
-  tail -n 1 table | grep -Eq "^ *$1\$" || { echo "expected $1 in:"; cat table; exit 1; }
-}
-
 # Ten years of daily files are stacked, each with two rows and 300 columns.
 awk 'BEGIN {
   header = "c0"; row = "1"
@@ -70,10 +74,11 @@ table t summarize sum(c1)
 END
 
 # A placebo test saves each pass under its own name, and then appends them all.
-expect_lines 15 <<'END'
+for passes in 20000 50000; do
+  expect_lines 15 <<END
 seed 1
 load "g.csv"
-for r in 1..20000
+for r in 1..$passes
   preserve
     draw u
     keep if u < 0.5
@@ -82,11 +87,13 @@ for r in 1..20000
   end
 end
 load r1
-for r in 2..20000
+for r in 2..$passes
   append r{r}
 end
 table t summarize mean(m), mean(n)
 END
+  grep -q 'collapse mean(x) as m, count() as n by g  # line 7, keeping 2 of 3$' short
+done
 
 # Another gathers its passes under one name.
 expect_row 100000 <<'END'
@@ -102,4 +109,66 @@ for r in 1..100000
   save res
 end
 table t summarize count(m)
+END
+
+# Each pass ends with one row, under its own name. It's in a block, as is all the rest.
+for block in 'if 1' 'while $once' 'preserve'; do
+  expect_row 20000 <<END
+seed 1
+let \$once = 1
+$block
+  for r in 1..20000
+    load "g.csv"
+    let \$once = 1
+    $block
+      let \$once = 0
+      draw u
+      collapse mean(u) as m by g
+      let \$m{r} = mean(m)
+      save r{r}
+    end
+    preserve
+      load "g.csv"
+      save unused{r}
+    end
+  end
+  keep if 0
+  for r in 1..20000
+    append r{r}
+    let \$last = \$m{r}
+    table t summarize \$last
+  end
+  table t summarize count(m)
+end
+END
+done
+
+# Each pass sorts and drops its own rows, which go over the earlier ones or under them.
+printf 'x\n1\n2\n3\n4\n5\n6\n' > data/six.csv
+for gather in 'append all' 'save pass
+load all
+append pass'; do
+  expect_row '6 +2 +500000' <<END
+load "six.csv"
+keep if 0
+save all
+for r in 1..100000
+  load "six.csv"
+  sort by x desc
+  drop if x == 1
+  $gather
+  save all
+end
+table t summarize first(x), last(x), count()
+END
+done
+
+# A row of each daily file is dropped as soon as it's been appended.
+expect_row 3651 <<'END'
+load "day1.csv"
+for d in 2..3650
+  append "day{d}.csv"
+  drop if row() == count()
+end
+table t summarize sum(c1)
 END
