@@ -5,6 +5,7 @@
 part proofs/equivalence
 
 import ./computation { Files, draws_in_any_order }
+import ./live { Live }
 import ./meaning {
   Memory, after_block, after_loop, after_statement, carried, dataset_at, empty_memory, lookup,
   max_passes, stored, value_of,
@@ -52,76 +53,116 @@ pub fn is_faithful(full: [Statement], short: [Statement], kept: Set<Size>, outpu
   claim if result { reproduces(full, short, output) }
   claim if result { is_cut_from(short, full) }
 
-  var live = Set.of([Variable.output(output)])
+  var live = Live()
+  live.add(:output(output))
   check_block(full, short, kept, edit live)
 }
 
 // Each check_ function turns the variables that are live after some code into those live before it.
-fn check_block(
-  full: [Statement],
-  short: [Statement],
-  kept: Set<Size>,
-  edit live: Set<Variable>,
-) -> Bool {
-  claim if result { block_simulates(full, short, live, old live) }
+fn check_block(full: [Statement], short: [Statement], kept: Set<Size>, edit live: Live) -> Bool {
+  claim if result { block_simulates(full, short, live.all, old live.all) }
   claim if result { is_cut_from(short, full) }
 
   var unpaired = short.size
   for at, statement in reverse full {
-    invariant block_simulates(full[at..], short[unpaired..], live, old live)
+    invariant block_simulates(full[at..], short[unpaired..], live.all, old live.all)
     invariant is_cut_from(short[unpaired..], full[at..])
 
     if kept.has(statement.site) {
       if unpaired == 0 { return false }
       unpaired -= 1
-      if not check_pair(statement, short[unpaired], kept, edit live) { return false }
+      if not check_apart(statement, short[unpaired], kept, edit live) { return false }
     } else {
-      if not can_skip(statement, live) { return false }
+      if not can_skip(statement, live, false) { return false }
 
       // The full run moves on alone, and still agrees with the slice on what's live.
-      proof skipped_first(full[at..], short[unpaired..], live, old live)
+      proof skipped_first(full[at..], short[unpaired..], live.all, old live.all)
     }
   }
 
   unpaired == 0
 }
 
-fn check_pair(
-  full: Statement,
-  short: Statement,
-  kept: Set<Size>,
-  edit live: Set<Variable>,
-) -> Bool {
-  claim if result { simulates(full, short, live, old live) }
+// A block's check copies what's live, so it's given just the variables that the block mentions.
+fn check_apart(full: Statement, short: Statement, kept: Set<Size>, edit live: Live) -> Bool {
+  claim if result { simulates(full, short, live.all, old live.all) }
+  claim if result { is_copy_of(short, full) }
+
+  if full.kind is :step(_) { return check_pair(full, short, kept, edit live) }
+  var mentioned = Live()
+  move_mentioned(full, edit live, edit mentioned)
+  if not can_skip(full, live, false) or not can_skip(short, live, false) { return false }
+  spec others = live.all
+  spec after = mentioned.all
+  if not check_pair(full, short, kept, edit mentioned) { return false }
+  live.extend(mentioned.all.keys())
+  proof paired_apart(full, short, mentioned.all, after, others, live.all, old live.all)
+  true
+}
+
+fn move_mentioned(statement: Statement, edit from: Live, edit to: Live) {
+  claim loses_none(from.all, to.all, old from.all, old to.all)
+
+  match statement.kind {
+    :step(step) => {
+      if step.target.replaced_place() is some(place) {
+        for whole in step.work.action.origins() + [place] { to.extend(from.remove_parts_of(whole)) }
+      }
+
+      if from.remove(step.target) { to.add(step.target) }
+      move_reads(step.work, edit from, edit to)
+    }
+    :branch(test, yes, no) => {
+      move_reads(test, edit from, edit to)
+      for inner in yes { move_mentioned(inner, edit from, edit to) }
+      for inner in no { move_mentioned(inner, edit from, edit to) }
+    }
+    :repeat(test, body) => {
+      move_reads(test, edit from, edit to)
+      for inner in body { move_mentioned(inner, edit from, edit to) }
+    }
+    :preserve(body) => for inner in body { move_mentioned(inner, edit from, edit to) }
+  }
+}
+
+fn move_reads(work: Work, edit from: Live, edit to: Live) {
+  claim loses_none(from.all, to.all, old from.all, old to.all)
+
+  for variable in work.reads {
+    if from.remove(variable) { to.add(variable) }
+  }
+}
+
+fn check_pair(full: Statement, short: Statement, kept: Set<Size>, edit live: Live) -> Bool {
+  claim if result { simulates(full, short, live.all, old live.all) }
   claim if result { is_copy_of(short, full) }
 
   match (full.kind, short.kind) {
     (:step(step), :step(short_step)) if step == short_step => {
       check_step(step, edit live)
-      proof paired_steps(full, short, step, live, old live)
+      proof paired_steps(full, short, step, live.all, old live.all)
     }
     (:branch(test, yes, no), :branch(short_test, short_yes, short_no)) if test == short_test => {
       var live_in_no = copy live
       if not check_block(yes, short_yes, kept, edit live) { return false }
       if not check_block(no, short_no, kept, edit live_in_no) { return false }
-      spec live_in_yes = live
-      live.add_all(live_in_no)
+      spec live_in_yes = live.all
+      live.extend(live_in_no.all.keys())
       live.extend(test.reads)
-      proof paired_branches(full, short, live, live_in_yes, live_in_no, old live)
+      proof paired_branches(full, short, live.all, live_in_yes, live_in_no.all, old live.all)
     }
     (:repeat(test, body), :repeat(short_test, short_body)) if test == short_test => {
       live.extend(test.reads)
       if not check_passes(body, short_body, kept, edit live) { return false }
-      proof paired_loops(full, short, live, old live)
+      proof paired_loops(full, short, live.all, old live.all)
     }
     (:preserve(body), :preserve(short_body)) => {
-      restored = live.filter(variable => variable.is_in_dataset())
-      live.retain(variable => not variable.is_in_dataset())
-      spec results = live
+      restored = live.remove_parts_of(:current)
+      spec results = live.all
       if not check_block(body, short_body, kept, edit live) { return false }
-      spec live_in_body = live
-      live.add_all(restored)
-      proof paired_preserves(full, short, live, live_in_body, results, old live)
+      spec live_in_body = live.all
+      live.extend(restored)
+      proof paired_preserves(full, short, live.all, live_in_body, results, old live.all)
     }
     else => return false
   }
@@ -129,12 +170,12 @@ fn check_pair(
   true
 }
 
-fn check_step(step: Step, edit live: Set<Variable>) {
-  claim is_enough_for(step, live, old live) or is_unread_draw(step, live, old live)
+fn check_step(step: Step, edit live: Live) {
+  claim is_enough_for(step, live.all, old live.all) or is_unread_draw(step, live.all, old live.all)
 
   // If a draw's column is never read, it's enough that the step succeeds, which it does in any
   // order.
-  if step.work.action is :draw and step.target is :column(_) and not live.has(step.target) {
+  if step.work.action is :draw and step.target is :column(_) and not live.all.has(step.target) {
     live.extend([:file, :rows, :sequence])
     return
   }
@@ -143,28 +184,27 @@ fn check_step(step: Step, edit live: Set<Variable>) {
     carry_back(place, step.work.action.origins(), edit live)
   }
 
-  live.swap_remove(step.target)
+  live.remove(step.target)
   live.extend(step.work.reads)
 }
 
 // Each live part of a dataset that's replaced is live in those that it's carried over from instead.
-fn carry_back(place: Place, origins: [Place], edit live: Set<Variable>) {
-  claim every variable in old live {
+fn carry_back(place: Place, origins: [Place], edit live: Live) {
+  claim every variable in old live.all {
     if variable.location() is some((at, part)) and at == place {
-      every origin in origins { live.has(origin.variable(part)) }
+      every origin in origins { live.all.has(origin.variable(part)) }
     } else {
-      live.has(variable)
+      live.all.has(variable)
     }
   }
 
-  replaced = live.filter(variable => variable.place() == place).keys()
-  live.retain(variable => variable.place() != place)
-  spec others = live
+  replaced = live.remove_parts_of(place)
+  spec others = live.all
   for done, variable in replaced {
-    invariant includes(live, others)
+    invariant includes(live.all, others)
     invariant every earlier in replaced[..done] {
       if earlier.location() is some((_, part)) {
-        every origin in origins { live.has(origin.variable(part)) }
+        every origin in origins { live.all.has(origin.variable(part)) }
       }
     }
 
@@ -174,14 +214,9 @@ fn carry_back(place: Place, origins: [Place], edit live: Set<Variable>) {
 }
 
 // Grows `live` until it has all that one pass needs from the pass before.
-fn check_passes(
-  full: [Statement],
-  short: [Statement],
-  kept: Set<Size>,
-  edit live: Set<Variable>,
-) -> Bool {
+fn check_passes(full: [Statement], short: [Statement], kept: Set<Size>, edit live: Live) -> Bool {
   claim if result {
-    includes(live, old live) and block_simulates(full, short, live, live)
+    includes(live.all, old live.all) and block_simulates(full, short, live.all, live.all)
   }
 
   claim if result { is_cut_from(short, full) }
@@ -189,48 +224,47 @@ fn check_passes(
   loop {
     var needed = copy live
     if not check_block(full, short, kept, edit needed) { return false }
-    if live.has_all(needed) { return true }
+    if live.all.has_all(needed.all) { return true }
 
-    live.add_all(needed)
+    live.extend(needed.all.keys())
   }
 }
 
-// A statement can be cut if it can't change a live variable.
-fn can_skip(statement: Statement, live: Set<Variable>) -> Bool {
-  claim if result { leaves_alone(statement, live) }
+// A statement can be cut if it can't change a live variable. The dataset doesn't count if it's
+// going to be put back.
+fn can_skip(statement: Statement, live: Live, is_preserved: Bool) -> Bool {
+  claim if result { leaves_alone(statement, live.all, is_preserved) }
 
   match statement.kind {
     :step(step) => {
-      if live.has(step.target) { return false }
-      if step.target.replaced_place() is some(place)
-          and live.any(variable => variable.place() == place) {
-        return false
-      }
+      if is_preserved and step.target.is_in_dataset() { return true }
+      if live.all.has(step.target) { return false }
+      if step.target.replaced_place() is some(place) and live.has_part_of(place) { return false }
     }
     :branch(_, yes, no) => {
-      if not can_skip_all(yes, live) or not can_skip_all(no, live) { return false }
+      if not can_skip_all(yes, live, is_preserved) { return false }
+      if not can_skip_all(no, live, is_preserved) { return false }
     }
     :repeat(_, body) => {
-      if not can_skip_all(body, live) { return false }
-      proof skipped_loop(statement, live)
+      if not can_skip_all(body, live, is_preserved) { return false }
+      proof skipped_loop(statement, live.all, is_preserved)
     }
     :preserve(body) => {
-      results = live.filter(variable => not variable.is_in_dataset())
-      if not can_skip_all(body, results) { return false }
-      proof skipped_preserve(statement, live, results)
+      if not can_skip_all(body, live, true) { return false }
+      proof skipped_preserve(statement, live.all, is_preserved)
     }
   }
 
   true
 }
 
-fn can_skip_all(block: [Statement], live: Set<Variable>) -> Bool {
-  claim if result { block_leaves_alone(block, live) }
+fn can_skip_all(block: [Statement], live: Live, is_preserved: Bool) -> Bool {
+  claim if result { block_leaves_alone(block, live.all, is_preserved) }
 
   for statement in block {
-    if not can_skip(statement, live) { return false }
+    if not can_skip(statement, live, is_preserved) { return false }
   }
 
-  proof skipped_block(block, live)
+  proof skipped_block(block, live.all, is_preserved)
   true
 }

@@ -6,6 +6,18 @@ spec fn includes(larger: Set<Variable>, smaller: Set<Variable>) -> Bool {
   every variable in smaller { larger.has(variable) }
 }
 
+// Each variable that was in one of two sets still is.
+spec fn loses_none(
+  a: Set<Variable>,
+  b: Set<Variable>,
+  old_a: Set<Variable>,
+  old_b: Set<Variable>,
+) -> Bool {
+  every variable: Variable {
+    if old_a.has(variable) or old_b.has(variable) { a.has(variable) or b.has(variable) }
+  }
+}
+
 spec fn has_reads(live: Set<Variable>, work: Work) -> Bool {
   every variable in work.reads { live.has(variable) }
 }
@@ -46,14 +58,25 @@ spec fn block_simulates(
   }
 }
 
-spec fn leaves_alone(statement: Statement, live: Set<Variable>) -> Bool {
-  every start: Memory, files: Files {
-    matches(after_statement(statement, start, files), start, live)
+// If the run succeeded, what's live is as it was, apart from a dataset that's going to be put back.
+spec fn is_unchanged(start: Memory, end: Memory?, live: Set<Variable>, is_preserved: Bool) -> Bool {
+  memory = end else return true
+  every variable in live {
+    (is_preserved and variable.is_in_dataset())
+      or identical(lookup(memory, variable), lookup(start, variable))
   }
 }
 
-spec fn block_leaves_alone(block: [Statement], live: Set<Variable>) -> Bool {
-  every start: Memory, files: Files { matches(after_block(block, start, files), start, live) }
+spec fn leaves_alone(statement: Statement, live: Set<Variable>, is_preserved: Bool) -> Bool {
+  every start: Memory, files: Files {
+    is_unchanged(start, after_statement(statement, start, files), live, is_preserved)
+  }
+}
+
+spec fn block_leaves_alone(block: [Statement], live: Set<Variable>, is_preserved: Bool) -> Bool {
+  every start: Memory, files: Files {
+    is_unchanged(start, after_block(block, start, files), live, is_preserved)
+  }
 }
 
 // Whether agreeing on `before` is enough to agree on this variable after the step.
@@ -151,9 +174,34 @@ proof fn skipped_first(
   after: Set<Variable>,
 ) {
   require full.size > 0,
-    leaves_alone(full[0], before),
+    leaves_alone(full[0], before, false),
     block_simulates(full[1..], short, before, after)
   claim block_simulates(full, short, before, after)
+}
+
+// What neither statement changes needs no check.
+proof fn paired_apart(
+  full: Statement,
+  short: Statement,
+  own_before: Set<Variable>,
+  own_after: Set<Variable>,
+  others: Set<Variable>,
+  before: Set<Variable>,
+  after: Set<Variable>,
+) {
+  require simulates(full, short, own_before, own_after)
+  require leaves_alone(full, others, false), leaves_alone(short, others, false)
+  require includes(before, own_before), includes(before, others)
+  require every variable in after { own_after.has(variable) or others.has(variable) }
+  claim simulates(full, short, before, after)
+
+  prove every a: Memory, b: Memory, files: Files {
+    if agree(a, b, before) {
+      matches(after_statement(full, a, files), after_statement(short, b, files), after)
+    }
+  } by {
+    prove agree(a, b, own_before) and agree(a, b, others)
+  }
 }
 
 proof fn paired_steps(
@@ -312,15 +360,15 @@ proof fn paired_preserves(
   }
 }
 
-proof fn skipped_loop(statement: Statement, live: Set<Variable>) {
-  require statement.kind is :repeat(_, body) and block_leaves_alone(body, live)
-  claim leaves_alone(statement, live)
+proof fn skipped_loop(statement: Statement, live: Set<Variable>, is_preserved: Bool) {
+  require statement.kind is :repeat(_, body) and block_leaves_alone(body, live, is_preserved)
+  claim leaves_alone(statement, live, is_preserved)
 
   if statement.kind is :repeat(test, body) {
     prove every start: Memory, files: Files {
-      matches(after_statement(statement, start, files), start, live)
+      is_unchanged(start, after_statement(statement, start, files), live, is_preserved)
     } by {
-      skipped_passes(test, body, max_passes, start, live, files)
+      skipped_passes(test, body, max_passes, start, live, is_preserved, files)
     }
   }
 }
@@ -331,26 +379,26 @@ proof fn skipped_passes(
   passes: Int,
   start: Memory,
   live: Set<Variable>,
+  is_preserved: Bool,
   files: Files,
 ) {
-  require block_leaves_alone(body, live)
-  claim matches(after_loop(test, body, passes, start, files), start, live)
+  require block_leaves_alone(body, live, is_preserved)
+  claim is_unchanged(start, after_loop(test, body, passes, start, files), live, is_preserved)
   decreases max(passes, 0)
 
   if passes > 0 and after_block(body, start, files) is some(next) {
-    skipped_passes(test, body, passes - 1, next, live, files)
+    skipped_passes(test, body, passes - 1, next, live, is_preserved, files)
   }
 }
 
-proof fn skipped_preserve(statement: Statement, live: Set<Variable>, results: Set<Variable>) {
-  require statement.kind is :preserve(body) and block_leaves_alone(body, results)
-  require every variable in live { variable.is_in_dataset() or results.has(variable) }
-  claim leaves_alone(statement, live)
+proof fn skipped_preserve(statement: Statement, live: Set<Variable>, is_preserved: Bool) {
+  require statement.kind is :preserve(body) and block_leaves_alone(body, live, true)
+  claim leaves_alone(statement, live, is_preserved)
 }
 
-proof fn skipped_block(block: [Statement], live: Set<Variable>) {
-  require every statement in block { leaves_alone(statement, live) }
-  claim block_leaves_alone(block, live)
+proof fn skipped_block(block: [Statement], live: Set<Variable>, is_preserved: Bool) {
+  require every statement in block { leaves_alone(statement, live, is_preserved) }
+  claim block_leaves_alone(block, live, is_preserved)
 
-  if block.size > 0 { skipped_block(block[1..], live) }
+  if block.size > 0 { skipped_block(block[1..], live, is_preserved) }
 }
