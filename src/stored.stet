@@ -8,19 +8,18 @@ pub type Stored =
   | stacked(Stacked)
   | mixed  // An `append` has put both numbers and text in it, so it can't be read.
 
-pub type Stacked { is_text: Bool, segments: List<Segment> }
+pub type Stacked { is_text: Bool, all: Segment }
 
-// A run of rows, which isn't empty. It's `blank` if all are missing, and then fits with any other.
-type Segment = cells(Frozen<Column>) | blank(Size)
+// A run of rows. It's `blank` if none has a value, and then fits with any other. A `pair` shares
+// both of its halves, so stacking takes the same time however much has been stacked before.
+type Segment = cells(Frozen<Column>) | blank(Size) | pair(Frozen<Pair>)
+data Pair { upper: Segment, lower: Segment, row_count: Size }
 
 pub fn whole(take values: Column) -> Stored { :whole(Frozen.of(values)) }
 
 // The column of a side that lacks it.
 pub fn absent(row_count: Size) -> Stored {
-  :stacked(Stacked {
-    is_text: false,
-    segments: if row_count > 0 { [:blank(row_count)] } else { [] },
-  })
+  :stacked(Stacked { is_text: false, all: :blank(row_count) })
 }
 
 // `name` is for the message, if the column can't be read.
@@ -44,39 +43,29 @@ pub fn stack(top: Stored, top_rows: [Int]?, bottom: Stored, bottom_rows: [Int]?)
     (false, false) => upper.is_text or lower.is_text
   }
 
-  :stacked(Stacked { is_text, segments: upper.segments + lower.segments })
+  :stacked(Stacked { is_text, all: pair(upper.all, lower.all) })
 }
 
 // Returns none for a mixed column.
 fn Stored.remaining(self, rows: [Int]?) -> Stacked? {
-  all = match self {
-    :whole(values) => Stacked {
-      is_text: values is :texts(_),
-      segments: if values.row_count() > 0 { [segment_of(values)] } else { [] },
-    }
+  stacked = match self {
+    :whole(values) => Stacked { is_text: values is :texts(_), all: segment_of(values) }
     :stacked(stacked) => copy stacked
     :mixed => return none
   }
 
-  var rest = rows else return all
-  var segments = List<Segment>(), start = 0
-  for segment in all.segments {
-    end = start + segment.row_count()
-    count = rest.partition_point(row => row < end)
-    if count > 0 { segments.push(segment.pick(rest[..count], start)) }
-    rest = rest[count..]
-    start = end
-  }
-
-  Stacked { is_text: all.is_text, segments }
+  Stacked { ..stacked, all: stacked.all.pick(rows else return stacked) }
 }
 
-fn Stacked.has_cells(self) -> Bool { @segments.any(segment => segment is :cells(_)) }
+fn Stacked.has_cells(self) -> Bool { @all is not :blank(_) }
 
+// Pairs can nest as deep as a loop has passes, so neither this nor `pick` recurses.
 fn Stacked.joined(self) -> Column {
   var all: Column = if @is_text { :texts([]) } else { :numbers([]) }
-  for segment in @segments {
+  var waiting: List<Segment> = [@all]
+  while waiting.pop() is some(segment) {
     match (edit all, segment) {
+      (_, :pair(halves)) => waiting.extend([halves.lower, halves.upper])
       (:numbers(numbers), :cells(:numbers(more))) => numbers.extend(more)
       (:numbers(numbers), :blank(count)) => numbers.grow_by(count, missing)
       (:texts(texts), :cells(:texts(more))) => texts.extend(more)
@@ -96,18 +85,42 @@ fn segment_of(values: Frozen<Column>) -> Segment {
   :blank(values.row_count())
 }
 
+fn pair(take upper: Segment, take lower: Segment) -> Segment {
+  row_count = upper.row_count() + lower.row_count()
+  if upper is :blank(_) and lower is :blank(_) { return :blank(row_count) }
+  if upper is :blank(0) { return lower }
+  if lower is :blank(0) { return upper }
+  :pair(Frozen.of(Pair { upper, lower, row_count }))
+}
+
 fn Segment.row_count(self) -> Size {
   match self {
     :cells(values) => values.row_count()
     :blank(count) => count
+    :pair(halves) => halves.row_count
   }
 }
 
-// `start` is the row that this segment begins at.
-fn Segment.pick(self, rows: [Int], start: Int) -> Segment {
-  match self {
-    :blank(_) => :blank(rows.size)
-    :cells(values) if rows.size == values.row_count() => self
-    :cells(values) => segment_of(Frozen.of(values.gather(rows.size, at => rows[at] - start)))
+// Each segment that loses no rows is shared as it is.
+fn Segment.pick(self, rows: [Int]) -> Segment {
+  var picked = Segment.blank(0), waiting: List<Segment> = [self], rest = rows, start = 0
+  while waiting.pop() is some(segment) {
+    end = start + segment.row_count()
+    count = rest.partition_point(row => row < end)
+    left: Segment = match segment {
+      _ if count == segment.row_count() => segment
+      :cells(values) => segment_of(Frozen.of(values.gather(count, at => rest[at] - start)))
+      :pair(halves) if count > 0 => {
+        waiting.extend([halves.lower, halves.upper])
+        continue
+      }
+      :blank(_) | :pair(_) => :blank(count)
+    }
+
+    picked = pair(picked, left)
+    rest = rest[count..]
+    start = end
   }
+
+  picked
 }
