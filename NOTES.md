@@ -59,5 +59,6 @@
 - Blocks, calls and expressions can nest 500 deep. Each operator in a chain counts as a level, and so
   does the innermost statement or value.
 - Slicing a loop takes time and memory in proportion to its passes, inside a block as outside.
+- An `append` takes no longer for the rows that earlier ones have stacked.
 - A `while` that never ends isn't detected, in the full script or in a slice that's run alone. Slicing
   without `--data` still works.

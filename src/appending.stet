@@ -4,6 +4,7 @@
 // its own file's order. So a sort on either side is carried over only by the order, and still can't
 // change a sum.
 import ./dataset { Dataset }
+import ./order { Order, Positions }
 import ./stored { Stored }
 import ./variable { Part, Value }
 
@@ -33,10 +34,7 @@ pub data Half { file: Frozen<Value>?, rows: Frozen<Value>?, own: Frozen<Value>? 
 pub fn stack_part(part: Part, upper: Half, lower: Half) -> Frozen<Value>? {
   (top, bottom) = (upper.side(), lower.side())
   match part {
-    :order => {
-      below = bottom.order(lower.own).map(row => top.row_count() + row)
-      Frozen.of(Value.rows(top.order(upper.own) + below))
-    }
+    :order => Frozen.of(Value.order(top.order(upper.own).stacked_on(bottom.order(lower.own))))
     :column(name) => {
       (ours, theirs) = (top.column(name, upper.own), bottom.column(name, lower.own))
       Frozen.of(Value.column(stored.stack(ours, top.rows, theirs, bottom.rows)))
@@ -58,10 +56,11 @@ fn Side.column(self, name: Str, own: Frozen<Value>?) -> Stored {
 }
 
 // The remaining rows in their sorted order, numbered as if the dropped ones had never been there.
-fn Side.order(self, own: Frozen<Value>?) -> List<Int> {
-  some(:rows(order)) = own else return List.filled_by(@row_count(), row => Int(row))
-  rows = @rows else return order
+fn Side.order(self, own: Frozen<Value>?) -> Order {
+  some(:order(sorted)) = own else return :unsorted(@row_count())
+  rows = @rows else return sorted
   var positions = List<Int?>.filled(@file.row_count, none)
   for at, row in rows { positions[row] = at }
-  order.filter_map(row => positions[row])
+  left: Positions = sorted.rows().filter_map(row => positions[row])
+  :sorted(Frozen.of(left))
 }

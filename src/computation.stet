@@ -6,6 +6,7 @@ import ./evaluation { Scope, as_numbers, is_true }
 import ./expression { Expression }
 import ./matching { Key, SameKey, match_rows }
 import ./needs { can_bring, can_evaluate, can_make }
+import ./order { Order, Positions }
 import ./panel { Panel, Series, Stack }
 import ./problem { Problem, problem }
 import ./regression
@@ -42,7 +43,7 @@ pub fn compute(work: Work, values: [Frozen<Value>?], files: Files) -> Frozen<Val
     :advance => :sequence(inputs.sequence().after(inputs.rows().size))
     :test(condition) => :truth(holds(condition, inputs))
     :keep(condition, group_by) => :rows(keep(condition, group_by, inputs))
-    :sort(keys) => :rows(sort(keys, inputs))
+    :sort(keys) => :order(Order.sorted(Frozen.of(sort(keys, inputs))))
     :add_panel(request) => :panels(Frozen.of(add_panel(request, inputs)))
   }
 
@@ -175,7 +176,7 @@ fn keep(condition: Expression, group_by: [Text], inputs: Inputs) -> List<Int> {
   kept
 }
 
-fn sort(keys: [SortKey], inputs: Inputs) -> List<Int> {
+fn sort(keys: [SortKey], inputs: Inputs) -> Positions {
   proved require inputs.has(:file), inputs.has(:order)
   proved require every key in keys { inputs.has(:column(key.column)) }
 

@@ -19,7 +19,7 @@ fn shown(text: Str, group_by: List<Text> = [], level: Level = :per_row) -> Text 
   var values: List<Frozen<Value>?> = [
     Frozen.of(Value.file(Frozen.of(dataset.parse(people)))),
     Frozen.of(Value.rows([0, 1, 3, 4])),
-    Frozen.of(Value.rows([4, 3, 2, 1, 0])),
+    Frozen.of(Value.order(:sorted(Frozen.of([4, 3, 2, 1, 0])))),
     Frozen.of(Value.scalar(:numbers([10.0]))),
     none,
     none,

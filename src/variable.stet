@@ -6,6 +6,7 @@
 // makes a new file, in memory, from the rows that are left.
 import ./column { Column }
 import ./dataset { Dataset }
+import ./order { Order }
 import ./panel { Stack }
 import ./problem { problem }
 import ./sequence { Sequence }
@@ -67,6 +68,7 @@ pub fn Variable.replaced_place(self) -> Place? {
 pub type Value =
   | file(Frozen<Dataset>)
   | rows(List<Int>)
+  | order(Order)
   | column(Stored)
   | scalar(Column)  // It has one row.
   | sequence(Sequence)
@@ -115,20 +117,15 @@ pub fn Inputs.file(self, place: Place = :current) -> read Frozen<Dataset> {
 pub fn Inputs.rows(self, place: Place = :current) -> List<Int> {
   proved require @has(place.variable(:file)), @has(place.variable(:rows))
 
-  @row_list(:rows, place)
+  if @get(place.variable(:rows)) is some(:rows(rows)) { return rows }
+  @file(place).all_rows()
 }
 
 pub fn Inputs.order(self) -> List<Int> {
   proved require @has(:file), @has(:order)
 
-  @row_list(:order, :current)
-}
-
-fn Inputs.row_list(self, part: Part, place: Place) -> List<Int> {
-  proved require @has(place.variable(:file)), @has(place.variable(part))
-
-  if @get(place.variable(part)) is some(:rows(rows)) { return rows }
-  @file(place).all_rows()
+  if @get(:order) is some(:order(sorted)) { return sorted.rows() }
+  @file().all_rows()
 }
 
 pub fn Inputs.column(self, name: Str, place: Place = :current) -> Frozen<Column> {
