@@ -1179,3 +1179,51 @@ test "a pass that has its own seed is sliced without the others" with scenarios 
       `
   })
 }
+
+test "unfinished lines that nothing calls are let be, and a merge's colon can be a placeholder's"
+    with scenarios {
+  with_tool(() => {
+    write_file("data/a.csv", "id\n1\n2\n")
+    write_file("data/b.csv", "id,x\n1,5\n")
+    write_file(
+      "paper.script",
+      `
+        proc old()
+          merge "b.csv" on id
+          for v in a, b,
+          end
+          for y in 2020..2010
+          end
+        end
+        proc bring(how)
+          merge "b.csv" on {how}
+        end
+        load "a.csv"
+        call bring("id: x")
+        table t list id, x
+        `,
+    )
+    expect run_command("slice paper.script t --data data") == CommandResult {
+      stdout: `
+        # Table t, sliced from paper.script
+        # Columns taken from loaded data: id
+        proc bring(how)           # line 8
+          merge "b.csv" on {how}  # line 9
+        end                       # line 10
+        load "a.csv"              # line 11
+        call bring("id: x")       # line 12
+        table t list id, x        # line 13
+
+        `,
+      stderr: """
+        Table t: list id, x
+        id  x
+         1  5
+         2  .
+
+        Both versions were run, and they make exactly this table.
+
+        """,
+    }
+  })
+}
