@@ -1,3 +1,4 @@
+import ./problem { ScriptError }
 import ./samples { table_after }
 
 test "a loop's variable can be part of any name or text" {
@@ -51,4 +52,76 @@ test "recursion and other misuses of procedures are refused" {
   expect table_after(["proc p()", "end", "proc p()", "end"]) == "line 4: `p` is already defined"
   expect table_after(["if 1", "proc p()", "end", "end"])
     == "line 3: a procedure can't be defined inside a block"
+}
+
+table Sample | text: Str                           | ending: Str {
+  merge      | `merge "a:b.csv" on id, year: x, y` | ""
+  saved      | "merge s on id: x"                  | ""
+  loop_list  | `for v in a, "b, c", 1..3`          | "\nlet $a = 1\nend"
+  collapse   | "collapse sum(x) as s, 1 as n by g" | ""
+  derive     | "derive x = lag(x) by g"            | ""
+  branch     | "if count() > 1"                    | "\nlet $a = 1\nend"
+  procedure  | "proc inner(a, b)"                  | "\nend"
+  call       | "call other(a, b)"                  | ""
+}
+
+// Splits a line around a stretch that comes after its keyword.
+fn split_line(line: Str, a: u8, b: u8) -> (Text, Text, Text) {
+  start = line.bytes.find_or_end(' ') + 1
+  (i, j) = (start + Int(a) % (line.size - start + 1), start + Int(b) % (line.size - start + 1))
+  (line[..min(i, j)], line[min(i, j)..max(i, j)], line[max(i, j)..])
+}
+
+type Junk = List<u8> where it.size <= 3
+
+test "whatever is wrong with a line, a procedure that nothing calls makes no difference" (
+  sample: Sample,
+  a: u8,
+  b: u8,
+  junk: Junk,
+) {
+  marks = `:,."(){}9x `
+  (head, _, tail) = split_line(sample.text, a, b)
+  line = head + junk.map(n => marks[Int(n) % marks.size..][..1]).join("") + tail
+  expect table_after(["proc old()", line + sample.ending, "end", "table t summarize 7 as x"])
+    == "x / 7"
+}
+
+// What a program does, without where each statement stands.
+fn steps_of(script: Str) -> List<step.Step>? {
+  body = (parse(script) catch _ { return none }).body
+  body.flat_map(statement => match statement.kind {
+    :step(parsed) => [parsed]
+    :branch(test, _, _) | :repeat(test, _) => [step.Step { target: :rows, work: test }]
+    :preserve(_) => []
+  })
+}
+
+test "a line means the same whatever part of it comes from a placeholder" (
+  sample: Sample,
+  a: u8,
+  b: u8,
+) {
+  (head, value, tail) = split_line(sample.text, a, b)
+  if value.has('"') { return }  // No placeholder can hold a quote.
+  start = "proc other(a, b)\nend\nproc p(part)\n"
+  finish = "{sample.ending}\nend\ncall p(\"{value}\")"
+  expect steps_of("{start}{head}\{part}{tail}{finish}") == steps_of(start + sample.text + finish)
+}
+
+test "a mistake in a list is reported with its line, if the line is outside a procedure or is called" {
+  (lines, message) = each(
+    (`merge "b.csv" on id`, "expected `:` and the columns to bring in"),
+    (`merge "b.csv" on id: x,`, "a value is missing from this list"),
+    ("for v in a, b,\nend", "a value is missing from this list"),
+    ("for y in 2020..2010\nend", "the range 2020..2010 runs backward"),
+    ("for y\nend", "expected `in` at the end of the line"),
+  )
+  expect parse("proc p()\n{lines}\nend\ncall p()") fails ScriptError { line: 2, message }
+  expect parse("if 0\n{lines}\nend") fails ScriptError { line: 2, message }
+}
+
+test "a block needs its end, even in a procedure that nothing calls" {
+  opening = each("for v in a,", "for", "proc", "if")
+  expect parse("proc p()\n{opening}\nend") fails ScriptError { .. }
 }
