@@ -46,6 +46,10 @@
 - An appended column that's missing in every row holds text if it did on either side.
 - A `collapse` isn't shortened if its `by` comes from a placeholder. A placeholder that stands for
   several measures counts as one, and is kept or cut whole.
+- A `merge` whose colon comes from a placeholder is kept or cut whole. So is a `for` whose variable or
+  `in` does.
+- A procedure that nothing calls can have any mistake in a statement, so long as each block has its
+  `end`. Control characters and blocks that nest too deep are refused even there.
 - The header lists a column that's merged from a saved dataset, if that took it from a loaded or
   appended file. It doesn't list one that's merged straight from a file.
 - A `draw` whose column isn't needed is still kept if a needed one follows it with no `seed` between,

@@ -84,10 +84,15 @@ fn Expander.expand_node(
       [Statement { site, kind: :preserve(@expand_block(node.body, site, bindings)) }]
     }
     :each(name, items) => @unroll(name, items, node.body, place, bindings)
+    :whole_each => {
+      (name, list) = lists.split_loop(fill(node.text, bindings))
+      @unroll(name, [list], node.body, place, bindings)
+    }
     :call(target) => @expand_call(fill(target, bindings), place)
     :merge(head, items) => @expand_merge(fill(head, bindings), items, place, bindings)
     :collapse(items, keys) => @expand_collapse(items, keys, place, bindings)
     :procedure(_, _) => fail problem("a procedure can't be defined inside a block")
+    :mistake(message, _) => fail ScriptError { line: node.line, message }
   }
 }
 

@@ -116,13 +116,7 @@ fn opening(node: Node, pieces: Set<Piece>, depth: Int) -> Entry? {
     :each(name, items) => narrowed(whole, "for {name} in", items, pieces)
     :merge(head, items) => narrowed(whole, "{head}:", items, pieces)
     :collapse(items, keys) => narrowed_collapse(whole, items, keys, pieces)
-    :step | :branch(_) | :repeat(_) | :preserve | :procedure(_, _) | :call(_) => if pieces.has(
-      Piece { line: node.line }
-    ) {
-      whole
-    } else {
-      none
-    }
+    else => if pieces.has(Piece { line: node.line }) { whole } else { none }
   }
 }
 

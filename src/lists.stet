@@ -1,6 +1,7 @@
 // The lists that loops, calls and collapses are given, and the placeholders that values fill.
 import scan { Scanner }
 import ./problem { problem }
+import ./words
 
 pub data Binding { name: Text, value: Text }
 
@@ -18,6 +19,25 @@ pub fn split_items(text: Str) -> List<Text> {
   items.push(text[start..].trim())
   if items.has("") { fail problem("a value is missing from this list") }
   items
+}
+
+// Splits a `for` line into its variable and its list.
+pub fn split_loop(text: Str) -> (Text, Text) {
+  var line = scan.new(text)
+  words.expect_keyword(edit line, "for")
+  name = words.read_name(edit line, "the loop's variable")
+  words.expect_keyword(edit line, "in")
+  (name, line.rest)
+}
+
+// Splits a `merge` line into what's before its colon, and the columns after it.
+pub fn split_merge(text: Str) -> (Text, List<Text>) {
+  if text.cut_last(':') is (head, some(columns)) {
+    is_in_file_name = head.count("\"") % 2 == 1 and columns.has('"')
+    if not is_in_file_name { return (head, split_items(columns)) }
+  }
+
+  fail problem("expected `:` and the columns to bring in")
 }
 
 // A word may have placeholders in it.

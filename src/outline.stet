@@ -22,10 +22,14 @@ pub type Form =
   | repeat(condition: Text)
   | preserve
   | each(name: Text, items: List<Text>)
+  | whole_each  // A `for` whose list can't be found until its placeholders are filled.
   | procedure(name: Text, parameters: List<Text>)
   | call(target: Text)
+  // This or a `collapse` is a `step` if it can't be shortened.
   | merge(head: Text, items: List<Text>)
-  | collapse(items: List<Text>, keys: Text)  // One that can't be shortened is a `step`.
+  | collapse(items: List<Text>, keys: Text)
+  // It's in a procedure, and matters only if that's called.
+  | mistake(message: Text, has_body: Bool)
 
 data Line { number: Int, text: Str }
 
@@ -85,7 +89,7 @@ pub fn parse(script: Str) -> List<Node> {
   check_line_endings(script)
   source = code_by_line(script)
   var lines = code_lines(source)
-  nodes = parse_block(edit lines, proof_only(source), proof_only(0)) catch TooDeep {} {
+  nodes = parse_block(edit lines, false, proof_only(source), proof_only(0)) catch TooDeep {} {
     line = if lines.first() is some(next) { next.number } else { source.size }
     fail ScriptError { line, message: words.too_deep().message }
   }
@@ -148,6 +152,7 @@ fn without_comment(line: Str) -> Str {
 // Stops before an `else` or an `end`. `start` is the number of the line before the block.
 fn parse_block(
   edit lines: Deque<Line>,
+  is_in_procedure: Bool,
   source: ProofOnly<[Str]>,
   start: ProofOnly<Int>,
 ) -> List<Node> {
@@ -163,16 +168,18 @@ fn parse_block(
     invariant are_lines_of(source, lines.items(), last_line(nodes, start))
 
     line = lines.pop_front() else panic("there's a first line")
-    form = parse_form(line.text) catch e {
-      fail ScriptError { line: line.number, message: e.message }
+    form = parse_form(line.text) catch e { unread_form(line.text, e.message) }
+    if form is :mistake(message, _) and not is_in_procedure {
+      fail ScriptError { line: line.number, message }
     }
 
     var node = Node { line: line.number, text: line.text, form }
     if form.has_body() {
-      node.body = parse_block(edit lines, source, proof_only(line.number))
+      is_inside = is_in_procedure or form is :procedure(_, _)
+      node.body = parse_block(edit lines, is_inside, source, proof_only(line.number))
       if form is :branch(_) { node.else_line = eat_line(edit lines, "else") }
       if node.else_line is some(number) {
-        node.else_body = parse_block(edit lines, source, proof_only(number))
+        node.else_body = parse_block(edit lines, is_inside, source, proof_only(number))
       }
 
       node.end_line = eat_line(edit lines, "end")
@@ -195,7 +202,8 @@ fn eat_line(edit lines: Deque<Line>, word: Str) -> Int? {
 fn Form.has_body(self) -> Bool {
   match self {
     :step | :call(_) | :merge(_, _) | :collapse(_, _) => false
-    :branch(_) | :repeat(_) | :preserve | :each(_, _) | :procedure(_, _) => true
+    :branch(_) | :repeat(_) | :preserve | :each(_, _) | :whole_each | :procedure(_, _) => true
+    :mistake(_, has_body) => has_body
   }
 }
 
@@ -204,9 +212,17 @@ fn parse_form(text: Str) -> Form {
   if eat_keyword(edit line, "if") { return :branch(line.rest) }
   if eat_keyword(edit line, "while") { return :repeat(line.rest) }
   if eat_keyword(edit line, "call") { return :call(line.rest) }
-  if eat_keyword(edit line, "for") { return parse_each(edit line) }
+  if eat_keyword(edit line, "for") {
+    (name, list) = lists.split_loop(text)
+    return :each(name, lists.loop_items(list))
+  }
+
   if eat_keyword(edit line, "proc") { return parse_procedure(edit line) }
-  if eat_keyword(edit line, "merge") { return parse_merge(text) }
+  if eat_keyword(edit line, "merge") {
+    (head, items) = lists.split_merge(text)
+    return :merge(head, items)
+  }
+
   if eat_keyword(edit line, "collapse") and lists.split_measures(line.rest) is some((items, keys)) {
     return :collapse(items, keys)
   }
@@ -214,10 +230,13 @@ fn parse_form(text: Str) -> Form {
   if text == "preserve" { :preserve } else { :step }
 }
 
-fn parse_each(edit line: Scanner) -> Form {
-  name = words.read_name(edit line, "the loop's variable")
-  words.expect_keyword(edit line, "in")
-  :each(name, lists.loop_items(line.rest))
+// The form of a `merge`, a `for` or a `proc` that can't be read as it's written.
+fn unread_form(text: Str, message: Str) -> Form {
+  var line = scan.new(text)
+  is_merge = eat_keyword(edit line, "merge")
+  if text.has('{') and is_merge { return :step }
+  if text.has('{') and eat_keyword(edit line, "for") { return :whole_each }
+  :mistake(message, not is_merge)
 }
 
 fn parse_procedure(edit line: Scanner) -> Form {
@@ -233,10 +252,4 @@ fn parse_procedure(edit line: Scanner) -> Form {
   words.expect_end(edit line)
   if Set.of(parameters).size < parameters.size { fail problem("two parameters have the same name") }
   :procedure(name, parameters)
-}
-
-fn parse_merge(text: Str) -> Form {
-  (head, some(columns)) =
-    text.cut_last(':') else fail problem("expected `:` and the columns to bring in")
-  :merge(head, lists.split_items(columns))
 }

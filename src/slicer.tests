@@ -130,3 +130,24 @@ test "a slice that fails alone gives the author's lines, for the statement and f
     "{reason} (in inner({operand}) from line 9; in outer({operand}) from line 13; v = {operand})"
   expect cut(script, "s", "t").run_alone(samples.files()) fails ScriptError { line: 6, message }
 }
+
+test "a merge or a for whose list can't be found without its placeholders is kept or cut whole" {
+  script = `
+    proc p(how, loop)
+      merge "firms.csv" on {how}
+      for {loop}
+        derive x{v} = {v}
+      end
+    end
+    load "workers.csv"
+    call p("firm: sector, size", "v in 1..3")
+    table t summarize sum(size)
+    table u summarize sum(x2)
+    `
+  (merged, looped) = (cut(script, "s", "t"), cut(script, "s", "u"))
+  expect merged.text.contains(`merge "firms.csv" on {how}  `) and not merged.text.contains("for ")
+  expect looped.text.contains(`for {loop}  `) and not looped.text.contains("merge")
+  for sliced in [merged, looped] {
+    expect not sliced.text.contains("keeping") and sliced.compare(samples.files()) is :same(_)
+  }
+}

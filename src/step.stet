@@ -1,6 +1,7 @@
 // The statements that do a script's work: how each is parsed, and what it reads and writes.
 import scan { Scanner }
 import ./expression { Expression }
+import ./lists
 import ./needs { action_needs, content_needs, expression_needs, rows_need, saved_rows_need }
 import ./problem { problem }
 import ./variable { Place, Variable }
@@ -62,6 +63,11 @@ pub data Step { target: Variable, work: Work }
 pub fn parse(text: Str) -> List<Step> {
   var line = scan.new(text)
   if eat_keyword(edit line, "collapse") { return parse_whole_collapse(edit line) }
+  if eat_keyword(edit line, "merge") {
+    (head, columns) = lists.split_merge(text)
+    return parse_merge(head, columns.join(", "))
+  }
+
   actions = if eat_keyword(edit line, "append") {
     parse_append(edit line)
   } else if eat_keyword(edit line, "draw") {
