@@ -172,3 +172,19 @@ for d in 2..3650
 end
 table t summarize sum(c1)
 END
+
+# Each pass hands its stage on to the next, so a column takes 20,000 rounds to get through them all.
+expect_lines 12 <<'END'
+while $more
+  for r in 1..20000
+    load s{r}
+    save next
+    load previous
+    save s{r}
+    load next
+    save previous
+  end
+end
+load previous
+table t list x
+END
