@@ -27,6 +27,7 @@ pub type Graph {
   inherited: Map<(Part, Base), Vertex> = Map(),
   inherits: Map<Vertex, (Part, Base)> = Map(),
   traced: Map<Part, Set<Base>> = Map(),
+  loop_tops: Map<Base, (Size, Place)> = Map(),  // The site of the `while`, and the dataset.
 
   // Where each variable's value comes from, at the point that the walk has reached.
   datasets: Map<Place, Stage> = Map(),
@@ -76,6 +77,19 @@ pub fn Graph.loaded_columns(self) -> List<Text> {
   }
 
   names.sorted()
+}
+
+// For each `while`, the parts of replaced datasets that have been followed through its top.
+pub fn Graph.looped(self) -> Map<Size, List<Variable>> {
+  var looped = Map<Size, List<Variable>>()
+  for part, bases in @traced {
+    for base in bases {
+      (site, place) = @loop_tops.get(base) else continue
+      looped.get_or_insert(site, []).push(place.variable(part))
+    }
+  }
+
+  looped
 }
 
 fn Graph.walk_block(edit self, block: [Statement]) {
@@ -136,6 +150,7 @@ fn Graph.walk_branch(edit self, site: Vertex, test: Work, yes: [Statement], no: 
 fn Graph.walk_loop(edit self, site: Vertex, test: Work, body: [Statement]) {
   changed = Changes(targets_of([body]))
   joins = @add_joins(changed)
+  for at, place in changed.places { @loop_tops[joins.stages[at].base] = (site, place) }
   @add_to_joins(changed, joins)
   @restore(changed, joins)
   @add_reads(site, test)

@@ -47,19 +47,28 @@ pub spec fn is_copy_of(short: Statement, full: Statement) -> Bool {
   }
 }
 
-// `kept` says which sites of `full` should have a counterpart in `short`. It's only a hint for
-// pairing them up, so a wrong one can't get a bad slice accepted.
-pub fn is_faithful(full: [Statement], short: [Statement], kept: Set<Size>, output: Text) -> Bool {
+// `kept` says which sites of `full` should have a counterpart in `short`. `looped` has variables to
+// start with at a `while`, which might otherwise take a round each to find. A wrong hint can't get
+// a bad slice accepted.
+data Hints { kept: read Set<Size>, looped: read Map<Size, List<Variable>> }
+
+pub fn is_faithful(
+  full: [Statement],
+  short: [Statement],
+  kept: Set<Size>,
+  output: Text,
+  looped: Map<Size, List<Variable>> = Map(),
+) -> Bool {
   claim if result { reproduces(full, short, output) }
   claim if result { is_cut_from(short, full) }
 
   var live = Live()
   live.add(:output(output))
-  check_block(full, short, kept, edit live)
+  check_block(full, short, Hints { kept, looped }, edit live)
 }
 
 // Each check_ function turns the variables that are live after some code into those live before it.
-fn check_block(full: [Statement], short: [Statement], kept: Set<Size>, edit live: Live) -> Bool {
+fn check_block(full: [Statement], short: [Statement], hints: Hints, edit live: Live) -> Bool {
   claim if result { block_simulates(full, short, live.all, old live.all) }
   claim if result { is_cut_from(short, full) }
 
@@ -68,10 +77,10 @@ fn check_block(full: [Statement], short: [Statement], kept: Set<Size>, edit live
     invariant block_simulates(full[at..], short[unpaired..], live.all, old live.all)
     invariant is_cut_from(short[unpaired..], full[at..])
 
-    if kept.has(statement.site) {
+    if hints.kept.has(statement.site) {
       if unpaired == 0 { return false }
       unpaired -= 1
-      if not check_apart(statement, short[unpaired], kept, edit live) { return false }
+      if not check_apart(statement, short[unpaired], hints, edit live) { return false }
     } else {
       if not can_skip(statement, live, false) { return false }
 
@@ -84,17 +93,17 @@ fn check_block(full: [Statement], short: [Statement], kept: Set<Size>, edit live
 }
 
 // A block's check copies what's live, so it's given just the variables that the block mentions.
-fn check_apart(full: Statement, short: Statement, kept: Set<Size>, edit live: Live) -> Bool {
+fn check_apart(full: Statement, short: Statement, hints: Hints, edit live: Live) -> Bool {
   claim if result { simulates(full, short, live.all, old live.all) }
   claim if result { is_copy_of(short, full) }
 
-  if full.kind is :step(_) { return check_pair(full, short, kept, edit live) }
+  if full.kind is :step(_) { return check_pair(full, short, hints, edit live) }
   var mentioned = Live()
   move_mentioned(full, edit live, edit mentioned)
   if not can_skip(full, live, false) or not can_skip(short, live, false) { return false }
   spec others = live.all
   spec after = mentioned.all
-  if not check_pair(full, short, kept, edit mentioned) { return false }
+  if not check_pair(full, short, hints, edit mentioned) { return false }
   live.extend(mentioned.all.keys())
   proof paired_apart(full, short, mentioned.all, after, others, live.all, old live.all)
   true
@@ -133,7 +142,7 @@ fn move_reads(work: Work, edit from: Live, edit to: Live) {
   }
 }
 
-fn check_pair(full: Statement, short: Statement, kept: Set<Size>, edit live: Live) -> Bool {
+fn check_pair(full: Statement, short: Statement, hints: Hints, edit live: Live) -> Bool {
   claim if result { simulates(full, short, live.all, old live.all) }
   claim if result { is_copy_of(short, full) }
 
@@ -144,8 +153,8 @@ fn check_pair(full: Statement, short: Statement, kept: Set<Size>, edit live: Liv
     }
     (:branch(test, yes, no), :branch(short_test, short_yes, short_no)) if test == short_test => {
       var live_in_no = copy live
-      if not check_block(yes, short_yes, kept, edit live) { return false }
-      if not check_block(no, short_no, kept, edit live_in_no) { return false }
+      if not check_block(yes, short_yes, hints, edit live) { return false }
+      if not check_block(no, short_no, hints, edit live_in_no) { return false }
       spec live_in_yes = live.all
       live.extend(live_in_no.all.keys())
       live.extend(test.reads)
@@ -153,13 +162,14 @@ fn check_pair(full: Statement, short: Statement, kept: Set<Size>, edit live: Liv
     }
     (:repeat(test, body), :repeat(short_test, short_body)) if test == short_test => {
       live.extend(test.reads)
-      if not check_passes(body, short_body, kept, edit live) { return false }
+      if hints.looped.get(full.site) is some(expected) { live.extend(expected) }
+      if not check_passes(body, short_body, hints, edit live) { return false }
       proof paired_loops(full, short, live.all, old live.all)
     }
     (:preserve(body), :preserve(short_body)) => {
       restored = live.remove_parts_of(:current)
       spec results = live.all
-      if not check_block(body, short_body, kept, edit live) { return false }
+      if not check_block(body, short_body, hints, edit live) { return false }
       spec live_in_body = live.all
       live.extend(restored)
       proof paired_preserves(full, short, live.all, live_in_body, results, old live.all)
@@ -214,7 +224,7 @@ fn carry_back(place: Place, origins: [Place], edit live: Live) {
 }
 
 // Grows `live` until it has all that one pass needs from the pass before.
-fn check_passes(full: [Statement], short: [Statement], kept: Set<Size>, edit live: Live) -> Bool {
+fn check_passes(full: [Statement], short: [Statement], hints: Hints, edit live: Live) -> Bool {
   claim if result {
     includes(live.all, old live.all) and block_simulates(full, short, live.all, live.all)
   }
@@ -223,7 +233,7 @@ fn check_passes(full: [Statement], short: [Statement], kept: Set<Size>, edit liv
 
   loop {
     var needed = copy live
-    if not check_block(full, short, kept, edit needed) { return false }
+    if not check_block(full, short, hints, edit needed) { return false }
     if live.all.has_all(needed.all) { return true }
 
     live.extend(needed.all.keys())

@@ -1,6 +1,7 @@
 // Chooses what a slice keeps, by following the graph backward from a table.
 import ./dependencies { Graph, Vertex }
 import ./program { Program, Site }
+import ./variable { Variable }
 
 // What can be kept or cut in the script's text: a line, or one item in the list of a `for` or a
 // `merge`. A `collapse` can do without all of its measures, so it's item 0 and they count from 1.
@@ -12,6 +13,8 @@ pub data Selection {
   pieces: Set<Piece>,
   // The columns that the slice may take from a loaded or appended file.
   loaded_columns: List<Text>,
+  // For the site of each `while`, some variables that are needed at the start of its passes.
+  looped: Map<Size, List<Variable>>,
 }
 
 // Returns none if no statement adds to this table.
@@ -29,6 +32,7 @@ pub fn select(script: Program, output: Str) -> Selection? {
     sites: search.kept_sites,
     pieces: search.pieces,
     loaded_columns: graph.loaded_columns(),
+    looped: graph.looped(),
   }
 }
 

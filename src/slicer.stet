@@ -39,7 +39,7 @@ pub fn cut(script: Str, script_name: Str, output: Str) -> Sliced {
   entries = listing.excerpt(nodes, kept.pieces, proof_only(code_by_line(script)))
   text = listing.write(entries, kept.loaded_columns, script_name, output)
   short = expansion.parse(text) catch e { panic("the slice can be read back, but: {e.message}") }
-  if not is_faithful(full.body, short.body, kept.sites, output) {
+  if not is_faithful(full.body, short.body, kept.sites, output, kept.looped) {
     panic("the selection keeps all that the table depends on")
   }
 
