@@ -1,5 +1,8 @@
 # Reviews
 
+The six bugs below have since been fixed. What's listed for the owner to decide still stands, apart from
+`-o`, which now replaces only an empty file or a slice.
+
 ## 2027-01-09, at 7d456a3
 
 Three bugs, none of which makes a slice differ from its script.
