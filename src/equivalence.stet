@@ -115,29 +115,35 @@ fn move_mentioned(statement: Statement, edit from: Live, edit to: Live) {
   match statement.kind {
     :step(step) => {
       if step.target.replaced_place() is some(place) {
-        for whole in step.work.action.origins() + [place] { to.extend(from.remove_parts_of(whole)) }
+        move_datasets(step.work.action.origins() + [place], edit from, edit to)
       }
 
-      if from.remove(step.target) { to.add(step.target) }
-      move_reads(step.work, edit from, edit to)
+      move_variables([step.target], edit from, edit to)
+      move_variables(step.work.reads, edit from, edit to)
     }
     :branch(test, yes, no) => {
-      move_reads(test, edit from, edit to)
+      move_variables(test.reads, edit from, edit to)
       for inner in yes { move_mentioned(inner, edit from, edit to) }
       for inner in no { move_mentioned(inner, edit from, edit to) }
     }
     :repeat(test, body) => {
-      move_reads(test, edit from, edit to)
+      move_variables(test.reads, edit from, edit to)
       for inner in body { move_mentioned(inner, edit from, edit to) }
     }
     :preserve(body) => for inner in body { move_mentioned(inner, edit from, edit to) }
   }
 }
 
-fn move_reads(work: Work, edit from: Live, edit to: Live) {
+fn move_datasets(places: [Place], edit from: Live, edit to: Live) {
   claim loses_none(from.all, to.all, old from.all, old to.all)
 
-  for variable in work.reads {
+  for place in places { to.extend(from.remove_parts_of(place)) }
+}
+
+fn move_variables(variables: [Variable], edit from: Live, edit to: Live) {
+  claim loses_none(from.all, to.all, old from.all, old to.all)
+
+  for variable in variables {
     if from.remove(variable) { to.add(variable) }
   }
 }
@@ -261,7 +267,6 @@ fn can_skip(statement: Statement, live: Live, is_preserved: Bool) -> Bool {
     }
     :preserve(body) => {
       if not can_skip_all(body, live, true) { return false }
-      proof skipped_preserve(statement, live.all, is_preserved)
     }
   }
 

@@ -36,7 +36,6 @@ pub fn Order.rows(self) -> List<Int> {
     invariant all.size == @row_count() and start >= 0
     invariant start + waiting.sum(order => order.row_count()) == all.size
     invariant every order in waiting { order.row_count() > 0 }
-    invariant start + waiting.size <= all.size
     decreases 2 * (all.size - start) - waiting.size
 
     match next {
@@ -46,7 +45,7 @@ pub fn Order.rows(self) -> List<Int> {
         start += rows.size
       }
       :stacked(halves) => {
-        prove waiting.size + 2 <= all.size
+        prove waiting.size + 2 <= all.size  // So the list can't fill up, and this call returns.
         waiting.push(halves.lower)
         waiting.push(halves.upper)
       }

@@ -391,11 +391,6 @@ proof fn skipped_passes(
   }
 }
 
-proof fn skipped_preserve(statement: Statement, live: Set<Variable>, is_preserved: Bool) {
-  require statement.kind is :preserve(body) and block_leaves_alone(body, live, true)
-  claim leaves_alone(statement, live, is_preserved)
-}
-
 proof fn skipped_block(block: [Statement], live: Set<Variable>, is_preserved: Bool) {
   require every statement in block { leaves_alone(statement, live, is_preserved) }
   claim block_leaves_alone(block, live, is_preserved)
