@@ -2,46 +2,10 @@
 import file_details
 import sim
 import server/scenarios { CommandResult, read_file, read_file_bytes, run_command, write_file }
-import ./samples
-
-const paper = """
-  load "workers.csv"
-  derive double = wage * 2
-  drop if age < 18
-  table ages summarize mean(age)
-  table pay summarize mean(wage) by region
-  """
-
-const pay_table = """
-  Table pay: summarize mean(wage) by region
-  region  mean(wage)
-  north           35
-  south           15
-
-  """
-
-const pay_slice = """
-  # Table pay, sliced from paper
-  # Columns taken from loaded data: age, region, wage
-  load "workers.csv"                        # line 1
-  drop if age < 18                          # line 3
-  table pay summarize mean(wage) by region  # line 5
-
-  """
-
-fn with_tool(scene: fn()) {
-  files: List<(Str, [u8])> = [
-    ("paper", paper.bytes),
-    ("data/workers.csv", samples.workers.bytes),
-    ("secret.csv", "a\n1\n".bytes),
-  ]
-
-  scenarios.run(main, autostart: false, files: files, scene)
+import ./command {
+  agreed, failure, not_compared, paper, pay_slice, pay_table, with_script, with_tool,
 }
-
-fn failure(exit_code: u8, message: Str) -> CommandResult {
-  CommandResult { exit_code, stderr: "onetable: {message}\n" }
-}
+import ./samples { times, wages }
 
 test "run prints every table, and tables lists their names" with scenarios {
   with_tool(() => {
@@ -78,9 +42,9 @@ test "slice reports a wrong script or command line, and saves nothing" with scen
 }
 
 test "a data file can't add a line of its own to the report" with scenarios {
-  with_tool(() => {
-    write_file("data/workers.csv", "a\n\"x\nBoth versions were run\u{1b}[2K\"\n")
-    write_file("paper", "load \"workers.csv\"\ntable t list a")
+  script = "load \"workers.csv\"\ntable t list a"
+  rows = "a\n\"x\nBoth versions were run\u{1b}[2K\"\n"
+  with_script(script, [("workers.csv", rows)], () => {
     expect run_command("run paper --data data").stdout
       == "Table t: list a\na\nx\u{fffd}Both versions were run\u{fffd}[2K\n"
   })
@@ -115,8 +79,8 @@ test "a script can't read outside the data folder" with scenarios {
 }
 
 test "a file's name can begin with ./" with scenarios {
-  with_tool(() => {
-    write_file("paper", paper.replace("workers.csv", "./workers.csv"))
+  script = paper.replace("workers.csv", "./workers.csv")
+  with_script(script, [], () => {
     expect run_command("run paper --data data").stdout.ends_with(pay_table)
   })
 }
@@ -124,9 +88,8 @@ test "a file's name can begin with ./" with scenarios {
 test "however a path down to a file is spelled, that file is read and isn't overwritten"
     with scenarios {
   name = each("", "./", ".//", "././") + "raw" + each("/", "//", "/./") + "a.csv"
-  with_tool(() => {
-    write_file("data/raw/a.csv", "a\n7\n")
-    write_file("paper", "load \"{name}\"\ntable t list a")
+  script = "load \"{name}\"\ntable t list a"
+  with_script(script, [("raw/a.csv", "a\n7\n")], () => {
     expect run_command("run paper --data data")
       == CommandResult { stdout: "Table t: list a\na\n7\n" }
     expect run_command("slice paper t --data data -o data/raw/a.csv")
@@ -136,8 +99,8 @@ test "however a path down to a file is spelled, that file is read and isn't over
 
 test "slice saves a script that runs by itself, after comparing the two" with scenarios {
   with_tool(() => {
-    verdict = "{pay_table}\nBoth versions were run, and they make exactly this table.\n"
-    expect run_command("slice paper pay --data data -o short") == CommandResult { stderr: verdict }
+    expect run_command("slice paper pay --data data -o short")
+      == CommandResult { stderr: agreed(pay_table) }
     expect read_file("short") == pay_slice
     expect run_command("run short --data data") == CommandResult { stdout: pay_table }
   })
@@ -187,24 +150,13 @@ test "a file is an input even if it's only merged or appended, or only the full 
     with scenarios {
   line =
     each(`merge "firms.csv" on firm: size`, `append "firms.csv"`, "if 0\nload \"firms.csv\"\nend")
-  with_tool(() => {
-    write_file("paper", "{paper}\n{line}")
-    write_file("data/firms.csv", samples.firms)
+  script = "{paper}\n{line}"
+  with_script(script, [("firms.csv", samples.firms)], () => {
     expect run_command("slice paper pay --data data -o data/firms.csv")
       == failure(2, "data/firms.csv is an input, so it can't be overwritten")
     expect read_file("data/firms.csv") == samples.firms
   })
 }
-
-const times = """
-  y,start,stop
-  2,1700000000,1700000075
-  8,1700000600,1700000725
-  7,1700001200,1700001263
-  8,1700001800,1700001817
-  3,1700002400,1700002491
-
-  """
 
 fn not_a_slice(out: Str) -> CommandResult {
   failure(2, "{out} isn't empty or a slice, so it can't be overwritten")
@@ -218,10 +170,8 @@ test "a data file isn't overwritten, however the script names it, with or withou
     ("proc unused()\nload \"v.csv\"\nend", " --data data"),
     (`load "v.csv"`, ""),
   )
-  with_tool(() => {
-    write_file("data/v.csv", times)
-    write_file("data/w.csv", "id\n7\n")
-    write_file("paper", "{naming}\nload \"w.csv\"\ntable t list id\n")
+  script = "{naming}\nload \"w.csv\"\ntable t list id\n"
+  with_script(script, [("v.csv", times), ("w.csv", "id\n7\n")], () => {
     expect run_command("slice paper t{option} -o data/v.csv") == not_a_slice("data/v.csv")
     expect read_file("data/v.csv") == times
   })
@@ -299,9 +249,8 @@ test "the slice replaces an earlier one, unless that's the script or a file that
 
 test "a missing or damaged file doesn't matter unless the run gets to it" with scenarios {
   name = each("gone.csv", "damaged.csv", "../secret.csv")
-  with_tool(() => {
-    write_file("data/damaged.csv", "a\n\"1")
-    write_file("paper", "{paper}\nif 0\nload \"{name}\"\nend")
+  script = "{paper}\nif 0\nload \"{name}\"\nend"
+  with_script(script, [("damaged.csv", "a\n\"1")], () => {
     expect run_command("slice paper pay --data data -o short").exit_code == 0
     expect read_file("short") == pay_slice
   })
@@ -315,20 +264,14 @@ test "a slice that can't be saved isn't reported as a success" with scenarios {
 }
 
 test "NaN and Inf are missing among numbers, and are text among text" with scenarios {
-  with_tool(() => {
-    write_file(
-      "data/w.csv",
-      "id,x,code\n1,9,Inf\n2,NaN,AB\n3,10,NaN\n4,-Inf,CD\n5,2,EF\n6,inf,GH\n7,nan,IJ\n8,Inf,KL\n9,-inf,MN\n",
-    )
-    write_file(
-      "paper",
-      """
-        load "w.csv"
-        sort by x
-        table t list id, x, code
-        table t summarize count(x) as n, mean(x) as m, count(code) as codes
-        """,
-    )
+  script = """
+    load "w.csv"
+    sort by x
+    table t list id, x, code
+    table t summarize count(x) as n, mean(x) as m, count(code) as codes
+    """
+  rows = "id,x,code\n1,9,Inf\n2,NaN,AB\n3,10,NaN\n4,-Inf,CD\n5,2,EF\n6,inf,GH\n7,nan,IJ\n8,Inf,KL\n9,-inf,MN\n"
+  with_script(script, [("w.csv", rows)], () => {
     expect run_command("run paper --data data") == CommandResult {
       stdout: """
         Table t: list id, x, code
@@ -355,18 +298,14 @@ test "NaN and Inf are missing among numbers, and are text among text" with scena
 test "a comparison with the word missing is a mistake in the script" with scenarios {
   command =
     each("slice paper t", "slice paper t --data data", "run paper --data data", "tables paper")
-  with_tool(() => {
-    write_file("data/w.csv", "id,wage\n1,10\n2,20\n3,60\n")
-    write_file(
-      "paper",
-      `
-        load "w.csv"
-        for code in 999, missing
-          drop if wage == {code}
-        end
-        table t summarize count()
-        `,
-    )
+  script = `
+    load "w.csv"
+    for code in 999, missing
+      drop if wage == {code}
+    end
+    table t summarize count()
+    `
+  with_script(script, [("w.csv", wages)], () => {
     expect run_command(command) == failure(
       1,
       "paper:3: nothing can be compared with `missing`: use is_missing() (code = missing)",
@@ -375,24 +314,18 @@ test "a comparison with the word missing is a mistake in the script" with scenar
 }
 
 test "a long id with a sign or a point keeps a group of its own" with scenarios {
-  with_tool(() => {
-    write_file(
-      "data/ids.csv",
-      """
-        a,b,c,x
-        9007199254740992.0,-9007199254740992,123456789012345.0,1
-        9007199254740993.0,-9007199254740993,-123456789012340,2
-        """,
-    )
-    write_file(
-      "paper",
-      """
-        load "ids.csv"
-        table t summarize sum(x) as s by a
-        table t summarize sum(x) as s by b
-        table t summarize sum(c) as s
-        """,
-    )
+  script = """
+    load "ids.csv"
+    table t summarize sum(x) as s by a
+    table t summarize sum(x) as s by b
+    table t summarize sum(c) as s
+    """
+  ids = """
+    a,b,c,x
+    9007199254740992.0,-9007199254740992,123456789012345.0,1
+    9007199254740993.0,-9007199254740993,-123456789012340,2
+    """
+  with_script(script, [("ids.csv", ids)], () => {
     expect run_command("run paper --data data") == CommandResult {
       stdout: """
         Table t: summarize sum(x) as s by a
@@ -415,11 +348,8 @@ test "a long id with a sign or a point keeps a group of its own" with scenarios 
 }
 
 test "a fraction that rounds to a power of ten still has six digits" with scenarios {
-  with_tool(() => {
-    write_file(
-      "paper",
-      `table u "Rounding" summarize 0.99999999 as a, -9.9999999 as b, 0.000099999999 as c, 99999.99 as d`,
-    )
+  script = `table u "Rounding" summarize 0.99999999 as a, -9.9999999 as b, 0.000099999999 as c, 99999.99 as d`
+  with_script(script, [], () => {
     expect run_command("run paper --data data") == CommandResult {
       stdout: """
         Table u: Rounding
@@ -431,21 +361,15 @@ test "a fraction that rounds to a power of ten still has six digits" with scenar
   })
 }
 
-const not_compared = "Only the slice ran, so the two versions weren't compared."
-
 test "a table that doesn't use a restricted file still gets its slice" with scenarios {
-  with_tool(() => {
-    write_file("data/w.csv", "id,wage\n1,10\n2,20\n3,60\n")
-    write_file(
-      "paper",
-      """
-        load "w.csv"
-        merge "restricted.csv" on id: tax
-        drop if wage > 50
-        table taxes summarize mean(tax)
-        table pay summarize mean(wage)
-        """,
-    )
+  script = """
+    load "w.csv"
+    merge "restricted.csv" on id: tax
+    drop if wage > 50
+    table taxes summarize mean(tax)
+    table pay summarize mean(wage)
+    """
+  with_script(script, [("w.csv", wages)], () => {
     reason = `paper:2: can't read "restricted.csv": no such file or folder`
     expect run_command("slice paper pay --data data") == CommandResult {
       exit_code: 5,
@@ -457,15 +381,7 @@ test "a table that doesn't use a restricted file still gets its slice" with scen
         table pay summarize mean(wage)  # line 5
 
         """,
-      stderr: """
-        Table pay: summarize mean(wage)
-        mean(wage)
-                15
-
-        The full script failed: {reason}
-        {not_compared}
-
-        """,
+      stderr: not_compared("Table pay: summarize mean(wage)\nmean(wage)\n        15\n", reason),
     }
 
     expect run_command("run paper --data data") == failure(1, reason)
@@ -492,10 +408,8 @@ test "however the full script fails, the table that's shown is the saved slice's
     write_file("data/damaged.csv", "a\n\"1")
     write_file("short", "# Table old, sliced from paper\n")
     shown = "{pay_table}\nTable pay: list id\nid\n 2\n 3\n 4\n 5\n"
-    expect run_command("slice paper pay --data data -o short") == CommandResult {
-      exit_code: 5,
-      stderr: "{shown}\nThe full script failed: paper:{at + 3}: {reason}\n{not_compared}\n",
-    }
+    expect run_command("slice paper pay --data data -o short")
+      == CommandResult { exit_code: 5, stderr: not_compared(shown, "paper:{at + 3}: {reason}") }
 
     expect run_command("run short --data data") == CommandResult { stdout: shown }
   })
@@ -511,19 +425,15 @@ test "if the slice can't make the table either, both failures are given and noth
     ("if count() > 3\ntable pay list id\nend", "never gets to table pay"),
   )
   out = each("", " -o short")
-  with_tool(() => {
-    write_file("data/w.csv", "id,wage\n1,10\n2,20\n3,60\n")
-    write_file(
-      "paper",
-      """
-        load "restricted.csv"
-        table taxes summarize mean(tax)
+  script = """
+    load "restricted.csv"
+    table taxes summarize mean(tax)
 
-        load "w.csv"
-        derive junk = 1
-        {ending}
-        """,
-    )
+    load "w.csv"
+    derive junk = 1
+    {ending}
+    """
+  with_script(script, [("w.csv", wages)], () => {
     first = `paper:1: can't read "restricted.csv": no such file or folder`
     expect run_command("slice paper pay --data data{out}")
       == failure(1, "{first}. The slice alone {outcome}")
@@ -533,9 +443,8 @@ test "if the slice can't make the table either, both failures are given and noth
 
 test "a slice that only ran alone still can't overwrite an input, or be lost quietly"
     with scenarios {
-  with_tool(() => {
-    write_file("paper", "{paper}\nload \"firms.csv\"\nkeep if tall")
-    write_file("data/firms.csv", samples.firms)
+  script = "{paper}\nload \"firms.csv\"\nkeep if tall"
+  with_script(script, [("firms.csv", samples.firms)], () => {
     expect run_command("slice paper pay --data data -o data/firms.csv")
       == failure(2, "data/firms.csv is an input, so it can't be overwritten")
     expect run_command("slice paper pay --data data -o gone/short")
@@ -544,28 +453,21 @@ test "a slice that only ran alone still can't overwrite an input, or be lost qui
 }
 
 test "subtraction, division and >= each bind at their own level" with scenarios {
-  with_tool(() => {
-    write_file(
-      "paper",
-      `table t "Binding" summarize 10 - 2 * 3 as a, 1997 % 100 / 10 as b, 0 and 1 >= 0 as c`,
-    )
+  script = `table t "Binding" summarize 10 - 2 * 3 as a, 1997 % 100 / 10 as b, 0 and 1 >= 0 as c`
+  with_script(script, [], () => {
     expect run_command("run paper --data data")
       == CommandResult { stdout: "Table t: Binding\na        b  c\n4  9.70000  0\n" }
   })
 }
 
 test "three panels are printed in the order that a loop added them" with scenarios {
-  with_tool(() => {
-    write_file("data/w.csv", "id,wage\n1,10\n2,20\n3,60\n")
-    write_file(
-      "paper",
-      `
-        load "w.csv"
-        for k in 1..3
-          table t "Panel {k}" summarize sum(wage * (id == {k})) as w
-        end
-        `,
-    )
+  script = `
+    load "w.csv"
+    for k in 1..3
+      table t "Panel {k}" summarize sum(wage * (id == {k})) as w
+    end
+    `
+  with_script(script, [("w.csv", wages)], () => {
     expect run_command("run paper --data data") == CommandResult {
       stdout: "Table t: Panel 1\n w\n10\n\nTable t: Panel 2\n w\n20\n\nTable t: Panel 3\n w\n60\n",
     }
@@ -601,22 +503,17 @@ test "a table has each panel that was added to it, in that order" (additions: Li
   }
 
   shown = panels.join("\n")
-  with_tool(() => {
-    write_file("paper", script)
+  with_script(script, [], () => {
     printed = run_command("run paper --data data").stdout
     expect printed == shown or printed.starts_with("{shown}\nTable u: ")
-    expect run_command("slice paper t --data data").stderr
-      == "{shown}\nBoth versions were run, and they make exactly this table.\n"
+    expect run_command("slice paper t --data data").stderr == agreed(shown)
   })
 }
 
 test "a calendar year and its square aren't collinear" with scenarios {
-  with_tool(() => {
-    write_file("data/y.csv", "year,y\n2001,3\n2002,1\n2003,4\n2004,1\n2005,5\n2006,9\n")
-    write_file(
-      "paper",
-      "load \"y.csv\"\nderive year2 = year * year\ntable t regress y on year, year2",
-    )
+  script = "load \"y.csv\"\nderive year2 = year * year\ntable t regress y on year, year2"
+  years = "year,y\n2001,3\n2002,1\n2003,4\n2004,1\n2005,5\n2006,9\n"
+  with_script(script, [("y.csv", years)], () => {
     expect run_command("run paper --data data") == CommandResult {
       stdout: """
         Table t: regress y on year, year2
@@ -633,9 +530,8 @@ test "a calendar year and its square aren't collinear" with scenarios {
 }
 
 test "two Unix times are fitted, but not with their difference" with scenarios {
-  with_tool(() => {
-    write_file("data/v.csv", times)
-    write_file("paper", "load \"v.csv\"\ntable t regress y on start, stop")
+  script = "load \"v.csv\"\ntable t regress y on start, stop"
+  with_script(script, [("v.csv", times)], () => {
     expect run_command("run paper --data data") == CommandResult {
       stdout: """
         Table t: regress y on start, stop
@@ -660,30 +556,27 @@ test "two Unix times are fitted, but not with their difference" with scenarios {
 }
 
 test "a saved dataset comes back as it was at its latest save" with scenarios {
-  with_tool(() => {
-    write_file("data/w.csv", "id,wage\n1,12\n2,30\n3,8\n4,20\n")
-    write_file(
-      "paper.script",
-      """
-        load "w.csv"
-        save paid
-        preserve
-          drop if wage < 10
-          sort by wage desc
-          derive twice = wage * 2
-          save paid
-        end
-        derive wage = 0
-        table now list id, wage
-        load paid
-        replace twice = 1 if id == 2
-        keep if id > 1
-        sort by id desc
-        load paid
-        table later list id, wage, twice
-        """,
-    )
-    expect run_command("run paper.script --data data") == CommandResult {
+  script = """
+    load "w.csv"
+    save paid
+    preserve
+      drop if wage < 10
+      sort by wage desc
+      derive twice = wage * 2
+      save paid
+    end
+    derive wage = 0
+    table now list id, wage
+    load paid
+    replace twice = 1 if id == 2
+    keep if id > 1
+    sort by id desc
+    load paid
+    table later list id, wage, twice
+    """
+  rows = "id,wage\n1,12\n2,30\n3,8\n4,20\n"
+  with_script(script, [("w.csv", rows)], () => {
+    expect run_command("run paper --data data") == CommandResult {
       stdout: """
         Table now: list id, wage
         id  wage
@@ -704,26 +597,23 @@ test "a saved dataset comes back as it was at its latest save" with scenarios {
 }
 
 test "a saved stage that the table doesn't use can lack its file" with scenarios {
-  with_tool(() => {
-    write_file("data/public.csv", "age,wage\n17,5\n30,10\n40,20\n")
-    write_file(
-      "paper.script",
-      `
-        for f in restricted, public
-          load "{f}.csv"
-          keep if age >= 18
-          save {f}
-        end
-        load restricted
-        table taxes summarize mean(tax)
-        load public
-        table pay summarize mean(wage)
-        `,
-    )
-    expect run_command("slice paper.script pay --data data") == CommandResult {
+  script = `
+    for f in restricted, public
+      load "{f}.csv"
+      keep if age >= 18
+      save {f}
+    end
+    load restricted
+    table taxes summarize mean(tax)
+    load public
+    table pay summarize mean(wage)
+    `
+  public = "age,wage\n17,5\n30,10\n40,20\n"
+  with_script(script, [("public.csv", public)], () => {
+    expect run_command("slice paper pay --data data") == CommandResult {
       exit_code: 5,
       stdout: `
-        # Table pay, sliced from paper.script
+        # Table pay, sliced from paper
         # Columns taken from loaded data: age, wage
         for f in public                 # line 1, keeping 1 of 2
           load "{f}.csv"                # line 2
@@ -734,15 +624,10 @@ test "a saved stage that the table doesn't use can lack its file" with scenarios
         table pay summarize mean(wage)  # line 9
 
         `,
-      stderr: """
-        Table pay: summarize mean(wage)
-        mean(wage)
-                15
-
-        The full script failed: paper.script:2: can't read "restricted.csv": no such file or folder (f = restricted)
-        Only the slice ran, so the two versions weren't compared.
-
-        """,
+      stderr: not_compared(
+        "Table pay: summarize mean(wage)\nmean(wage)\n        15\n",
+        `paper:2: can't read "restricted.csv": no such file or folder (f = restricted)`,
+      ),
     }
   })
 }
@@ -750,29 +635,26 @@ test "a saved stage that the table doesn't use can lack its file" with scenarios
 test "a stage can't begin before any data has been loaded" with scenarios {
   line =
     each("save s", "append w", `append "workers.csv"`, "collapse by id", "collapse 1 as x by id")
-  with_tool(() => {
-    write_file("paper", "preserve\nload \"workers.csv\"\nsave w\nend\n{line}")
+  script = "preserve\nload \"workers.csv\"\nsave w\nend\n{line}"
+  with_script(script, [], () => {
     expect run_command("run paper --data data") == failure(1, "paper:5: no data has been loaded")
   })
 }
 
 test "an append puts each part in its own order, and matches columns by name" with scenarios {
-  with_tool(() => {
-    write_file("data/a.csv", "id,wage,job\n1,10,\n2,20,\n3,30,\n")
-    write_file("data/b.csv", "hours,job,id\n40,cook,5\n20,nurse,4\n")
-    write_file(
-      "paper.script",
-      """
-        load "a.csv"
-        sort by wage desc
-        drop if id == 1
-        save first_wave
-        append "b.csv"
-        append first_wave
-        table t list id, wage, job, hours
-        """,
-    )
-    expect run_command("run paper.script --data data") == CommandResult {
+  script = """
+    load "a.csv"
+    sort by wage desc
+    drop if id == 1
+    save first_wave
+    append "b.csv"
+    append first_wave
+    table t list id, wage, job, hours
+    """
+  first = "id,wage,job\n1,10,\n2,20,\n3,30,\n"
+  second = "hours,job,id\n40,cook,5\n20,nurse,4\n"
+  with_script(script, [("a.csv", first), ("b.csv", second)], () => {
+    expect run_command("run paper --data data") == CommandResult {
       stdout: """
         Table t: list id, wage, job, hours
         id  wage  job    hours
@@ -789,79 +671,68 @@ test "an append puts each part in its own order, and matches columns by name" wi
 }
 
 test "a slice may leave mixed a column that it never reads" with scenarios {
-  with_tool(() => {
-    write_file("data/a.csv", "id,region,wage\n1,north,10\n2,south,20\n")
-    write_file("data/b.csv", "id,region,wage\n3,7,60\n")
-    write_file(
-      "paper.script",
-      """
-        load "a.csv"
-        derive region = choose(region == "north", 1, 2)
-        sort by id desc
-        append "b.csv"
-        table regions summarize count() by region
-        table pay summarize mean(wage)
-        """,
-    )
-    expect run_command("slice paper.script pay --data data") == CommandResult {
+  script = """
+    load "a.csv"
+    derive region = choose(region == "north", 1, 2)
+    sort by id desc
+    append "b.csv"
+    table regions summarize count() by region
+    table pay summarize mean(wage)
+    """
+  first = "id,region,wage\n1,north,10\n2,south,20\n"
+  second = "id,region,wage\n3,7,60\n"
+  with_script(script, [("a.csv", first), ("b.csv", second)], () => {
+    expect run_command("slice paper pay --data data") == CommandResult {
       stdout: """
-        # Table pay, sliced from paper.script
+        # Table pay, sliced from paper
         # Columns taken from loaded data: wage
         load "a.csv"                    # line 1
         append "b.csv"                  # line 4
         table pay summarize mean(wage)  # line 6
 
         """,
-      stderr: """
+      stderr: agreed("""
         Table pay: summarize mean(wage)
         mean(wage)
                 30
 
-        Both versions were run, and they make exactly this table.
-
-        """,
+        """),
     }
   })
 }
 
 test "reading a column that an append has mixed is an error" with scenarios {
-  with_tool(() => {
-    write_file("data/a.csv", "id,region,wage\n1,north,10\n2,south,20\n")
-    write_file("data/b.csv", "id,region,wage\n3,7,60\n")
-    write_file(
-      "paper.script",
-      """
-        load "a.csv"
-        append "b.csv"
-        table pay summarize mean(wage)
-        table t summarize count() by region
-        """,
-    )
-    expect run_command("run paper.script --data data") == failure(
+  script = """
+    load "a.csv"
+    append "b.csv"
+    table pay summarize mean(wage)
+    table t summarize count() by region
+    """
+  first = "id,region,wage\n1,north,10\n2,south,20\n"
+  second = "id,region,wage\n3,7,60\n"
+  with_script(script, [("a.csv", first), ("b.csv", second)], () => {
+    expect run_command("run paper --data data") == failure(
       1,
-      "paper.script:4: `region` can't be read, since an append put both numbers and text in it",
+      "paper:4: `region` can't be read, since an append put both numbers and text in it",
     )
   })
 }
 
 test "a collapse has summarize's rows, and can be saved and merged back" with scenarios {
-  with_tool(() => {
-    write_file("data/p.csv", "id,state,wage\n1,NY,10\n2,CA,20\n3,NY,35\n4,,50\n5,CA,NA\n6,TX,7\n")
-    write_file(
-      "paper.script",
-      """
-        load "p.csv"
-        preserve
-          collapse mean(wage) as wage, max(wage) as top, count() as n by state
-          table states list state, wage, top, n
-          drop if state == "TX"
-          save states
-        end
-        merge states on state: top, n
-        table people list id, wage, top, n
-        """,
-    )
-    expect run_command("run paper.script --data data") == CommandResult {
+  script = """
+    load "p.csv"
+    preserve
+      collapse mean(wage) as wage, max(wage) as top, count() as n by state
+      table states list state, wage, top, n
+      drop if state == "TX"
+      save states
+    end
+    merge states on state: top, n
+    table people list id, wage, top, n
+    """
+  people = "id,state,wage\n1,NY,10\n2,CA,20\n3,NY,35\n4,,50\n5,CA,NA\n6,TX,7\n"
+  with_script(script, [("p.csv", people)], () => {
+    expect run_command("run paper --data data") == CommandResult {
       stdout: """
         Table states: list state, wage, top, n
         state     wage  top  n
@@ -885,34 +756,28 @@ test "a collapse has summarize's rows, and can be saved and merged back" with sc
 }
 
 test "a slice follows a column through a save, a collapse and a merge" with scenarios {
-  with_tool(() => {
-    write_file(
-      "data/people.csv",
-      "state,age,wage,hours,tenure\nNY,30,10,40,12\nNY,17,1,1,0\nNY,50,20,40,3\nCA,40,30,10,5\n",
-    )
-    write_file("data/firms.csv", "firm,size\n1,5\n")
-    write_file(
-      "paper.script",
-      """
-        load "people.csv"
-        drop if age < 18
-        derive pay = wage * hours
-        derive senior = tenure > 10
-        sort by tenure
-        save adults
-        collapse sum(senior) as old, mean(pay) as usual, count() as n by state
-        save states
-        load "firms.csv"
-        save firms
-        load adults
-        merge states on state: usual, old
-        derive gap = pay - usual
-        table gaps summarize max(gap)
-        """,
-    )
-    expect run_command("slice paper.script gaps --data data") == CommandResult {
+  script = """
+    load "people.csv"
+    drop if age < 18
+    derive pay = wage * hours
+    derive senior = tenure > 10
+    sort by tenure
+    save adults
+    collapse sum(senior) as old, mean(pay) as usual, count() as n by state
+    save states
+    load "firms.csv"
+    save firms
+    load adults
+    merge states on state: usual, old
+    derive gap = pay - usual
+    table gaps summarize max(gap)
+    """
+  people =
+    "state,age,wage,hours,tenure\nNY,30,10,40,12\nNY,17,1,1,0\nNY,50,20,40,3\nCA,40,30,10,5\n"
+  with_script(script, [("people.csv", people), ("firms.csv", "firm,size\n1,5\n")], () => {
+    expect run_command("slice paper gaps --data data") == CommandResult {
       stdout: """
-        # Table gaps, sliced from paper.script
+        # Table gaps, sliced from paper
         # Columns taken from loaded data: age, hours, state, wage
         load "people.csv"                     # line 1
         drop if age < 18                      # line 2
@@ -926,45 +791,37 @@ test "a slice follows a column through a save, a collapse and a merge" with scen
         table gaps summarize max(gap)         # line 14
 
         """,
-      stderr: """
+      stderr: agreed("""
         Table gaps: summarize max(gap)
         max(gap)
              200
 
-        Both versions were run, and they make exactly this table.
-
-        """,
+        """),
     }
   })
 }
 
 test "a collapse whose rows alone matter keeps none of its measures" with scenarios {
-  with_tool(() => {
-    write_file(
-      "data/wave1.csv",
-      "id,month,firm,wage,hours\n1,9,7,60,40\n1,2,8,40,40\n2,5,9,30,40\n",
-    )
-    write_file("data/wave2.csv", "id,month,firm,wage,hours\n2,8,7,35,40\n2,1,6,35,40\n3,4,5,70,0\n")
-    write_file(
-      "paper.script",
-      `
-        for y in 1..2
-          load "wave{y}.csv"
-          sort by month
-          derive high = wage > 50
-          drop if hours == 0
-          save wave{y}
-        end
-        load wave1
-        append wave2
-        keep if row() == count() by id
-        collapse mean(wage) as pay, sum(high) as high by firm
-        table firms summarize count()
-        `,
-    )
-    expect run_command("slice paper.script firms --data data") == CommandResult {
+  script = `
+    for y in 1..2
+      load "wave{y}.csv"
+      sort by month
+      derive high = wage > 50
+      drop if hours == 0
+      save wave{y}
+    end
+    load wave1
+    append wave2
+    keep if row() == count() by id
+    collapse mean(wage) as pay, sum(high) as high by firm
+    table firms summarize count()
+    `
+  wave1 = "id,month,firm,wage,hours\n1,9,7,60,40\n1,2,8,40,40\n2,5,9,30,40\n"
+  wave2 = "id,month,firm,wage,hours\n2,8,7,35,40\n2,1,6,35,40\n3,4,5,70,0\n"
+  with_script(script, [("wave1.csv", wave1), ("wave2.csv", wave2)], () => {
+    expect run_command("slice paper firms --data data") == CommandResult {
       stdout: `
-        # Table firms, sliced from paper.script
+        # Table firms, sliced from paper
         # Columns taken from loaded data: firm, hours, id, month
         for y in 1..2                   # line 1
           load "wave{y}.csv"            # line 2
@@ -979,25 +836,17 @@ test "a collapse whose rows alone matter keeps none of its measures" with scenar
         table firms summarize count()   # line 12
 
         `,
-      stderr: """
+      stderr: agreed("""
         Table firms: summarize count()
         count()
               1
 
-        Both versions were run, and they make exactly this table.
-
-        """,
+        """),
     }
   })
 }
 
-fn with_wages(script: Str, scene: fn()) {
-  with_tool(() => {
-    write_file("data/w.csv", "id,age,wage\n1,34,20\n2,17,8\n3,51,31\n4,28,14\n5,45,26\n")
-    write_file("paper.script", script)
-    scene()
-  })
-}
+const five_workers = "id,age,wage\n1,34,20\n2,17,8\n3,51,31\n4,28,14\n5,45,26\n"
 
 test "a draw picks a random subsample" with scenarios {
   script = """
@@ -1008,8 +857,8 @@ test "a draw picks a random subsample" with scenarios {
     keep if u < 0.5
     table sample list id, wage
     """
-  with_wages(script, () => {
-    expect run_command("run paper.script --data data") == CommandResult {
+  with_script(script, [("w.csv", five_workers)], () => {
+    expect run_command("run paper --data data") == CommandResult {
       stdout: """
         Table numbers: list id, u
         id         u
@@ -1044,8 +893,8 @@ test "draws follow the current order, and a seed starts them afresh" with scenar
     draw draw
     table t list id, u, wage, seed, draw
     """
-  with_wages(script, () => {
-    expect run_command("run paper.script --data data") == CommandResult {
+  with_script(script, [("w.csv", five_workers)], () => {
+    expect run_command("run paper --data data") == CommandResult {
       stdout: """
         Table t: list id, u, wage, seed, draw
         id          u      wage       seed       draw
@@ -1075,8 +924,8 @@ test "the sequence is no part of a dataset" with scenarios {
     draw u
     table everyone list id, u
     """
-  with_wages(script, () => {
-    expect run_command("run paper.script --data data") == CommandResult {
+  with_script(script, [("w.csv", five_workers)], () => {
+    expect run_command("run paper --data data") == CommandResult {
       stdout: """
         Table older: list id, u
         id         u
@@ -1108,8 +957,8 @@ test "a bad seed, or a draw with no seed or no data, is reported with its line" 
     ),
     ("seed 1\ndraw u\n", "2: no data has been loaded"),
   )
-  with_wages(script, () => {
-    expect run_command("run paper.script --data data") == failure(1, "paper.script:{message}")
+  with_script(script, [("w.csv", five_workers)], () => {
+    expect run_command("run paper --data data") == failure(1, "paper:{message}")
   })
 }
 
@@ -1125,11 +974,11 @@ test "a slice has just the seeds and draws that its table needs" with scenarios 
     table noisy summarize mean(log_wage + noise)
     table pay summarize mean(log_wage)
     """
-  with_wages(script, () => {
-    placebo = run_command("slice paper.script placebo --data data")
-    expect placebo.exit_code == 0 and placebo.stderr.contains("they make exactly this table")
+  with_script(script, [("w.csv", five_workers)], () => {
+    placebo = run_command("slice paper placebo --data data")
+    expect placebo.exit_code == 0 and placebo.stderr.ends_with(agreed(""))
     expect placebo.stdout == """
-      # Table placebo, sliced from paper.script
+      # Table placebo, sliced from paper
       # Columns taken from loaded data: wage
       load "w.csv"                                            # line 1
       seed 2027                                               # line 3
@@ -1139,10 +988,10 @@ test "a slice has just the seeds and draws that its table needs" with scenarios 
 
       """
 
-    pay = run_command("slice paper.script pay --data data")
-    expect pay.exit_code == 0 and pay.stderr.contains("they make exactly this table")
+    pay = run_command("slice paper pay --data data")
+    expect pay.exit_code == 0 and pay.stderr.ends_with(agreed(""))
     expect pay.stdout == """
-      # Table pay, sliced from paper.script
+      # Table pay, sliced from paper
       # Columns taken from loaded data: wage
       load "w.csv"                        # line 1
       derive log_wage = log(wage)         # line 2
@@ -1162,11 +1011,11 @@ test "a pass that has its own seed is sliced without the others" with scenarios 
       table trial{r} summarize sum(wage * (u < 0.5)) as treated
     end
     `
-  with_wages(script, () => {
-    trial2 = run_command("slice paper.script trial2 --data data")
-    expect trial2.exit_code == 0 and trial2.stderr.contains("they make exactly this table")
+  with_script(script, [("w.csv", five_workers)], () => {
+    trial2 = run_command("slice paper trial2 --data data")
+    expect trial2.exit_code == 0 and trial2.stderr.ends_with(agreed(""))
     expect trial2.stdout == `
-      # Table trial2, sliced from paper.script
+      # Table trial2, sliced from paper
       # Columns taken from loaded data: wage
       load "w.csv"                                                 # line 1
       let $base = 100                                              # line 2
@@ -1182,30 +1031,25 @@ test "a pass that has its own seed is sliced without the others" with scenarios 
 
 test "unfinished lines that nothing calls are let be, and a merge's colon can be a placeholder's"
     with scenarios {
-  with_tool(() => {
-    write_file("data/a.csv", "id\n1\n2\n")
-    write_file("data/b.csv", "id,x\n1,5\n")
-    write_file(
-      "paper.script",
-      `
-        proc old()
-          merge "b.csv" on id
-          for v in a, b,
-          end
-          for y in 2020..2010
-          end
-        end
-        proc bring(how)
-          merge "b.csv" on {how}
-        end
-        load "a.csv"
-        call bring("id: x")
-        table t list id, x
-        `,
-    )
-    expect run_command("slice paper.script t --data data") == CommandResult {
+  script = `
+    proc old()
+      merge "b.csv" on id
+      for v in a, b,
+      end
+      for y in 2020..2010
+      end
+    end
+    proc bring(how)
+      merge "b.csv" on {how}
+    end
+    load "a.csv"
+    call bring("id: x")
+    table t list id, x
+    `
+  with_script(script, [("a.csv", "id\n1\n2\n"), ("b.csv", "id,x\n1,5\n")], () => {
+    expect run_command("slice paper t --data data") == CommandResult {
       stdout: `
-        # Table t, sliced from paper.script
+        # Table t, sliced from paper
         # Columns taken from loaded data: id
         proc bring(how)           # line 8
           merge "b.csv" on {how}  # line 9
@@ -1215,15 +1059,13 @@ test "unfinished lines that nothing calls are let be, and a merge's colon can be
         table t list id, x        # line 13
 
         `,
-      stderr: """
+      stderr: agreed("""
         Table t: list id, x
         id  x
          1  5
          2  .
 
-        Both versions were run, and they make exactly this table.
-
-        """,
+        """),
     }
   })
 }

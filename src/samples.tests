@@ -16,6 +16,19 @@ pub const workers = """
 
 pub const firms = "firm,size,sector\n20,200,retail\n10,100,mining\n,7,none\n,8,none\n"
 
+pub const wages = "id,wage\n1,10\n2,20\n3,60\n"
+
+// Each spell begins and ends at a Unix time.
+pub const times = """
+  y,start,stop
+  2,1700000000,1700000075
+  8,1700000600,1700000725
+  7,1700001200,1700001263
+  8,1700001800,1700001817
+  3,1700002400,1700002491
+
+  """
+
 pub fn files() -> Files {
   var all = Map<Text, DataFile>()
   all["workers.csv"] = :readable(Frozen.of(dataset.parse(workers)))
