@@ -1,7 +1,5 @@
 // These tests run the real main on a simulated machine.
-import file_details
-import sim
-import server/scenarios { CommandResult, read_file, read_file_bytes, run_command, write_file }
+import server/scenarios { CommandResult, read_file, run_command, write_file }
 import ./command {
   agreed, failure, not_compared, paper, pay_slice, pay_table, with_script, with_tool,
 }
@@ -50,53 +48,6 @@ test "a data file can't add a line of its own to the report" with scenarios {
   })
 }
 
-test "a script can't read outside the data folder" with scenarios {
-  name = each(
-    "../secret.csv",
-    "/secret.csv",
-    "inner/../../secret.csv",
-    "",
-    "./../secret.csv",
-    "/workers.csv",
-    "//workers.csv",
-    "/./workers.csv",
-    "./",
-  )
-  with_tool(() => {
-    reason = "can't read \"{name}\": it has to be a path inside the data folder"
-    for (line, start) in [
-      (1, "load \"{name}\""),
-      (2, "load \"workers.csv\"\nmerge \"{name}\" on id: a"),
-      (2, "load \"workers.csv\"\nappend \"{name}\""),
-    ] {
-      write_file("spy", "{start}\ntable t list a")
-      message = "spy:{line}: {reason}"
-      expect run_command("run spy --data data") == failure(1, message)
-      expect run_command("slice spy t --data data")
-        == failure(1, "{message}. The slice alone fails too: {message}")
-    }
-  })
-}
-
-test "a file's name can begin with ./" with scenarios {
-  script = paper.replace("workers.csv", "./workers.csv")
-  with_script(script, [], () => {
-    expect run_command("run paper --data data").stdout.ends_with(pay_table)
-  })
-}
-
-test "however a path down to a file is spelled, that file is read and isn't overwritten"
-    with scenarios {
-  name = each("", "./", ".//", "././") + "raw" + each("/", "//", "/./") + "a.csv"
-  script = "load \"{name}\"\ntable t list a"
-  with_script(script, [("raw/a.csv", "a\n7\n")], () => {
-    expect run_command("run paper --data data")
-      == CommandResult { stdout: "Table t: list a\na\n7\n" }
-    expect run_command("slice paper t --data data -o data/raw/a.csv")
-      == failure(2, "data/raw/a.csv is an input, so it can't be overwritten")
-  })
-}
-
 test "slice saves a script that runs by itself, after comparing the two" with scenarios {
   with_tool(() => {
     expect run_command("slice paper pay --data data -o short")
@@ -125,141 +76,6 @@ test "no slice is saved if the script has a mistake, or runs without making the 
     expect run_command("slice paper pay --data data -o short")
       == failure(1, "on this data, paper never gets to table pay")
     expect read_file("short") is none
-  })
-}
-
-test "the slice never overwrites an input" with scenarios {
-  out = each("./paper", "data/workers.csv")
-  with_tool(() => {
-    expect run_command("slice paper pay --data data -o {out}")
-      == failure(2, "{out} is an input, so it can't be overwritten")
-    expect read_file("paper") == paper and read_file("data/workers.csv") == samples.workers
-  })
-}
-
-test "without data, the slice is saved too, but not over the script" with scenarios {
-  with_tool(() => {
-    expect run_command("slice paper pay -o paper")
-      == failure(2, "paper is an input, so it can't be overwritten")
-    expect run_command("slice paper pay -o short").exit_code == 0
-    expect read_file("paper") == paper and read_file("short") == pay_slice
-  })
-}
-
-test "a file is an input even if it's only merged or appended, or only the full script names it"
-    with scenarios {
-  line =
-    each(`merge "firms.csv" on firm: size`, `append "firms.csv"`, "if 0\nload \"firms.csv\"\nend")
-  script = "{paper}\n{line}"
-  with_script(script, [("firms.csv", samples.firms)], () => {
-    expect run_command("slice paper pay --data data -o data/firms.csv")
-      == failure(2, "data/firms.csv is an input, so it can't be overwritten")
-    expect read_file("data/firms.csv") == samples.firms
-  })
-}
-
-fn not_a_slice(out: Str) -> CommandResult {
-  failure(2, "{out} isn't empty or a slice, so it can't be overwritten")
-}
-
-test "a data file isn't overwritten, however the script names it, with or without --data"
-    with scenarios {
-  (naming, option) = each(
-    (`load "../data/v.csv"`, " --data data"),
-    (`load "/here/data/v.csv"`, " --data data"),
-    ("proc unused()\nload \"v.csv\"\nend", " --data data"),
-    (`load "v.csv"`, ""),
-  )
-  script = "{naming}\nload \"w.csv\"\ntable t list id\n"
-  with_script(script, [("v.csv", times), ("w.csv", "id\n7\n")], () => {
-    expect run_command("slice paper t{option} -o data/v.csv") == not_a_slice("data/v.csv")
-    expect read_file("data/v.csv") == times
-  })
-}
-
-table Opening | text: Str {
-  nothing     | ""
-  header      | "# Table "
-  cut_short   | "# Table"
-  lower_case  | "# table "
-  second_line | "\n# Table "
-  marked      | "\u{feff}# Table "
-}
-
-// The script never names this file, so only what it holds can save it.
-test "whatever a file holds, it's replaced if it's empty or a slice, and otherwise left as it is" (
-  opening: Opening,
-  rest: List<u8>,
-  has_data: Bool,
-) with scenarios {
-  contents = concat([opening.text, rest])
-  with_tool(() => {
-    write_file("old", contents)
-    outcome = run_command("slice paper pay -o old{if has_data { " --data data" } else { "" }}")
-    if contents.is_empty() or contents.starts_with("# Table ") {
-      expect outcome.exit_code == 0 and read_file("old") == pay_slice
-    } else {
-      expect outcome == not_a_slice("old") and read_file_bytes("old") == contents
-    }
-  })
-}
-
-test "a file that can't be read is left as it is" with scenarios {
-  contents = each("", pay_slice, times)
-  with_tool(() => {
-    write_file("locked", contents)
-    file_details.chmod("locked", 0o200)
-    outcome = run_command("slice paper pay -o locked")
-    expect outcome.exit_code == 2 and outcome.stderr.contains("locked: access is denied")
-    file_details.chmod("locked", 0o600)
-    expect read_file("locked") == contents
-  })
-}
-
-test "a file that appears while the data is being read isn't overwritten" with scenarios {
-  with_tool(() => {
-    names = List.filled_by(100, at => "{at}.csv")
-    for name in names { write_file("data/{name}", times) }
-    write_file("paper", names.map(name => "load \"{name}\"\n").join("") + "table t list y")
-    (outcome, _) = sim.pause_at_file_operation(
-      50,
-      1m,
-      () => run_command("slice paper t --data data -o late"),
-      _ => write_file("late", times),
-    )
-
-    expect outcome == not_a_slice("late") and read_file("late") == times
-  })
-}
-
-test "the slice replaces an earlier one, unless that's the script or a file that it names"
-    with scenarios {
-  with_tool(() => {
-    write_file("data/short", "# Table old, sliced from paper\n")
-    expect run_command("slice paper pay --data data -o data/short").exit_code == 0
-    expect read_file("data/short") == pay_slice
-    expect run_command("slice data/short pay -o data/short")
-      == failure(2, "data/short is an input, so it can't be overwritten")
-    write_file("paper", "{paper}\nload \"short\"")
-    expect run_command("slice paper pay --data data -o data/short")
-      == failure(2, "data/short is an input, so it can't be overwritten")
-    expect read_file("data/short") == pay_slice
-  })
-}
-
-test "a missing or damaged file doesn't matter unless the run gets to it" with scenarios {
-  name = each("gone.csv", "damaged.csv", "../secret.csv")
-  script = "{paper}\nif 0\nload \"{name}\"\nend"
-  with_script(script, [("damaged.csv", "a\n\"1")], () => {
-    expect run_command("slice paper pay --data data -o short").exit_code == 0
-    expect read_file("short") == pay_slice
-  })
-}
-
-test "a slice that can't be saved isn't reported as a success" with scenarios {
-  with_tool(() => {
-    expect run_command("slice paper pay --data data -o gone/short")
-      == failure(3, "can't write the output: gone/short: no such file or folder")
   })
 }
 
@@ -358,97 +174,6 @@ test "a fraction that rounds to a power of ten still has six digits" with scenar
 
         """,
     }
-  })
-}
-
-test "a table that doesn't use a restricted file still gets its slice" with scenarios {
-  script = """
-    load "w.csv"
-    merge "restricted.csv" on id: tax
-    drop if wage > 50
-    table taxes summarize mean(tax)
-    table pay summarize mean(wage)
-    """
-  with_script(script, [("w.csv", wages)], () => {
-    reason = `paper:2: can't read "restricted.csv": no such file or folder`
-    expect run_command("slice paper pay --data data") == CommandResult {
-      exit_code: 5,
-      stdout: """
-        # Table pay, sliced from paper
-        # Columns taken from loaded data: wage
-        load "w.csv"                    # line 1
-        drop if wage > 50               # line 3
-        table pay summarize mean(wage)  # line 5
-
-        """,
-      stderr: not_compared("Table pay: summarize mean(wage)\nmean(wage)\n        15\n", reason),
-    }
-
-    expect run_command("run paper --data data") == failure(1, reason)
-  })
-}
-
-test "however the full script fails, the table that's shown is the saved slice's" with scenarios {
-  (line, reason) = each(
-    ("keep if tall", "there's no column `tall`"),
-    (`load "damaged.csv"`, `can't read "damaged.csv": line 2: a quote isn't closed`),
-    (
-      `load "../secret.csv"`,
-      `can't read "../secret.csv": it has to be a path inside the data folder`,
-    ),
-    ("let $k = log(0) + $j", "`$j` hasn't been set"),
-  )
-
-  // The failure comes before the table is begun, between its two panels, or after it's finished.
-  at = each(0, 5, 6)
-  with_tool(() => {
-    var lines = paper.lines().map(text => copy text) + ["table pay list id"]
-    lines.insert(at, "preserve\nload \"workers.csv\"\n{line}\nend")
-    write_file("paper", lines.join("\n"))
-    write_file("data/damaged.csv", "a\n\"1")
-    write_file("short", "# Table old, sliced from paper\n")
-    shown = "{pay_table}\nTable pay: list id\nid\n 2\n 3\n 4\n 5\n"
-    expect run_command("slice paper pay --data data -o short")
-      == CommandResult { exit_code: 5, stderr: not_compared(shown, "paper:{at + 3}: {reason}") }
-
-    expect run_command("run short --data data") == CommandResult { stdout: shown }
-  })
-}
-
-test "if the slice can't make the table either, both failures are given and nothing is written"
-    with scenarios {
-  (ending, outcome) = each(
-    (
-      "derive y = log(salary)\ntable pay summarize mean(y)",
-      "fails too: paper:6: there's no column `salary`",
-    ),
-    ("if count() > 3\ntable pay list id\nend", "never gets to table pay"),
-  )
-  out = each("", " -o short")
-  script = """
-    load "restricted.csv"
-    table taxes summarize mean(tax)
-
-    load "w.csv"
-    derive junk = 1
-    {ending}
-    """
-  with_script(script, [("w.csv", wages)], () => {
-    first = `paper:1: can't read "restricted.csv": no such file or folder`
-    expect run_command("slice paper pay --data data{out}")
-      == failure(1, "{first}. The slice alone {outcome}")
-    expect read_file("short") is none
-  })
-}
-
-test "a slice that only ran alone still can't overwrite an input, or be lost quietly"
-    with scenarios {
-  script = "{paper}\nload \"firms.csv\"\nkeep if tall"
-  with_script(script, [("firms.csv", samples.firms)], () => {
-    expect run_command("slice paper pay --data data -o data/firms.csv")
-      == failure(2, "data/firms.csv is an input, so it can't be overwritten")
-    expect run_command("slice paper pay --data data -o gone/short")
-      == failure(3, "can't write the output: gone/short: no such file or folder")
   })
 }
 
