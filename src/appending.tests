@@ -1,3 +1,5 @@
+import server/scenarios { CommandResult, run_command }
+import ./command { agreed, failure, with_script }
 import ./samples { table_after }
 
 test "a column that one side lacks is missing there, whether it was loaded or derived" {
@@ -105,4 +107,81 @@ test "dropped rows aren't carried through an append, so they can't pile up" {
     "end",
     "table t summarize sum(wage)",
   ]) == "sum(wage) / 105"
+}
+
+test "an append puts each part in its own order, and matches columns by name" with scenarios {
+  script = """
+    load "a.csv"
+    sort by wage desc
+    drop if id == 1
+    save first_wave
+    append "b.csv"
+    append first_wave
+    table t list id, wage, job, hours
+    """
+  first = "id,wage,job\n1,10,\n2,20,\n3,30,\n"
+  second = "hours,job,id\n40,cook,5\n20,nurse,4\n"
+  with_script(script, [("a.csv", first), ("b.csv", second)], () => {
+    expect run_command("run paper --data data") == CommandResult {
+      stdout: """
+        Table t: list id, wage, job, hours
+        id  wage  job    hours
+         3    30  .          .
+         2    20  .          .
+         5     .  cook      40
+         4     .  nurse     20
+         3    30  .          .
+         2    20  .          .
+
+        """,
+    }
+  })
+}
+
+test "a slice may leave mixed a column that it never reads" with scenarios {
+  script = """
+    load "a.csv"
+    derive region = choose(region == "north", 1, 2)
+    sort by id desc
+    append "b.csv"
+    table regions summarize count() by region
+    table pay summarize mean(wage)
+    """
+  first = "id,region,wage\n1,north,10\n2,south,20\n"
+  second = "id,region,wage\n3,7,60\n"
+  with_script(script, [("a.csv", first), ("b.csv", second)], () => {
+    expect run_command("slice paper pay --data data") == CommandResult {
+      stdout: """
+        # Table pay, sliced from paper
+        # Columns taken from loaded data: wage
+        load "a.csv"                    # line 1
+        append "b.csv"                  # line 4
+        table pay summarize mean(wage)  # line 6
+
+        """,
+      stderr: agreed("""
+        Table pay: summarize mean(wage)
+        mean(wage)
+                30
+
+        """),
+    }
+  })
+}
+
+test "reading a column that an append has mixed is an error" with scenarios {
+  script = """
+    load "a.csv"
+    append "b.csv"
+    table pay summarize mean(wage)
+    table t summarize count() by region
+    """
+  first = "id,region,wage\n1,north,10\n2,south,20\n"
+  second = "id,region,wage\n3,7,60\n"
+  with_script(script, [("a.csv", first), ("b.csv", second)], () => {
+    expect run_command("run paper --data data") == failure(
+      1,
+      "paper:4: `region` can't be read, since an append put both numbers and text in it",
+    )
+  })
 }

@@ -1,3 +1,5 @@
+import server/scenarios { CommandResult, run_command }
+import ./command { agreed, with_script }
 import ./samples { table_after }
 import ./slicer
 
@@ -127,4 +129,132 @@ test "a measure that's kept for one pass gets what it needs in the others that a
     `
   slice = slicer.cut(script, "s", "t").text
   expect slice.contains(`collapse sum(x_{v}) as x by g`) and not slice.contains("y_")
+}
+
+test "a collapse has summarize's rows, and can be saved and merged back" with scenarios {
+  script = """
+    load "p.csv"
+    preserve
+      collapse mean(wage) as wage, max(wage) as top, count() as n by state
+      table states list state, wage, top, n
+      drop if state == "TX"
+      save states
+    end
+    merge states on state: top, n
+    table people list id, wage, top, n
+    """
+  people = "id,state,wage\n1,NY,10\n2,CA,20\n3,NY,35\n4,,50\n5,CA,NA\n6,TX,7\n"
+  with_script(script, [("p.csv", people)], () => {
+    expect run_command("run paper --data data") == CommandResult {
+      stdout: """
+        Table states: list state, wage, top, n
+        state     wage  top  n
+        CA          20   20  2
+        NY     22.5000   35  2
+        TX           7    7  1
+        .           50   50  1
+
+        Table people: list id, wage, top, n
+        id  wage  top  n
+         1    10   35  2
+         2    20   20  2
+         3    35   35  2
+         4    50    .  .
+         5     .   20  2
+         6     7    .  .
+
+        """,
+    }
+  })
+}
+
+test "a slice follows a column through a save, a collapse and a merge" with scenarios {
+  script = """
+    load "people.csv"
+    drop if age < 18
+    derive pay = wage * hours
+    derive senior = tenure > 10
+    sort by tenure
+    save adults
+    collapse sum(senior) as old, mean(pay) as usual, count() as n by state
+    save states
+    load "firms.csv"
+    save firms
+    load adults
+    merge states on state: usual, old
+    derive gap = pay - usual
+    table gaps summarize max(gap)
+    """
+  people =
+    "state,age,wage,hours,tenure\nNY,30,10,40,12\nNY,17,1,1,0\nNY,50,20,40,3\nCA,40,30,10,5\n"
+  with_script(script, [("people.csv", people), ("firms.csv", "firm,size\n1,5\n")], () => {
+    expect run_command("slice paper gaps --data data") == CommandResult {
+      stdout: """
+        # Table gaps, sliced from paper
+        # Columns taken from loaded data: age, hours, state, wage
+        load "people.csv"                     # line 1
+        drop if age < 18                      # line 2
+        derive pay = wage * hours             # line 3
+        save adults                           # line 6
+        collapse mean(pay) as usual by state  # line 7, keeping 1 of 3
+        save states                           # line 8
+        load adults                           # line 11
+        merge states on state: usual          # line 12, keeping 1 of 2
+        derive gap = pay - usual              # line 13
+        table gaps summarize max(gap)         # line 14
+
+        """,
+      stderr: agreed("""
+        Table gaps: summarize max(gap)
+        max(gap)
+             200
+
+        """),
+    }
+  })
+}
+
+test "a collapse whose rows alone matter keeps none of its measures" with scenarios {
+  script = `
+    for y in 1..2
+      load "wave{y}.csv"
+      sort by month
+      derive high = wage > 50
+      drop if hours == 0
+      save wave{y}
+    end
+    load wave1
+    append wave2
+    keep if row() == count() by id
+    collapse mean(wage) as pay, sum(high) as high by firm
+    table firms summarize count()
+    `
+  wave1 = "id,month,firm,wage,hours\n1,9,7,60,40\n1,2,8,40,40\n2,5,9,30,40\n"
+  wave2 = "id,month,firm,wage,hours\n2,8,7,35,40\n2,1,6,35,40\n3,4,5,70,0\n"
+  with_script(script, [("wave1.csv", wave1), ("wave2.csv", wave2)], () => {
+    expect run_command("slice paper firms --data data") == CommandResult {
+      stdout: `
+        # Table firms, sliced from paper
+        # Columns taken from loaded data: firm, hours, id, month
+        for y in 1..2                   # line 1
+          load "wave{y}.csv"            # line 2
+          sort by month                 # line 3
+          drop if hours == 0            # line 5
+          save wave{y}                  # line 6
+        end                             # line 7
+        load wave1                      # line 8
+        append wave2                    # line 9
+        keep if row() == count() by id  # line 10
+        collapse by firm                # line 11, keeping 0 of 2
+        table firms summarize count()   # line 12
+
+        `,
+      stderr: agreed("""
+        Table firms: summarize count()
+        count()
+              1
+
+        """),
+    }
+  })
 }

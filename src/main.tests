@@ -1,8 +1,6 @@
 // These tests run the real main on a simulated machine.
 import server/scenarios { CommandResult, read_file, run_command, write_file }
-import ./command {
-  agreed, failure, not_compared, paper, pay_slice, pay_table, with_script, with_tool,
-}
+import ./command { agreed, failure, paper, pay_slice, pay_table, with_script, with_tool }
 import ./samples { times, wages }
 
 test "run prints every table, and tables lists their names" with scenarios {
@@ -277,297 +275,6 @@ test "two Unix times are fitted, but not with their difference" with scenarios {
     message = "paper:3: `secs` is collinear with the constant and the columns before it"
     expect run_command("slice paper t --data data")
       == failure(1, "{message}. The slice alone fails too: {message}")
-  })
-}
-
-test "a saved dataset comes back as it was at its latest save" with scenarios {
-  script = """
-    load "w.csv"
-    save paid
-    preserve
-      drop if wage < 10
-      sort by wage desc
-      derive twice = wage * 2
-      save paid
-    end
-    derive wage = 0
-    table now list id, wage
-    load paid
-    replace twice = 1 if id == 2
-    keep if id > 1
-    sort by id desc
-    load paid
-    table later list id, wage, twice
-    """
-  rows = "id,wage\n1,12\n2,30\n3,8\n4,20\n"
-  with_script(script, [("w.csv", rows)], () => {
-    expect run_command("run paper --data data") == CommandResult {
-      stdout: """
-        Table now: list id, wage
-        id  wage
-         1     0
-         2     0
-         3     0
-         4     0
-
-        Table later: list id, wage, twice
-        id  wage  twice
-         2    30     60
-         4    20     40
-         1    12     24
-
-        """,
-    }
-  })
-}
-
-test "a saved stage that the table doesn't use can lack its file" with scenarios {
-  script = `
-    for f in restricted, public
-      load "{f}.csv"
-      keep if age >= 18
-      save {f}
-    end
-    load restricted
-    table taxes summarize mean(tax)
-    load public
-    table pay summarize mean(wage)
-    `
-  public = "age,wage\n17,5\n30,10\n40,20\n"
-  with_script(script, [("public.csv", public)], () => {
-    expect run_command("slice paper pay --data data") == CommandResult {
-      exit_code: 5,
-      stdout: `
-        # Table pay, sliced from paper
-        # Columns taken from loaded data: age, wage
-        for f in public                 # line 1, keeping 1 of 2
-          load "{f}.csv"                # line 2
-          keep if age >= 18             # line 3
-          save {f}                      # line 4
-        end                             # line 5
-        load public                     # line 8
-        table pay summarize mean(wage)  # line 9
-
-        `,
-      stderr: not_compared(
-        "Table pay: summarize mean(wage)\nmean(wage)\n        15\n",
-        `paper:2: can't read "restricted.csv": no such file or folder (f = restricted)`,
-      ),
-    }
-  })
-}
-
-test "a stage can't begin before any data has been loaded" with scenarios {
-  line =
-    each("save s", "append w", `append "workers.csv"`, "collapse by id", "collapse 1 as x by id")
-  script = "preserve\nload \"workers.csv\"\nsave w\nend\n{line}"
-  with_script(script, [], () => {
-    expect run_command("run paper --data data") == failure(1, "paper:5: no data has been loaded")
-  })
-}
-
-test "an append puts each part in its own order, and matches columns by name" with scenarios {
-  script = """
-    load "a.csv"
-    sort by wage desc
-    drop if id == 1
-    save first_wave
-    append "b.csv"
-    append first_wave
-    table t list id, wage, job, hours
-    """
-  first = "id,wage,job\n1,10,\n2,20,\n3,30,\n"
-  second = "hours,job,id\n40,cook,5\n20,nurse,4\n"
-  with_script(script, [("a.csv", first), ("b.csv", second)], () => {
-    expect run_command("run paper --data data") == CommandResult {
-      stdout: """
-        Table t: list id, wage, job, hours
-        id  wage  job    hours
-         3    30  .          .
-         2    20  .          .
-         5     .  cook      40
-         4     .  nurse     20
-         3    30  .          .
-         2    20  .          .
-
-        """,
-    }
-  })
-}
-
-test "a slice may leave mixed a column that it never reads" with scenarios {
-  script = """
-    load "a.csv"
-    derive region = choose(region == "north", 1, 2)
-    sort by id desc
-    append "b.csv"
-    table regions summarize count() by region
-    table pay summarize mean(wage)
-    """
-  first = "id,region,wage\n1,north,10\n2,south,20\n"
-  second = "id,region,wage\n3,7,60\n"
-  with_script(script, [("a.csv", first), ("b.csv", second)], () => {
-    expect run_command("slice paper pay --data data") == CommandResult {
-      stdout: """
-        # Table pay, sliced from paper
-        # Columns taken from loaded data: wage
-        load "a.csv"                    # line 1
-        append "b.csv"                  # line 4
-        table pay summarize mean(wage)  # line 6
-
-        """,
-      stderr: agreed("""
-        Table pay: summarize mean(wage)
-        mean(wage)
-                30
-
-        """),
-    }
-  })
-}
-
-test "reading a column that an append has mixed is an error" with scenarios {
-  script = """
-    load "a.csv"
-    append "b.csv"
-    table pay summarize mean(wage)
-    table t summarize count() by region
-    """
-  first = "id,region,wage\n1,north,10\n2,south,20\n"
-  second = "id,region,wage\n3,7,60\n"
-  with_script(script, [("a.csv", first), ("b.csv", second)], () => {
-    expect run_command("run paper --data data") == failure(
-      1,
-      "paper:4: `region` can't be read, since an append put both numbers and text in it",
-    )
-  })
-}
-
-test "a collapse has summarize's rows, and can be saved and merged back" with scenarios {
-  script = """
-    load "p.csv"
-    preserve
-      collapse mean(wage) as wage, max(wage) as top, count() as n by state
-      table states list state, wage, top, n
-      drop if state == "TX"
-      save states
-    end
-    merge states on state: top, n
-    table people list id, wage, top, n
-    """
-  people = "id,state,wage\n1,NY,10\n2,CA,20\n3,NY,35\n4,,50\n5,CA,NA\n6,TX,7\n"
-  with_script(script, [("p.csv", people)], () => {
-    expect run_command("run paper --data data") == CommandResult {
-      stdout: """
-        Table states: list state, wage, top, n
-        state     wage  top  n
-        CA          20   20  2
-        NY     22.5000   35  2
-        TX           7    7  1
-        .           50   50  1
-
-        Table people: list id, wage, top, n
-        id  wage  top  n
-         1    10   35  2
-         2    20   20  2
-         3    35   35  2
-         4    50    .  .
-         5     .   20  2
-         6     7    .  .
-
-        """,
-    }
-  })
-}
-
-test "a slice follows a column through a save, a collapse and a merge" with scenarios {
-  script = """
-    load "people.csv"
-    drop if age < 18
-    derive pay = wage * hours
-    derive senior = tenure > 10
-    sort by tenure
-    save adults
-    collapse sum(senior) as old, mean(pay) as usual, count() as n by state
-    save states
-    load "firms.csv"
-    save firms
-    load adults
-    merge states on state: usual, old
-    derive gap = pay - usual
-    table gaps summarize max(gap)
-    """
-  people =
-    "state,age,wage,hours,tenure\nNY,30,10,40,12\nNY,17,1,1,0\nNY,50,20,40,3\nCA,40,30,10,5\n"
-  with_script(script, [("people.csv", people), ("firms.csv", "firm,size\n1,5\n")], () => {
-    expect run_command("slice paper gaps --data data") == CommandResult {
-      stdout: """
-        # Table gaps, sliced from paper
-        # Columns taken from loaded data: age, hours, state, wage
-        load "people.csv"                     # line 1
-        drop if age < 18                      # line 2
-        derive pay = wage * hours             # line 3
-        save adults                           # line 6
-        collapse mean(pay) as usual by state  # line 7, keeping 1 of 3
-        save states                           # line 8
-        load adults                           # line 11
-        merge states on state: usual          # line 12, keeping 1 of 2
-        derive gap = pay - usual              # line 13
-        table gaps summarize max(gap)         # line 14
-
-        """,
-      stderr: agreed("""
-        Table gaps: summarize max(gap)
-        max(gap)
-             200
-
-        """),
-    }
-  })
-}
-
-test "a collapse whose rows alone matter keeps none of its measures" with scenarios {
-  script = `
-    for y in 1..2
-      load "wave{y}.csv"
-      sort by month
-      derive high = wage > 50
-      drop if hours == 0
-      save wave{y}
-    end
-    load wave1
-    append wave2
-    keep if row() == count() by id
-    collapse mean(wage) as pay, sum(high) as high by firm
-    table firms summarize count()
-    `
-  wave1 = "id,month,firm,wage,hours\n1,9,7,60,40\n1,2,8,40,40\n2,5,9,30,40\n"
-  wave2 = "id,month,firm,wage,hours\n2,8,7,35,40\n2,1,6,35,40\n3,4,5,70,0\n"
-  with_script(script, [("wave1.csv", wave1), ("wave2.csv", wave2)], () => {
-    expect run_command("slice paper firms --data data") == CommandResult {
-      stdout: `
-        # Table firms, sliced from paper
-        # Columns taken from loaded data: firm, hours, id, month
-        for y in 1..2                   # line 1
-          load "wave{y}.csv"            # line 2
-          sort by month                 # line 3
-          drop if hours == 0            # line 5
-          save wave{y}                  # line 6
-        end                             # line 7
-        load wave1                      # line 8
-        append wave2                    # line 9
-        keep if row() == count() by id  # line 10
-        collapse by firm                # line 11, keeping 0 of 2
-        table firms summarize count()   # line 12
-
-        `,
-      stderr: agreed("""
-        Table firms: summarize count()
-        count()
-              1
-
-        """),
-    }
   })
 }
 

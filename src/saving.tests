@@ -1,3 +1,5 @@
+import server/scenarios { CommandResult, run_command }
+import ./command { failure, not_compared, with_script }
 import ./samples { table_after }
 
 test "a save keeps the columns, the rows and the order, and leaves the current data alone" {
@@ -54,4 +56,90 @@ test "saved data can be called seed or draw" {
 test "a name is unknown until this run has saved it" {
   expect table_after(["if 0", "save s", "end", "load s"]) == "line 5: no data has been saved as `s`"
   expect table_after(["load s", "save s"]) == "line 2: no data has been saved as `s`"
+}
+
+test "a saved dataset comes back as it was at its latest save" with scenarios {
+  script = """
+    load "w.csv"
+    save paid
+    preserve
+      drop if wage < 10
+      sort by wage desc
+      derive twice = wage * 2
+      save paid
+    end
+    derive wage = 0
+    table now list id, wage
+    load paid
+    replace twice = 1 if id == 2
+    keep if id > 1
+    sort by id desc
+    load paid
+    table later list id, wage, twice
+    """
+  rows = "id,wage\n1,12\n2,30\n3,8\n4,20\n"
+  with_script(script, [("w.csv", rows)], () => {
+    expect run_command("run paper --data data") == CommandResult {
+      stdout: """
+        Table now: list id, wage
+        id  wage
+         1     0
+         2     0
+         3     0
+         4     0
+
+        Table later: list id, wage, twice
+        id  wage  twice
+         2    30     60
+         4    20     40
+         1    12     24
+
+        """,
+    }
+  })
+}
+
+test "a saved stage that the table doesn't use can lack its file" with scenarios {
+  script = `
+    for f in restricted, public
+      load "{f}.csv"
+      keep if age >= 18
+      save {f}
+    end
+    load restricted
+    table taxes summarize mean(tax)
+    load public
+    table pay summarize mean(wage)
+    `
+  public = "age,wage\n17,5\n30,10\n40,20\n"
+  with_script(script, [("public.csv", public)], () => {
+    expect run_command("slice paper pay --data data") == CommandResult {
+      exit_code: 5,
+      stdout: `
+        # Table pay, sliced from paper
+        # Columns taken from loaded data: age, wage
+        for f in public                 # line 1, keeping 1 of 2
+          load "{f}.csv"                # line 2
+          keep if age >= 18             # line 3
+          save {f}                      # line 4
+        end                             # line 5
+        load public                     # line 8
+        table pay summarize mean(wage)  # line 9
+
+        `,
+      stderr: not_compared(
+        "Table pay: summarize mean(wage)\nmean(wage)\n        15\n",
+        `paper:2: can't read "restricted.csv": no such file or folder (f = restricted)`,
+      ),
+    }
+  })
+}
+
+test "a stage can't begin before any data has been loaded" with scenarios {
+  line =
+    each("save s", "append w", `append "workers.csv"`, "collapse by id", "collapse 1 as x by id")
+  script = "preserve\nload \"workers.csv\"\nsave w\nend\n{line}"
+  with_script(script, [], () => {
+    expect run_command("run paper --data data") == failure(1, "paper:5: no data has been loaded")
+  })
 }
