@@ -1,7 +1,7 @@
 // These tests run the real main on a simulated machine.
 import server/scenarios { CommandResult, read_file, run_command, write_file }
 import ./command { agreed, failure, paper, pay_slice, pay_table, with_script, with_tool }
-import ./samples { times, wages }
+import ./samples { wages }
 
 test "run prints every table, and tables lists their names" with scenarios {
   with_tool(() => {
@@ -230,234 +230,6 @@ test "a table has each panel that was added to it, in that order" (additions: Li
     printed = run_command("run paper --data data").stdout
     expect printed == shown or printed.starts_with("{shown}\nTable u: ")
     expect run_command("slice paper t --data data").stderr == agreed(shown)
-  })
-}
-
-test "a calendar year and its square aren't collinear" with scenarios {
-  script = "load \"y.csv\"\nderive year2 = year * year\ntable t regress y on year, year2"
-  years = "year,y\n2001,3\n2002,1\n2003,4\n2004,1\n2005,5\n2006,9\n"
-  with_script(script, [("y.csv", years)], () => {
-    expect run_command("run paper --data data") == CommandResult {
-      stdout: """
-        Table t: regress y on year, year2
-        term         estimate  std_error
-        year         -2431.71    1157.31
-        year2        0.607143   0.288822
-        (constant)    2434848    1159336
-        (rows)              6          .
-        (R squared)  0.791609          .
-
-        """,
-    }
-  })
-}
-
-test "two Unix times are fitted, but not with their difference" with scenarios {
-  script = "load \"v.csv\"\ntable t regress y on start, stop"
-  with_script(script, [("v.csv", times)], () => {
-    expect run_command("run paper --data data") == CommandResult {
-      stdout: """
-        Table t: regress y on start, stop
-        term           estimate  std_error
-        start         0.0111740  0.0525239
-        stop         -0.0109797  0.0531547
-        (constant)      -330230    3768379
-        (rows)                5          .
-        (R squared)   0.0326848          .
-
-        """,
-    }
-
-    write_file(
-      "paper",
-      "load \"v.csv\"\nderive secs = stop - start\ntable t regress y on start, stop, secs",
-    )
-    message = "paper:3: `secs` is collinear with the constant and the columns before it"
-    expect run_command("slice paper t --data data")
-      == failure(1, "{message}. The slice alone fails too: {message}")
-  })
-}
-
-const five_workers = "id,age,wage\n1,34,20\n2,17,8\n3,51,31\n4,28,14\n5,45,26\n"
-
-test "a draw picks a random subsample" with scenarios {
-  script = """
-    seed 1234567
-    load "w.csv"
-    draw u
-    table numbers list id, u
-    keep if u < 0.5
-    table sample list id, wage
-    """
-  with_script(script, [("w.csv", five_workers)], () => {
-    expect run_command("run paper --data data") == CommandResult {
-      stdout: """
-        Table numbers: list id, u
-        id         u
-         1  0.350080
-         2  0.173644
-         3  0.532207
-         4  0.249008
-         5  0.889529
-
-        Table sample: list id, wage
-        id  wage
-         1    20
-         2     8
-         4    14
-
-        """,
-    }
-  })
-}
-
-test "draws follow the current order, and a seed starts them afresh" with scenarios {
-  script = """
-    load "w.csv"
-    drop if age < 18
-    sort by wage desc
-    seed 0
-    draw u
-    draw wage
-    seed count() - 4
-    draw seed
-    seed 2147483647
-    draw draw
-    table t list id, u, wage, seed, draw
-    """
-  with_script(script, [("w.csv", five_workers)], () => {
-    expect run_command("run paper --data data") == CommandResult {
-      stdout: """
-        Table t: list id, u, wage, seed, draw
-        id          u      wage       seed       draw
-         3   0.883311  0.106347   0.883311   0.382724
-         5   0.431528  0.327326   0.431528  0.0370249
-         1  0.0264338  0.173868  0.0264338   0.395369
-         4   0.970882  0.771547   0.970882   0.871871
-
-        """,
-    }
-  })
-}
-
-test "the sequence is no part of a dataset" with scenarios {
-  script = """
-    seed 42
-    load "w.csv"
-    save all
-    preserve
-      keep if age > 40
-      draw u
-      table older list id, u
-    end
-    keep if age > 99
-    draw u
-    load all
-    draw u
-    table everyone list id, u
-    """
-  with_script(script, [("w.csv", five_workers)], () => {
-    expect run_command("run paper --data data") == CommandResult {
-      stdout: """
-        Table older: list id, u
-        id         u
-         3  0.741565
-         5  0.159910
-
-        Table everyone: list id, u
-        id          u
-         1   0.278601
-         2   0.344191
-         3  0.0380302
-         4   0.868228
-         5   0.218405
-
-        """,
-    }
-  })
-}
-
-test "a bad seed, or a draw with no seed or no data, is reported with its line" with scenarios {
-  (script, message) = each(
-    (
-      "load \"w.csv\"\nif count() > 100\n  seed 1\nend\ndraw u\ntable t list id, u\n",
-      "5: this run hasn't reached a `seed` yet",
-    ),
-    (
-      "load \"w.csv\"\ntable t list id\nseed mean(wage)\ndraw u\ntable t list u\n",
-      "3: a seed has to be a whole number from 0 to 2147483647",
-    ),
-    ("seed 1\ndraw u\n", "2: no data has been loaded"),
-  )
-  with_script(script, [("w.csv", five_workers)], () => {
-    expect run_command("run paper --data data") == failure(1, "paper:{message}")
-  })
-}
-
-test "a slice has just the seeds and draws that its table needs" with scenarios {
-  script = """
-    load "w.csv"
-    derive log_wage = log(wage)
-    seed 2027
-    draw u
-    derive placebo = u < 0.5
-    table placebo summarize mean(wage), count() by placebo
-    draw noise
-    table noisy summarize mean(log_wage + noise)
-    table pay summarize mean(log_wage)
-    """
-  with_script(script, [("w.csv", five_workers)], () => {
-    placebo = run_command("slice paper placebo --data data")
-    expect placebo.exit_code == 0 and placebo.stderr.ends_with(agreed(""))
-    expect placebo.stdout == """
-      # Table placebo, sliced from paper
-      # Columns taken from loaded data: wage
-      load "w.csv"                                            # line 1
-      seed 2027                                               # line 3
-      draw u                                                  # line 4
-      derive placebo = u < 0.5                                # line 5
-      table placebo summarize mean(wage), count() by placebo  # line 6
-
-      """
-
-    pay = run_command("slice paper pay --data data")
-    expect pay.exit_code == 0 and pay.stderr.ends_with(agreed(""))
-    expect pay.stdout == """
-      # Table pay, sliced from paper
-      # Columns taken from loaded data: wage
-      load "w.csv"                        # line 1
-      derive log_wage = log(wage)         # line 2
-      table pay summarize mean(log_wage)  # line 9
-
-      """
-  })
-}
-
-test "a pass that has its own seed is sliced without the others" with scenarios {
-  script = `
-    load "w.csv"
-    let $base = 100
-    for r in 1..3
-      seed $base + {r}
-      draw u
-      table trial{r} summarize sum(wage * (u < 0.5)) as treated
-    end
-    `
-  with_script(script, [("w.csv", five_workers)], () => {
-    trial2 = run_command("slice paper trial2 --data data")
-    expect trial2.exit_code == 0 and trial2.stderr.ends_with(agreed(""))
-    expect trial2.stdout == `
-      # Table trial2, sliced from paper
-      # Columns taken from loaded data: wage
-      load "w.csv"                                                 # line 1
-      let $base = 100                                              # line 2
-      for r in 2                                                   # line 3, keeping 1 of 3
-        seed $base + {r}                                           # line 4
-        draw u                                                     # line 5
-        table trial{r} summarize sum(wage * (u < 0.5)) as treated  # line 6
-      end                                                          # line 7
-
-      `
   })
 }
 

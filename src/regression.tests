@@ -1,4 +1,7 @@
 import random
+import server/scenarios { CommandResult, run_command, write_file }
+import ./command { failure, with_script }
+import ./samples { times }
 
 fn are_close(actual: [F64], expected: [F64]) -> Bool {
   if actual.size != expected.size { return false }
@@ -136,4 +139,49 @@ test "a length that's a little off from its two times is fitted, in any number o
   var columns = spells.columns(each(5, 1000, 100_000))
   columns[2][0] += 1.0
   expect (fit(columns[2], columns).estimates[2] - 1.0).abs() < 1e-3
+}
+
+test "a calendar year and its square aren't collinear" with scenarios {
+  script = "load \"y.csv\"\nderive year2 = year * year\ntable t regress y on year, year2"
+  years = "year,y\n2001,3\n2002,1\n2003,4\n2004,1\n2005,5\n2006,9\n"
+  with_script(script, [("y.csv", years)], () => {
+    expect run_command("run paper --data data") == CommandResult {
+      stdout: """
+        Table t: regress y on year, year2
+        term         estimate  std_error
+        year         -2431.71    1157.31
+        year2        0.607143   0.288822
+        (constant)    2434848    1159336
+        (rows)              6          .
+        (R squared)  0.791609          .
+
+        """,
+    }
+  })
+}
+
+test "two Unix times are fitted, but not with their difference" with scenarios {
+  script = "load \"v.csv\"\ntable t regress y on start, stop"
+  with_script(script, [("v.csv", times)], () => {
+    expect run_command("run paper --data data") == CommandResult {
+      stdout: """
+        Table t: regress y on start, stop
+        term           estimate  std_error
+        start         0.0111740  0.0525239
+        stop         -0.0109797  0.0531547
+        (constant)      -330230    3768379
+        (rows)                5          .
+        (R squared)   0.0326848          .
+
+        """,
+    }
+
+    write_file(
+      "paper",
+      "load \"v.csv\"\nderive secs = stop - start\ntable t regress y on start, stop, secs",
+    )
+    message = "paper:3: `secs` is collinear with the constant and the columns before it"
+    expect run_command("slice paper t --data data")
+      == failure(1, "{message}. The slice alone fails too: {message}")
+  })
 }
