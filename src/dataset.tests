@@ -1,4 +1,6 @@
+import server/scenarios { CommandResult, run_command }
 import ./column { group_rows }
+import ./command { with_script }
 import ./problem { Problem }
 
 fn Dataset.column(self, name: Str) -> Column { @columns[name].values(name).value }
@@ -88,4 +90,70 @@ test "any other spelling of a long number stays a number" {
     ".00000000000000000000",
   )
   expect column_of([sign + digits]) is :numbers(_)
+}
+
+test "NaN and Inf are missing among numbers, and are text among text" with scenarios {
+  script = """
+    load "w.csv"
+    sort by x
+    table t list id, x, code
+    table t summarize count(x) as n, mean(x) as m, count(code) as codes
+    """
+  rows = "id,x,code\n1,9,Inf\n2,NaN,AB\n3,10,NaN\n4,-Inf,CD\n5,2,EF\n6,inf,GH\n7,nan,IJ\n8,Inf,KL\n9,-inf,MN\n"
+  with_script(script, [("w.csv", rows)], () => {
+    expect run_command("run paper --data data") == CommandResult {
+      stdout: """
+        Table t: list id, x, code
+        id   x  code
+         5   2  EF
+         1   9  Inf
+         3  10  NaN
+         2   .  AB
+         4   .  CD
+         6   .  GH
+         7   .  IJ
+         8   .  KL
+         9   .  MN
+
+        Table t: summarize count(x) as n, mean(x) as m, count(code) as codes
+        n  m  codes
+        3  7      9
+
+        """,
+    }
+  })
+}
+
+test "a long id with a sign or a point keeps a group of its own" with scenarios {
+  script = """
+    load "ids.csv"
+    table t summarize sum(x) as s by a
+    table t summarize sum(x) as s by b
+    table t summarize sum(c) as s
+    """
+  ids = """
+    a,b,c,x
+    9007199254740992.0,-9007199254740992,123456789012345.0,1
+    9007199254740993.0,-9007199254740993,-123456789012340,2
+    """
+  with_script(script, [("ids.csv", ids)], () => {
+    expect run_command("run paper --data data") == CommandResult {
+      stdout: """
+        Table t: summarize sum(x) as s by a
+        a                   s
+        9007199254740992.0  1
+        9007199254740993.0  2
+
+        Table t: summarize sum(x) as s by b
+        b                  s
+        -9007199254740992  1
+        -9007199254740993  2
+
+        Table t: summarize sum(c) as s
+        s
+        5
+
+        """,
+    }
+  })
 }

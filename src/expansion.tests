@@ -1,3 +1,5 @@
+import server/scenarios { CommandResult, run_command }
+import ./command { agreed, with_script }
 import ./problem { ScriptError }
 import ./samples { table_after }
 
@@ -124,4 +126,45 @@ test "a mistake in a list is reported with its line, if the line is outside a pr
 test "a block needs its end, even in a procedure that nothing calls" {
   opening = each("for v in a,", "for", "proc", "if")
   expect parse("proc p()\n{opening}\nend") fails ScriptError { .. }
+}
+
+test "unfinished lines that nothing calls are let be, and a merge's colon can be a placeholder's"
+    with scenarios {
+  script = `
+    proc old()
+      merge "b.csv" on id
+      for v in a, b,
+      end
+      for y in 2020..2010
+      end
+    end
+    proc bring(how)
+      merge "b.csv" on {how}
+    end
+    load "a.csv"
+    call bring("id: x")
+    table t list id, x
+    `
+  with_script(script, [("a.csv", "id\n1\n2\n"), ("b.csv", "id,x\n1,5\n")], () => {
+    expect run_command("slice paper t --data data") == CommandResult {
+      stdout: `
+        # Table t, sliced from paper
+        # Columns taken from loaded data: id
+        proc bring(how)           # line 8
+          merge "b.csv" on {how}  # line 9
+        end                       # line 10
+        load "a.csv"              # line 11
+        call bring("id: x")       # line 12
+        table t list id, x        # line 13
+
+        `,
+      stderr: agreed("""
+        Table t: list id, x
+        id  x
+         1  5
+         2  .
+
+        """),
+    }
+  })
 }

@@ -1,5 +1,7 @@
 import random
 import scan
+import server/scenarios { CommandResult, run_command }
+import ./command { with_script }
 
 fn parsed(text: Str) -> Expression {
   var line = scan.new(text)
@@ -123,4 +125,12 @@ test "any expression reads back as itself, with only the brackets that it needs"
   var rng = random.new(seed)
   written = random_expression(edit rng, 5)
   expect parsed(written.text) == written.tree
+}
+
+test "subtraction, division and >= each bind at their own level" with scenarios {
+  script = `table t "Binding" summarize 10 - 2 * 3 as a, 1997 % 100 / 10 as b, 0 and 1 >= 0 as c`
+  with_script(script, [], () => {
+    expect run_command("run paper --data data")
+      == CommandResult { stdout: "Table t: Binding\na        b  c\n4  9.70000  0\n" }
+  })
 }

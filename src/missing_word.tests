@@ -1,6 +1,8 @@
 // A comparison with the word `missing` could never be true or false, so it's a mistake in a script.
+import server/scenarios { run_command }
+import ./command { failure, with_script }
 import ./expansion
-import ./samples { table_after }
+import ./samples { table_after, wages }
 
 const comparisons: List<Str> = ["==", "!=", "<", "<=", ">", ">="]
 
@@ -64,4 +66,22 @@ test "comparing with a column or a scalar whose value is missing gives a missing
       "table t summarize count(wage {comparison} {side}) as a, count({side} {comparison} wage) as b",
     ]) == "a b / 0 0"
   }
+}
+
+test "a comparison with the word missing is a mistake in the script" with scenarios {
+  command =
+    each("slice paper t", "slice paper t --data data", "run paper --data data", "tables paper")
+  script = `
+    load "w.csv"
+    for code in 999, missing
+      drop if wage == {code}
+    end
+    table t summarize count()
+    `
+  with_script(script, [("w.csv", wages)], () => {
+    expect run_command(command) == failure(
+      1,
+      "paper:3: nothing can be compared with `missing`: use is_missing() (code = missing)",
+    )
+  })
 }
