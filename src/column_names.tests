@@ -1,10 +1,7 @@
 // A column may have the same name as a word of the language. That mustn't change what a script
 // does.
-import ./computation { DataFile }
-import ./dataset
-import ./expansion
-import ./machine
 import ./panel { Cell }
+import ./samples { cells_of, files_of }
 
 const language_words = `
   load merge on derive replace if keep drop sort by desc let table summarize as list regress else
@@ -16,15 +13,8 @@ const language_words = `
 // Returns the cells of table t when NAME is replaced by this name, or none if the script is
 // refused.
 fn cells_with(name: Str, lines: [Str]) -> List<List<Cell>>? {
-  files = Map<Text, DataFile>.of_pairs([
-    ("plain", :readable(Frozen.of(dataset.parse("id\n1\n2\n3")))),
-    ("named", :readable(Frozen.of(dataset.parse("id,{name}\n1,0\n2,1\n3,5")))),
-  ])
-
-  script = lines.join("\n").replace("NAME", name)
-  state = machine.run(expansion.parse(script), files) catch _ { return none }
-  panels = state.output("t") else panic("the lines make table t")
-  panels[0].columns.map(series => copy series.cells)
+  files = files_of([("plain", "id\n1\n2\n3"), ("named", "id,{name}\n1,0\n2,1\n3,5")])
+  cells_of(lines.join("\n").replace("NAME", name), files) catch _ { return none }
 }
 
 test "renaming a column leaves the table as it was, or else is refused" {

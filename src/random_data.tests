@@ -2,7 +2,7 @@
 // add up differently in a different order, and some have few rows or none.
 import random { Rng }
 import ./computation { DataFile, Files }
-import ./dataset
+import ./samples { file_of }
 
 const regions: List<Str> = ["north", "south", "east, #2", ""]
 
@@ -20,7 +20,7 @@ fn number(edit rng: Rng) -> Text {
 fn file(edit rng: Rng, key_names: Str, keys: [Text]) -> DataFile {
   var rows = keys.map(key => "{key},{number(edit rng)},{number(edit rng)}\n")
   rng.shuffle(edit rows)
-  :readable(Frozen.of(dataset.parse("{key_names},age,wage\n{rows.join("")}")))
+  file_of("{key_names},age,wage\n{rows.join("")}")
 }
 
 fn people(edit rng: Rng) -> DataFile {

@@ -3,7 +3,7 @@ import ./computation { DataFile, Files }
 import ./dataset
 import ./expansion
 import ./machine
-import ./panel
+import ./panel { Cell, Panel }
 
 pub const workers = """
   id,firm,region,age,wage
@@ -29,24 +29,41 @@ pub const times = """
 
   """
 
+pub fn file_of(csv: Str) -> DataFile { :readable(Frozen.of(dataset.parse(csv))) }
+
+// Each pair is a file's name and its CSV.
+pub fn files_of(pairs: [(Str, Str)]) -> Files {
+  Map.of(pairs, ((name, csv)) => (copy name, file_of(csv)))
+}
+
 pub fn files() -> Files {
-  var all = Map<Text, DataFile>()
-  all["workers.csv"] = :readable(Frozen.of(dataset.parse(workers)))
-  all["firms.csv"] = :readable(Frozen.of(dataset.parse(firms)))
+  var all = files_of([("workers.csv", workers), ("firms.csv", firms)])
   all["gone.csv"] = :unreadable("no such file or folder")
   all
+}
+
+// Runs a script, and returns its table t if it makes one.
+fn table_of(script: Str, supplied: Files) -> List<Frozen<Panel>>? {
+  machine.run(expansion.parse(script), supplied).output("t")
+}
+
+// The cells of a table's first panel, column by column.
+pub fn cells_in(panels: [Frozen<Panel>]) -> List<List<Cell>> {
+  panels[0].columns.map(series => copy series.cells)
+}
+
+// Runs a script that makes table t, and returns those cells.
+pub fn cells_of(script: Str, supplied: Files) -> List<List<Cell>> {
+  cells_in(table_of(script, supplied) else panic("the script makes table t"))
 }
 
 // Runs the lines after loading the workers on line 1. Returns the rows of table t without its
 // captions, with a slash between rows, or else the error.
 pub fn table_after(lines: [Str]) -> Text {
-  supplied = files()
   script = "load \"workers.csv\"\n{lines.join("\n")}"
-  state = machine.run(expansion.parse(script), supplied) catch e {
-    return "line {e.line}: {e.message}"
-  }
-
-  text = panel.render("t", state.output("t") else return "no table")
+  supplied = files()
+  panels = table_of(script, supplied) catch e { return "line {e.line}: {e.message}" }
+  text = panel.render("t", panels else return "no table")
   rows = text.lines().filter(line => not line.is_empty() and not line.starts_with("Table t: "))
   rows.map(row => row.words().list().join(" ")).join(" / ")
 }

@@ -1,9 +1,8 @@
 // The interpreter shares its columns between datasets, and stacks them in pieces. This compares it
 // with a plain model that copies whole rows, which is written from LANGUAGE.md and NOTES.md.
-import ./computation { DataFile }
-import ./dataset
 import ./panel { Cell }
 import ./problem { ScriptError }
+import ./samples { cells_in, file_of }
 import ./slicer
 
 // Every dataset has id, g and x. Its y can hold numbers or text, be mixed, or not be there.
@@ -48,7 +47,7 @@ fn contents(file: File) -> Data {
   Data { rows, y: if file is :plain { :absent } else { :readable } }
 }
 
-fn data_file(file: File) -> DataFile {
+fn csv_of(file: File) -> Text {
   var text = if file is :plain { "id,g,x,other\n" } else { "id,g,x,y\n" }
   for row in contents(file).rows {
     y = match row.y {
@@ -60,7 +59,7 @@ fn data_file(file: File) -> DataFile {
     text.add("{row.id},{row.g},{row.x.map(x => "{x}") else ""},{y}\n")
   }
 
-  :readable(Frozen.of(dataset.parse(text)))
+  text
 }
 
 fn written(source: Source) -> Text {
@@ -188,10 +187,10 @@ fn entry_cell(entry: Entry) -> Cell {
 
 // Returns the cells that the lines list, once the slice has listed the same ones.
 fn listed(lines: [Text], names: Str) -> List<List<Cell>> {
-  files = Map<Text, DataFile>.of(File.all, file => (copy file.name, data_file(file)))
+  files = Map.of(File.all, file => (copy file.name, file_of(csv_of(file))))
   script = "{lines.join("\n")}\ntable t list {names}"
   :same(panels) = slicer.cut(script, "s", "t").compare(files) else panic("the two versions agree")
-  panels[0].columns.map(series => copy series.cells)
+  cells_in(panels)
 }
 
 test "stages act as if whole rows were copied, in the full script and in its slice" (

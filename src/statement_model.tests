@@ -1,11 +1,8 @@
 // Both versions share each statement's arithmetic, so comparing them can't show a mistake in it.
 // This compares it with plain models, which are written from LANGUAGE.md, on generated data.
-import ./computation { DataFile }
-import ./dataset
-import ./expansion
-import ./machine
 import ./panel { Cell }
 import ./problem { ScriptError }
+import ./samples { cells_of, files_of }
 
 // With few values, rows often tie or match. None is missing.
 type Key = Int where 0 <= it <= 2
@@ -16,22 +13,20 @@ type Rows = List<Row> where it.size <= 12
 fn written(number: Int?) -> Text { number.map(n => "{n}") else "" }
 
 // `id` counts the rows from 0, and `name` is g as text.
-fn data_file(rows: [Row]) -> DataFile {
+fn csv_of(rows: [Row]) -> Text {
   var text = "id,g,h,x,name\n"
   for at, row in rows {
     name = row.g.map(g => "g{g}") else ""
     text.add("{at},{written(row.g)},{written(row.h)},{written(row.x)},{name}\n")
   }
 
-  :readable(Frozen.of(dataset.parse(text)))
+  text
 }
 
 // Loads `rows` and runs the lines. Returns the columns of table t, with none for what's missing.
 fn columns_after(lines: [Str], rows: [Row], other: List<Row> = []) -> List<List<F64?>> {
-  files = Map<Text, DataFile>.of_pairs([("rows", data_file(rows)), ("other", data_file(other))])
-  state = machine.run(expansion.parse("load \"rows\"\n{lines.join("\n")}"), files)
-  panels = state.output("t") else panic("the lines make table t")
-  panels[0].columns.map(series => series.cells.map(number_in))
+  files = files_of([("rows", csv_of(rows)), ("other", csv_of(other))])
+  cells_of("load \"rows\"\n{lines.join("\n")}", files).map(cells => cells.map(number_in))
 }
 
 fn number_in(cell: Cell) -> F64? {
