@@ -1,6 +1,7 @@
 #!/bin/sh
 # Slices a script of 100,000 lines, short ones with a million rows of data, and the deepest one.
 set -eu
+. "$(dirname "$0")/helpers.sh"
 
 mkdir data
 printf 'a0,b0\n1,2\n3,4\n' > data/small.csv
@@ -9,21 +10,17 @@ awk 'BEGIN {
   for (i = 0; i < 50000; i++) printf "derive a%d = a%d + 1\nderive b%d = b%d + 1\n", i + 1, i, i + 1, i
   print "table t summarize sum(a50000)"
 }' > long
-"$PROGRAM" slice long t --data data -o short 2> report
-grep -q ' 100004$' report
-test "$(grep -c '# line' short)" = 50002
+expect_exit 0 slice long t --data data -o short
+expect_match err ' 100004$'
+expect_kept short 50002
 
 # When the full script fails, that slice is run alone, and its own failure has the author's line.
 printf 'load "gone.csv"\n' | cat long - > failing
-code=0
-"$PROGRAM" slice failing t --data data -o short 2> report || code=$?
-test "$code" = 5
-grep -q ' 100004$' report
+expect_exit 5 slice failing t --data data -o short
+expect_match err ' 100004$'
 printf 'load "gone.csv"\n' | cat - long | sed '$s/a50000/a50000 + tall/' > failing
-code=0
-"$PROGRAM" slice failing t --data data -o short 2> report || code=$?
-test "$code" = 1
-grep -q 'failing:1: .* fails too: failing:100003: ' report
+expect_exit 1 slice failing t --data data -o short
+expect_match err 'failing:1: .* fails too: failing:100003: '
 
 awk 'BEGIN {
   print "id,year,x"
@@ -36,9 +33,9 @@ derive unused = lag(x) by id
 keep if row() == 1 by id
 table t summarize sum(x)
 END
-"$PROGRAM" slice wide t --data data -o short 2> report
-grep -q '^750000$' report
-test "$(grep -c '# line' short)" = 4
+expect_exit 0 slice wide t --data data -o short
+expect_match err '^750000$'
+expect_kept short 4
 
 # Writes a chain of this many calls, with the longest allowed sum inside the last.
 nested_calls() {
@@ -51,26 +48,24 @@ nested_calls() {
   }'
 }
 nested_calls 499 > deep
-"$PROGRAM" slice deep t --data data -o short 2> report
-grep -q '^  500$' report
+expect_exit 0 slice deep t --data data -o short
+expect_match err '^  500$'
 nested_calls 500 > deep
-code=0
-"$PROGRAM" slice deep t --data data -o short 2> report || code=$?
-test "$code" = 1
-grep -q 'nested more than 500 levels deep' report
+expect_exit 1 slice deep t --data data -o short
+expect_match err 'nested more than 500 levels deep'
 
 awk 'BEGIN {
   for (i = 0; i < 499; i++) print "if 1"
   print "table t summarize 7 as total"
   for (i = 0; i < 499; i++) print "end"
 }' > deep
-"$PROGRAM" slice deep t --data data -o short 2> report
-grep -q '^    7$' report
+expect_exit 0 slice deep t --data data -o short
+expect_match err '^    7$'
 
 # A table can gain a panel on each of many passes.
 printf 'for i in 1..200000\ntable t summarize {i} as pass\nend\n' > panels
-timeout 30 "$PROGRAM" slice panels t --data data -o short 2> report
-test "$(grep -c '^Table t' report)" = 200000
+(seconds=30; expect_exit 0 slice panels t --data data -o short)
+expect_count err '^Table t' 200000
 
 # No statement may get slower with each time that it's run.
 cat > repeated <<'END'
@@ -92,9 +87,9 @@ while $pass < 200000
   table t summarize sum(x)
 end
 END
-timeout 60 "$PROGRAM" slice repeated t --data data -o short 2> report
-test "$(grep -c '# line' short)" = 17
-test "$(grep -c '^Table t' report)" = 400000
+expect_exit 0 slice repeated t --data data -o short
+expect_kept short 17
+expect_count err '^Table t' 400000
 
 # Forty files of 25,000 rows are stacked in a loop, under the earlier ones and then over them.
 awk 'BEGIN {
@@ -126,11 +121,11 @@ for y in 1..40
 end
 table over summarize count(label), first(year), first(age), last(year), last(age)
 END
-timeout 60 "$PROGRAM" slice stacked under --data data -o short 2> report
-grep -q ' 20500000$' report
-test "$(grep -c '# line' short)" = 6
-timeout 60 "$PROGRAM" slice stacked over --data data -o short 2> report
-grep -Eq '^ +800000 +40 +99 +1 +20$' report
+expect_exit 0 slice stacked under --data data -o short
+expect_match err ' 20500000$'
+expect_kept short 6
+expect_exit 0 slice stacked over --data data -o short
+expect_match err '^ +800000 +40 +99 +1 +20$'
 
 # A million rows are drawn for in their sorted order, and a draw is repeated on each of many passes.
 cat > drawn <<'END'
@@ -153,10 +148,10 @@ while $pass < 200000
 end
 table passes summarize last(u)
 END
-timeout 60 "$PROGRAM" slice drawn first --data data -o short 2> report
-grep -q '^0.350080$' report
-timeout 60 "$PROGRAM" slice drawn share --data data -o short 2> report
-grep -q '^     10$' report
-timeout 60 "$PROGRAM" slice drawn passes --data data -o short 2> report
-grep -q '^0.173644$' report
-test "$(grep -c '# line' short)" = 8
+expect_exit 0 slice drawn first --data data -o short
+expect_match err '^0.350080$'
+expect_exit 0 slice drawn share --data data -o short
+expect_match err '^     10$'
+expect_exit 0 slice drawn passes --data data -o short
+expect_match err '^0.173644$'
+expect_kept short 8

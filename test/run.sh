@@ -1,58 +1,43 @@
 #!/bin/sh
-# Tests the output and exit codes of the built program, $PROGRAM. It runs in an empty folder.
+# Tests the output and exit codes of the built program.
 set -eu
-
-# Runs a command, saves what it prints in the files out and err, and checks its exit code.
-expect_exit() {
-  expected_code=$1
-  shift
-  code=0
-  "$@" > out 2> err || code=$?
-  if [ "$code" != "$expected_code" ]; then
-    echo "$*: expected exit code $expected_code, but got $code: $(cat err)"
-    exit 1
-  fi
-}
-
-expect_text() {
-  grep -qF -- "$2" "$1" || { echo "expected '$2' in $1, but got: $(cat "$1")"; exit 1; }
-}
+. "$(dirname "$0")/helpers.sh"
 
 mkdir data
 printf 'x\n1\n2\n' > data/a.csv
 printf 'load "a.csv"\ntable t summarize sum(x) * 111\n' > paper
-expect_exit 0 "$PROGRAM" run paper --data data
+expect_exit 0 run paper --data data
 expect_text out 333
 
 # The slice can't overwrite an input by way of a link.
 ln data/a.csv hard
 ln -s paper soft
 for link in hard soft; do
-  expect_exit 2 "$PROGRAM" slice paper t --data data -o "$link"
+  expect_exit 2 slice paper t --data data -o "$link"
   expect_text err "$link is an input"
 done
-expect_exit 0 "$PROGRAM" run paper --data data
+expect_exit 0 run paper --data data
 expect_text out 333
 
 # Without --data, a data file is known by what it holds, through any link.
 ln -s data/a.csv linked
 for name in data/a.csv hard linked; do
-  expect_exit 2 "$PROGRAM" slice paper t -o "$name"
+  expect_exit 2 slice paper t -o "$name"
   expect_text err "$name isn't empty or a slice"
 done
 
 # Folders, devices and pipes aren't read, and a stream that's sent to a file is added to it.
-expect_exit 3 "$PROGRAM" slice paper t -o data
-expect_exit 0 "$PROGRAM" slice paper t -o /dev/null
+expect_exit 3 slice paper t -o data
+expect_exit 0 slice paper t -o /dev/null
 mkfifo pipe
 timeout 30 cat pipe > piped &
-expect_exit 0 "$PROGRAM" slice paper t -o pipe
+expect_exit 0 slice paper t -o pipe
 wait $!
 expect_text piped '# Table t'
 ln -s /dev/stdout stream
 for name in /dev/stdout /dev/stderr /dev/fd/1 stream; do
   echo earlier > log
-  "$PROGRAM" slice paper t -o "$name" >> log 2>&1
+  "$PROGRAM" slice paper t -o "$name" >> log 2>&1 || fail "-o $name failed:" "$(cat log)"
   expect_text log earlier
   expect_text log '# Table t'
 done
@@ -60,13 +45,13 @@ done
 # A link that an author planted in the data can't lead out of it.
 mv data/a.csv secret.csv
 ln -s ../secret.csv data/a.csv
-expect_exit 1 "$PROGRAM" run paper --data data
+expect_exit 1 run paper --data data
 expect_text err 'denied'
 
 # Nor is that link's target overwritten, though there's no telling where it leads.
-expect_exit 2 "$PROGRAM" slice paper t --data data -o secret.csv
+expect_exit 2 slice paper t --data data -o secret.csv
 expect_text err "can't tell whether the output is an input"
-cmp secret.csv hard
+expect_same secret.csv hard
 
-expect_exit 0 "$PROGRAM" --help
+expect_exit 0 --help
 expect_text out usage

@@ -2,26 +2,25 @@
 # Slices and runs loops of very many stages. Each takes a second or two. If its time grew with the
 # square of its passes, it would take minutes.
 set -eu
+. "$(dirname "$0")/helpers.sh"
+seconds=20
 
 mkdir data
 awk 'BEGIN { print "g,x"; for (x = 1; x <= 100; x++) print 1 "," x }' > data/g.csv
 
-# Slices table t of the script on standard input.
-slice() {
-  cat > paper
-  timeout 20 "$PROGRAM" slice paper t "$@" > short 2> report || { echo "failed or slow:"; cat paper; exit 1; }
-}
-
-# Checks how many lines are kept.
+# Slices table t of the script on standard input, and checks how many lines are kept.
 expect_lines() {
-  slice
-  test "$(grep -c '# line' short)" = "$1" || { echo "expected $1 lines in:"; cat short; exit 1; }
+  cat > paper
+  expect_exit 0 slice paper t
+  expect_kept out "$1"
 }
 
-# Runs both versions too, and checks the table's last row.
+# Runs both versions of that script too, and checks the table's last row.
 expect_row() {
-  slice --data data
-  tail -n 3 report | grep -Eq "^ *$1\$" || { echo "expected $1 in:"; tail report; exit 1; }
+  cat > paper
+  expect_exit 0 slice paper t --data data
+  tail -n 3 err > ending
+  expect_match ending "^ *$1\$"
 }
 
 # A loop that the table doesn't need is under an `if`.
@@ -92,7 +91,7 @@ for r in 2..$passes
 end
 table t summarize mean(m), mean(n)
 END
-  grep -q 'collapse mean(x) as m, count() as n by g  # line 7, keeping 2 of 3$' short
+  expect_match out 'collapse mean\(x\) as m, count\(\) as n by g  # line 7, keeping 2 of 3$'
 done
 
 # Another gathers its passes under one name.
