@@ -185,3 +185,35 @@ test "reading a column that an append has mixed is an error" with scenarios {
     )
   })
 }
+
+test "stacked data can be dropped from, sorted and stacked again" with scenarios {
+  script = """
+    load "a.csv"
+    sort by id desc
+    save first_wave
+    load "b.csv"
+    append first_wave
+    drop if id == 2 or id == 4
+    save both
+    sort by id
+    append both
+    drop if row() == 4
+    table t list id, name
+    """
+  with_script(script, [("a.csv", "id\n1\n2\n3\n"), ("b.csv", "id,name\n5,e\n4,d\n6,f\n")], () => {
+    expect run_command("run paper --data data") == CommandResult {
+      stdout: """
+        Table t: list id, name
+        id  name
+         1  .
+         3  .
+         5  e
+         5  e
+         6  f
+         3  .
+         1  .
+
+        """,
+    }
+  })
+}

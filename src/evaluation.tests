@@ -1,4 +1,6 @@
 import scan
+import server/scenarios { CommandResult, run_command }
+import ./command { with_script }
 import ./dataset
 import ./expression
 import ./step
@@ -47,6 +49,28 @@ test "arithmetic passes missing values on, and makes one of what's undefined" {
   expect shown("pow(x, 0)") == "1 . 1 1" and shown("abs(x)") == "4 . 1 2"
   expect shown("floor(x / 4)") == "1 . 0 -1" and shown("round(x / 4)") == "1 . 0 -1"
   expect shown("least(x, 2)") == "2 . 1 -2" and shown("greatest(x, 2)") == "4 . 2 2"
+}
+
+test "least and greatest compare negative numbers too" with scenarios {
+  script = """
+    load "w.csv"
+    derive high = greatest(x, -3)
+    derive low = least(x, -3)
+    table t list x, high, low
+    """
+  with_script(script, [("w.csv", "x\n-5\n-1\nNA\n4\n")], () => {
+    expect run_command("run paper --data data") == CommandResult {
+      stdout: """
+        Table t: list x, high, low
+         x  high  low
+        -5    -3   -5
+        -1    -1   -3
+         .     .    .
+         4     4   -3
+
+        """,
+    }
+  })
 }
 
 test "comparisons" {

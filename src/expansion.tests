@@ -1,5 +1,5 @@
-import server/scenarios { CommandResult, run_command }
-import ./command { agreed, with_script }
+import server/scenarios { CommandResult, run_command, write_file }
+import ./command { agreed, failure, with_script }
 import ./problem { ScriptError }
 import ./samples { table_after }
 
@@ -166,5 +166,35 @@ test "unfinished lines that nothing calls are let be, and a merge's colon can be
 
         """),
     }
+  })
+}
+
+test "a mistake inside a procedure's blocks matters only once that's called" with scenarios {
+  script = `
+    proc old()
+      table unused list id
+      if count() > 0
+        merge "b.csv" on id
+      else
+        preserve
+          for y in 2020..2010
+          end
+        end
+      end
+    end
+    table wages summarize 1
+    if 0
+      table never summarize 2
+    end
+    for y in 1..2
+      table age{y} summarize {y}
+      table wages summarize {y}
+    end
+    `
+  with_script(script, [], () => {
+    expect run_command("tables paper") == CommandResult { stdout: "wages\nnever\nage1\nage2\n" }
+    write_file("paper", "{script}\ncall old()")
+    expect run_command("slice paper wages")
+      == failure(1, "paper:4: expected `:` and the columns to bring in")
   })
 }

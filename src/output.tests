@@ -35,6 +35,15 @@ test "a file is an input even if it's only merged or appended, or only the full 
   })
 }
 
+test "an empty file that the script names stays empty" with scenarios {
+  script = "load \"w.csv\"\ntable t list id\nappend \"late.csv\""
+  with_script(script, [("w.csv", "id\n1\n"), ("late.csv", "")], () => {
+    expect run_command("slice paper t --data data -o data/late.csv")
+      == failure(2, "data/late.csv is an input, so it can't be overwritten")
+    expect read_file("data/late.csv") == ""
+  })
+}
+
 fn not_a_slice(out: Str) -> CommandResult {
   failure(2, "{out} isn't empty or a slice, so it can't be overwritten")
 }

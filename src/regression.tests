@@ -185,3 +185,27 @@ test "two Unix times are fitted, but not with their difference" with scenarios {
       == failure(1, "{message}. The slice alone fails too: {message}")
   })
 }
+
+test "a dummy for every region is collinear with the constant" with scenarios {
+  script = `
+    load "w.csv"
+    for r in north, south, west
+      derive {r} = region == "{r}"
+    end
+    table t regress wage on north, south, west, age
+    `
+  people = """
+    region,age,wage
+    north,30,10
+    south,41,14
+    west,25,9
+    north,52,21
+    south,33,12
+    west,47,20
+    north,38,13
+    """
+  with_script(script, [("w.csv", people)], () => {
+    expect run_command("run paper --data data")
+      == failure(1, "paper:5: `west` is collinear with the constant and the columns before it")
+  })
+}

@@ -1,5 +1,5 @@
 import server/scenarios { CommandResult, run_command }
-import ./command { failure, not_compared, with_script }
+import ./command { agreed, failure, not_compared, with_script }
 import ./samples { table_after }
 
 test "a save keeps the columns, the rows and the order, and leaves the current data alone" {
@@ -141,5 +141,58 @@ test "a stage can't begin before any data has been loaded" with scenarios {
   script = "preserve\nload \"workers.csv\"\nsave w\nend\n{line}"
   with_script(script, [], () => {
     expect run_command("run paper --data data") == failure(1, "paper:5: no data has been loaded")
+  })
+}
+
+test "a column is followed through saves that hand it from pass to pass" with scenarios {
+  script = """
+    load "w.csv"
+    derive x = wage
+    derive junk = age
+    save older
+    derive x = hours
+    save newer
+    let $n = 0
+    while $n < 3
+      let $n = $n + 1
+      load older
+      table t "Pass" summarize sum(x) as total
+      load newer
+      save older
+      if $n == 1
+        derive x = tenure
+      else
+        sort by age
+      end
+      save newer
+    end
+    """
+  with_script(script, [("w.csv", "age,wage,hours,tenure\n50,100,40,3\n30,200,35,4\n")], () => {
+    panels = ["  300", "   75", "    7"].map(total => "Table t: Pass\ntotal\n{total}\n")
+    expect run_command("slice paper t --data data") == CommandResult {
+      stdout: """
+        # Table t, sliced from paper
+        # Columns taken from loaded data: hours, tenure, wage
+        load "w.csv"                                # line 1
+        derive x = wage                             # line 2
+        save older                                  # line 4
+        derive x = hours                            # line 5
+        save newer                                  # line 6
+        let $n = 0                                  # line 7
+        while $n < 3                                # line 8
+          let $n = $n + 1                           # line 9
+          load older                                # line 10
+          table t "Pass" summarize sum(x) as total  # line 11
+          load newer                                # line 12
+          save older                                # line 13
+          if $n == 1                                # line 14
+            derive x = tenure                       # line 15
+          end                                       # line 18
+          save newer                                # line 19
+        end                                         # line 20
+
+        """,
+      stderr: agreed(panels.join("\n")),
+    }
   })
 }

@@ -1,3 +1,5 @@
+import server/scenarios { CommandResult, run_command }
+import ./command { agreed, with_script }
 import ./panel
 import ./problem { ScriptError }
 import ./samples
@@ -150,4 +152,49 @@ test "a merge or a for whose list can't be found without its placeholders is kep
   for sliced in [merged, looped] {
     expect not sliced.text.contains("keeping") and sliced.compare(samples.files()) is :same(_)
   }
+}
+
+test "a for and a collapse that are kept whole get all that their lists need" with scenarios {
+  script = `
+    proc gather(loop, how)
+      for {loop}
+        append "wave{y}.csv"
+      end
+      collapse {how}
+    end
+    load "wave1.csv"
+    for k in 1..5
+      derive w{k} = wage * {k}
+    end
+    call gather("y in 2..3", "sum(w2) as a, sum(w3) as b by g")
+    table t list g, a
+    `
+  waves: List<(Str, Str)> = [
+    ("wave1.csv", "g,wage\n1,70\n2,90\n"),
+    ("wave2.csv", "g,w2\n1,1\n"),
+    ("wave3.csv", "g,w2\n2,3\n"),
+  ]
+
+  with_script(script, waves, () => {
+    expect run_command("slice paper t --data data") == CommandResult {
+      stdout: `
+        # Table t, sliced from paper
+        # Columns taken from loaded data: g, w2, w3, wage
+        proc gather(loop, how)                                       # line 1
+          for {loop}                                                 # line 2
+            append "wave{y}.csv"                                     # line 3
+          end                                                        # line 4
+          collapse {how}                                             # line 5
+        end                                                          # line 6
+        load "wave1.csv"                                             # line 7
+        for k in 2..3                                                # line 8, keeping 2 of 5
+          derive w{k} = wage * {k}                                   # line 9
+        end                                                          # line 10
+        call gather("y in 2..3", "sum(w2) as a, sum(w3) as b by g")  # line 11
+        table t list g, a                                            # line 12
+
+        `,
+      stderr: agreed("Table t: list g, a\ng    a\n1  141\n2  183\n"),
+    }
+  })
 }
