@@ -3,7 +3,7 @@ import server/scenarios { CommandResult, run_command }
 import ./command { with_script }
 import ./dataset
 import ./expression
-import ./step
+import ./step_parser
 import ./variable { Value, Variable }
 
 const people = "x,team\n4,a\n,b\n99,a\n1,b\n-2,a\n"
@@ -28,7 +28,7 @@ fn shown(text: Str, group_by: List<Text> = [], level: Level = :per_row) -> Text 
   ]
 
   // As in a real run, whatever else the expression mentions is listed, though it isn't set.
-  work = step.parse_test(text) catch e { return e.message }
+  work = step_parser.parse_test(text) catch e { return e.message }
   for variable in work.reads { variables.push_unique(variable) }
   values.grow_to(variables.size, none)
 

@@ -6,6 +6,7 @@ import ./outline { Node }
 import ./problem { Problem, ScriptError, problem }
 import ./program { Kind, Program, Site, Statement }
 import ./step { Step }
+import ./step_parser
 import ./words { max_nesting }
 
 // `procedures` has the position in `script` of each one that's been defined so far.
@@ -63,19 +64,19 @@ fn Expander.expand_node(
 ) -> List<Statement> {
   match node.form {
     :step => {
-      steps = step.parse(fill(node.text, bindings))
+      steps = step_parser.parse(fill(node.text, bindings))
       site = @add_site(place)
       steps.map(parsed => Statement { site, kind: @noted(parsed) })
     }
     :branch(condition) => {
-      test = step.parse_test(fill(condition, bindings))
+      test = step_parser.parse_test(fill(condition, bindings))
       site = @add_site(place)
       yes = @expand_block(node.body, site, bindings)
       no = @expand_block(node.else_body, site, bindings)
       [Statement { site, kind: :branch(test, yes, no) }]
     }
     :repeat(condition) => {
-      test = step.parse_test(fill(condition, bindings))
+      test = step_parser.parse_test(fill(condition, bindings))
       site = @add_site(place)
       [Statement { site, kind: :repeat(test, @expand_block(node.body, site, bindings)) }]
     }
@@ -127,7 +128,7 @@ fn Expander.expand_merge(
 ) -> List<Statement> {
   var steps = List<Statement>()
   for item, template in items {
-    for parsed in step.parse_merge(head, fill(template, bindings)) {
+    for parsed in step_parser.parse_merge(head, fill(template, bindings)) {
       steps.push(Statement { site: @add_site(Site { ..place, item }), kind: @noted(parsed) })
     }
   }
@@ -142,7 +143,8 @@ fn Expander.expand_collapse(
   place: Site,
   bindings: [Binding],
 ) -> List<Statement> {
-  collapse = step.parse_collapse(items.map(item => fill(item, bindings)), fill(keys, bindings))
+  collapse =
+    step_parser.parse_collapse(items.map(item => fill(item, bindings)), fill(keys, bindings))
   site = @add_site(place)
   var steps: List<Statement> = [Statement { site, kind: :step(collapse.start) }]
   for at, measures in collapse.measures {

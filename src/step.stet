@@ -1,11 +1,9 @@
-// The statements that do a script's work: how each is parsed, and what it reads and writes.
-import scan { Scanner }
+// The steps that do a script's work: what each computes, and which variables it reads and writes.
 import ./expression { Expression }
-import ./lists
-import ./needs { action_needs, content_needs, expression_needs, rows_need, saved_rows_need }
-import ./problem { problem }
+import ./needs { action_needs }
+import ./reads { Reads }
 import ./variable { Place, Variable }
-import ./words { eat_keyword, expect_keyword, expect_symbol, expected, max_nesting, read_name }
+import ./words
 
 // Each action computes one value. A list of names is what the rows are grouped by.
 pub type Action =
@@ -35,10 +33,6 @@ pub fn Action.origins(self) -> List<Place> {
   }
 }
 
-// A statement that takes several steps puts its data together under this saved name, which no
-// script can write.
-const scratch = ""
-
 pub type Source = file(Text) | saved(Text)
 pub data Lookup { source: Source, keys: List<Text>, column: Text }
 pub data SortKey { column: Text, is_descending: Bool }
@@ -57,382 +51,10 @@ pub type Work { pub readonly action: Action, pub readonly reads: List<Variable> 
   claim every variable: Variable { @reads.has(variable) == action_needs(@action, variable) }
   claim if @reads.has(:rows) { @reads.has(:file) }
 
-pub data Step { target: Variable, work: Work }
-
-// The steps of one line are kept or cut together.
-pub fn parse(text: Str) -> List<Step> {
-  var line = scan.new(text)
-  if eat_keyword(edit line, "collapse") { return parse_whole_collapse(edit line) }
-  if eat_keyword(edit line, "merge") {
-    (head, columns) = lists.split_merge(text)
-    return parse_merge(head, columns.join(", "))
-  }
-
-  actions = if eat_keyword(edit line, "append") {
-    parse_append(edit line)
-  } else if eat_keyword(edit line, "draw") {
-    parse_draw(edit line)
-  } else {
-    [parse_action(edit line)]
-  }
-
-  words.expect_end(edit line)
-  actions.map(((target, action)) => Step { target, work: work_for(action) })
-}
-
-// Parses the condition of an `if` or a `while`.
-pub fn parse_test(text: Str) -> Work {
-  var line = scan.new(text)
-  condition = expression.parse(edit line)
-  words.expect_end(edit line)
-  work_for(:test(condition))
-}
-
-// Parses what's before and after the colon of a `merge`. Each column is brought in by a step of its
-// own, so that a slice can do without the others.
-pub fn parse_merge(head: Str, column_list: Str) -> List<Step> {
-  var line = scan.new(head)
-  expect_keyword(edit line, "merge")
-  source = parse_source(edit line)
-  expect_keyword(edit line, "on")
-  keys = parse_columns(edit line)
-  words.expect_end(edit line)
-
-  parse_column_list(column_list).map(column => {
-    check_new_column(column)
-    if keys.has(column) {
-      fail problem("`{column}` is a key, so it can't be brought in too")
-    }
-
-    Step { target: :column(column), work: work_for(:bring(Lookup { source, keys, column })) }
-  })
-}
-
-// The new dataset is put together on the side, so that every measure sees the data as it was. Each
-// measure is a step of its own, so that a slice can do without the others.
-pub data Collapse { start: Step, measures: List<List<Step>>, finish: Step }
-
-// Parses what's before and after the `by` of a `collapse`. An item that was a placeholder may have
-// any number of measures.
-pub fn parse_collapse(items: [Text], key_list: Str) -> Collapse {
-  measures = items.map(item => {
-    var line = scan.new(item)
-    listed = if item.is_blank() { [] } else { parse_named_measures(edit line) }
-    words.expect_end(edit line)
-    listed
-  })
-
-  collapse_of(measures, parse_column_list(key_list))
-}
-
-fn parse_action(edit line: Scanner) -> (Variable, Action) {
-  if eat_keyword(edit line, "load") {
-    match parse_source(edit line) {
-      :file(name) => (:file, :load(name))
-      :saved(name) => (:file, :copy_of(:saved(name)))
-    }
-  } else if eat_keyword(edit line, "save") {
-    (:saved(read_name(edit line, "a name for the data"), :file), :copy_of(:current))
-  } else if eat_keyword(edit line, "derive") {
-    name = read_name(edit line, "a column's name")
-    check_new_column(name)
-    (:column(name), :derive(parse_assigned(edit line), parse_grouping(edit line)))
-  } else if eat_keyword(edit line, "replace") {
-    name = read_name(edit line, "a column's name")
-    value = parse_assigned(edit line)
-    replaced = Expression.choose(parse_if(edit line), value, :column(name))
-    (:column(name), :derive(replaced, parse_grouping(edit line)))
-  } else if eat_keyword(edit line, "let") {
-    expect_symbol(edit line, "$")
-    (:scalar(read_name(edit line, "a scalar's name")), :scalar(parse_assigned(edit line)))
-  } else if eat_keyword(edit line, "seed") {
-    (:sequence, :seed(expression.parse(edit line)))
-  } else if eat_keyword(edit line, "keep") {
-    (:rows, :keep(parse_if(edit line), parse_grouping(edit line)))
-  } else if eat_keyword(edit line, "drop") {
-    // Unlike `not`, this keeps a row whose condition is missing.
-    is_kept = Expression.choose(parse_if(edit line), :number("0"), :number("1"))
-    (:rows, :keep(is_kept, parse_grouping(edit line)))
-  } else if eat_keyword(edit line, "sort") {
-    expect_keyword(edit line, "by")
-    (:order, :sort(parse_sort_keys(edit line)))
-  } else if eat_keyword(edit line, "table") {
-    request = parse_panel(edit line)
-    (:output(request.output), :add_panel(request))
-  } else {
-    fail expected(edit line, "a statement")
-  }
-}
-
-fn parse_append(edit line: Scanner) -> List<(Variable, Action)> {
-  match parse_source(edit line) {
-    :file(name) => [(:saved(scratch, :file), :load(name)), (:file, :append(scratch))]
-    :saved(name) => [(:file, :append(name))]
-  }
-}
-
-fn parse_draw(edit line: Scanner) -> List<(Variable, Action)> {
-  name = read_name(edit line, "a column's name")
-  check_new_column(name)
-  [(:column(name), :draw), (:sequence, :advance)]
-}
-
-fn parse_whole_collapse(edit line: Scanner) -> List<Step> {
-  var measures = List<Measure>()
-  if not eat_keyword(edit line, "by") {
-    measures = parse_named_measures(edit line)
-    expect_keyword(edit line, "by")
-  }
-
-  collapse = collapse_of([measures], parse_column_list(line.rest))
-  [collapse.start] + collapse.measures[0] + [collapse.finish]
-}
-
-fn collapse_of(items: [List<Measure>], keys: [Text]) -> Collapse {
-  check_distinct(keys + items.flat_map(measures => measures.map(measure => copy measure.label)))
-  Collapse {
-    start: Step { target: :saved(scratch, :file), work: work_for(:group_keys(keys)) },
-    measures: items.map(measures => measures.map(measure => Step {
-      target: :saved(scratch, :column(measure.label)),
-      work: work_for(:measure(measure.expression, keys)),
-    })),
-    finish: Step { target: :file, work: work_for(:copy_of(:saved(scratch))) },
-  }
-}
-
-fn parse_named_measures(edit line: Scanner) -> List<Measure> {
-  var measures = List<Measure>()
-  loop {
-    measured = expression.parse(edit line)
-    if not eat_keyword(edit line, "as") {
-      fail problem("each measure of a collapse needs `as` and a name")
-    }
-
-    label = read_name(edit line, "a column's name")
-    check_new_column(label)
-    measures.push(Measure { label, expression: measured })
-    if not line.eat_token(",") { return measures }
-  }
-}
-
-fn check_distinct(names: [Text]) {
-  var seen = Set<Text>()
-  for name in names {
-    if not seen.add(name) {
-      fail problem("`{name}` is repeated among this collapse's keys and measures")
-    }
-  }
-}
-
-fn parse_source(edit line: Scanner) -> Source {
-  if line.skip_to_token() == '"' { return :file(words.read_quoted(edit line, "a file's name")) }
-
-  // Such a word is a file's name that has lost its quotes.
-  if line.rest.words().first() is some(word) and (word.has('.') or word.has('/')) {
-    fail expected(edit line, "a file's name in quotes")
-  }
-
-  :saved(read_name(edit line, "a file's name in quotes or a saved name"))
-}
-
-// An expression would never read such a column, since it takes these words for its own.
-fn check_new_column(name: Str) {
-  if name is "missing" | "not" {
-    fail problem("`{name}` has a meaning of its own, so a column can't be given that name")
-  }
-}
-
-fn parse_assigned(edit line: Scanner) -> Expression {
-  expect_symbol(edit line, "=")
-  expression.parse(edit line)
-}
-
-fn parse_if(edit line: Scanner) -> Expression {
-  expect_keyword(edit line, "if")
-  expression.parse(edit line)
-}
-
-fn parse_columns(edit line: Scanner) -> List<Text> {
-  words.read_names(edit line, "a column's name")
-}
-
-fn parse_column_list(text: Str) -> List<Text> {
-  var line = scan.new(text)
-  columns = parse_columns(edit line)
-  words.expect_end(edit line)
-  columns
-}
-
-fn parse_grouping(edit line: Scanner) -> List<Text> {
-  if eat_keyword(edit line, "by") { parse_columns(edit line) } else { [] }
-}
-
-fn parse_sort_keys(edit line: Scanner) -> List<SortKey> {
-  var keys = List<SortKey>()
-  loop {
-    column = read_name(edit line, "a column's name")
-    keys.push(SortKey { column, is_descending: eat_keyword(edit line, "desc") })
-    if not line.eat_token(",") { return keys }
-  }
-}
-
-fn parse_panel(edit line: Scanner) -> PanelRequest {
-  output = read_name(edit line, "a table's name")
-  has_caption = line.skip_to_token() == '"'
-  caption = if has_caption { words.read_quoted(edit line, "a caption") } else { copy line.rest }
-  content: Content = if eat_keyword(edit line, "summarize") {
-    :summarize(parse_measures(edit line), parse_grouping(edit line))
-  } else if eat_keyword(edit line, "list") {
-    :list(parse_columns(edit line))
-  } else if eat_keyword(edit line, "regress") {
-    outcome = read_name(edit line, "a column's name")
-    expect_keyword(edit line, "on")
-    :regress(outcome, parse_columns(edit line))
-  } else {
-    fail expected(edit line, "`summarize`, `list` or `regress`")
-  }
-
-  PanelRequest { output, caption, content }
-}
-
-fn parse_measures(edit line: Scanner) -> List<Measure> {
-  var measures = List<Measure>()
-  loop {
-    start = line.offset()
-    measured = expression.parse(edit line)
-    var label = copy line.text_since(start).trim()
-    if eat_keyword(edit line, "as") { label = read_name(edit line, "a heading") }
-    measures.push(Measure { label, expression: measured })
-    if not line.eat_token(",") { return measures }
-  }
-}
-
-fn work_for(take action: Action) -> Work {
-  var reads = Reads {}
+pub fn Work.new(take action: Action) -> Work {
+  var reads = Reads.new()
   reads.add_action(action) catch TooDeep {} { fail words.too_deep() }
   Work { action, reads: reads.variables.keys() }
 }
 
-type Reads { variables: Set<Variable> = Set() }
-  claim if @variables.has(:rows) { @variables.has(:file) }
-
-fn Reads.add_action(edit self, action: Action) {
-  claim if succeeds {
-    every variable: Variable {
-      @variables.has(variable) == ((old @variables).has(variable) or action_needs(action, variable))
-    }
-  }
-
-  match action {
-    :load(_) => {}
-    :copy_of(place) => @variables.add(place.variable(:file))
-    :append(name) => {
-      @add_rows_of([])
-      @add_saved_rows_of(name, [])
-    }
-    :bring(lookup) => {
-      @add_rows_of(lookup.keys)
-      if lookup.source is :saved(name) { @add_saved_rows_of(name, lookup.keys + [lookup.column]) }
-    }
-    :group_keys(keys) => @add_rows_of(keys)
-    :derive(value, group_by) | :measure(value, group_by) | :keep(value, group_by) => {
-      @add_rows_of(group_by)
-      @add_expression(value)
-    }
-    :scalar(value) | :seed(value) | :test(value) => @add_expression(value)
-    :draw => @variables.extend([:file, :rows, :order, :sequence])
-    :advance => @variables.extend([:file, :rows, :sequence])
-    :sort(keys) => {
-      // The order covers dropped rows too, so it doesn't depend on which those are.
-      @variables.extend([:file, :order])
-      for key in keys { @variables.add(:column(key.column)) }
-    }
-    :add_panel(request) => {
-      @variables.add(:output(request.output))
-      @add_content(request.content)
-    }
-  }
-}
-
-fn Reads.add_content(edit self, content: Content) {
-  claim if succeeds {
-    every variable: Variable {
-      @variables.has(variable)
-        == ((old @variables).has(variable) or content_needs(content, variable))
-    }
-  }
-
-  match content {
-    :summarize(measures, group_by) => {
-      if not group_by.is_empty() { @add_rows_of(group_by) }
-      for measure in measures { @add_expression(measure.expression) }
-    }
-    :list(columns) => {
-      @add_rows_of(columns)
-      @variables.add(:order)
-    }
-    :regress(outcome, regressors) => @add_rows_of([outcome] + regressors)
-  }
-}
-
-// Whatever looks at the data depends on which rows are left.
-fn Reads.add_rows_of(edit self, columns: [Text]) {
-  claim every variable: Variable {
-    @variables.has(variable) == ((old @variables).has(variable) or rows_need(columns, variable))
-  }
-
-  @variables.extend([:file, :rows])
-  for name in columns { @variables.add(:column(name)) }
-}
-
-fn Reads.add_saved_rows_of(edit self, name: Str, columns: [Text]) {
-  claim every variable: Variable {
-    @variables.has(variable)
-      == ((old @variables).has(variable) or saved_rows_need(name, columns, variable))
-  }
-
-  @variables.extend([:saved(name, :file), :saved(name, :rows)])
-  for column in columns { @variables.add(:saved(name, :column(column))) }
-}
-
-fn Reads.add_expression(edit self, value: Expression) {
-  claim if succeeds {
-    every variable: Variable {
-      @variables.has(variable)
-        == ((old @variables).has(variable) or expression_needs(value, variable))
-    }
-  }
-
-  max_depth max_nesting
-
-  match value {
-    :number(_) | :missing | :text(_) => {}
-    :column(name) => @add_rows_of([name])
-    :scalar(name) => @variables.add(:scalar(name))
-    :unary(_, x) => @add_expression(x)
-    :binary(_, x, y) => {
-      @add_expression(x)
-      @add_expression(y)
-    }
-    :choose(condition, x, y) => {
-      @add_expression(condition)
-      @add_expression(x)
-      @add_expression(y)
-    }
-    :summary(summary, x) => {
-      @add_rows_of([])
-      if summary.uses_order { @variables.add(:order) }
-      @add_expression(x)
-    }
-    :quantile(x, share) => {
-      @add_rows_of([])
-      @add_expression(x)
-      @add_expression(share)
-    }
-    :window(_, x) => {
-      @add_rows_of([])
-      @variables.add(:order)
-      @add_expression(x)
-    }
-  }
-}
+pub data Step { target: Variable, work: Work }

@@ -1,3 +1,5 @@
+import ./variable { Place }
+
 fn short_name(variable: Variable) -> Text {
   match variable {
     :file => "FILE"
