@@ -84,10 +84,10 @@ fn Expander.expand_node(
       site = @add_site(place)
       [Statement { site, kind: :preserve(@expand_block(node.body, site, bindings)) }]
     }
-    :each(name, items) => @unroll(name, items, node.body, place, bindings)
+    :each(name, items) => @expand_each(name, items, node.body, place, bindings)
     :whole_each => {
       (name, list) = lists.split_loop(fill(node.text, bindings))
-      @unroll(name, [list], node.body, place, bindings)
+      @unroll(name, lists.loop_items(list), node.body, place, bindings)
     }
     :call(target) => @expand_call(fill(target, bindings), place)
     :merge(head, items) => @expand_merge(fill(head, bindings), items, place, bindings)
@@ -97,7 +97,7 @@ fn Expander.expand_node(
   }
 }
 
-fn Expander.unroll(
+fn Expander.expand_each(
   edit self,
   name: Str,
   items: [Text],
@@ -107,13 +107,28 @@ fn Expander.unroll(
 ) -> List<Statement> {
   var passes = List<Statement>()
   for item, template in items {
-    // A placeholder may stand for a whole list.
-    for filled in lists.loop_items(fill(template, bindings)) {
-      site = @add_site(Site { ..place, item, context: "{name} = {filled}" })
-      passes.append(
-        @expand_block(body, site, bindings + [Binding { name, value: item_value(filled) }])
-      )
-    }
+    values = lists.loop_items(fill(template, bindings))  // A placeholder may stand for several.
+    passes.append(@unroll(name, values, body, Site { ..place, item }, bindings))
+  }
+
+  passes
+}
+
+// Copies the body for each value. These passes are kept or cut together.
+fn Expander.unroll(
+  edit self,
+  name: Str,
+  values: [Text],
+  body: [Node],
+  place: Site,
+  bindings: [Binding],
+) -> List<Statement> {
+  var passes = List<Statement>()
+  for value in values {
+    site = @add_site(Site { ..place, context: "{name} = {value}" })
+    passes.append(
+      @expand_block(body, site, bindings + [Binding { name, value: item_value(value) }])
+    )
   }
 
   passes
@@ -147,8 +162,8 @@ fn Expander.expand_collapse(
     step_parser.parse_collapse(items.map(item => fill(item, bindings)), fill(keys, bindings))
   site = @add_site(place)
   var steps: List<Statement> = [Statement { site, kind: :step(collapse.start) }]
-  for at, measures in collapse.measures {
-    inner = @add_site(Site { line: place.line, parent: site, item: at + 1 })
+  for item, measures in collapse.measures {
+    inner = @add_site(Site { line: place.line, parent: site, item })
     for measure in measures { steps.push(Statement { site: inner, kind: :step(measure) }) }
   }
 

@@ -120,18 +120,17 @@ fn opening(node: Node, pieces: Set<Piece>, depth: Int) -> Entry? {
   }
 }
 
-// `first` is the first item's number, as a piece of this line.
-fn kept_items(items: [Text], line: Int, first: Size, pieces: Set<Piece>) -> List<Text> {
+fn kept_items(items: [Text], line: Int, pieces: Set<Piece>) -> List<Text> {
   var kept = List<Text>()
-  for at, text in items {
-    if pieces.has(Piece { line, item: first + at }) { kept.push(text) }
+  for item, text in items {
+    if pieces.has(Piece { line, item }) { kept.push(text) }
   }
 
   kept
 }
 
 fn narrowed(take whole: Entry, head: Str, items: [Text], pieces: Set<Piece>) -> Entry? {
-  kept = kept_items(items, whole.line, 0, pieces)
+  kept = kept_items(items, whole.line, pieces)
   if kept.is_empty() { return none }
   if kept.size == items.size { return whole }
   Entry {
@@ -143,7 +142,7 @@ fn narrowed(take whole: Entry, head: Str, items: [Text], pieces: Set<Piece>) -> 
 
 fn narrowed_collapse(take whole: Entry, items: [Text], keys: Str, pieces: Set<Piece>) -> Entry? {
   if not pieces.has(Piece { line: whole.line }) { return none }
-  kept = kept_items(items, whole.line, 1, pieces)
+  kept = kept_items(items, whole.line, pieces)
   if kept.size == items.size { return whole }
   measures = if kept.is_empty() { "" } else { "{kept.join(", ")} " }
   Entry {

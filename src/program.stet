@@ -24,7 +24,7 @@ pub type Kind =
 pub data Site {
   line: Int,
   parent: Size?,  // The block, the pass, the call or the collapse that this is directly inside.
-  item: Size = 0,  // For a pass, a merged column or a measure, which piece of its line it is.
+  item: Size? = none,  // Which item of its line's list this is for, if that can be shortened.
   procedure_line: Int? = none,  // For a call, where its procedure is defined.
   context: Text = "",  // For a pass or a call, how an error describes it, apart from its line.
 }

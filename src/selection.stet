@@ -3,10 +3,9 @@ import ./dependencies { Graph, Vertex }
 import ./program { Program, Site }
 import ./variable { Variable }
 
-// What can be kept or cut in the script's text: a line, or one item in the list of a `for` or a
-// `merge`. A `collapse` can do without all of its measures, so it's item 0 and they count from 1.
-// Any other line has just item 0.
-pub data Piece { line: Int, item: Size = 0 }
+// What can be kept or cut in the script's text: one item in the list of a `for`, a `merge` or a
+// `collapse`, counting from 0, or else the line itself.
+pub data Piece { line: Int, item: Size? = none }
 
 pub data Selection {
   sites: Set<Size>,
