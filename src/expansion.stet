@@ -1,7 +1,7 @@
 // Turns an outline into a program, by unrolling each `for` and copying in the body of each call.
 // After that, every statement names its columns outright.
 import scan
-import ./lists { Binding, fill, item_value }
+import ./lists { Binding, Collapse, Loop, Merge, fill, item_value }
 import ./outline { Node }
 import ./problem { Problem, ScriptError, problem }
 import ./program { Kind, Program, Site, Statement }
@@ -63,7 +63,7 @@ fn Expander.expand_node(
   bindings: [Binding],
 ) -> List<Statement> {
   match node.form {
-    :step => {
+    :step | :merge(none) | :collapse(none) => {
       steps = step_parser.parse(fill(node.text, bindings))
       site = @add_site(place)
       steps.map(parsed => Statement { site, kind: @noted(parsed) })
@@ -84,14 +84,14 @@ fn Expander.expand_node(
       site = @add_site(place)
       [Statement { site, kind: :preserve(@expand_block(node.body, site, bindings)) }]
     }
-    :each(name, items) => @expand_each(name, items, node.body, place, bindings)
-    :whole_each => {
-      (name, list) = lists.split_loop(fill(node.text, bindings))
-      @unroll(name, lists.loop_items(list), node.body, place, bindings)
+    :each(none) => {
+      list = lists.split_loop(fill(node.text, bindings))
+      @unroll(list.variable, list.items, node.body, place, bindings)
     }
+    :each(some(list)) => @expand_each(list, node.body, place, bindings)
+    :merge(some(list)) => @expand_merge(list, place, bindings)
+    :collapse(some(list)) => @expand_collapse(list, place, bindings)
     :call(target) => @expand_call(fill(target, bindings), place)
-    :merge(head, items) => @expand_merge(fill(head, bindings), items, place, bindings)
-    :collapse(items, keys) => @expand_collapse(items, keys, place, bindings)
     :procedure(_, _) => fail problem("a procedure can't be defined inside a block")
     :mistake(message, _) => fail ScriptError { line: node.line, message }
   }
@@ -99,16 +99,15 @@ fn Expander.expand_node(
 
 fn Expander.expand_each(
   edit self,
-  name: Str,
-  items: [Text],
+  list: Loop,
   body: [Node],
   place: Site,
   bindings: [Binding],
 ) -> List<Statement> {
   var passes = List<Statement>()
-  for item, template in items {
+  for item, template in list.items {
     values = lists.loop_items(fill(template, bindings))  // A placeholder may stand for several.
-    passes.append(@unroll(name, values, body, Site { ..place, item }, bindings))
+    passes.append(@unroll(list.variable, values, body, Site { ..place, item }, bindings))
   }
 
   passes
@@ -136,13 +135,13 @@ fn Expander.unroll(
 
 fn Expander.expand_merge(
   edit self,
-  head: Str,
-  items: [Text],
+  list: Merge,
   place: Site,
   bindings: [Binding],
 ) -> List<Statement> {
+  head = fill(list.head, bindings)
   var steps = List<Statement>()
-  for item, template in items {
+  for item, template in list.items {
     for parsed in step_parser.parse_merge(head, fill(template, bindings)) {
       steps.push(Statement { site: @add_site(Site { ..place, item }), kind: @noted(parsed) })
     }
@@ -153,13 +152,14 @@ fn Expander.expand_merge(
 
 fn Expander.expand_collapse(
   edit self,
-  items: [Text],
-  keys: Str,
+  list: Collapse,
   place: Site,
   bindings: [Binding],
 ) -> List<Statement> {
-  collapse =
-    step_parser.parse_collapse(items.map(item => fill(item, bindings)), fill(keys, bindings))
+  collapse = step_parser.parse_collapse(
+    list.items.map(item => fill(item, bindings)),
+    fill(list.keys, bindings),
+  )
   site = @add_site(place)
   var steps: List<Statement> = [Statement { site, kind: :step(collapse.start) }]
   for item, measures in collapse.measures {

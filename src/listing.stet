@@ -104,8 +104,8 @@ fn opening(node: Node, pieces: Set<Piece>, depth: Int) -> Entry? {
     entry.line == node.line
       and if entry.narrowing is some(list) {
         list.kept < list.total
-          and (node.form is :collapse(_, _)
-            or (node.form is :each(_, _) | :merge(_, _) and list.kept > 0))
+          and (node.form is :collapse(some(_))
+            or (node.form is :each(some(_)) | :merge(some(_)) and list.kept > 0))
       } else {
         entry.code == node.text
       }
@@ -113,9 +113,9 @@ fn opening(node: Node, pieces: Set<Piece>, depth: Int) -> Entry? {
 
   whole = Entry { line: node.line, code: node.text, depth }
   match node.form {
-    :each(name, items) => narrowed(whole, "for {name} in", items, pieces)
-    :merge(head, items) => narrowed(whole, "{head}:", items, pieces)
-    :collapse(items, keys) => narrowed_collapse(whole, items, keys, pieces)
+    :each(some(list)) => narrowed(whole, "for {list.variable} in", list.items, pieces)
+    :merge(some(list)) => narrowed(whole, "{list.head}:", list.items, pieces)
+    :collapse(some(list)) => narrowed_collapse(whole, list.items, list.keys, pieces)
     else => if pieces.has(Piece { line: node.line }) { whole } else { none }
   }
 }
@@ -140,6 +140,7 @@ fn narrowed(take whole: Entry, head: Str, items: [Text], pieces: Set<Piece>) -> 
   }
 }
 
+// A collapse still has work to do with no measures, so its line is a piece too.
 fn narrowed_collapse(take whole: Entry, items: [Text], keys: Str, pieces: Set<Piece>) -> Entry? {
   if not pieces.has(Piece { line: whole.line }) { return none }
   kept = kept_items(items, whole.line, pieces)

@@ -1,9 +1,15 @@
-// The lists that loops, calls and collapses are given, and the placeholders that values fill.
+// The lists that loops, merges, collapses and calls are given, and the placeholders that values
+// fill.
 import scan { Scanner }
 import ./problem { problem }
 import ./words
 
 pub data Binding { name: Text, value: Text }
+
+// A line that's been split around its list, so that a slice can write it with fewer items.
+pub data Loop { variable: Text, items: List<Text> }
+pub data Merge { head: Text, items: List<Text> }  // `head` is all that's before the colon.
+pub data Collapse { items: List<Text>, keys: Text }
 
 // Splits at the commas that aren't in quotes.
 pub fn split_items(text: Str) -> List<Text> {
@@ -21,20 +27,18 @@ pub fn split_items(text: Str) -> List<Text> {
   items
 }
 
-// Splits a `for` line into its variable and its list.
-pub fn split_loop(text: Str) -> (Text, Text) {
+pub fn split_loop(text: Str) -> Loop {
   var line = scan.new(text)
   words.expect_keyword(edit line, "for")
-  name = words.read_name(edit line, "the loop's variable")
+  variable = words.read_name(edit line, "the loop's variable")
   words.expect_keyword(edit line, "in")
-  (name, line.rest)
+  Loop { variable, items: loop_items(line.rest) }
 }
 
-// Splits a `merge` line into what's before its colon, and the columns after it.
-pub fn split_merge(text: Str) -> (Text, List<Text>) {
+pub fn split_merge(text: Str) -> Merge {
   if text.cut_last(':') is (head, some(columns)) {
     is_in_file_name = head.count("\"") % 2 == 1 and columns.has('"')
-    if not is_in_file_name { return (head, split_items(columns)) }
+    if not is_in_file_name { return Merge { head, items: split_items(columns) } }
   }
 
   fail problem("expected `:` and the columns to bring in")
@@ -45,7 +49,7 @@ const word_bytes = ascii_set_where(c => c is 'a'..='z' | 'A'..='Z' | '0'..='9' |
 
 // Splits what follows `collapse` into its measures, and the keys after its `by`. Returns none if
 // that can't be done until the placeholders are filled, or if the line has a mistake.
-pub fn split_measures(text: Str) -> (List<Text>, Text)? {
+pub fn split_collapse(text: Str) -> Collapse? {
   var line = scan.new(text), items = List<Text>(), start = 0, depth = 0, is_name_next = false
   while line.skip_to_token() is not none {
     at = line.offset()
@@ -54,7 +58,7 @@ pub fn split_measures(text: Str) -> (List<Text>, Text)? {
     if depth == 0 and token is "," | "by" and not is_name_next {
       items.push(text[start..at].trim())
       if items.has("") { return none }
-      if token == "by" { return (items, line.rest.trim()) }
+      if token == "by" { return Collapse { items, keys: line.rest.trim() } }
       start = line.offset()
     }
 

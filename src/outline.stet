@@ -21,14 +21,14 @@ pub type Form =
   | branch(condition: Text)
   | repeat(condition: Text)
   | preserve
-  | each(name: Text, items: List<Text>)
-  | whole_each  // A `for` whose list can't be found until its placeholders are filled.
   | procedure(name: Text, parameters: List<Text>)
   | call(target: Text)
-  // This or a `collapse` is a `step` if it can't be shortened.
-  | merge(head: Text, items: List<Text>)
-  | collapse(items: List<Text>, keys: Text)
-  // It's in a procedure, and matters only if that's called.
+  // These hold none if the line can't be split as it's written. It's then read once its
+  // placeholders are filled, and is kept or cut whole.
+  | each(lists.Loop?)
+  | merge(lists.Merge?)
+  | collapse(lists.Collapse?)
+  // The line is wrong whatever its placeholders hold. In a procedure, that waits for a call.
   | mistake(message: Text, has_body: Bool)
 
 data Line { number: Int, text: Str }
@@ -48,8 +48,8 @@ pub spec fn is_block_of(source: [Str], nodes: [Node], start: Int) -> Bool {
 pub spec fn is_node_of(source: [Str], node: Node) -> Bool {
   body_end = last_line(node.body, node.line)
   is_line_of(source, node.line, node.text)
-    and (if node.form is :each(_, _) | :merge(_, _) { has_list(node.text) } else { true })
-    and (if node.form is :collapse(_, _) { has_measures(node.text) } else { true })
+    and (if node.form is :each(some(_)) | :merge(some(_)) { has_list(node.text) } else { true })
+    and (if node.form is :collapse(some(_)) { has_measures(node.text) } else { true })
     and is_block_of(source, node.body, node.line)
     and match (node.else_line, node.end_line) {
       (none, none) => node.body.size == 0
@@ -63,17 +63,17 @@ pub spec fn is_node_of(source: [Str], node: Node) -> Bool {
     }
 }
 
-// Whether this is a `for` or a `merge`.
+// Whether this is a `for` or a `merge` whose list can be split as it's written.
 pub spec fn has_list(code: Str) -> Bool {
   if code.size > Size.max_items() { return false }  // No real line is this long.
-  if parse_form(code) returns form { return form is :each(_, _) | :merge(_, _) }
+  if parse_form(code) returns form { return form is :each(some(_)) | :merge(some(_)) }
   false
 }
 
-// Whether this is a `collapse` that lists measures.
+// The same, for a `collapse` and its measures.
 pub spec fn has_measures(code: Str) -> Bool {
   if code.size > Size.max_items() { return false }
-  if parse_form(code) returns form { return form is :collapse(_, _) }
+  if parse_form(code) returns form { return form is :collapse(some(_)) }
   false
 }
 
@@ -168,7 +168,7 @@ fn parse_block(
     invariant are_lines_of(source, lines.items(), last_line(nodes, start))
 
     line = lines.pop_front() else panic("there's a first line")
-    form = parse_form(line.text) catch e { unread_form(line.text, e.message) }
+    form = parse_form(line.text)
     if form is :mistake(message, _) and not is_in_procedure {
       fail ScriptError { line: line.number, message }
     }
@@ -201,8 +201,8 @@ fn eat_line(edit lines: Deque<Line>, word: Str) -> Int? {
 
 fn Form.has_body(self) -> Bool {
   match self {
-    :step | :call(_) | :merge(_, _) | :collapse(_, _) => false
-    :branch(_) | :repeat(_) | :preserve | :each(_, _) | :whole_each | :procedure(_, _) => true
+    :step | :call(_) | :merge(_) | :collapse(_) => false
+    :branch(_) | :repeat(_) | :preserve | :each(_) | :procedure(_, _) => true
     :mistake(_, has_body) => has_body
   }
 }
@@ -212,31 +212,26 @@ fn parse_form(text: Str) -> Form {
   if eat_keyword(edit line, "if") { return :branch(line.rest) }
   if eat_keyword(edit line, "while") { return :repeat(line.rest) }
   if eat_keyword(edit line, "call") { return :call(line.rest) }
+  if eat_keyword(edit line, "proc") {
+    return parse_procedure(edit line) catch e { :mistake(e.message, true) }
+  }
+
+  has_placeholder = text.has('{')
   if eat_keyword(edit line, "for") {
-    (name, list) = lists.split_loop(text)
-    return :each(name, lists.loop_items(list))
+    return Form.each(lists.split_loop(text)) catch e {
+      if has_placeholder { :each(none) } else { :mistake(e.message, true) }
+    }
   }
 
-  if eat_keyword(edit line, "proc") { return parse_procedure(edit line) }
   if eat_keyword(edit line, "merge") {
-    (head, items) = lists.split_merge(text)
-    return :merge(head, items)
+    return Form.merge(lists.split_merge(text)) catch e {
+      if has_placeholder { :merge(none) } else { :mistake(e.message, false) }
+    }
   }
 
-  if eat_keyword(edit line, "collapse") and lists.split_measures(line.rest) is some((items, keys)) {
-    return :collapse(items, keys)
-  }
-
+  // Splitting a collapse doesn't explain its mistakes. Those are found when it's read whole.
+  if eat_keyword(edit line, "collapse") { return :collapse(lists.split_collapse(line.rest)) }
   if text == "preserve" { :preserve } else { :step }
-}
-
-// The form of a `merge`, a `for` or a `proc` that can't be read as it's written.
-fn unread_form(text: Str, message: Str) -> Form {
-  var line = scan.new(text)
-  is_merge = eat_keyword(edit line, "merge")
-  if text.has('{') and is_merge { return :step }
-  if text.has('{') and eat_keyword(edit line, "for") { return :whole_each }
-  :mistake(message, not is_merge)
 }
 
 fn parse_procedure(edit line: Scanner) -> Form {

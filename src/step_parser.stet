@@ -16,8 +16,8 @@ pub fn parse(text: Str) -> List<Step> {
   var line = scan.new(text)
   if eat_keyword(edit line, "collapse") { return parse_whole_collapse(edit line) }
   if eat_keyword(edit line, "merge") {
-    (head, columns) = lists.split_merge(text)
-    return parse_merge(head, columns.join(", "))
+    merge = lists.split_merge(text)
+    return parse_merge(merge.head, merge.items.join(", "))
   }
 
   actions = if eat_keyword(edit line, "append") {
