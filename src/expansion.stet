@@ -6,7 +6,7 @@ import ./outline { Node }
 import ./problem { Problem, ScriptError, problem }
 import ./program { Kind, Program, Site, Statement }
 import ./step { Step }
-import ./step_parser
+import ./step_parser { CollapseSteps }
 import ./words { max_nesting }
 
 // `procedures` has the position in `script` of each one that's been defined so far.
@@ -156,13 +156,12 @@ fn Expander.expand_collapse(
   place: Site,
   bindings: [Binding],
 ) -> List<Statement> {
-  collapse = step_parser.parse_collapse(
-    list.items.map(item => fill(item, bindings)),
-    fill(list.keys, bindings),
-  )
+  items = list.items.map(item => fill(item, bindings))
+  keys = fill(list.keys, bindings)
+  collapse = CollapseSteps(items.map(item => step_parser.parse_collapse_item(item)), keys)
   site = @add_site(place)
   var steps: List<Statement> = [Statement { site, kind: :step(collapse.start) }]
-  for item, measures in collapse.measures {
+  for item, measures in collapse.by_item {
     inner = @add_site(Site { line: place.line, parent: site, item })
     for measure in measures { steps.push(Statement { site: inner, kind: :step(measure) }) }
   }

@@ -14,8 +14,9 @@ const scratch = ""
 // The steps of one line are kept or cut together.
 pub fn parse(text: Str) -> List<Step> {
   var line = scan.new(text)
-  if eat_keyword(edit line, "collapse") { return parse_whole_collapse(edit line) }
+  if eat_keyword(edit line, "collapse") { return parse_collapse(edit line) }
   if eat_keyword(edit line, "merge") {
+    // The whole list is one item. It's spaced evenly, since a message may quote the rest of it.
     merge = lists.split_merge(text)
     return parse_merge(merge.head, merge.items.join(", "))
   }
@@ -40,8 +41,8 @@ pub fn parse_test(text: Str) -> Work {
   Work(:test(condition))
 }
 
-// Parses what's before and after the colon of a `merge`. Each column is brought in by a step of its
-// own, so that a slice can do without the others.
+// Parses what's before the colon of a `merge`, and one item of its list, which may have several
+// columns. Each is brought in by a step of its own, so that a slice can do without the others.
 pub fn parse_merge(head: Str, column_list: Str) -> List<Step> {
   var line = scan.new(head)
   expect_keyword(edit line, "merge")
@@ -62,19 +63,65 @@ pub fn parse_merge(head: Str, column_list: Str) -> List<Step> {
 
 // The new dataset is put together on the side, so that every measure sees the data as it was. Each
 // measure is a step of its own, so that a slice can do without the others.
-pub data Collapse { start: Step, measures: List<List<Step>>, finish: Step }
+pub data CollapseSteps { start: Step, by_item: List<List<Step>>, finish: Step }
 
-// Parses what's before and after the `by` of a `collapse`. An item that was a placeholder may have
-// any number of measures.
-pub fn parse_collapse(items: [Text], key_list: Str) -> Collapse {
-  measures = items.map(item => {
-    var line = scan.new(item)
-    listed = if item.is_blank() { [] } else { parse_named_measures(edit line) }
-    words.expect_end(edit line)
-    listed
-  })
+// `items` has the measures that each item of the list stands for, and `key_list` follows the `by`.
+pub fn CollapseSteps.new(items: [List<Measure>], key_list: Str) -> CollapseSteps {
+  keys = parse_column_list(key_list)
+  check_distinct(keys + items.flat_map(measures => measures.map(measure => copy measure.label)))
+  CollapseSteps {
+    start: Step { target: :saved(scratch, :file), work: Work(:group_keys(keys)) },
+    by_item: items.map(measures => measures.map(measure => Step {
+      target: :saved(scratch, :column(measure.label)),
+      work: Work(:measure(measure.expression, keys)),
+    })),
+    finish: Step { target: :file, work: Work(:copy_of(:saved(scratch))) },
+  }
+}
 
-  collapse_of(measures, parse_column_list(key_list))
+// An item that was a placeholder may stand for any number of measures, or none.
+pub fn parse_collapse_item(text: Str) -> List<Measure> {
+  if text.is_blank() { return [] }
+  var line = scan.new(text)
+  measures = parse_named_measures(edit line)
+  words.expect_end(edit line)
+  measures
+}
+
+// In a collapse that's kept or cut whole, all the measures are one item.
+fn parse_collapse(edit line: Scanner) -> List<Step> {
+  var measures = List<Measure>()
+  if not eat_keyword(edit line, "by") {
+    measures = parse_named_measures(edit line)
+    expect_keyword(edit line, "by")
+  }
+
+  steps = CollapseSteps([measures], line.rest)
+  [steps.start] + steps.by_item[0] + [steps.finish]
+}
+
+fn parse_named_measures(edit line: Scanner) -> List<Measure> {
+  var measures = List<Measure>()
+  loop {
+    measured = expression.parse(edit line)
+    if not eat_keyword(edit line, "as") {
+      fail problem("each measure of a collapse needs `as` and a name")
+    }
+
+    label = read_name(edit line, "a column's name")
+    check_new_column(label)
+    measures.push(Measure { label, expression: measured })
+    if not line.eat_token(",") { return measures }
+  }
+}
+
+fn check_distinct(names: [Text]) {
+  var seen = Set<Text>()
+  for name in names {
+    if not seen.add(name) {
+      fail problem("`{name}` is repeated among this collapse's keys and measures")
+    }
+  }
 }
 
 fn parse_action(edit line: Scanner) -> (Variable, Action) {
@@ -127,53 +174,6 @@ fn parse_draw(edit line: Scanner) -> List<(Variable, Action)> {
   name = read_name(edit line, "a column's name")
   check_new_column(name)
   [(:column(name), :draw), (:sequence, :advance)]
-}
-
-fn parse_whole_collapse(edit line: Scanner) -> List<Step> {
-  var measures = List<Measure>()
-  if not eat_keyword(edit line, "by") {
-    measures = parse_named_measures(edit line)
-    expect_keyword(edit line, "by")
-  }
-
-  collapse = collapse_of([measures], parse_column_list(line.rest))
-  [collapse.start] + collapse.measures[0] + [collapse.finish]
-}
-
-fn collapse_of(items: [List<Measure>], keys: [Text]) -> Collapse {
-  check_distinct(keys + items.flat_map(measures => measures.map(measure => copy measure.label)))
-  Collapse {
-    start: Step { target: :saved(scratch, :file), work: Work(:group_keys(keys)) },
-    measures: items.map(measures => measures.map(measure => Step {
-      target: :saved(scratch, :column(measure.label)),
-      work: Work(:measure(measure.expression, keys)),
-    })),
-    finish: Step { target: :file, work: Work(:copy_of(:saved(scratch))) },
-  }
-}
-
-fn parse_named_measures(edit line: Scanner) -> List<Measure> {
-  var measures = List<Measure>()
-  loop {
-    measured = expression.parse(edit line)
-    if not eat_keyword(edit line, "as") {
-      fail problem("each measure of a collapse needs `as` and a name")
-    }
-
-    label = read_name(edit line, "a column's name")
-    check_new_column(label)
-    measures.push(Measure { label, expression: measured })
-    if not line.eat_token(",") { return measures }
-  }
-}
-
-fn check_distinct(names: [Text]) {
-  var seen = Set<Text>()
-  for name in names {
-    if not seen.add(name) {
-      fail problem("`{name}` is repeated among this collapse's keys and measures")
-    }
-  }
 }
 
 fn parse_source(edit line: Scanner) -> Source {

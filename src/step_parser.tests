@@ -60,3 +60,9 @@ test "mistakes are explained" {
   expect flow("keep if x = 1") == "expected the end of the line at `= 1`"
   expect flow("let $k = 1{" + 1".repeat(1000)}") == "this is nested more than 500 levels deep"
 }
+
+test "a mistake in a list that's read whole is quoted with the rest of that list" {
+  expect flow("merge s on id: x y,z") == "expected the end of the line at `y, z`"
+  expect flow("merge s on id: x,,z") == "a value is missing from this list"
+  expect flow("collapse 1 as a b,2 as c by g") == "expected `by` at `b,2 as c by g`"
+}
