@@ -1,7 +1,8 @@
 // Chooses what a slice keeps, by following the graph backward from a table.
-import ./dependencies { Graph, Vertex }
+import ./dependencies { Base, Graph, InheritedPart, Vertex, data_file }
 import ./program { Program, Site }
-import ./variable { Variable }
+import ./variable { Part, Variable }
+import ./walk
 
 // What can be kept or cut in the script's text: one item in the list of a `for`, a `merge` or a
 // `collapse`, counting from 0, or else the line itself.
@@ -19,40 +20,52 @@ pub data Selection {
 // Returns none if no statement adds to this table.
 pub fn select(script: Program, output: Str) -> Selection? {
   if not script.table_names.has(output) { return none }
-  var graph = Graph(script)
-  var search = Search(script.sites, graph.vertex_count())
-  search.reach(graph.output_source(output) else panic("some statement adds to this table"))
-  while search.waiting.pop() is some(vertex) {
-    for needed in graph.follow(vertex) { search.reach(needed) }
-    if vertex < script.sites.size { search.keep(vertex) }
-  }
-
-  Selection {
-    sites: search.kept_sites,
-    pieces: search.pieces,
-    loaded_columns: graph.loaded_columns(),
-    looped: graph.looped(),
-  }
+  graph = walk.graph_of(script)
+  var search = Search(script.sites, graph)
+  search.reach(graph.tables.get(output) else panic("some statement adds to this table"))
+  search.finish()
 }
+
+// The bases that each part has been traced through.
+type Traced = Map<Part, Set<Base>>
 
 type Search {
   sites: [Site],
+  graph: read Graph,
   children: List<List<Size>>,
   uses: Map<Piece, List<Size>>,
   is_reached: List<Bool>,
   waiting: List<Vertex> = [],
+  traced: Traced = Map(),
   kept_sites: Set<Size> = Set(),
   pieces: Set<Piece> = Set(),
 }
 
-fn Search.new(sites: [Site], vertex_count: Size) -> Search {
+fn Search.new(sites: [Site], graph: read Graph) -> Search {
   var children = List.filled(sites.size, List<Size>()), uses = Map<Piece, List<Size>>()
   for at, site in sites {
     if site.parent is some(parent) { children[parent].push(at) }
     uses.get_or_insert(piece_of(site), []).push(at)
   }
 
-  Search { sites, children, uses, is_reached: List.filled(vertex_count, false) }
+  Search { sites, graph, children, uses, is_reached: List.filled(graph.needs.size, false) }
+}
+
+// Follows all that's been reached, until nothing more is needed.
+fn Search.finish(take self) -> Selection {
+  graph = @graph
+  while @waiting.pop() is some(vertex) {
+    for needed in graph.needs[vertex] { @reach(needed) }
+    if graph.inherited_parts.get(vertex) is some(inherited) { @trace(inherited) }
+    if vertex < @sites.size { @keep(vertex) }
+  }
+
+  Selection {
+    sites: @kept_sites,
+    pieces: @pieces,
+    loaded_columns: loaded_columns(@traced),
+    looped: looped_parts(@traced, graph),
+  }
 }
 
 fn piece_of(site: Site) -> Piece { Piece { line: site.line, item: site.item } }
@@ -61,6 +74,25 @@ fn Search.reach(edit self, vertex: Vertex) {
   if @is_reached[vertex] { return }
   @is_reached[vertex] = true
   @waiting.push(vertex)
+}
+
+// Reaches each step that may have been the last to set this part, in the stages behind its base.
+fn Search.trace(edit self, inherited: InheritedPart) {
+  graph = @graph
+  edit traced = @traced.get_or_insert(inherited.part, Set())
+  var sources = List<Vertex>(), bases: List<Base> = [inherited.base]
+  while bases.pop() is some(base) {
+    if not traced.add(base) { continue }
+    for stage in graph.bases[base] {
+      if stage.parts.get(inherited.part) is some(source) {
+        sources.push(source)
+      } else {
+        bases.push(stage.base)
+      }
+    }
+  }
+
+  for source in sources { @reach(source) }
 }
 
 // A line that's kept for one pass or call will also run in the others that are kept, even where the
@@ -78,4 +110,27 @@ fn Search.keep(edit self, at: Size) {
     if sites[other].parent is some(parent) and not @is_reached[parent] { continue }
     @reach(other)
   }
+}
+
+// The columns that were traced back to a loaded or appended file.
+fn loaded_columns(traced: Traced) -> List<Text> {
+  var names = List<Text>()
+  for part, bases in traced {
+    if part is :column(name) and bases.has(data_file) { names.push(name) }
+  }
+
+  names.sorted()
+}
+
+// For each `while`, the parts of replaced datasets that were traced through its top.
+fn looped_parts(traced: Traced, graph: Graph) -> Map<Size, List<Variable>> {
+  var looped = Map<Size, List<Variable>>()
+  for part, bases in traced {
+    for base in bases {
+      top = graph.loop_tops.get(base) else continue
+      looped.get_or_insert(top.site, []).push(top.place.variable(part))
+    }
+  }
+
+  looped
 }

@@ -18,9 +18,9 @@ table Line | text: Str {
 type Pass = List<Line> where it.size <= 6
 
 fn size_of(script: Str) -> Int {
-  graph = Graph(expansion.parse(script))
-  stages = graph.datasets.values() + graph.bases.flat_map(base => copy base)
-  graph.needs.sum(needed => 1 + needed.size) + stages.sum(stage => 1 + stage.parts.size)
+  walk = Walk.through(expansion.parse(script))
+  stages = walk.datasets.values() + walk.graph.bases.flat_map(base => copy base)
+  walk.graph.needs.sum(needed => 1 + needed.size) + stages.sum(stage => 1 + stage.parts.size)
 }
 
 test "a block around a loop makes its graph only a few times larger, whatever the passes do" (
