@@ -2,16 +2,16 @@
 import cli
 import file_details
 import io
-import printf
 import system
 import ./computation { DataFile, Files }
 import ./dataset
 import ./expansion
 import ./listing { slice_opening }
 import ./machine
-import ./panel { Panel }
+import ./panel
 import ./problem { Problem, ScriptError }
 import ./program { Program }
+import ./reports { Failure, Report, agreement_report, lone_report, not_run_report, script_failure }
 import ./slicer { NoSuchTable, Sliced }
 
 // These are the only ways to a file. The claims on each say which files it may touch.
@@ -43,33 +43,12 @@ Command is cli.Cli
 SliceOptions is cli.Cli { folder as "--data FOLDER", out as "-o --out" }
 RunOptions is cli.Cli { folder as "--data FOLDER" }
 
-table Exit       | code: u8 {
-  script_failed  | 1
-  bad_request    | 2
-  output_lost    | 3
-  tables_differ  | 4
-  only_slice_ran | 5
-}
-
-data Failure { exit: Exit, message: Text }
-
-// What the editor is told once the slice is written. With no `exit`, the command has succeeded.
-data Report { text: Text, exit: Exit? = none }
-
-fn located(script: cli.File, error: ScriptError) -> Text {
-  "{script.text()}:{error.line}: {error.message}"
-}
-
-fn script_failure(script: cli.File, error: ScriptError) -> Failure {
-  Failure { exit: :script_failed, message: located(script, error) }
-}
-
 fn read_script(script: cli.File) -> Text {
   claim never uses files except [io.read_text]
   claim before io.read_text(path, _) { identical(path, script.path()) }
   claim if succeeds { io.read_text returned result }
 
-  io.read_text(script.path()) catch e { fail Failure { exit: :bad_request, message: e.unquoted() } }
+  io.read_text(script.path()) catch e { fail reports.unreadable_script(e) }
 }
 
 fn read_program(script: cli.File) -> Program {
@@ -115,9 +94,7 @@ fn write(out: Path?, text: Str) {
   claim never uses files except [io.save_or_print]
   claim before io.save_or_print(path, _) { identical(path, out) }
 
-  io.save_or_print(out, add => add(text)) catch e {
-    fail Failure { exit: :output_lost, message: "can't write the output: {e.unquoted()}" }
-  }
+  io.save_or_print(out, add => add(text)) catch e { fail reports.output_lost(e) }
 }
 
 // Whether the two versions have agreed, on files that were read from this folder.
@@ -242,13 +219,7 @@ fn cut(script: cli.File, name: Str) -> Sliced {
   slicer.cut(text, script.text(), name) catch e {
     fail match e {
       ScriptError(error) => script_failure(script, error)
-      NoSuchTable(tables) => {
-        known = if tables.known.is_empty() { "none" } else { tables.known.join(", ") }
-        Failure {
-          exit: :bad_request,
-          message: "{script.text()} has no table {name}. It has {known}",
-        }
-      }
+      NoSuchTable(tables) => reports.no_such_table(script, name, tables.known)
     }
   }
 }
@@ -326,48 +297,21 @@ fn names_stream(path: [u8]) -> Bool {
   path is "/dev/stdout" | "/dev/stderr" or descriptor?.to_u64() is not none
 }
 
-const not_run_report = "Neither version was run. To compare them, add --data FOLDER."
-
-fn agreement_report(name: Str, panels: [Frozen<Panel>]) -> Text {
-  "{panel.render(name, panels)}\nBoth versions were run, and they make exactly this table."
-}
-
-fn lone_report(name: Str, panels: [Frozen<Panel>], script: cli.File, error: ScriptError) -> Text {
-  """
-    {panel.render(name, panels)}
-    The full script failed: {printf.replace_control_chars(located(script, error))}
-    Only the slice ran, so the two versions weren't compared.
-    """
-}
-
 // Fails unless the slice is fit to be written.
 fn report_on_runs(script: cli.File, sliced: Sliced, folder: Path) -> Report {
   files = read_files(sliced.full, folder)
   match sliced.compare(files) catch e { return report_on_slice(script, sliced, files, e) } {
     :same(panels) => Report { text: agreement_report(sliced.output, panels) }
-    :never_made => fail Failure {
-      exit: :script_failed,
-      message: "on this data, {script.text()} never gets to table {sliced.output}",
-    }
-    :different => fail Failure {
-      exit: :tables_differ,
-      message: "the slice doesn't reproduce the table, which is a bug in onetable",
-    }
+    :never_made => fail reports.never_made(script, sliced.output)
+    :different => fail reports.tables_differ()
   }
 }
 
 // Runs the slice alone, after the full script has failed with `error`.
 fn report_on_slice(script: cli.File, sliced: Sliced, files: Files, error: ScriptError) -> Report {
-  made = sliced.run_alone(files) catch e {
-    fail second_failure(script, error, "fails too: {located(script, e)}")
-  }
-
-  panels = made else fail second_failure(script, error, "never gets to table {sliced.output}")
+  made = sliced.run_alone(files) catch e { fail reports.fails_alone(script, error, e) }
+  panels = made else fail reports.never_made_alone(script, error, sliced.output)
   Report { text: lone_report(sliced.output, panels, script, error), exit: :only_slice_ran }
-}
-
-fn second_failure(script: cli.File, first: ScriptError, ending: Str) -> Failure {
-  Failure { exit: :script_failed, message: "{located(script, first)}. The slice alone {ending}" }
 }
 
 fn run_script(script: cli.File, options: RunOptions) {
