@@ -3,9 +3,9 @@ import cli
 import file_details
 import io
 import system
-import ./computation { DataFile, Files }
-import ./dataset
+import ./computation { Files }
 import ./expansion
+import ./inputs { data_path, path_inside, read_data_file, read_files, read_program, read_script }
 import ./listing { slice_opening }
 import ./machine
 import ./panel
@@ -42,53 +42,6 @@ data RunOptions {
 Command is cli.Cli
 SliceOptions is cli.Cli { folder as "--data FOLDER", out as "-o --out" }
 RunOptions is cli.Cli { folder as "--data FOLDER" }
-
-fn read_script(script: cli.File) -> Text {
-  claim never uses files except [io.read_text]
-  claim before io.read_text(path, _) { identical(path, script.path()) }
-  claim if succeeds { io.read_text returned result }
-
-  io.read_text(script.path()) catch e { fail reports.unreadable_script(e) }
-}
-
-fn read_program(script: cli.File) -> Program {
-  text = read_script(script)
-  expansion.parse(text) catch e { fail script_failure(script, e) }
-}
-
-fn read_files(script: Program, folder: Path) -> Files {
-  claim every name in script.file_names {
-    result.has(name) and any read_data_file(_, asked) returned file {
-      asked == name and identical(result[name], file)
-    }
-  }
-
-  claim before read_data_file(from, _) { identical(from, folder) }
-
-  Map.of(script.file_names.keys(), name => (name, read_data_file(folder, name)))
-}
-
-fn read_data_file(folder: Path, name: Str) -> DataFile {
-  claim never uses files except [io.read_text]
-  claim before io.read_text(path, _) {
-    folder.inside(tidied(name)) is some(inner) and identical(path, inner)
-  }
-
-  claim if result is :readable(contents) {
-    any io.read_text(_, _) returned text { identical(contents.value, dataset.parse(text)) }
-  }
-
-  path = folder.inside(tidied(name))
-    else return :unreadable("it has to be a path inside the data folder")
-  text = io.read_text(path) catch e { return :unreadable("{e.reason}") }
-  :readable(Frozen.of(dataset.parse(text) catch e { return :unreadable(e.message) }))
-}
-
-// Leaves out each `./` and repeated slash, which `inside` would refuse. An absolute path stays one.
-fn tidied(name: Str) -> Text {
-  if name.starts_with("/") { return name }
-  name.split('/').filter(part => part is not "" | ".").join("/")
-}
 
 fn write(out: Path?, text: Str) {
   claim never uses files except [io.save_or_print]
@@ -235,9 +188,7 @@ spec fn is_apart_from_inputs(
   folder: cli.File?,
 ) -> Bool {
   is_apart(out, script.path()) and every name in full.file_names {
-    if folder is some(root) and root.path().inside(tidied(name)) is some(path) {
-      is_apart(out, path)
-    }
+    if folder is some(root) and path_inside(root.path(), name) is some(path) { is_apart(out, path) }
   }
 }
 
@@ -248,9 +199,7 @@ fn is_input(out: Path, script: cli.File, full: Program, folder: cli.File?) -> Bo
   {
     if io.is_same_file(out, script.path()) { return true }
     root = (folder else return false).path()
-    full.file_names.any(
-      name => root.inside(tidied(name)) is some(path) and io.is_same_file(out, path)
-    )
+    full.file_names.any(name => data_path(root, name) is some(path) and io.is_same_file(out, path))
   } catch e {
     fail Failure {
       exit: :bad_request,
