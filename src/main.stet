@@ -1,17 +1,15 @@
 // The command line, and all that reads or writes a file.
 import cli
-import file_details
 import io
 import system
 import ./computation { Files }
 import ./expansion
-import ./inputs { data_path, path_inside, read_data_file, read_files, read_program, read_script }
-import ./listing { slice_opening }
+import ./inputs { read_data_file, read_files, read_program, read_script }
 import ./machine
+import ./output { is_apart_from_inputs, is_expendable, is_input, write }
 import ./panel
 import ./problem { Problem, ScriptError }
-import ./program { Program }
-import ./reports { Failure, Report, agreement_report, lone_report, not_run_report, script_failure }
+import ./reports { Report, agreement_report, lone_report, not_run_report, script_failure }
 import ./slicer { NoSuchTable, Sliced }
 
 // These are the only ways to a file. The claims on each say which files it may touch.
@@ -42,13 +40,6 @@ data RunOptions {
 Command is cli.Cli
 SliceOptions is cli.Cli { folder as "--data FOLDER", out as "-o --out" }
 RunOptions is cli.Cli { folder as "--data FOLDER" }
-
-fn write(out: Path?, text: Str) {
-  claim never uses files except [io.save_or_print]
-  claim before io.save_or_print(path, _) { identical(path, out) }
-
-  io.save_or_print(out, add => add(text)) catch e { fail reports.output_lost(e) }
-}
 
 // Whether the two versions have agreed, on files that were read from this folder.
 spec fn was_compared(sliced: Sliced, folder: Path) -> Bool {
@@ -83,7 +74,7 @@ spec fn is_supplied(sliced: Sliced, files: Files) -> Bool {
 
 // Returns the exit code.
 fn slice_script(script: cli.File, name: Str, options: SliceOptions) -> u8 {
-  claim before cut(source, output) { identical(source, script) and output == name }
+  claim before cut(source, asked) { identical(source, script) and asked == name }
   claim before read_files(_, from) {
     options.folder is some(folder) and identical(from, folder.path())
   }
@@ -140,22 +131,14 @@ fn slice_script(script: cli.File, name: Str, options: SliceOptions) -> u8 {
   }
 
   sliced = cut(script, name)
-  if options.out is some(out) and is_input(out.path(), script, sliced.full, options.folder) {
-    fail Failure {
-      exit: :bad_request,
-      message: "{out.text()} is an input, so it can't be overwritten",
-    }
-  }
-
-  check_output(options.out)
+  if options.out is some(out) { output.check(out, script, sliced.full, options.folder) }
   verdict = if options.folder is some(folder) {
     report_on_runs(script, sliced, folder.path())
   } else {
     Report { text: not_run_report }
   }
 
-  check_output(options.out)  // The runs can be long, and the file may have changed meanwhile.
-  write(options.out?.path(), sliced.text)
+  output.write_slice(options.out, sliced.text)
   io.print_error(verdict.text)
   verdict.exit?.code else 0
 }
@@ -175,75 +158,6 @@ fn cut(script: cli.File, name: Str) -> Sliced {
       NoSuchTable(tables) => reports.no_such_table(script, name, tables.known)
     }
   }
-}
-
-spec fn is_apart(out: Path, input: Path) -> Bool {
-  any io.is_same_file(a, b) returned false { identical(a, out) and identical(b, input) }
-}
-
-spec fn is_apart_from_inputs(
-  out: Path,
-  script: cli.File,
-  full: Program,
-  folder: cli.File?,
-) -> Bool {
-  is_apart(out, script.path()) and every name in full.file_names {
-    if folder is some(root) and path_inside(root.path(), name) is some(path) { is_apart(out, path) }
-  }
-}
-
-fn is_input(out: Path, script: cli.File, full: Program, folder: cli.File?) -> Bool {
-  claim never uses files except [io.is_same_file]
-  claim if succeeds and not result { is_apart_from_inputs(out, script, full, folder) }
-
-  {
-    if io.is_same_file(out, script.path()) { return true }
-    root = (folder else return false).path()
-    full.file_names.any(name => data_path(root, name) is some(path) and io.is_same_file(out, path))
-  } catch e {
-    fail Failure {
-      exit: :bad_request,
-      message: "can't tell whether the output is an input: {e.unquoted()}",
-    }
-  }
-}
-
-fn check_output(out: cli.File?) {
-  file = out else return
-  may_replace = is_expendable(file.path()) catch e {
-    fail Failure {
-      exit: :bad_request,
-      message: "can't tell whether the output is a slice: {e.unquoted()}",
-    }
-  }
-
-  if not may_replace {
-    fail Failure {
-      exit: :bad_request,
-      message: "{file.text()} isn't empty or a slice, so it can't be overwritten",
-    }
-  }
-}
-
-// Whether writing here would replace no file, or else one that's empty or a slice.
-fn is_expendable(out: Path) -> Bool {
-  claim never uses files except [files.read]
-
-  found = io.stat(out) else return true
-  if found.kind is not :file or is_stream(out) { return true }
-  file = io.open(out)
-  file.read_exact(0, 1) is none or file.read_exact(0, slice_opening.size) == slice_opening.bytes
-}
-
-// A stream such as /dev/stdout is only added to, even if the shell has sent it to a file.
-fn is_stream(out: Path) -> Bool {
-  names_stream(out.display())
-    or names_stream(file_details.link_target(out) catch io.Error { reason: :invalid, .. } { [] })
-}
-
-fn names_stream(path: [u8]) -> Bool {
-  descriptor = path.strip_prefix("/dev/fd/") else path.strip_prefix("/proc/self/fd/")
-  path is "/dev/stdout" | "/dev/stderr" or descriptor?.to_u64() is not none
 }
 
 // Fails unless the slice is fit to be written.

@@ -81,6 +81,20 @@ fn second_failure(script: cli.File, first: ScriptError, ending: Str) -> Failure 
   Failure { exit: :script_failed, message: "{located(script, first)}. The slice alone {ending}" }
 }
 
+// Why `-o` mustn't replace a file. One that can't be looked at is refused too.
+pub type Refusal = input | maybe_input(io.Error) | not_slice | maybe_not_slice(io.Error)
+
+pub fn refused(out: cli.File, refusal: Refusal) -> Failure {
+  message = match refusal {
+    :input => "{out.text()} is an input, so it can't be overwritten"
+    :maybe_input(error) => "can't tell whether the output is an input: {error.unquoted()}"
+    :not_slice => "{out.text()} isn't empty or a slice, so it can't be overwritten"
+    :maybe_not_slice(error) => "can't tell whether the output is a slice: {error.unquoted()}"
+  }
+
+  Failure { exit: :bad_request, message }
+}
+
 pub fn output_lost(error: io.Error) -> Failure {
   Failure { exit: :output_lost, message: "can't write the output: {error.unquoted()}" }
 }
