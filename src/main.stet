@@ -1,4 +1,4 @@
-// The command line, and all that reads or writes a file.
+// The command line, and the steps that each of its commands takes.
 import cli
 import io
 import system
@@ -10,6 +10,7 @@ import ./output { is_apart_from_inputs, is_expendable, is_input, write }
 import ./panel
 import ./problem { Problem, ScriptError }
 import ./reports { Report, agreement_report, lone_report, not_run_report, script_failure }
+import ./runs { ran_alone, report_on_runs, was_compared }
 import ./slicer { NoSuchTable, Sliced }
 
 // These are the only ways to a file. The claims on each say which files it may touch.
@@ -40,32 +41,6 @@ data RunOptions {
 Command is cli.Cli
 SliceOptions is cli.Cli { folder as "--data FOLDER", out as "-o --out" }
 RunOptions is cli.Cli { folder as "--data FOLDER" }
-
-// Whether the two versions have agreed, on files that were read from this folder.
-spec fn was_compared(sliced: Sliced, folder: Path) -> Bool {
-  any read_files(script, from) returned files {
-    identical(script, sliced.full)
-      and identical(from, folder)
-      and any Sliced.compare(compared, supplied) returned :same(_) {
-        identical(compared, sliced) and identical(supplied, files)
-      }
-  }
-}
-
-// Whether the full script has failed on files from this folder, and the slice alone has made its
-// table from them.
-spec fn ran_alone(sliced: Sliced, folder: Path) -> Bool {
-  any read_files(script, from) returned files {
-    identical(script, sliced.full)
-      and identical(from, folder)
-      and any Sliced.compare(compared, supplied) failed _ {
-        identical(compared, sliced) and identical(supplied, files)
-      }
-      and any Sliced.run_alone(run, supplied) returned some(_) {
-        identical(run, sliced) and identical(supplied, files)
-      }
-  }
-}
 
 spec fn is_supplied(sliced: Sliced, files: Files) -> Bool {
   (last cut returned made and identical(made, sliced))
@@ -158,23 +133,6 @@ fn cut(script: cli.File, name: Str) -> Sliced {
       NoSuchTable(tables) => reports.no_such_table(script, name, tables.known)
     }
   }
-}
-
-// Fails unless the slice is fit to be written.
-fn report_on_runs(script: cli.File, sliced: Sliced, folder: Path) -> Report {
-  files = read_files(sliced.full, folder)
-  match sliced.compare(files) catch e { return report_on_slice(script, sliced, files, e) } {
-    :same(panels) => Report { text: agreement_report(sliced.output, panels) }
-    :never_made => fail reports.never_made(script, sliced.output)
-    :different => fail reports.tables_differ()
-  }
-}
-
-// Runs the slice alone, after the full script has failed with `error`.
-fn report_on_slice(script: cli.File, sliced: Sliced, files: Files, error: ScriptError) -> Report {
-  made = sliced.run_alone(files) catch e { fail reports.fails_alone(script, error, e) }
-  panels = made else fail reports.never_made_alone(script, error, sliced.output)
-  Report { text: lone_report(sliced.output, panels, script, error), exit: :only_slice_ran }
 }
 
 fn run_script(script: cli.File, options: RunOptions) {
