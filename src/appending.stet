@@ -1,4 +1,5 @@
-// Stacks two datasets, a part at a time.
+// Stacks two datasets, a part at a time. The current one is the upper side, and the appended one
+// is the lower.
 //
 // The result is like a file that has the remaining rows of one side and then of the other, each in
 // its own file's order. So a sort on either side is carried over only by the order, and still can't
@@ -15,35 +16,43 @@ pub fn Side.new(file: read Dataset, rows: read Value?) -> Side {
   Side { file, rows: if rows is some(:rows(left)) { left[..] } else { none } }
 }
 
-pub fn stack_files(top: Side, bottom: Side) -> Dataset {
+pub fn stack_files(upper: Side, lower: Side) -> Dataset {
   var columns = Map<Text, Stored>()
-  for name in top.file.columns.keys() + bottom.file.columns.keys() {
+  for name in upper.file.columns.keys() + lower.file.columns.keys() {
     if columns.has(name) { continue }
     columns[name] =
-      stored.stack(top.column(name, none), top.rows, bottom.column(name, none), bottom.rows)
+      stored.stack(upper.column(name, none), upper.rows, lower.column(name, none), lower.rows)
   }
 
-  Dataset { row_count: top.row_count() + bottom.row_count(), columns }
+  Dataset { row_count: upper.row_count() + lower.row_count(), columns }
 }
 
 // All that one part of the result may depend on, from one side. `own` is that side's same part.
-pub data Half { file: Frozen<Value>?, rows: Frozen<Value>?, own: Frozen<Value>? }
+pub data SidePart { file: Frozen<Value>?, rows: Frozen<Value>?, own: Frozen<Value>? }
 
 // Returns none for a part that's left unset. This mustn't fail, since a slice also stacks columns
 // that it has no use for, and those can differ from the full script's.
-pub fn stack_part(part: Part, upper: Half, lower: Half) -> Frozen<Value>? {
-  (top, bottom) = (upper.side(), lower.side())
+pub fn stack_part(part: Part, upper: SidePart, lower: SidePart) -> Frozen<Value>? {
+  (upper_side, lower_side) = (upper.side(), lower.side())
   match part {
-    :order => Frozen.of(Value.order(top.order(upper.own).stacked_on(bottom.order(lower.own))))
+    :order => {
+      stacked = order.pair(upper_side.order(upper.own), lower_side.order(lower.own))
+      Frozen.of(Value.order(stacked))
+    }
     :column(name) => {
-      (ours, theirs) = (top.column(name, upper.own), bottom.column(name, lower.own))
-      Frozen.of(Value.column(stored.stack(ours, top.rows, theirs, bottom.rows)))
+      stacked = stored.stack(
+        upper_side.column(name, upper.own),
+        upper_side.rows,
+        lower_side.column(name, lower.own),
+        lower_side.rows,
+      )
+      Frozen.of(Value.column(stacked))
     }
     :file | :rows => none  // The step computes the file, and all of its rows are left.
   }
 }
 
-fn Half.side(self) -> Side {
+fn SidePart.side(self) -> Side {
   some(:file(file)) = @file else panic("the step has found data on both sides")
   Side(file.value, if @rows is some(rows) { rows.value } else { none })
 }

@@ -7,7 +7,7 @@ import ./expression { Expression }
 import ./matching { Key, SameKey, match_rows }
 import ./needs { can_bring, can_evaluate, can_make }
 import ./order { Order, Positions }
-import ./panel { Panel, Series, Stack }
+import ./panel { Panel, Series, Table }
 import ./problem { Problem, problem }
 import ./regression
 import ./sequence { Sequence }
@@ -188,7 +188,7 @@ fn sort(keys: [SortKey], inputs: Inputs) -> Positions {
   order
 }
 
-fn add_panel(request: PanelRequest, inputs: Inputs) -> Stack {
+fn add_panel(request: PanelRequest, inputs: Inputs) -> Table {
   proved require inputs.has(:output(request.output)), can_make(inputs, request.content)
 
   // The new panel goes after all that the table had.
@@ -204,8 +204,8 @@ fn add_panel(request: PanelRequest, inputs: Inputs) -> Stack {
   panel =
     Frozen.of(Panel { caption: request.caption, columns: panel_columns(request.content, inputs) })
   some(:panels(earlier)) = inputs.get(:output(request.output))
-    else return Stack { earlier: none, last: panel }
-  Stack { earlier, last: panel }
+    else return Table { earlier: none, last: panel }
+  Table { earlier, last: panel }
 }
 
 fn panel_columns(content: Content, inputs: Inputs) -> List<Series> {

@@ -1,5 +1,5 @@
 // Runs a program.
-import ./appending { Half, stack_part }
+import ./appending { SidePart, stack_part }
 import ./computation { Files, compute }
 import ./meaning {
   Memory, Save, after_block, after_loop, after_statement, appended, appended_part, appended_parts,
@@ -61,7 +61,7 @@ pub fn run(script: Program, files: Files) -> State {
 
 // Returns none if no statement that ran added to this table.
 pub fn State.output(self, name: Str) -> List<Frozen<Panel>>? {
-  if @get(:output(name)) is some(:panels(stack)) { stack.panels() } else { none }
+  if @get(:output(name)) is some(:panels(table)) { table.panels() } else { none }
 }
 
 fn State.get(self, variable: Variable) -> Frozen<Value>? {
@@ -97,36 +97,37 @@ fn State.carry(self, action: Action) -> Parts {
 
   match action {
     :copy_of(place) => @parts_at(place)
-    :append(name) => stack_parts(@dataset, @parts_at(:saved(name)))
+    :append(name) => carry_through_append(@dataset, @parts_at(:saved(name)))
     else => Map()
   }
 }
 
-fn stack_parts(top: Parts, bottom: Parts) -> Parts {
-  claim identical(SpecMap.of(result), appended(SpecMap.of(top), SpecMap.of(bottom)))
+// Stacks each part that either side has set.
+fn carry_through_append(upper: Parts, lower: Parts) -> Parts {
+  claim identical(SpecMap.of(result), appended(SpecMap.of(upper), SpecMap.of(lower)))
 
-  parts = top.keys() + bottom.keys().filter(part => not top.has(part))
-  prove top.keys() == SpecMap.of(top).keys() and bottom.keys() == SpecMap.of(bottom).keys()
-  prove bottom.keys().filter(part => not top.has(part))
-    == SpecMap.of(bottom).keys().filter(part => not SpecMap.of(top).has(part))
+  parts = upper.keys() + lower.keys().filter(part => not upper.has(part))
+  prove upper.keys() == SpecMap.of(upper).keys() and lower.keys() == SpecMap.of(lower).keys()
+  prove lower.keys().filter(part => not upper.has(part))
+    == SpecMap.of(lower).keys().filter(part => not SpecMap.of(upper).has(part))
   var stacked = Parts()
   for at, part in parts {
     invariant identical(
       SpecMap.of(stacked),
-      appended_parts(SpecMap.of(top), SpecMap.of(bottom), parts[..at]),
+      appended_parts(SpecMap.of(upper), SpecMap.of(lower), parts[..at]),
     )
 
     prove parts[..at + 1][..at] == parts[..at]
-    value = stacked_part(top, bottom, part) else continue
+    value = carry_part(upper, lower, part) else continue
     spec next = SpecMap.of(stacked).with_entry(part, value)
-    prove identical(next, appended_parts(SpecMap.of(top), SpecMap.of(bottom), parts[..at + 1]))
+    prove identical(next, appended_parts(SpecMap.of(upper), SpecMap.of(lower), parts[..at + 1]))
     set_part(edit stacked, part, value)
     prove identical(SpecMap.of(stacked), next)
   }
 
-  prove parts == parts_of_either(SpecMap.of(top), SpecMap.of(bottom))
+  prove parts == parts_of_either(SpecMap.of(upper), SpecMap.of(lower))
   prove parts[..parts.size] == parts
-  prove identical(SpecMap.of(stacked), appended_parts(SpecMap.of(top), SpecMap.of(bottom), parts))
+  prove identical(SpecMap.of(stacked), appended_parts(SpecMap.of(upper), SpecMap.of(lower), parts))
   stacked
 }
 
@@ -136,13 +137,13 @@ fn set_part(edit parts: Parts, part: Part, take value: Frozen<Value>) {
   parts[part] = value
 }
 
-fn stacked_part(top: Parts, bottom: Parts, part: Part) -> Frozen<Value>? {
-  proved require top.has(part) or bottom.has(part)
-  claim identical(result, appended_part(SpecMap.of(top), SpecMap.of(bottom), part))
+fn carry_part(upper: Parts, lower: Parts, part: Part) -> Frozen<Value>? {
+  proved require upper.has(part) or lower.has(part)
+  claim identical(result, appended_part(SpecMap.of(upper), SpecMap.of(lower), part))
 
-  upper = Half { file: top.get(:file), rows: top.get(:rows), own: top.get(part) }
-  lower = Half { file: bottom.get(:file), rows: bottom.get(:rows), own: bottom.get(part) }
-  stack_part(part, upper, lower)
+  upper_side = SidePart { file: upper.get(:file), rows: upper.get(:rows), own: upper.get(part) }
+  lower_side = SidePart { file: lower.get(:file), rows: lower.get(:rows), own: lower.get(part) }
+  stack_part(part, upper_side, lower_side)
 }
 
 // The values are shared, so this copies no data.

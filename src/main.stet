@@ -8,7 +8,7 @@ import ./inputs { read_data_file, read_files, read_program, read_script }
 import ./machine
 import ./output { is_apart_from_inputs, is_expendable, is_input, write }
 import ./panel
-import ./problem { Problem, ScriptError }
+import ./problem { ScriptError }
 import ./reports { Report, agreement_report, lone_report, not_run_report, script_failure }
 import ./runs { ran_alone, report_on_runs, was_compared }
 import ./slicer { NoSuchTable, Sliced }

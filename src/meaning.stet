@@ -2,7 +2,7 @@
 // follow it, and the check of a slice is proved against it. A result of none is a failed run.
 part proofs/meaning, proofs/drawing
 
-import ./appending { Half, stack_part }
+import ./appending { SidePart, stack_part }
 import ./computation { Files, compute }
 import ./panel { Panel }
 import ./program { Statement }
@@ -60,39 +60,39 @@ pub spec fn carried(memory: Memory, action: Action) -> Values {
   }
 }
 
-pub spec fn appended(top: Values, bottom: Values) -> Values {
+pub spec fn appended(upper: Values, lower: Values) -> Values {
   claim every part: Part {
-    identical(result.get(part), appended_part(top, bottom, part))
+    identical(result.get(part), appended_part(upper, lower, part))
   }
 
-  appended_parts(top, bottom, parts_of_either(top, bottom))
+  appended_parts(upper, lower, parts_of_either(upper, lower))
 }
 
-pub spec fn parts_of_either(top: Values, bottom: Values) -> [Part] {
-  top.keys() + bottom.keys().filter(part => not top.has(part))
+pub spec fn parts_of_either(upper: Values, lower: Values) -> [Part] {
+  upper.keys() + lower.keys().filter(part => not upper.has(part))
 }
 
-pub spec fn appended_parts(top: Values, bottom: Values, parts: [Part]) -> Values {
+pub spec fn appended_parts(upper: Values, lower: Values, parts: [Part]) -> Values {
   claim every part: Part {
     identical(
       result.get(part),
-      if parts.has(part) { appended_part(top, bottom, part) } else { none },
+      if parts.has(part) { appended_part(upper, lower, part) } else { none },
     )
   }
 
   last = parts.last() else return SpecMap()
-  earlier = appended_parts(top, bottom, parts[..parts.size - 1])
-  value = appended_part(top, bottom, last) else return earlier
+  earlier = appended_parts(upper, lower, parts[..parts.size - 1])
+  value = appended_part(upper, lower, last) else return earlier
   earlier.with_entry(last, value)
 }
 
 // Unlike `compute`, this is also called on values that differ between a script and its slice. That
 // it then doesn't panic is only tested.
-pub spec fn appended_part(top: Values, bottom: Values, part: Part) -> Frozen<Value>? {
-  if not top.has(part) and not bottom.has(part) { return none }
-  upper = Half { file: top.get(:file), rows: top.get(:rows), own: top.get(part) }
-  lower = Half { file: bottom.get(:file), rows: bottom.get(:rows), own: bottom.get(part) }
-  if stack_part(part, upper, lower) returns value { return value }
+pub spec fn appended_part(upper: Values, lower: Values, part: Part) -> Frozen<Value>? {
+  if not upper.has(part) and not lower.has(part) { return none }
+  upper_side = SidePart { file: upper.get(:file), rows: upper.get(:rows), own: upper.get(part) }
+  lower_side = SidePart { file: lower.get(:file), rows: lower.get(:rows), own: lower.get(part) }
+  if stack_part(part, upper_side, lower_side) returns value { return value }
   none
 }
 
@@ -140,5 +140,5 @@ pub spec fn after_loop(
 // The table that a whole program ends with. It's none if the run fails or never adds to that table.
 pub spec fn table_made(body: [Statement], files: Files, name: Str) -> List<Frozen<Panel>>? {
   end = try after_block(body, empty_memory(), files)
-  if lookup(end, :output(name)) is some(:panels(stack)) { stack.panels() } else { none }
+  if lookup(end, :output(name)) is some(:panels(table)) { table.panels() } else { none }
 }

@@ -2,26 +2,27 @@
 // so that a loop of them doesn't copy the earlier rows' order again each time.
 import ./dataset { RowCount }
 
-pub type Order = unsorted(RowCount) | sorted(Frozen<Positions>) | stacked(Frozen<Halves>)
+pub type Order = unsorted(RowCount) | sorted(Frozen<Positions>) | pair(Frozen<Pair>)
 
 pub type Positions = List<Int> where it.all(row => 0 <= row < it.size)
 
-// Each half counts its rows from 0.
-pub type Halves { upper: Order, lower: Order, row_count: RowCount }
+// As with a column in stored.stet, a pair shares the two that it stacks. Each of those counts its
+// rows from 0.
+pub type Pair { upper: Order, lower: Order, row_count: RowCount }
   claim @upper.row_count() > 0 and @lower.row_count() > 0
   claim @row_count == @upper.row_count() + @lower.row_count()
 
-pub fn Order.stacked_on(take self, take lower: Order) -> Order {
-  if @row_count() == 0 { return lower }
-  if lower.row_count() == 0 { return self }
-  :stacked(Frozen.of(Halves { row_count: @row_count() + lower.row_count(), upper: self, lower }))
+pub fn pair(take upper: Order, take lower: Order) -> Order {
+  if upper.row_count() == 0 { return lower }
+  if lower.row_count() == 0 { return upper }
+  :pair(Frozen.of(Pair { row_count: upper.row_count() + lower.row_count(), upper, lower }))
 }
 
 fn Order.row_count(self) -> RowCount {
   match self {
     :unsorted(count) => count
     :sorted(rows) => rows.size
-    :stacked(halves) => halves.row_count
+    :pair(both) => both.row_count
   }
 }
 
@@ -44,10 +45,10 @@ pub fn Order.rows(self) -> List<Int> {
         for at, row in rows.value { all[start + at] = start + row }
         start += rows.size
       }
-      :stacked(halves) => {
+      :pair(both) => {
         prove waiting.size + 2 <= all.size  // So the list can't fill up, and this call returns.
-        waiting.push(halves.lower)
-        waiting.push(halves.upper)
+        waiting.push(both.lower)
+        waiting.push(both.upper)
       }
     }
   }

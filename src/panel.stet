@@ -10,23 +10,23 @@ pub data Series { heading: Text, cells: List<Cell> }
 pub type Cell = missing | number(bits: u64) | text(Text)
 
 // A table as it's being made. It shares what it had before, so adding a panel copies none.
-pub data Stack { earlier: Frozen<Stack>?, last: Frozen<Panel> }
+pub data Table { earlier: Frozen<Table>?, last: Frozen<Panel> }
 
 // A table's panels, in the order that they were added. With none, it hasn't been begun.
-pub spec fn panels_of(table: Frozen<Stack>?) -> [Frozen<Panel>] {
-  stack = table else return []
-  panels_of(stack.earlier) + [stack.last]
+pub spec fn panels_of(table: Frozen<Table>?) -> [Frozen<Panel>] {
+  begun = table else return []
+  panels_of(begun.earlier) + [begun.last]
 }
 
-pub fn Stack.panels(self) -> List<Frozen<Panel>> {
+pub fn Table.panels(self) -> List<Frozen<Panel>> {
   claim result == panels_of(@earlier) + [@last]
 
   var panels: List<Frozen<Panel>> = [@last], rest = @earlier
-  while rest is some(stack) {
+  while rest is some(table) {
     invariant panels_of(rest) + panels.reversed() == panels_of(@earlier) + [@last]
 
-    panels.push(stack.last)
-    rest = stack.earlier
+    panels.push(table.last)
+    rest = table.earlier
   }
 
   panels.reversed()

@@ -11,7 +11,7 @@ pub type Stored =
 pub type Stacked { is_text: Bool, all: Segment }
 
 // A run of rows. It's `blank` if none has a value, and then fits with any other. A `pair` shares
-// both of its halves, so stacking takes the same time however much has been stacked before.
+// its two segments, so stacking takes the same time however much has been stacked before.
 type Segment = cells(Frozen<Column>) | blank(Size) | pair(Frozen<Pair>)
 data Pair { upper: Segment, lower: Segment, row_count: Size }
 
@@ -33,9 +33,14 @@ pub fn Stored.values(self, name: Str) -> Frozen<Column> {
 }
 
 // Stacks the rows that are left of each side. Those have to rise, and none means all of them.
-pub fn stack(top: Stored, top_rows: [Int]?, bottom: Stored, bottom_rows: [Int]?) -> Stored {
-  upper = top.remaining(top_rows) else return :mixed
-  lower = bottom.remaining(bottom_rows) else return :mixed
+pub fn stack(
+  upper_column: Stored,
+  upper_rows: [Int]?,
+  lower_column: Stored,
+  lower_rows: [Int]?,
+) -> Stored {
+  upper = upper_column.remaining(upper_rows) else return :mixed
+  lower = lower_column.remaining(lower_rows) else return :mixed
   is_text = match (upper.has_cells(), lower.has_cells()) {
     (true, true) if upper.is_text != lower.is_text => return :mixed
     (true, _) => upper.is_text
@@ -65,7 +70,7 @@ fn Stacked.joined(self) -> Column {
   var waiting: List<Segment> = [@all]
   while waiting.pop() is some(segment) {
     match (edit all, segment) {
-      (_, :pair(halves)) => waiting.extend([halves.lower, halves.upper])
+      (_, :pair(both)) => waiting.extend([both.lower, both.upper])
       (:numbers(numbers), :cells(:numbers(more))) => numbers.extend(more)
       (:numbers(numbers), :blank(count)) => numbers.grow_by(count, missing)
       (:texts(texts), :cells(:texts(more))) => texts.extend(more)
@@ -97,7 +102,7 @@ fn Segment.row_count(self) -> Size {
   match self {
     :cells(values) => values.row_count()
     :blank(count) => count
-    :pair(halves) => halves.row_count
+    :pair(both) => both.row_count
   }
 }
 
@@ -110,8 +115,8 @@ fn Segment.pick(self, rows: [Int]) -> Segment {
     left: Segment = match segment {
       _ if count == segment.row_count() => segment
       :cells(values) => segment_of(Frozen.of(values.gather(count, at => rest[at] - start)))
-      :pair(halves) if count > 0 => {
-        waiting.extend([halves.lower, halves.upper])
+      :pair(both) if count > 0 => {
+        waiting.extend([both.lower, both.upper])
         continue
       }
       :blank(_) | :pair(_) => :blank(count)

@@ -7,7 +7,7 @@
 import ./column { Column }
 import ./dataset { Dataset }
 import ./order { Order }
-import ./panel { Stack }
+import ./panel { Table }
 import ./problem { problem }
 import ./sequence { Sequence }
 import ./stored { Stored }
@@ -72,7 +72,7 @@ pub type Value =
   | column(Stored)
   | scalar(Column)  // It has one row.
   | sequence(Sequence)
-  | panels(Frozen<Stack>)
+  | panels(Frozen<Table>)
   | truth(Bool)
 
 // All that a step can see: the variables that it says it reads, and their values if they're set.
