@@ -86,7 +86,7 @@ fn Expander.expand_node(
     }
     :each(none) => {
       list = lists.split_loop(fill(node.text, bindings))
-      @unroll(list.variable, list.items, node.body, place, bindings)
+      list.items.flat_map(value => @expand_pass(list.variable, value, node.body, place, bindings))
     }
     :each(some(list)) => @expand_each(list, node.body, place, bindings)
     :merge(some(list)) => @expand_merge(list, place, bindings)
@@ -106,31 +106,25 @@ fn Expander.expand_each(
 ) -> List<Statement> {
   var passes = List<Statement>()
   for item, template in list.items {
-    values = lists.loop_items(fill(template, bindings))  // A placeholder may stand for several.
-    passes.append(@unroll(list.variable, values, body, Site { ..place, item }, bindings))
+    // A placeholder may stand for a whole list.
+    for value in lists.loop_items(fill(template, bindings)) {
+      passes.append(@expand_pass(list.variable, value, body, Site { ..place, item }, bindings))
+    }
   }
 
   passes
 }
 
-// Copies the body for each value. These passes are kept or cut together.
-fn Expander.unroll(
+fn Expander.expand_pass(
   edit self,
   name: Str,
-  values: [Text],
+  value: Str,
   body: [Node],
   place: Site,
   bindings: [Binding],
 ) -> List<Statement> {
-  var passes = List<Statement>()
-  for value in values {
-    site = @add_site(Site { ..place, context: "{name} = {value}" })
-    passes.append(
-      @expand_block(body, site, bindings + [Binding { name, value: item_value(value) }])
-    )
-  }
-
-  passes
+  site = @add_site(Site { ..place, context: "{name} = {value}" })
+  @expand_block(body, site, bindings + [Binding { name, value: item_value(value) }])
 }
 
 fn Expander.expand_merge(

@@ -216,16 +216,16 @@ fn parse_form(text: Str) -> Form {
     return parse_procedure(edit line) catch e { :mistake(e.message, true) }
   }
 
-  has_placeholder = text.has('{')
+  // A list that can't be split now may still be right once its placeholders are filled.
   if eat_keyword(edit line, "for") {
     return Form.each(lists.split_loop(text)) catch e {
-      if has_placeholder { :each(none) } else { :mistake(e.message, true) }
+      if text.has('{') { :each(none) } else { :mistake(e.message, true) }
     }
   }
 
   if eat_keyword(edit line, "merge") {
     return Form.merge(lists.split_merge(text)) catch e {
-      if has_placeholder { :merge(none) } else { :mistake(e.message, false) }
+      if text.has('{') { :merge(none) } else { :mistake(e.message, false) }
     }
   }
 

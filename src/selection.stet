@@ -102,11 +102,12 @@ fn Search.keep(edit self, at: Size) {
   @kept_sites.add(at)
   if sites[at].procedure_line is some(line) { @pieces.add(Piece { line }) }
   for child in copy @children[at] {
-    if @pieces.has(piece_of(sites[child])) { @reach(child) }
+    if not @is_reached[child] and @pieces.has(piece_of(sites[child])) { @reach(child) }
   }
 
-  if not @pieces.add(piece_of(sites[at])) { return }
-  for other in copy @uses[piece_of(sites[at])] {
+  piece = piece_of(sites[at])
+  if not @pieces.add(piece) { return }
+  for other in copy @uses[piece] {
     if sites[other].parent is some(parent) and not @is_reached[parent] { continue }
     @reach(other)
   }
