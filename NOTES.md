@@ -24,7 +24,6 @@
 ## Other rules
 
 ### Scripts
-- The script's language is the one in LANGUAGE.md. Stata and R aren't read.
 - Lines end with LF or CR LF. A lone CR with text after it is refused, even in a comment, and so is a
   control character in a line's code. Either could hide text from the editor.
 - Blocks, calls and expressions can nest 500 deep. Each operator in a chain counts as a level, and so

@@ -1,5 +1,5 @@
 #!/bin/sh
-# Slices each table of the example, and runs each saved slice as a script of its own.
+# Slices each table of the example, runs each saved slice by itself, and tries the README's commands.
 set -eu
 . "$(dirname "$0")/helpers.sh"
 
@@ -16,6 +16,16 @@ for table in $(cat out); do
 done
 expect_same all_tables sliced_tables
 
-# The README shows this slice.
-sed -n '/^# Table returns/,/^table returns/p' "$(dirname "$0")/../README.md" > shown
-expect_same shown returns.script
+# The README's commands run as they're shown, and give the slice and the report that it shows.
+readme="$(dirname "$0")/../README.md"
+mkdir tmp
+sed -n 's|^    tmp/main ||p' "$readme" > commands
+expect_count commands . 4
+while read -r arguments; do
+  expect_exit 0 $arguments
+  cat err >> reports
+done < commands
+sed -n '/^# Table returns/,/^table returns/p' "$readme" > shown
+expect_same shown tmp/returns.script
+sed -n '/^Table returns/,/^Both versions/p' "$readme" > shown
+expect_same shown reports
